@@ -1,0 +1,49 @@
+# Notes
+
+## Open questions
+
+The brief leaves these open. Each has the answer that's least likely to call a site closed too soon.
+
+1. **Does a hole with finds count if there's an undug or undiggable hole on the way to it?** Today
+   it doesn't. The method looks outward one hole at a time, and passes only a single empty one. So
+   one undiggable hole in the middle of a site keeps that site open.
+2. **Can two empty holes beyond an undiggable one close an edge?** Today they can't. The edge stays
+   open, and the app asks for no holes behind the obstacle. Diggers may still report them.
+3. **Does a second result wait even if it agrees with the first?** Today it does, and so does one
+   from a director, who may then accept their own.
+4. **May the limits be drawn in past a hole that has a result?** Today they may not, so every
+   result on the map is inside the limits.
+
+## Rules that always hold
+
+### Who may do what
+
+| | Visitor | Digger | Director | Admin |
+|-|-|-|-|-|
+| See a project, its map, its log and its crew's names | no | if on its crew | all | all |
+| Report a hole, or say that they're digging it | no | if on its crew | all | all |
+| Start or finish a project, and set its grid, limits and crew | no | no | yes | yes |
+| Accept or reject a second result, or strike out a result | no | no | yes | yes |
+| See email addresses, and invite or disable diggers | no | no | yes | yes |
+| Give roles | no | no | no | yes |
+
+Anyone can create an account. They start as a digger on no crew, so they can't tell that any project
+exists. That matters, since a map of a buried site is a map for looters.
+
+### The record
+
+- A second result for a hole waits for a director. It never replaces the first by itself.
+- Only a director changes or strikes out the result that counts, or ends a result's wait.
+- No report or decision is ever edited or lost.
+- Nobody reports or decides in someone else's name.
+- Every result is for a hole on the grid and inside the project limits.
+- The grid doesn't move once a hole has been reported.
+- The holes of a finished project don't change.
+
+### The method
+
+- A hole with finds is settled in a compass direction when the next hole has finds, or the next is
+  empty and the one after it is either empty or has finds.
+- Undiggable holes and the project limits never count as empty. An edge that meets them stays open.
+- A site is closed only when every one of its holes with finds is settled in all four directions.
+- Nobody is sent to a hole that already has a result, or that's outside the limits.
