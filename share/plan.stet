@@ -1,0 +1,100 @@
+// Where a project's holes may be dug: on its grid, and inside its limits.
+import ./points { Bounds, Direction, Metres, Point }
+import ./polygon
+
+pub type Spacing = Metres where 0.5 <= it <= 100, "Choose a spacing from 0.5 to 100 metres."
+
+// The datum is any one point of the grid. The others are whole numbers of spacings from it.
+pub data Grid { datum: Point, spacing: Spacing }
+
+// `limits` has the corners of the project's area, in order around it.
+pub data Plan { grid: Grid, limits: List<Point> }
+
+const max_corners = 40
+
+// The map draws each point of the grid, so this keeps it quick on a phone.
+const max_grid_points = 10_000
+
+// This is enough for UTM coordinates, and too little for any sum to overflow.
+const world = Bounds { south: -10_000_000, north: 10_000_000, west: -10_000_000, east: 10_000_000 }
+
+pub fn Grid.next(self, point: Point, direction: Direction) -> Point {
+  point.moved(direction, @spacing)
+}
+
+pub fn Grid.has(self, point: Point) -> Bool {
+  world.has(point)
+    and (point.north - @datum.north).units % @spacing.units == 0
+    and (point.east - @datum.east).units % @spacing.units == 0
+}
+
+// The northings of the grid's rows within these bounds, from south to north.
+pub fn Grid.rows(self, bounds: Bounds) -> List<Metres> {
+  lines(@datum.north, @spacing, bounds.south, bounds.north)
+}
+
+// The eastings of its columns, from west to east.
+pub fn Grid.columns(self, bounds: Bounds) -> List<Metres> {
+  lines(@datum.east, @spacing, bounds.west, bounds.east)
+}
+
+fn lines(datum: Metres, spacing: Spacing, low: Metres, high: Metres) -> List<Metres> {
+  first = (low - datum).units.ceil_div(spacing.units)
+  last = (high - datum).units.floor_div(spacing.units)
+  List.filled_by(max(0, last - first + 1), i => datum + spacing * (first + i))
+}
+
+pub fn Plan.bounds(self) -> Bounds { Bounds.around(@limits) }
+
+pub fn Plan.is_within_limits(self, point: Point) -> Bool {
+  world.has(point) and polygon.contains(@limits, point)
+}
+
+pub fn Plan.has_hole(self, point: Point) -> Bool { @grid.has(point) and @is_within_limits(point) }
+
+// Every place where a hole may be dug, in rows from north to south.
+pub fn Plan.holes(self) -> List<Point> {
+  columns = @grid.columns(@bounds())
+  @grid.rows(@bounds())
+    .reversed()
+    .flat_map(north => columns.map(east => Point { north, east }))
+    .filter(point => @is_within_limits(point))
+}
+
+// Says why a crew couldn't work to this plan, or none if they could. The other methods are only
+// for a plan that has passed.
+pub fn Plan.problem(self) -> Text? {
+  if not (3 <= @limits.size <= max_corners) {
+    return "The limits need from 3 to {max_corners} corners."
+  }
+
+  if not world.has(@grid.datum) or not @limits.all(corner => world.has(corner)) {
+    return "Coordinates can't be more than 10,000,000 metres from zero."
+  }
+
+  if not polygon.is_simple(@limits) {
+    return "The limits cross or touch themselves. List the corners in order around the area."
+  }
+
+  if @grid_points_spanned() > max_grid_points {
+    return "The limits span over {max_grid_points.with_commas()} grid points. Widen the spacing, or split the project."
+  }
+
+  if @holes().is_empty() { "No point of the grid is inside these limits." } else { none }
+}
+
+fn Plan.grid_points_spanned(self) -> Int {
+  (bounds, spacing) = (@bounds(), @grid.spacing.units)
+  ((bounds.north - bounds.south).units / spacing + 1)
+    * ((bounds.east - bounds.west).units / spacing + 1)
+}
+
+// A plan with its datum in the south-west corner of a rectangle.
+pub fn rectangle(bounds: Bounds, spacing: Spacing) -> Plan {
+  Bounds { south, north, west, east } = bounds
+  corners = [(south, west), (north, west), (north, east), (south, east)]
+  Plan {
+    grid: Grid { datum: Point { north: south, east: west }, spacing },
+    limits: corners.map(corner => Point { north: corner.0, east: corner.1 }),
+  }
+}

@@ -1,0 +1,35 @@
+fn square(side: Metres, spacing: Spacing) -> Plan {
+  rectangle(Bounds { south: 0, north: side, west: 0, east: side }, spacing)
+}
+
+test "the holes line up with the datum, even one that's outside the limits" {
+  grid = Grid { datum: Point { north: -2.5, east: 100 }, spacing: 7.5 }
+  plan = Plan { grid, limits: square(15, 1).limits }
+  expect plan.holes().map(hole => hole.label()) == ["N12.5 E2.5", "N12.5 E10", "N5 E2.5", "N5 E10"]
+  expect plan.holes().all(hole => plan.has_hole(hole))
+}
+
+test "a hole may be on the limits, but not beyond them or off the grid" {
+  plan = square(20, 10)
+  expect plan.holes().size == 9 and plan.has_hole(Point { north: 20, east: 0 })
+  expect not plan.has_hole(Point { north: 30, east: 0 })
+  expect not plan.has_hole(Point { north: 10, east: 10.1 })
+  expect not plan.has_hole(Point { north: 5, east: 10 })
+}
+
+test "a plan that a crew couldn't work to is explained" {
+  expect square(990, 10).problem() is none
+  expect square(1000, 10).problem()?.contains("over 10,000 grid points") == true
+  expect square(0, 10).problem()?.contains("cross or touch") == true
+  expect square(10_000_001, 10).problem()?.contains("from zero") == true
+  expect Plan { ..square(20, 10), limits: [] }.problem() == "The limits need from 3 to 40 corners."
+
+  missing = Grid { datum: Point { north: 50, east: 50 }, spacing: 100 }
+  expect Plan { ..square(20, 10), grid: missing }.problem()
+    == "No point of the grid is inside these limits."
+}
+
+test "no numbers that a caller sends cause a panic" (plan: Plan, point: Point) {
+  _ = square(20, 10).has_hole(point)
+  if plan.problem() is none { _ = plan.has_hole(point) }
+}
