@@ -12,11 +12,27 @@ pub check Pass { reader: Reader }
 pub fn is_director(user: User) -> Bool { user.role >= Role.director.rank() }
 
 pub fn find_pass(db: State, user: User, project_id: Str) -> Pass? {
-  claim (result is not none) == (db.projects.has(project_id) and user.role >= Role.director.rank())
+  claim (result is not none)
+    == (db.projects.has(project_id)
+      and (user.role >= Role.director.rank() or db.crews.has((project_id, user.id))))
   claim if result is some(found) { found.reader.owner == project_id }
 
-  if not db.projects.has(project_id) or not is_director(user) { return none }
+  if not db.projects.has(project_id) { return none }
+  if not is_director(user) and not db.crews.has((project_id, user.id)) { return none }
   Pass { reader: private_rows.read_as(project_id) }
+}
+
+// An outsider gets the same answer whether or not the project exists.
+pub fn pass(db: State, user: User, project_id: Str) -> Pass {
+  find_pass(db, user, project_id)
+    else fail calls.not_found("There's no such project, or you aren't on its crew.")
+}
+
+pub fn director_pass(db: State, user: User, project_id: Str) -> Pass {
+  claim if succeeds { user.role >= Role.director.rank() }
+
+  if not is_director(user) { fail calls.forbidden("Only a director can do that.") }
+  pass(db, user, project_id)
 }
 
 pub fn Pass.project_id(self) -> Str { @reader.owner }
@@ -24,4 +40,9 @@ pub fn Pass.project_id(self) -> Str { @reader.owner }
 pub fn Pass.project(self, db: State) -> Project {
   stored = db.projects.get(@project_id()) else fail calls.not_found()
   stored.read(@reader) else fail calls.not_found()
+}
+
+// The user ids of the project's crew.
+pub fn Pass.crew(self, db: State) -> List<Text> {
+  db.crews.all().under(@project_id()).keys().map(key => key.1)
 }

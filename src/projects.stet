@@ -1,7 +1,9 @@
 // The firm's projects.
+import calls
 import server/backend { Staff, Tx, User }
 import server/private_rows { Private }
 import ../share/details { Details }
+import ../share/plan { Plan }
 import ./access
 import ./state { Project, State }
 
@@ -18,8 +20,16 @@ export query list(user: User, db: State) -> List<Listed> {
   listed
 }
 
-export mutation create(_: Staff, edit db: State, edit tx: Tx, details: Details) -> Text {
+pub data Setup { details: Details, plan: Plan }
+
+export query setup(user: User, db: State, project_id: Text) -> Setup {
+  Project { details, plan } = access.pass(db, user, project_id).project(db)
+  Setup { details, plan }
+}
+
+export mutation create(_: Staff, edit db: State, edit tx: Tx, wanted: Setup) -> Text {
+  if wanted.plan.problem() is some(problem) { fail calls.invalid(problem) }
   id = tx.new_id()
-  db.projects.insert(id, Private(id, Project { details }))
+  db.projects.insert(id, Private(id, Project { details: wanted.details, plan: wanted.plan }))
   id
 }

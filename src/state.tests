@@ -1,5 +1,6 @@
 // These tests break each rule in `State.rules` on purpose. The mutations never do, so nothing else
 // would notice if a rule were weakened or removed.
+import ./fieldwork { small_plan }
 
 // Dee is a director, and everyone else is a digger.
 fn is_allowed(user_id: Str, make_edit: fn(edit State)) -> Bool {
@@ -16,8 +17,10 @@ test "only a director can set someone else's name" {
   expect not is_allowed("bo", db => db.names.put("ann", "Ann"))
 }
 
-test "only a director sets up a project" {
-  project = Private("mill", Project { details: Details { name: "Mill Creek" } })
+test "only a director sets up a project and its crew" {
+  project = Private("mill", Project { details: Details { name: "Mill Creek" }, plan: small_plan() })
   expect is_allowed("dee", db => db.projects.put("mill", project))
   expect not is_allowed("ann", db => db.projects.put("mill", project))
+  expect is_allowed("dee", db => db.crews.put(("mill", "bo"), ()))
+  expect not is_allowed("bo", db => db.crews.put(("mill", "bo"), ()))
 }

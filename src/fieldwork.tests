@@ -1,0 +1,28 @@
+// What the scenes share: a project with a director and two diggers.
+import server/scenarios { TestClient }
+import ../share/details { Details }
+import ../share/plan { Plan }
+import ../share/points { Bounds }
+import ./crews
+import ./people { invited }
+import ./projects { Setup }
+
+// Nine holes each way, from N460 E460 to N540 E540.
+pub fn small_plan() -> Plan {
+  plan.rectangle(Bounds { south: 460, north: 540, west: 460, east: 540 }, 10)
+}
+
+pub fn start_project(director: TestClient, name: Str) -> Text {
+  director.send(Server.projects.create(Setup { details: Details { name }, plan: small_plan() }))
+}
+
+// Dee directs the project, and Ann and Bo dig.
+pub data Team { project: Text, dee: TestClient, ann: TestClient, bo: TestClient }
+
+pub fn mill_creek() -> Team {
+  (dee, _) = invited("Dee", :director)
+  project = start_project(dee, "Mill Creek")
+  ((ann, ann_id), (bo, bo_id)) = (invited("Ann"), invited("Bo"))
+  for id in [ann_id, bo_id] { dee.send(Server.crews.add(project, id)) }
+  Team { project, dee, ann, bo }
+}
