@@ -1,0 +1,99 @@
+// The record of one hole. Reports and decisions are only ever added, so a report is known by its
+// position in the list.
+import ../share/details { Note }
+import ../share/finding { Finding }
+
+pub data Report { finding: Finding, digger_id: Text, at: Moment }
+
+// A waiting report is accepted or rejected. The one that counts can be struck out.
+pub type Verdict = accepted | rejected | struck_out
+
+pub data Decision { report: Size, verdict: Verdict, reason: Note, director_id: Text, at: Moment }
+
+pub data Hole {
+  reports: List<Report> = [],
+  decisions: List<Decision> = [],
+  counted: Size? = none,  // The report that the map uses.
+  waiting: List<Size> = [],
+}
+
+pub fn Hole.result(self) -> read Report? { @reports.get(try @counted) }
+
+pub fn Hole.add_report(edit self, report: Report) {
+  spec position = old @reports.size
+  claim @reports == old @reports + [report] and @decisions == old @decisions
+  claim if old @counted is none {
+    @counted == position and @waiting == old @waiting
+  } else {
+    @counted == old @counted and @waiting == old @waiting + [position]
+  }
+
+  if @counted is none { @counted = @reports.size } else { @waiting.push(@reports.size) }
+  @reports.push(report)
+}
+
+pub table Refusal | message: Str {
+  not_waiting     | "That result is no longer waiting for a decision."
+  not_counted     | "That isn't the result that counts for this hole."
+  others_waiting  | "Accept or reject the waiting results for this hole first."
+}
+
+pub fn Hole.decide(edit self, decision: Decision) {
+  spec report = decision.report
+  claim succeeds
+    == if decision.verdict is :struck_out {
+      old @counted == report and (old @waiting).is_empty()
+    } else {
+      (old @waiting).has(report)
+    }
+
+  claim if fails {
+    identical(self, old self)
+  } else {
+    @reports == old @reports
+      and @decisions == old @decisions + [decision]
+      and @waiting == (old @waiting).filter(other => other != report)
+      and @counted == match decision.verdict {
+        :accepted => some(report)
+        :rejected => old @counted
+        :struck_out => none
+      }
+  }
+
+  if decision.verdict is :struck_out {
+    if @counted != decision.report { fail Refusal.not_counted }
+
+    // Otherwise the next report to arrive would count, ahead of those that are waiting.
+    if not @waiting.is_empty() { fail Refusal.others_waiting }
+    @counted = none
+  } else {
+    if not @waiting.has(decision.report) { fail Refusal.not_waiting }
+    @waiting.retain(other => other != decision.report)
+    if decision.verdict is :accepted { @counted = decision.report }
+  }
+
+  @decisions.push(decision)
+}
+
+pub table Standing | label: Str {
+  counts           | "Counts"
+  waiting          | "Waiting"
+  replaced         | "Replaced"
+  rejected         | "Rejected"
+  struck_out       | "Struck out"
+}
+
+// The latest decision about a report.
+pub fn Hole.decision_on(self, report: Size) -> read Decision? {
+  @decisions.last_where(decision => decision.report == report)
+}
+
+pub fn Hole.standing_of(self, report: Size) -> Standing {
+  if @counted == report { return :counts }
+  if @waiting.has(report) { return :waiting }
+  match @decision_on(report)?.verdict {
+    some(:rejected) => :rejected
+    some(:struck_out) => :struck_out
+    else => :replaced
+  }
+}
