@@ -16,5 +16,4 @@ pub data Finding {
   count: FindCount? = none,
   depth_cm: Depth? = none,
   note: Note = "",
-}
-  where outcome == :finds or count is none, "Only a hole with finds can have a count."
+} where outcome == :finds or count is none, "Only a hole with finds can have a count."

@@ -3,6 +3,8 @@
 import calls
 import server/backend { User }
 import server/private_rows { Reader }
+import ../share/points { Point }
+import ./hole { Hole }
 import ./roles { Role }
 import ./state { Project, State }
 
@@ -45,4 +47,9 @@ pub fn Pass.project(self, db: State) -> Project {
 // The user ids of the project's crew.
 pub fn Pass.crew(self, db: State) -> List<Text> {
   db.crews.all().under(@project_id()).keys().map(key => key.1)
+}
+
+// A hole that nobody has reported has an empty record.
+pub fn Pass.hole(self, db: State, point: Point) -> Hole {
+  state.opened(db.holes.get(state.hole_key(@project_id(), point)), @reader)
 }

@@ -1,11 +1,13 @@
 import server/access_test { Customer }
 import server/scenarios { anonymous }
 import server/two_worlds
+import ../share/finding { Finding }
 import ./account { joined, signed_in }
-import ./fieldwork { start_project }
+import ./fieldwork { at, start_project }
 import ./main { play }
 import ./people { id_of, invited }
 import ./crews
+import ./holes
 
 // This fails if a user can see or change what's another's, or use what's only for staff. It finds
 // each export by itself. If the app is meant to share something, list that here.
@@ -47,6 +49,8 @@ fn set_up_users(name: Str) -> Customer {
     (invited("clerk-{name}", :director), invited("left-{name}", :director))
   project = start_project(admin, "{name} field")
   admin.send(Server.crews.add(project, id_of(admin, name)))
+  finding = Finding { outcome: :finds, note: "{name} pottery" }
+  _ = user.send(Server.holes.report(project, at(500, 500), finding))
   Customer {
     people: [user],
     staff: [copy admin, copy clerk],  // They may see every user's data.

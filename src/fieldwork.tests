@@ -1,9 +1,13 @@
 // What the scenes share: a project with a director and two diggers.
+import calls { ExportCall }
 import server/scenarios { TestClient }
 import ../share/details { Details }
+import ../share/finding { Finding, Outcome }
 import ../share/plan { Plan }
-import ../share/points { Bounds }
+import ../share/points { Bounds, Metres, Point }
 import ./crews
+import ./hole { Standing }
+import ./holes { History }
 import ./people { invited }
 import ./projects { Setup }
 
@@ -25,4 +29,20 @@ pub fn mill_creek() -> Team {
   ((ann, ann_id), (bo, bo_id)) = (invited("Ann"), invited("Bo"))
   for id in [ann_id, bo_id] { dee.send(Server.crews.add(project, id)) }
   Team { project, dee, ann, bo }
+}
+
+pub fn at(north: Metres, east: Metres) -> Point { Point { north, east } }
+
+pub fn Team.report(self, north: Metres, east: Metres, outcome: Outcome) -> ExportCall<Standing> {
+  Server.holes.report(@project, at(north, east), Finding { outcome })
+}
+
+pub fn Team.history(self, north: Metres, east: Metres) -> History {
+  @dee.send(Server.holes.history(@project, at(north, east)))
+}
+
+// A line for each of a hole's reports, such as "Ann: Empty, Counts".
+pub fn Team.record(self, north: Metres, east: Metres) -> List<Text> {
+  @history(north, east).entries
+    .map(it => "{it.digger}: {it.finding.outcome.label}, {it.standing.label}")
 }

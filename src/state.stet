@@ -1,12 +1,15 @@
 // What the server saves, and the rules that it follows. Rows are held in memory, and each change is
 // synced to a log on disk before the reply is sent.
 import server/members
-import server/private_rows { Private }
+import server/private_rows { Private, Reader }
 import server/saved_state
 import server/store
 import ../share/details { Details }
 import ../share/plan { Plan }
+import ../share/points { Metres, Point }
+import ./hole { Hole }
 import ./roles { Role }
+import ./rules
 
 // A form shows the message that follows each `where`.
 pub type UserName = Text
@@ -14,12 +17,24 @@ pub type UserName = Text
 
 pub data Project { details: Details, plan: Plan }
 
+// The project's id, and then the northing and the easting in tenths of a metre.
+pub type HoleKey = (Text, Int, Int)
+
+pub fn hole_key(project_id: Str, point: Point) -> HoleKey {
+  (project_id, point.north.units, point.east.units)
+}
+
+pub fn point_of(key: HoleKey) -> Point {
+  Point { north: Metres.units(key.1), east: Metres.units(key.2) }
+}
+
 // A private row's owner is its project's id. Only access.stet and the rules can look inside one.
 pub type State {
   // By user id. Show these to others, and not email addresses.
   pub names: store.Table<Text, UserName> = store.Table(),
   pub projects: store.Table<Text, Private<Project>> = store.Table(),  // by id
   pub crews: store.Table<(Text, Text), ()> = store.Table(),           // by project id and user id
+  pub holes: store.Table<HoleKey, Private<Hole>> = store.Table(),
 }
 
 pub State is store.Tables
@@ -45,7 +60,7 @@ pub State is saved_state.Stored {
   // This runs after every change, whichever mutation, job or sign-up made it. If a rule is broken,
   // nothing is saved. `stet prove` shows that no mutation breaks one that has a `proved require`.
   fn rules(before: State, after: State, edit tx: saved_state.Tx) {
-    State { names, projects, crews } = after
+    State { names, projects, crews, holes } = after
     is_director = tx.role >= Role.director.rank()
 
     only_own_name = names.all_changes(before.names, (member_id, _, _) => member_id == tx.user_id)
@@ -55,5 +70,58 @@ pub State is saved_state.Stored {
       and crews.all_changes(before.crews, (_, _, _) => is_director)
     kept_set_up = tx.keeps_rule("only a director sets up a project and its crew", directors_set_up)
     proved require kept_set_up
+
+    crew_only = holes.all_changes(before.holes, (key, _, _) => {
+      is_director or before.crews.has((key.0, tx.user_id))
+    })
+
+    kept_crew_only = tx.keeps_rule("only the crew or a director reports a hole", crew_only)
+    proved require kept_crew_only
+
+    in_place = holes.all_changes(before.holes, (key, _, _) => {
+      after.project(key.0) is some(project) and project.plan.has_hole(point_of(key))
+    })
+
+    kept_in_place = tx.keeps_rule("a hole is on the grid and inside the limits", in_place)
+    proved require kept_in_place
+
+    is_whole = all_hole_changes(before, after, (was, now) => rules.keeps_the_record(was, now))
+    kept_whole = tx.keeps_rule("no report or decision is edited or lost", is_whole)
+    proved require kept_whole
+
+    is_signed =
+      all_hole_changes(before, after, (was, now) => rules.is_signed_by(tx.user_id, was, now))
+    kept_signed = tx.keeps_rule("nobody reports or decides in someone else's name", is_signed)
+    proved require kept_signed
+
+    waits = all_hole_changes(before, after, (was, now) => rules.makes_second_results_wait(was, now))
+    kept_waiting = tx.keeps_rule("a second result waits for a decision", waits)
+    proved require kept_waiting
+
+    directors_decide = all_hole_changes(before, after, (was, now) => {
+      is_director or now.decisions == was.decisions
+    })
+
+    kept_decisions = tx.keeps_rule("only a director decides", directors_decide)
+    proved require kept_decisions
   }
+}
+
+// This and `all_hole_changes` read any project's rows, so main.stet lets only the rules use them.
+fn State.project(self, id: Str) -> Project? {
+  stored = try @projects.get(id)
+  stored.read(private_rows.read_as(id))
+}
+
+// Tests each hole that has changed, given its record before and after.
+fn all_hole_changes(before: State, after: State, is_allowed: fn(Hole, Hole) -> Bool) -> Bool {
+  after.holes.all_changes(before.holes, (key, old_row, new_row) => {
+    reader = private_rows.read_as(key.0)
+    is_allowed(opened(old_row, reader), opened(new_row, reader))
+  })
+}
+
+pub fn opened(row: Private<Hole>?, reader: Reader) -> Hole {
+  stored = row else return Hole {}
+  stored.read(reader) else Hole {}
 }

@@ -1,15 +1,43 @@
 // These tests break each rule in `State.rules` on purpose. The mutations never do, so nothing else
 // would notice if a rule were weakened or removed.
-import ./fieldwork { small_plan }
+import ./fieldwork { at, small_plan }
+import ./hole { decision_by, hole_with, report_by }
+
+const contested = hole_key("mill", at(500, 500))
+
+fn mill(plan: Plan) -> Private<Project> {
+  Private("mill", Project { details: Details { name: "Mill Creek" }, plan })
+}
+
+// Ann is Mill Creek's crew. She has reported one hole as empty, and then as having finds.
+fn sample() -> State {
+  var db = State {}
+  db.projects.put("mill", mill(small_plan()))
+  db.crews.put(("mill", "ann"), ())
+  db.holes.put(contested, Private("mill", hole_with([:empty, :finds])))
+  db
+}
 
 // Dee is a director, and everyone else is a digger.
 fn is_allowed(user_id: Str, make_edit: fn(edit State)) -> Bool {
-  before = State {}
+  before = sample()
   role: Role = if user_id == "dee" { :director } else { :digger }
   var after = copy before, tx = saved_state.fake_tx(user_id, Moment.epoch(), role.rank())
   make_edit(edit after)
   saved_state.run_rules(before, after, edit tx)
   tx.broken_rule is none
+}
+
+fn may_edit_hole(user_id: Str, make_edit: fn(edit Hole)) -> Bool {
+  var changed = hole_with([:empty, :finds])
+  make_edit(edit changed)
+  is_allowed(user_id, db => db.holes.put(contested, Private("mill", changed)))
+}
+
+fn may_report(user_id: Str, point: Point) -> Bool {
+  var fresh = Hole {}
+  fresh.add_report(report_by(user_id, :empty))
+  is_allowed(user_id, db => db.holes.put(hole_key("mill", point), Private("mill", fresh)))
 }
 
 test "only a director can set someone else's name" {
@@ -18,9 +46,45 @@ test "only a director can set someone else's name" {
 }
 
 test "only a director sets up a project and its crew" {
-  project = Private("mill", Project { details: Details { name: "Mill Creek" }, plan: small_plan() })
-  expect is_allowed("dee", db => db.projects.put("mill", project))
-  expect not is_allowed("ann", db => db.projects.put("mill", project))
+  expect is_allowed("dee", db => db.projects.put("more", mill(small_plan())))
+  expect not is_allowed("ann", db => db.projects.put("more", mill(small_plan())))
   expect is_allowed("dee", db => db.crews.put(("mill", "bo"), ()))
   expect not is_allowed("bo", db => db.crews.put(("mill", "bo"), ()))
+}
+
+test "only the crew or a director reports a hole" {
+  expect may_report(each("ann", "dee"), at(510, 500))
+  expect not may_report("bo", at(510, 500))
+}
+
+test "a hole is on the grid and inside the limits" {
+  expect not may_report("dee", each(at(505, 500), at(550, 500)))
+}
+
+test "no report or decision is edited or lost" {
+  expect not is_allowed("dee", db => db.holes.remove(contested))
+  expect not may_edit_hole("dee", changed => { changed.reports[0].finding.outcome = :finds })
+  expect not may_edit_hole("dee", changed => changed.reports.truncate(1))
+
+  var decided = hole_with([:empty, :finds])
+  decided.decide(decision_by("dee", 1, :rejected))
+  expect not rules.keeps_the_record(decided, Hole { ..decided, decisions: [] })
+}
+
+test "nobody reports or decides in someone else's name" {
+  expect may_edit_hole("ann", changed => changed.add_report(report_by("ann", :empty)))
+  expect not may_edit_hole("dee", changed => changed.add_report(report_by("ann", :empty)))
+  expect not may_edit_hole("dee", changed => changed.decide(decision_by("eve", 1, :accepted)))
+}
+
+test "a second result waits for a decision" {
+  user_id = each("ann", "dee")
+  expect not may_edit_hole(user_id, changed => { changed.counted = each(some(1), none) })
+  expect not may_edit_hole(user_id, changed => changed.waiting.clear())
+  expect not may_edit_hole(user_id, changed => changed.reports.push(report_by(user_id, :empty)))
+}
+
+test "only a director decides" {
+  expect may_edit_hole("dee", changed => changed.decide(decision_by("dee", 1, :accepted)))
+  expect not may_edit_hole("ann", changed => changed.decide(decision_by("ann", 1, :accepted)))
 }

@@ -1,0 +1,87 @@
+// Reporting a hole, and reading what has been reported.
+import calls
+import server/backend { Tx, User }
+import server/private_rows { Private }
+import ../share/finding { Finding }
+import ../share/points { Point }
+import ./access
+import ./account
+import ./hole { Decision, Hole, Report, Standing, Verdict }
+import ./state { State }
+
+// Returns whether the report counts now, or has to wait for a director. The hole is given in
+// metres, so a screen that's behind on the grid can't put a result in the wrong place.
+export mutation report(
+  user: User,
+  edit db: State,
+  edit tx: Tx,
+  project_id: Text,
+  point: Point,
+  finding: Finding,
+) -> Standing {
+  pass = access.pass(db, user, project_id)
+  plan = pass.project(db).plan
+  if not plan.grid.has(point) {
+    fail calls.invalid("{point.label()} isn't on the project's grid.")
+  }
+
+  if not plan.is_within_limits(point) {
+    fail calls.invalid("{point.label()} is outside the project limits.")
+  }
+
+  var saved = pass.hole(db, point)
+  saved.add_report(Report { finding, digger_id: tx.user_id, at: tx.now })
+  standing = saved.standing_of(saved.reports.size - 1)
+  db.holes.put(state.hole_key(project_id, point), Private(project_id, saved))
+  standing
+}
+
+// A hole as a director saw it when they decided. The revision goes up with each change.
+pub data Version { point: Point, revision: Int }
+
+pub data Ruling { verdict: Verdict, director: Text, reason: Text, at: Moment }
+
+// A report, and what has become of it.
+pub data Entry {
+  key number: Size,
+  finding: Finding,
+  digger: Text,
+  at: Moment,
+  standing: Standing,
+  rulings: List<Ruling>,
+}
+
+// The entries are oldest first.
+pub data History { version: Version, entries: List<Entry> }
+
+export query history(user: User, db: State, project_id: Text, point: Point) -> History {
+  history_of(db, point, access.pass(db, user, project_id).hole(db, point))
+}
+
+pub fn version_of(point: Point, saved: Hole) -> Version {
+  Version { point, revision: saved.reports.size + saved.decisions.size }
+}
+
+pub fn history_of(db: State, point: Point, saved: Hole) -> History {
+  History {
+    version: version_of(point, saved),
+    entries: List.filled_by(saved.reports.size, number => entry_of(db, saved, number)),
+  }
+}
+
+fn entry_of(db: State, saved: Hole, number: Size) -> Entry {
+  Report { finding, digger_id, at } = saved.reports[number]
+  Entry {
+    number,
+    finding,
+    digger: account.name_of(db, digger_id),
+    at,
+    standing: saved.standing_of(number),
+    rulings: saved.decisions.filter(it => it.report == number).map(it => ruling_of(db, it)),
+  }
+}
+
+fn ruling_of(db: State, decision: Decision) -> Ruling {
+  Decision { verdict, reason, director_id, at, .. } = decision
+  Ruling { verdict, director: account.name_of(db, director_id), reason, at }
+}
