@@ -53,3 +53,13 @@ pub fn Pass.crew(self, db: State) -> List<Text> {
 pub fn Pass.hole(self, db: State, point: Point) -> Hole {
   state.opened(db.holes.get(state.hole_key(@project_id(), point)), @reader)
 }
+
+// Every hole that has been reported, from the south-west to the north-east.
+pub fn Pass.holes(self, db: State) -> Map<Point, Hole> {
+  var found = Map<Point, Hole>()
+  for row in db.holes.all().under(@project_id()) {
+    found[state.point_of(row.key())] = state.opened(row.value(), @reader)
+  }
+
+  found
+}

@@ -50,12 +50,16 @@ fn set_up_users(name: Str) -> Customer {
   project = start_project(admin, "{name} field")
   admin.send(Server.crews.add(project, id_of(admin, name)))
   finding = Finding { outcome: :finds, note: "{name} pottery" }
-  _ = user.send(Server.holes.report(project, at(500, 500), finding))
+  for _ in 0..2 {
+    _ = user.send(Server.holes.report(project, at(500, 500), finding))
+  }
+
   Customer {
     people: [user],
     staff: [copy admin, copy clerk],  // They may see every user's data.
     staff_only: [
       "/_calls/people/*", "/_calls/projects/create", "/_calls/crews/add", "/_calls/crews/remove",
+      "/_calls/review/decide",
     ],
     refused: [(signed_out, "/_calls/account/my_name"), (clerk, only_for_admins)],
     leavers: [(leaver, admin.new_call(Server.people.set_disabled(leaver_id, true)))],

@@ -1,15 +1,16 @@
 // What the scenes share: a project with a director and two diggers.
-import calls { ExportCall }
+import calls { ExportCall, Seen }
 import server/scenarios { TestClient }
 import ../share/details { Details }
 import ../share/finding { Finding, Outcome }
 import ../share/plan { Plan }
 import ../share/points { Bounds, Metres, Point }
 import ./crews
-import ./hole { Standing }
+import ./hole { Standing, Verdict }
 import ./holes { History }
 import ./people { invited }
 import ./projects { Setup }
+import ./review
 
 // Nine holes each way, from N460 E460 to N540 E540.
 pub fn small_plan() -> Plan {
@@ -45,4 +46,16 @@ pub fn Team.history(self, north: Metres, east: Metres) -> History {
 pub fn Team.record(self, north: Metres, east: Metres) -> List<Text> {
   @history(north, east).entries
     .map(it => "{it.digger}: {it.finding.outcome.label}, {it.standing.label}")
+}
+
+// A decision on the hole as it is now.
+pub fn Team.decision(
+  self,
+  north: Metres,
+  east: Metres,
+  report: Size,
+  verdict: Verdict,
+  reason: Str = "Wrong flag",
+) -> ExportCall<()> {
+  Server.review.decide(@project, Seen.of(@history(north, east).version), report, verdict, reason)
 }

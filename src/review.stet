@@ -1,0 +1,49 @@
+// The results that are waiting, and a director's decisions about them.
+import calls { Seen }
+import server/backend { Tx, User }
+import server/private_rows { Private }
+import ../share/details { Note }
+import ./access
+import ./hole { Decision, Refusal, Verdict }
+import ./holes { History, Version }
+import ./state { State }
+
+// The holes that have a result waiting, with the longest wait first. The crew may read this too.
+export query queue(user: User, db: State, project_id: Text) -> List<History> {
+  var waiting = List<(Moment, History)>()
+  for point, saved in access.pass(db, user, project_id).holes(db) {
+    oldest = saved.waiting.first() else continue
+    waiting.push((saved.reports[oldest].at, holes.history_of(db, point, saved)))
+  }
+
+  waiting.sorted_by(it => it.0).map(it => it.1)
+}
+
+// This is refused if anyone has reported the hole, or decided on it, since the director saw it.
+export mutation decide(
+  user: User,
+  edit db: State,
+  edit tx: Tx,
+  project_id: Text,
+  seen: Seen<Version>,
+  report: Size,
+  verdict: Verdict,
+  reason: Note = "",
+) {
+  point = seen.value.point
+  pass = access.director_pass(db, user, project_id)
+  if not pass.project(db).plan.has_hole(point) { fail calls.not_found("There's no such hole.") }
+  var saved = pass.hole(db, point)
+  seen.check_unchanged(
+    holes.version_of(point, saved),
+    message: "{point.label()} has changed since you saw it. Look again before you decide.",
+  )
+
+  if verdict is :struck_out and reason.is_blank() {
+    fail calls.invalid("Say why, for the record.", field: "reason")
+  }
+
+  decision = Decision { report, verdict, reason, director_id: tx.user_id, at: tx.now }
+  saved.decide(decision) catch Refusal(refusal) { fail calls.invalid(refusal.message) }
+  db.holes.put(state.hole_key(project_id, point), Private(project_id, saved))
+}

@@ -1,0 +1,88 @@
+import tasks
+import server/scenarios { wait }
+import ./fieldwork { Team, mill_creek }
+import ./main { play }
+import ./people { invited }
+
+with scenarios
+
+// Ann says that N500 E500 is empty, and Bo that it has finds.
+fn disagreeing_team() -> Team {
+  team = mill_creek()
+  _ = team.ann.send(team.report(500, 500, :empty))
+  _ = team.bo.send(team.report(500, 500, :finds))
+  team
+}
+
+fn queued(team: Team) -> List<Text> {
+  team.ann.send(Server.review.queue(team.project)).map(it => it.version.point.label())
+}
+
+test "a director accepts a second result, and the first stays in the record" {
+  play(() => {
+    team = disagreeing_team()
+    team.dee.send(team.decision(500, 500, 1, :accepted))
+    expect team.record(500, 500) == ["Ann: Empty, Replaced", "Bo: Finds, Counts"]
+    expect team.history(500, 500).entries[1].rulings.map(it => it.director) == ["Dee"]
+    expect queued(team).is_empty()
+  })
+}
+
+test "a second result waits however long it takes, and the longest wait is first" {
+  play(() => {
+    team = disagreeing_team()
+    wait(1h)
+    for _ in 0..2 { _ = team.ann.send(team.report(460, 460, :empty)) }
+    _ = team.ann.send(team.report(470, 460, :empty))
+    wait(100h)
+    expect queued(team) == ["N500 E500", "N460 E460"]
+    expect team.record(500, 500) == ["Ann: Empty, Counts", "Bo: Finds, Waiting"]
+  })
+}
+
+test "a digger can't decide, even on their own report" {
+  play(() => {
+    team = disagreeing_team()
+    for verdict in Verdict.all {
+      expect team.bo.send(team.decision(500, 500, 1, verdict)) fails e and e.kind is :forbidden
+    }
+  })
+}
+
+test "a decision is refused if another result has come in since the director looked" {
+  play(() => {
+    team = disagreeing_team()
+    accepting = team.decision(500, 500, 1, :accepted)
+    _ = team.ann.send(team.report(500, 500, :undiggable))
+    expect team.dee.send(accepting) fails e and e.message.contains("has changed since you saw it")
+  })
+}
+
+test "of two directors who decide at once, only one does" {
+  play(() => {
+    simulate(only: [], () => {
+      team = disagreeing_team()
+      directors = [copy team.dee, invited("Eve", :director).0]
+      decisions = [team.decision(500, 500, 1, :accepted), team.decision(500, 500, 1, :rejected)]
+      is_saved = tasks.map_index(2, i => directors[i].post_call(decisions[i]).status() < 300)
+      expect is_saved[0] != is_saved[1]
+      expect team.history(500, 500).entries[1].standing
+        == if is_saved[0] { :counts } else { :rejected }
+    })
+  })
+}
+
+test "striking out takes a reason, and never lets a waiting result in" {
+  play(() => {
+    team = disagreeing_team()
+    expect team.dee.send(team.decision(500, 500, 0, :struck_out)) fails e
+      and e.message == "Accept or reject the waiting results for this hole first."
+
+    team.dee.send(team.decision(500, 500, 1, :rejected))
+    expect team.dee.send(team.decision(500, 500, 0, :struck_out, reason: " ")) fails e
+      and e.message == "Say why, for the record."
+
+    team.dee.send(team.decision(500, 500, 0, :struck_out))
+    expect team.record(500, 500) == ["Ann: Empty, Struck out", "Bo: Finds, Rejected"]
+  })
+}
