@@ -19,6 +19,13 @@ const max_grid_points = 10_000
 const world = Bounds { south: -10_000_000, north: 10_000_000, west: -10_000_000, east: 10_000_000 }
 
 pub fn Grid.next(self, point: Point, direction: Direction) -> Point {
+  claim match direction {
+    :north => result.north == point.north + @spacing and result.east == point.east
+    :east => result.north == point.north and result.east == point.east + @spacing
+    :south => result.north == point.north - @spacing and result.east == point.east
+    :west => result.north == point.north and result.east == point.east - @spacing
+  }
+
   point.moved(direction, @spacing)
 }
 

@@ -1,0 +1,160 @@
+// The firm's method: every hole with finds needs another such hole, or two consecutive empty ones,
+// in each of the four compass directions.
+import ./finding { Outcome }
+import ./plan { Plan }
+import ./points { Direction, Point }
+
+// `results` has the outcome that counts for each hole, in the order that they were reported.
+pub data Survey { plan: Plan, results: Map<Point, Outcome> }
+
+// What's known of one point of the grid.
+pub type Ground = finds | empty | undiggable | undug | outside
+
+pub fn Survey.ground(self, point: Point) -> Ground {
+  if not @plan.is_within_limits(point) { return :outside }
+  match @results.get(point) {
+    some(:finds) => :finds
+    some(:empty) => :empty
+    some(:undiggable) => :undiggable
+    none => :undug
+  }
+}
+
+// How far a side of a hole, or a whole site, is from being closed.
+pub table Status | label: Str {
+  closed         | "Closed"
+  to_dig         | "Open: more to dig"
+  blocked        | "Open: can't be closed"
+}
+
+// What lies in one direction from a hole with finds.
+pub table Side     | status: Status | label: Str {
+  continues        | :closed        | "More finds"
+  two_empty        | :closed        | "Two empty holes"
+  dig_first        | :to_dig        | "Dig the next hole"
+  dig_second       | :to_dig        | "Needs a second empty hole"
+  meets_undiggable | :blocked       | "Meets an undiggable hole"
+  meets_limit      | :blocked       | "Meets the project limit"
+}
+
+table side_for(first: Ground, second: Ground) -> Side {
+  :finds      | _           => :continues
+  :undug      | _           => :dig_first
+  :undiggable | _           => :meets_undiggable
+  :outside    | _           => :meets_limit
+  :empty      | :finds      => :continues
+  :empty      | :empty      => :two_empty
+  :empty      | :undug      => :dig_second
+  :empty      | :undiggable => :meets_undiggable
+  :empty      | :outside    => :meets_limit
+}
+
+// The point that's one spacing away.
+pub fn Survey.first(self, from: Point, direction: Direction) -> Point {
+  @plan.grid.next(from, direction)
+}
+
+// The point that's two spacings away.
+pub fn Survey.second(self, from: Point, direction: Direction) -> Point {
+  @first(@first(from, direction), direction)
+}
+
+spec fn Survey.was_reported(self, point: Point, outcome: Outcome) -> Bool {
+  @plan.is_within_limits(point) and @results.get(point) == outcome
+}
+
+spec fn Survey.can_be_dug(self, point: Point) -> Bool {
+  @plan.is_within_limits(point) and not @results.has(point)
+}
+
+// The method, as the brief words it.
+pub spec fn Survey.is_settled(self, from: Point, direction: Direction) -> Bool {
+  (first, second) = (@first(from, direction), @second(from, direction))
+  @was_reported(first, :finds)
+    or (@was_reported(first, :empty) and @was_reported(second, :finds))
+    or (@was_reported(first, :empty) and @was_reported(second, :empty))
+}
+
+// Whether the method, looking this way from a hole with finds, has stopped at `point` for want of
+// a result.
+spec fn Survey.waits_for(self, from: Point, direction: Direction, point: Point) -> Bool {
+  first = @first(from, direction)
+  @can_be_dug(point)
+    and (point == first or (@was_reported(first, :empty) and point == @second(from, direction)))
+}
+
+pub fn Survey.side(self, from: Point, direction: Direction) -> Side {
+  claim (result.status == :closed) == @is_settled(from, direction)
+
+  // The harm would be to close an edge on ground that nobody has seen.
+  claim every point in [@first(from, direction), @second(from, direction)] {
+    if result.status == :closed and @results.get(@first(from, direction)) != :finds {
+      @plan.is_within_limits(point) and @results.has(point) and @results.get(point) != :undiggable
+    }
+  }
+
+  side_for(@ground(@first(from, direction)), @ground(@second(from, direction)))
+}
+
+// The hole that has to be dug next to settle this side, if digging can.
+pub fn Survey.hole_for(self, from: Point, direction: Direction) -> Point? {
+  claim every point: Point { (result == point) == @waits_for(from, direction, point) }
+
+  match @side(from, direction) {
+    :dig_first => @first(from, direction)
+    :dig_second => @second(from, direction)
+    else => none
+  }
+}
+
+// The status of the site that has these holes with finds.
+pub fn Survey.status(self, finds: [Point]) -> Status {
+  claim (result == :closed) == every from in finds {
+    every direction: Direction { @is_settled(from, direction) }
+  }
+
+  if finds.any(from => @has_side(from, :to_dig)) { return :to_dig }
+  if finds.any(from => @has_side(from, :blocked)) { :blocked } else { :closed }
+}
+
+fn Survey.has_side(self, from: Point, status: Status) -> Bool {
+  Direction.all.any(direction => @side(from, direction).status == status)
+}
+
+pub fn Survey.finds(self) -> List<Point> {
+  claim every point: Point { result.has(point) == (@results.get(point) == :finds) }
+
+  @results.keys().filter(point => @results.get(point) == :finds)
+}
+
+spec fn Survey.needs(self, from: Point, point: Point) -> Bool {
+  @waits_for(from, :north, point)
+    or @waits_for(from, :east, point)
+    or @waits_for(from, :south, point)
+    or @waits_for(from, :west, point)
+}
+
+fn Survey.holes_around(self, from: Point) -> List<Point> {
+  claim every point: Point { result.has(point) == @needs(from, point) }
+
+  Direction.all.filter_map(direction => @hole_for(from, direction))
+}
+
+// The holes that the method asks for now.
+pub fn Survey.holes_to_dig(self) -> Set<Point> {
+  claim every point: Point {
+    result.has(point) == any from in @finds() { @needs(from, point) }
+  }
+
+  // The harm would be to send someone to dig a hole twice, or on land that isn't the project's.
+  claim every point in result { not @results.has(point) and @plan.is_within_limits(point) }
+
+  Set.of(@finds().flat_map(from => @holes_around(from)))
+}
+
+// The holes that it will ask for afterward, if all of those turn out empty.
+pub fn Survey.holes_to_follow(self) -> Set<Point> {
+  var hoped = copy self
+  for point in @holes_to_dig() { hoped.results[point] = :empty }
+  hoped.holes_to_dig()
+}

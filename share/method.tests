@@ -1,0 +1,56 @@
+import ./sketch
+
+// What lies east of a hole with finds, given the rest of its row up to the limit.
+fn east_of_finds(rest: Str) -> Side {
+  row = ". F {rest}"
+  sketch.survey("{row}\n{row}").side(sketch.point_at(0, 1), :east)
+}
+
+test "a side is settled by more finds, or by two empty holes in a row" {
+  expect east_of_finds(each("F", "F x", "o F")) == :continues
+  expect east_of_finds(each("o o", "o o F", "o o x")) == :two_empty
+}
+
+test "an undug hole has to be dug, whatever is beyond it" {
+  expect east_of_finds(each(".", ". o", ". o o", ". F", ". x")) == :dig_first
+  expect east_of_finds(each("o .", "o . o", "o . F")) == :dig_second
+}
+
+test "an undiggable hole or the limit keeps a side open, whatever is beyond it" {
+  expect east_of_finds(each("x", "x o o", "x F", "o x", "o x o o")) == :meets_undiggable
+  expect east_of_finds(each("", "o")) == :meets_limit
+}
+
+fn labels(points: Set<Point>) -> List<Text> {
+  var found = List<Text>()
+  for point in points { found.push(point.label()) }
+  found.sorted()
+}
+
+test "each side asks for one hole now, and for a second if that's empty" {
+  survey = sketch.survey("""
+    . . . . .
+    . . o . .
+    . x F . .
+    . . . . .
+    """)
+  expect labels(survey.holes_to_dig()) == ["N500 E520", "N510 E530", "N530 E520"]
+  expect labels(survey.holes_to_follow()) == ["N510 E540"]
+}
+
+test "a hole that two sides need is asked for once" {
+  expect labels(sketch.survey("F . F\no o o").holes_to_dig()) == ["N510 E510"]
+}
+
+test "with no finds, nothing is asked for" {
+  expect sketch.survey("o . x\n. o .").holes_to_dig().is_empty()
+}
+
+test "a site is closed, or blocked, only once there's nothing left to dig" {
+  (last, status) = each((".", Status.to_dig), ("x", Status.blocked), ("o", Status.closed))
+  survey = sketch.survey(". . o . .\n. . o . .\no o F o {last}\n. . o . .\n. . o . .")
+  expect survey.status(survey.finds()) == status
+
+  cornered = sketch.survey("F .\no .")
+  expect cornered.status(cornered.finds()) == :to_dig
+}
