@@ -13,6 +13,9 @@ pub table Direction | north_steps: Int | east_steps: Int {
   west              | 0                | -1
 }
 
+pub fn Direction.clockwise(self) -> Direction { Direction.all[(Int(self) + 1) % 4] }
+pub fn Direction.opposite(self) -> Direction { @clockwise().clockwise() }
+
 pub fn Point.moved(self, direction: Direction, distance: Metres) -> Point {
   Point {
     north: @north + distance * direction.north_steps,
