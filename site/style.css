@@ -3,7 +3,18 @@
 /* The build works out the page's colors from this one, which is fired clay. */
 @palette { color: #9a4a1f; gray: warm }
 
-:root { --font-heading: "Iowan Old Style", Charter, Georgia, serif }
+:root {
+  --font-heading: "Iowan Old Style", Charter, Georgia, serif;
+
+  /* The map's colors. */
+  --ground: light-dark(#f6efe2, #29231c);
+  --ink: light-dark(#4a4036, #d6cbbb);
+  --finds: light-dark(#a8481c, #ee9560);
+  --to-dig: light-dark(#1769c9, #6cb0ff);
+  --closed: light-dark(#23683c, #6fcf8f);
+  --blocked: light-dark(#c4174f, #ff7da3);
+  --waiting: #f6c026;
+}
 
 .account-link { display: flex; gap: 0.5rem; align-items: center; color: inherit; text-decoration: none }
 

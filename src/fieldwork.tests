@@ -59,3 +59,8 @@ pub fn Team.decision(
 ) -> ExportCall<()> {
   Server.review.decide(@project, Seen.of(@history(north, east).version), report, verdict, reason)
 }
+
+// Has Ann report each of these holes.
+pub fn Team.dig(self, results: [(Metres, Metres, Outcome)]) {
+  for (north, east, outcome) in results { _ = @ann.send(@report(north, east, outcome)) }
+}

@@ -4,6 +4,7 @@ import server/http
 import ./account
 import ./account_mail
 import ./projects
+import ./boards
 import ./crews
 import ./holes
 import ./people
@@ -22,6 +23,7 @@ pub fn config() -> http.Config {
 pub fn add(edit router: backend.Router) {
   account.add_routes(edit router)
   projects.add_routes(edit router)
+  boards.add_routes(edit router)
   crews.add_routes(edit router)
   holes.add_routes(edit router)
   people.add_routes(edit router)

@@ -1,0 +1,32 @@
+.drawing { display: block; user-select: none }
+
+.limits {
+  fill: var(--ground);
+  stroke: var(--ink);
+  stroke-opacity: 0.55;
+  stroke-dasharray: 12 4 2 4;
+  stroke-linejoin: round;
+  vector-effect: non-scaling-stroke;
+}
+
+.area { fill: var(--finds); fill-opacity: 0.16; fill-rule: evenodd }
+
+.site-name {
+  font: italic 600 2.8px var(--font-heading);
+  fill: var(--foreground);
+  text-anchor: end;
+  pointer-events: none;
+}
+
+.target { fill: transparent }
+@media (hover: hover) {
+  .hole:hover .target { fill: var(--ink); fill-opacity: 0.08; cursor: pointer }
+}
+
+.count { font-size: 2.7px; font-weight: 700; fill: var(--card); text-anchor: middle; dominant-baseline: central }
+.count.long { font-size: 1.8px }
+
+.margins text { fill: var(--muted-foreground); text-anchor: middle }
+.margins path { fill: none; stroke: var(--muted-foreground) }
+.margins .scale { text-anchor: start }
+.margins .north { text-anchor: end }

@@ -1,0 +1,94 @@
+// The plan of a project: its limits, its sites and its holes.
+import /share/board { Board }
+import /share/method { Status, Survey }
+import /share/plan { Plan }
+import /share/points { Metres, Point, short }
+import /share/sites { Site, sites_in }
+import ./paper { Paper, cell }
+import ./spots { Spot, spots_on }
+import ./symbols { OutlineStroke, Symbol, WaitingMark }
+
+// `children` is drawn on top, in the positions that the plan's Paper gives.
+pub view Drawing(board: Board, on.choose: Point, children: view()) {
+  live sheet = Paper(board.plan)
+  live survey = board.survey()
+  live found = sites_in(@survey)
+  live all_spots = spots_on(board)
+
+  <svg class="drawing" viewBox={@sheet.view_box()} role="group" aria-label="Map of the holes">
+    <polygon class="limits" points={@sheet.polygon(board.plan.limits)}/>
+    <Margins plan={board.plan} sheet={@sheet}/>
+    for site in @found {
+      <SiteOutline site={site} survey={@survey} sheet={@sheet}/>
+    }
+    for spot in @all_spots {
+      <Hole spot={spot} sheet={@sheet} on.click={on.choose(spot.point)}/>
+    }
+    for site in @found { <SiteName site={site} sheet={@sheet}/> }
+    children()
+  </svg>
+}
+
+pub view SiteOutline(site: Site, survey: Survey, sheet: Paper) {
+  live stretches = sheet.outline(survey, site).flat_map(it => it)
+
+  <g class="outline" role="img" aria-label="Outline of site {site.number}">
+    <path class="area" d={paper.path(@stretches)}/>
+    for status in Status.all if @stretches.any(it => it.status == status) {
+      <OutlineStroke status={status} d={paper.path(@stretches.filter(it => it.status == status))}/>
+    }
+  </g>
+}
+
+// The name goes in the gap between the holes that's north-west of the site's top row.
+view SiteName(site: Site, sheet: Paper) {
+  top = site.finds.min_by(point => (-point.north, point.east)) else return
+
+  <text class="site-name" x={sheet.x(top.east) - 0.25 * cell} y={sheet.y(top.north) - 0.55 * cell}>
+    "Site {site.number}"
+  </text>
+}
+
+view Hole(spot: Spot, sheet: Paper, ...g) {
+  <g
+    class="hole"
+    role="button"
+    aria-label={spot.description()}
+    transform="translate({sheet.at(spot.point).text()})"
+    ...
+  >
+    <rect class="target" x="-5" y="-5" width="10" height="10" rx="2"/>
+    <Symbol look={spot.look}/>
+    if spot.count is some(count) {
+      <text class="count" class.long={count > 99}>"{count}"</text>
+    }
+    if spot.has_waiting { <WaitingMark transform="translate(2.4 -2.4)"/> }
+  </g>
+}
+
+// The coordinates along the top and the left, and a scale bar and a north arrow below.
+view Margins(plan: Plan, sheet: Paper) {
+  live letter = sheet.letter()
+  live gap = cell / 2.0 + 0.3 * @letter
+
+  // On a large grid only every few lines are named, so that the names don't collide.
+  live longest = max(short(sheet.bounds.north).size, short(sheet.bounds.east).size) + 3
+  live step = (0.62 * F64(@longest) * @letter / cell).ceil().to_int_clamped(1, 10_000)
+  live bar: Metres = sheet.spacing * @step
+
+  <g class="margins" font-size={@letter} stroke-width={@letter / 9.0} aria-hidden="true">
+    for i, east in plan.grid.columns(sheet.bounds) if i % @step == 0 key i {
+      <text class="easting" x={sheet.x(east)} y={-@gap}>"E{short(east)}"</text>
+    }
+    for i, north in plan.grid.rows(sheet.bounds) if i % @step == 0 key i {
+      <text class="northing" transform="translate({-@gap} {sheet.y(north)}) rotate(-90)">
+        "N{short(north)}"
+      </text>
+    }
+    <g transform="translate(0 {sheet.height() + @gap + @letter})">
+      <path d="M0 {-@letter / 2.0} V0 H{sheet.length(@bar)} V{-@letter / 2.0}"/>
+      <text class="scale" x={sheet.length(@bar) + @letter / 2.0}>"{short(@bar)} m"</text>
+      <text class="north" x={sheet.width()} y={@letter * 1.2}>"↑ North"</text>
+    </g>
+  </g>
+}

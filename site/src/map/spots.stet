@@ -1,0 +1,44 @@
+// What the map shows at each point of the grid.
+import /share/board { Board, Marker }
+import /share/finding { Outcome }
+import /share/points { Point }
+
+pub table Look | label: Str {
+  finds        | "Finds"
+  empty        | "Empty"
+  undiggable   | "Can't dig"
+  next         | "Dig next"
+  later        | "Likely after that"
+  undug        | "Not dug"
+}
+
+pub table look_of(outcome: Outcome) -> Look {
+  :finds      => :finds
+  :empty      => :empty
+  :undiggable => :undiggable
+}
+
+pub data Spot { key point: Point, look: Look, count: Int? = none, has_waiting: Bool = false }
+
+pub fn Spot.description(self) -> Text {
+  "{@point.label()}: {@look.label}{if @has_waiting { ", second result waiting" } else { "" }}"
+}
+
+// Every point of the grid that's inside the limits.
+pub fn spots_on(board: Board) -> List<Spot> {
+  survey = board.survey()
+  (next, later) = (survey.holes_to_dig(), survey.holes_to_follow())
+  markers = Map.of(board.markers, marker => (marker.point, marker))
+  board.plan.holes().map(point => {
+    if markers.get(point) is some(marker) { return reported(marker) }
+    Spot {
+      point,
+      look: if next.has(point) { :next } else if later.has(point) { :later } else { :undug },
+    }
+  })
+}
+
+fn reported(marker: Marker) -> Spot {
+  Marker { point, outcome, count, has_waiting } = marker
+  Spot { point, look: look_of(outcome), count, has_waiting }
+}
