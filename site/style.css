@@ -16,6 +16,7 @@
   --waiting: #f6c026;
 }
 
+.shell > header { padding-inline: min(1.5rem, 4vw) }
 .account-link { display: flex; gap: 0.5rem; align-items: center; color: inherit; text-decoration: none }
 
 .welcome {
@@ -39,3 +40,5 @@
 .sign-in-again > .row { order: -1 }
 .sign-in-again::backdrop { background: var(--background) }
 fieldset[name=code] { display: contents }
+
+.badge.to-dig { background: color-mix(in srgb, var(--to-dig) 14%, transparent); color: var(--to-dig) }

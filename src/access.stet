@@ -13,6 +13,10 @@ pub check Pass { reader: Reader }
 
 pub fn is_director(user: User) -> Bool { user.role >= Role.director.rank() }
 
+pub fn check_is_director(user: User) {
+  if not is_director(user) { fail calls.forbidden("Only a director can do that.") }
+}
+
 pub fn find_pass(db: State, user: User, project_id: Str) -> Pass? {
   claim (result is not none)
     == (db.projects.has(project_id)
@@ -33,7 +37,7 @@ pub fn pass(db: State, user: User, project_id: Str) -> Pass {
 pub fn director_pass(db: State, user: User, project_id: Str) -> Pass {
   claim if succeeds { user.role >= Role.director.rank() }
 
-  if not is_director(user) { fail calls.forbidden("Only a director can do that.") }
+  check_is_director(user)
   pass(db, user, project_id)
 }
 

@@ -1,20 +1,22 @@
 // The firm's projects.
 import calls
-import server/backend { Staff, Tx, User }
+import server/backend { Tx, User }
 import server/private_rows { Private }
+import ../share/board { Board }
 import ../share/details { Details }
 import ../share/plan { Plan }
 import ./access
+import ./boards
 import ./state { Project, State }
 
-pub data Listed { key id: Text, details: Details }
+pub data Listed { key id: Text, details: Details, board: Board }
 
 // The projects that the user may work on, newest first.
 export query list(user: User, db: State) -> List<Listed> {
   var listed = List<Listed>()
   for id in db.projects.all().reversed().keys() {
     pass = access.find_pass(db, user, id) else continue
-    listed.push(Listed { id, details: pass.project(db).details })
+    listed.push(Listed { id, details: pass.project(db).details, board: boards.board_of(db, pass) })
   }
 
   listed
@@ -27,7 +29,8 @@ export query setup(user: User, db: State, project_id: Text) -> Setup {
   Setup { details, plan }
 }
 
-export mutation create(_: Staff, edit db: State, edit tx: Tx, wanted: Setup) -> Text {
+export mutation create(user: User, edit db: State, edit tx: Tx, wanted: Setup) -> Text {
+  access.check_is_director(user)
   if wanted.plan.problem() is some(problem) { fail calls.invalid(problem) }
   id = tx.new_id()
   db.projects.insert(id, Private(id, Project { details: wanted.details, plan: wanted.plan }))

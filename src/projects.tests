@@ -1,7 +1,8 @@
 import test_tabs { css }
 import server/scenarios { anonymous }
 import ./account { joined, signed_in }
-import ./fieldwork { small_plan, start_project }
+import ./fieldwork { mill_creek, small_plan, start_project }
+import ./practice
 import ./main { play }
 
 with scenarios
@@ -29,5 +30,31 @@ test "the server refuses a plan that a crew couldn't work to" {
     plan = Plan { ..small_plan(), limits: [] }
     creating = Server.projects.create(Setup { details: Details { name: "Mill Creek" }, plan })
     expect signed_in("admin").send(creating) fails e and e.message.contains("3 to 40 corners")
+  })
+}
+
+test "a project's card sums it up" with test_tabs {
+  play(() => {
+    team = mill_creek()
+    team.dig([(500, 500, :finds), (510, 500, :empty), (510, 500, :finds)])
+    tab = team.ann.open_tab("/")
+    expect tab.texts(css(".card p")) == ["2 holes reported · 1 site, 1 open"]
+    expect tab.texts(css(".card .badge")) == ["4 to dig", "1 to review"]
+    tab.click("Mill Creek")
+    expect tab.address() == "/projects/{team.project}"
+  })
+}
+
+test "a director can make a practice project, and a newcomer is told to wait" with test_tabs {
+  play(() => {
+    tab = signed_in("admin").open_tab("/")
+    tab.click("Add a practice project")
+    expect tab.texts(css(".site-name")) == ["Site 1", "Site 2", "Site 3"]
+
+    newcomer = joined("ann")
+    theirs = newcomer.open_tab("/", browser: "phone")
+    expect theirs.has_text(css(".empty"), "Ask a director to add you")
+    expect not theirs.is_visible("Add a practice project")
+    expect newcomer.send(Server.practice.create()) fails e and e.kind is :forbidden
   })
 }

@@ -3,6 +3,7 @@ import server/backend
 import server/http
 import ./account
 import ./account_mail
+import ./practice
 import ./projects
 import ./boards
 import ./crews
@@ -27,6 +28,7 @@ pub fn add(edit router: backend.Router) {
   crews.add_routes(edit router)
   holes.add_routes(edit router)
   people.add_routes(edit router)
+  practice.add_routes(edit router)
   reset.add_routes(edit router)
   review.add_routes(edit router)
   backend.add_sign_out(edit router, database)

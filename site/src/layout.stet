@@ -2,7 +2,7 @@
 import avatar { Avatar }
 import icons { Icon }
 import router
-import ../../src/account
+import /src/account
 import ./sign_in { SignInAgain }
 
 // Goes around every screen, including the sign-in form.

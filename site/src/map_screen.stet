@@ -1,6 +1,6 @@
 // The pooled grid.
 import extra/zoomable { Zoomable }
-import ../../src/boards
+import /src/boards
 import ./map/drawing { Drawing }
 import ./map/paper { Paper, cell }
 import ./map/symbols { Legend }

@@ -1,6 +1,6 @@
 // What a project's screens share.
 import router
-import ../../src/projects
+import /src/projects
 import ./layout { Shell }
 
 pub view ProjectLayout(project_id: Text, children: view()) at "/projects/{project_id}" in Shell {

@@ -1,13 +1,68 @@
 // The first screen, which lists the projects that this person may work on.
-import ../../src/projects
+import router
+import /share/sites { Site, sites_in }
+import /src/account
+import /src/practice
+import /src/projects { Listed }
 import ./layout { Shell }
+import ./map/drawing { Thumbnail }
 
 view ProjectsScreen() at "/" in Shell {
   live listed = await Server.projects.list()
+  live is_director = await Server.account.is_director()
 
   <title>"Projects"</title>
   <main class="flow">
-    <h1>"Projects"</h1>
-    for project in @listed { <h2>{project.details.name}</h2> }
+    <header>
+      <h1>"Projects"</h1>
+      if @is_director {
+        <button
+          class="ghost"
+          on.click={
+            id = await Server.practice.create()
+            router.push("/projects/{id}")
+          }
+        >
+          "Add a practice project"
+        </button>
+      }
+    </header>
+    if @listed.is_empty() {
+      <p class="empty">
+        if @is_director {
+          "There are no projects yet. Start one, or add a practice project to see how it works."
+        } else {
+          "You aren't on a crew yet. Ask a director to add you, and the project will appear here."
+        }
+      </p>
+    }
+    <ul class="cards">
+      for project in @listed { <ProjectCard project={project}/> }
+    </ul>
   </main>
+}
+
+view ProjectCard(project: Listed) {
+  live survey = project.board.survey()
+  live found = sites_in(@survey)
+  live to_dig = @survey.holes_to_dig().size
+  live to_review = project.board.markers.count(marker => marker.has_waiting)
+
+  <li class="card">
+    <Thumbnail survey={@survey} found={@found}/>
+    <h2><a href="/projects/{project.id}">{project.details.name}</a></h2>
+    <p class="muted">
+      "{project.board.markers.size.with_noun("hole", "holes")} reported · {sites_summary(@found)}"
+    </p>
+    <div class="row">
+      if @to_dig > 0 { <span class="badge to-dig">"{@to_dig} to dig"</span> }
+      if @to_review > 0 { <span class="badge warning">"{@to_review} to review"</span> }
+    </div>
+  </li>
+}
+
+fn sites_summary(found: [Site]) -> Text {
+  if found.is_empty() { return "no finds" }
+  open = found.count(site => site.status != :closed)
+  "{found.size.with_noun("site", "sites")}, {if open == 0 { "closed" } else { "{open} open" }}"
 }

@@ -1,4 +1,5 @@
 .drawing { display: block; user-select: none }
+.thumbnail { display: block; width: 100%; height: 11rem }
 
 .limits {
   fill: var(--ground);
@@ -18,6 +19,7 @@
   pointer-events: none;
 }
 
+.hole:focus { outline: none }
 .target { fill: transparent }
 @media (hover: hover) {
   .hole:hover .target { fill: var(--ink); fill-opacity: 0.08; cursor: pointer }
@@ -28,5 +30,4 @@
 
 .margins text { fill: var(--muted-foreground); text-anchor: middle }
 .margins path { fill: none; stroke: var(--muted-foreground) }
-.margins .scale { text-anchor: start }
-.margins .north { text-anchor: end }
+.margins :is(.scale, .north) { text-anchor: start }

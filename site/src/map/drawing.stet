@@ -22,14 +22,14 @@ pub view Drawing(board: Board, on.choose: Point, children: view()) {
       <SiteOutline site={site} survey={@survey} sheet={@sheet}/>
     }
     for spot in @all_spots {
-      <Hole spot={spot} sheet={@sheet} on.click={on.choose(spot.point)}/>
+      <Hole spot={spot} sheet={@sheet} on.choose={on.choose(spot.point)}/>
     }
     for site in @found { <SiteName site={site} sheet={@sheet}/> }
     children()
   </svg>
 }
 
-pub view SiteOutline(site: Site, survey: Survey, sheet: Paper) {
+view SiteOutline(site: Site, survey: Survey, sheet: Paper) {
   live stretches = sheet.outline(survey, site).flat_map(it => it)
 
   <g class="outline" role="img" aria-label="Outline of site {site.number}">
@@ -49,13 +49,17 @@ view SiteName(site: Site, sheet: Paper) {
   </text>
 }
 
-view Hole(spot: Spot, sheet: Paper, ...g) {
+// Tab skips the holes, since there may be thousands. The panel beside the map leads to each of
+// them.
+view Hole(spot: Spot, sheet: Paper, on.choose) {
   <g
     class="hole"
     role="button"
     aria-label={spot.description()}
     transform="translate({sheet.at(spot.point).text()})"
-    ...
+    tabindex="-1"
+    on.click={on.choose()}
+    on.keydown.enter={on.choose()}
   >
     <rect class="target" x="-5" y="-5" width="10" height="10" rx="2"/>
     <Symbol look={spot.look}/>
@@ -88,7 +92,19 @@ view Margins(plan: Plan, sheet: Paper) {
     <g transform="translate(0 {sheet.height() + @gap + @letter})">
       <path d="M0 {-@letter / 2.0} V0 H{sheet.length(@bar)} V{-@letter / 2.0}"/>
       <text class="scale" x={sheet.length(@bar) + @letter / 2.0}>"{short(@bar)} m"</text>
-      <text class="north" x={sheet.width()} y={@letter * 1.2}>"↑ North"</text>
+      <text class="north" x={sheet.length(@bar) + 6.0 * @letter}>"↑ North"</text>
     </g>
   </g>
+}
+
+// The limits and the sites alone, for a list of projects.
+pub view Thumbnail(survey: Survey, found: [Site]) {
+  live sheet = Paper(survey.plan)
+
+  <svg class="thumbnail" viewBox={@sheet.view_box()} aria-hidden="true">
+    <polygon class="limits" points={@sheet.polygon(survey.plan.limits)}/>
+    for site in found {
+      <SiteOutline site={site} survey={survey} sheet={@sheet}/>
+    }
+  </svg>
 }

@@ -40,10 +40,10 @@ pub fn Paper.width(self) -> F64 { @x(@bounds.east) }
 pub fn Paper.height(self) -> F64 { @y(@bounds.south) }
 
 // Lettering grows with the drawing, so that it's about one size on the screen.
-pub fn Paper.letter(self) -> F64 { max(max(@width(), @height()), 6.0 * cell) / 42.0 }
+pub fn Paper.letter(self) -> F64 { max(max(@width(), @height()), 6.0 * cell) / 50.0 }
 
 // The room round the limits, for the coordinates, the scale bar and the north arrow.
-pub fn Paper.margin(self) -> F64 { cell / 2.0 + 3.0 * @letter() }
+pub fn Paper.margin(self) -> F64 { cell / 2.0 + 2.2 * @letter() }
 
 pub fn Paper.view_box(self) -> Text {
   margin = @margin()

@@ -30,7 +30,7 @@ pub view Swatch(look: Look) {
 table edge_label(status: Status) -> Str {
   :closed  => "Closed edge"
   :to_dig  => "Open edge"
-  :blocked => "Open at an obstacle or limit"
+  :blocked => "Blocked edge"
 }
 
 pub view Legend() {
