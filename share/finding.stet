@@ -17,3 +17,9 @@ pub data Finding {
   depth_cm: Depth? = none,
   note: Note = "",
 } where outcome == :finds or count is none, "Only a hole with finds can have a count."
+
+// Such as "2 finds, dug to 45 cm".
+pub fn Finding.summary(self) -> Text {
+  what = @count.map(count => count.with_noun("find", "finds")) else Text(@outcome.label)
+  if @depth_cm is some(depth) { "{what}, dug to {depth} cm" } else { what }
+}

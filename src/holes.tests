@@ -1,7 +1,9 @@
 import tasks
-import server/scenarios { anonymous, kill, start }
+import test_tabs { BrowserTab, css, role }
+import server/scenarios { anonymous, becomes_true, kill, start, wait }
 import ../share/finding { Outcome }
 import ./account { joined }
+import ./boards { drawn_as }
 import ./fieldwork { at, mill_creek }
 import ./main { play }
 
@@ -65,5 +67,93 @@ test "someone who isn't on the crew can't report a hole or read one" {
     expect mal.send(Server.holes.history(team.project, at(500, 500))) fails e
       and e.kind is :not_found
     expect anonymous().send(team.report(500, 500, :empty)) fails e and e.kind is :signed_out
+  })
+}
+
+// ## Through the page
+
+fn send_form(tab: BrowserTab, hole: Str, outcome: Str) {
+  tab.click(role(:radio, outcome))
+  tab.click("Report {hole}")
+}
+
+test "a digger picks a hole on the map and reports it, and a mistake is explained" with test_tabs {
+  play(() => {
+    team = mill_creek()
+    tab = team.ann.open_tab("/projects/{team.project}")
+    tab.click("N510 E480: Not dug")
+    tab.click(role(:radio, "Finds"))
+    tab.type("Number of finds", "0")
+    tab.type("Depth (cm)", "45")
+    tab.type("Note", "Two flakes")
+    tab.click("Report N510 E480")
+    expect tab.is_visible("Enter a count from 1 to 9,999, or leave it blank.")
+
+    tab.type("Number of finds", "2")
+    tab.click("Report N510 E480")
+    expect tab.is_visible("N510 E480 is on the map.") and tab.texts(css(".hole .count")) == ["2"]
+    tab.click("N510 E480: Finds")
+    expect tab.texts(css(".record strong")) == ["2 finds, dug to 45 cm"]
+    expect tab.texts(css(".record .note")) == ["Two flakes"]
+  })
+}
+
+test "a hole's panel says why it's needed, or how each of its sides stands" with test_tabs {
+  play(() => {
+    team = mill_creek()
+    team.dig([(530, 470, :finds), (540, 470, :empty), (530, 480, :undiggable), (520, 470, :empty)])
+    tab = team.bo.open_tab("/projects/{team.project}?north=510&east=470")
+    expect tab.texts(css(".why")) == ["Dig this next, to test the south side of N530 E470."]
+
+    tab.click("N530 E470: Finds")
+    expect tab.texts(css(".sides dd")) == [
+      "Meets the project limit",
+      "Meets an undiggable hole",
+      "Needs a second empty hole",
+      "Dig the next hole",
+    ]
+  })
+}
+
+test "if someone else reports the hole first, the form stays, and its result waits" with test_tabs {
+  play(() => {
+    team = mill_creek()
+    tab = team.bo.open_tab("/projects/{team.project}?north=500&east=500")
+    tab.type("Note", "One sherd")
+    team.dig([(500, 500, :empty)])
+    expect becomes_true(5s, () => tab.has_text(css(".alert"), "already has a result"))
+    expect tab.value("Note") == "One sherd"
+
+    wait(1s)
+    send_form(tab, "N500 E500", "Finds")
+    expect tab.is_visible("N500 E500 already had a result, so yours is waiting for a director.")
+    expect drawn_as(tab, "Empty, second result waiting") == ["N500 E500"]
+  })
+}
+
+test "a bad connection doesn't turn one report into two" with test_tabs {
+  play(() => {
+    team = mill_creek()
+    tab = team.ann.open_tab("/projects/{team.project}?north=500&east=500")
+    tab.set_network(each(:lost_request(1), :lost_reply(1), :repeat(5s)))
+    send_form(tab, "N500 E500", "Empty")
+    wait(45s)
+    expect team.record(500, 500) == ["Ann: Empty, Counts"]
+  })
+}
+
+test "with no signal, what was typed stays until it can be sent" with test_tabs {
+  play(() => {
+    team = mill_creek()
+    tab = team.ann.open_tab("/projects/{team.project}?north=500&east=500")
+    tab.type("Note", "Tree roots")
+    tab.set_network(:offline)
+    send_form(tab, "N500 E500", "Can't dig")
+    wait(2m)
+    expect team.record(500, 500).is_empty() and tab.value("Note") == "Tree roots"
+
+    tab.set_network(:ok)
+    tab.click("Report N500 E500")
+    expect becomes_true(10s, () => team.record(500, 500) == ["Ann: Can't dig, Counts"])
   })
 }

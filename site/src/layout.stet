@@ -2,6 +2,7 @@
 import avatar { Avatar }
 import icons { Icon }
 import router
+import widgets/toasts
 import /src/account
 import ./sign_in { SignInAgain }
 
@@ -50,6 +51,7 @@ pub view Shell(children: view()) in Layout {
       </div>
     </header>
     children()
+    <toasts.ToastList/>
   </div>
 }
 

@@ -1,3 +1,20 @@
 .field { display: grid; flex: 1 1 0; grid-template: minmax(0, 1fr) / minmax(0, 1fr) 25rem; min-height: 30rem; padding: 0 }
 .chart { display: grid; grid-template-rows: minmax(0, 1fr) auto; gap: 0.5rem; padding: 1rem 1.5rem 0.75rem }
 .frame { position: relative; overflow: hidden; border: 1px solid var(--border); border-radius: var(--radius); background: var(--card) }
+.chosen { fill: none; stroke: var(--foreground); stroke-width: 2.5; vector-effect: non-scaling-stroke; pointer-events: none }
+
+aside { overflow-y: auto; padding: 1rem 1.5rem 1.5rem 0.25rem; outline: none }
+
+@media (max-width: 48rem) {
+  .field { display: block; flex: none }
+  .chart { padding: 0.75rem 1rem }
+  .frame { height: min(92vw, 55dvh) }
+  aside { overflow: visible; padding: 0.5rem 1rem 1.5rem }
+}
+
+/* A printout is the map alone, to take into the field. */
+@media print {
+  .field { display: block; flex: none }
+  .frame { height: 15cm }
+  aside, .frame :global(button) { display: none }
+}

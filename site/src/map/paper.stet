@@ -45,6 +45,9 @@ pub fn Paper.letter(self) -> F64 { max(max(@width(), @height()), 6.0 * cell) / 5
 // The room round the limits, for the coordinates, the scale bar and the north arrow.
 pub fn Paper.margin(self) -> F64 { cell / 2.0 + 2.2 * @letter() }
 
+// However large the grid is, it can be enlarged until about five holes fill the frame.
+pub fn Paper.most_zoom(self) -> F64 { max(2.0, max(@width(), @height()) / (5.0 * cell)) }
+
 pub fn Paper.view_box(self) -> Text {
   margin = @margin()
   "{-margin} {-margin} {@width() + 2.0 * margin} {@height() + 2.0 * margin}"

@@ -1,0 +1,67 @@
+// One hole: why it matters, what has been reported for it, and the form to report it.
+import icons { Icon }
+import /share/method { Survey }
+import /share/points { Direction, Point }
+import /src/holes
+import ./hole_record { HoleRecord }
+import ./report_form { ReportForm }
+
+pub view HolePanel(project_id: Text, survey: Survey, point: Point, on.close) {
+  live history = Server.holes.history(project_id, point)
+  live has_result = survey.results.has(point)
+
+  // This isn't live, so that the form stays if someone else reports the hole while it's being
+  // filled in.
+  var is_reporting = not survey.results.has(point)
+
+  <section class="hole-panel" aria-label="Hole {point.label()}" on.keydown.escape={on.close()}>
+    <header>
+      <h2 tabindex="-1" autofocus>{point.label()}</h2>
+      <button class="ghost icon" aria-label="Close" on.click={on.close()}>
+        <Icon name={icons.x}/>
+      </button>
+    </header>
+    if not @has_result { <p class="why">{why_dig(survey, point)}</p> }
+    if @history is some(history) and not history.entries.is_empty() {
+      <HoleRecord history={history}/>
+    }
+    if survey.ground(point) is :finds { <Sides survey={survey} point={point}/> }
+    if @is_reporting or not @has_result {
+      <ReportForm
+        project_id={project_id}
+        point={point}
+        has_result={@has_result}
+        on.saved={on.close()}
+      />
+    } else {
+      <button on.click={@is_reporting = true}>"Report a second result"</button>
+    }
+  </section>
+}
+
+fn why_dig(survey: Survey, point: Point) -> Text {
+  var sides = List<Text>()
+  for from in survey.finds() {
+    for direction in Direction.all {
+      if survey.hole_for(from, direction) == point {
+        sides.push("the {direction.name} side of {from.label()}")
+      }
+    }
+  }
+
+  if sides.is_empty() {
+    return "No site needs this hole yet, but you can still report it."
+  }
+
+  "Dig this next, to test {sides.join(" and ")}."
+}
+
+view Sides(survey: Survey, point: Point) {
+  <dl class="sides">
+    for direction in Direction.all {
+      side = survey.side(point, direction)
+      <dt>{direction.name}</dt>
+      <dd class={side.status.name}>{side.label}</dd>
+    }
+  </dl>
+}
