@@ -21,11 +21,7 @@ test "an undiggable hole or the limit keeps a side open, whatever is beyond it" 
   expect east_of_finds(each("", "o")) == :meets_limit
 }
 
-fn labels(points: Set<Point>) -> List<Text> {
-  var found = List<Text>()
-  for point in points { found.push(point.label()) }
-  found.sorted()
-}
+fn labels(points: Set<Point>) -> List<Text> { points.keys().map(point => point.label()).sorted() }
 
 test "each side asks for one hole now, and for a second if that's empty" {
   survey = sketch.survey("""

@@ -59,6 +59,12 @@ pub fn Plan.is_within_limits(self, point: Point) -> Bool {
 
 pub fn Plan.has_hole(self, point: Point) -> Bool { @grid.has(point) and @is_within_limits(point) }
 
+pub fn Plan.why_no_hole(self, point: Point) -> Text? {
+  if not @grid.has(point) { return "{point.label()} isn't on the project's grid." }
+  if not @is_within_limits(point) { return "{point.label()} is outside the project limits." }
+  none
+}
+
 // Every place where a hole may be dug, in rows from north to south.
 pub fn Plan.holes(self) -> List<Point> {
   columns = @grid.columns(@bounds())

@@ -73,3 +73,13 @@ pub fn Site.extent(self, spacing: Metres) -> (Metres, Metres) {
   bounds = Bounds.around(@finds)
   (bounds.north - bounds.south + spacing, bounds.east - bounds.west + spacing)
 }
+
+// Whether a different result at `point` could change this site.
+pub fn Site.is_near(self, survey: Survey, point: Point) -> Bool {
+  @area.has(point) or Direction.all.any(direction => {
+    beside = survey.first(point, direction)
+    [beside, survey.first(beside, direction.clockwise()), survey.second(point, direction)].any(
+      other => @area.has(other)
+    )
+  })
+}

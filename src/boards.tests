@@ -1,8 +1,10 @@
 // These scenes read the map back from the page.
 import test_tabs { BrowserTab, css }
-import server/scenarios { becomes_true }
-import ./fieldwork { mill_creek }
+import server/scenarios { becomes_true, wait }
+import ../share/finding { Finding }
+import ./fieldwork { Team, at, mill_creek }
 import ./main { play }
+import ./holes
 
 with scenarios, test_tabs
 
@@ -65,5 +67,85 @@ test "a second result is flagged, but changes the map only once it's accepted" {
     team.dee.send(team.decision(500, 500, 1, :accepted))
     expect becomes_true(5s, () => drawn_as(tab, "Finds") == ["N500 E500"])
     expect drawn_as(tab, "Dig next").size == 4 and tab.count(css(".outline")) == 1
+  })
+}
+
+// ## The panel beside the map
+
+// One hole with finds at N500 E500, and two empty ones each way, except that N500 E520 is undug.
+fn nearly_closed() -> Team {
+  team = mill_creek()
+  team.dig([(500, 500, :finds), (500, 510, :empty), (500, 490, :empty), (500, 480, :empty)])
+  team.dig([(510, 500, :empty), (520, 500, :empty), (490, 500, :empty), (480, 500, :empty)])
+  team
+}
+
+test "a site closes with its last empty hole, and is in doubt while a second result waits" {
+  play(() => {
+    team = nearly_closed()
+    tab = team.bo.open_tab("/projects/{team.project}")
+    expect tab.texts(css(".tally dd")) == ["1", "7", "0", "1"]
+    expect tab.texts(css(".holes button")) == ["N500 E520"]
+    expect tab.texts(css(".site .badge")) == ["Open: more to dig"]
+
+    team.dig([(500, 520, :empty), (460, 460, :empty), (460, 460, :finds)])
+    expect becomes_true(5s, () => drawn_as(tab, "Empty, second result waiting").size == 1)
+    expect tab.texts(css(".site .badge")) == ["Closed"] and tab.count(css(".site .warning")) == 0
+    expect tab.texts(css(".outlook")) == ["Nothing is left to dig. Every site is closed."]
+
+    team.dig([(500, 520, :finds)])
+    expect becomes_true(5s, () => tab.has_text(css(".site .warning"), "this may change"))
+  })
+}
+
+test "a site whose last hole can't be dug stays open, and says why" {
+  play(() => {
+    team = nearly_closed()
+    team.dig([(500, 520, :undiggable)])
+    tab = team.bo.open_tab("/projects/{team.project}")
+    expect tab.texts(css(".tally dd")) == ["1", "7", "1", "0"]
+    expect tab.texts(css(".site .badge")) == ["Open: can't be closed"]
+    expect tab.texts(css(".site li")) == ["N500 E500, east: meets an undiggable hole"]
+    expect tab.has_text(css(".outlook"), "the blocked edges stay open")
+  })
+}
+
+test "each site has its own size and count of finds" {
+  play(() => {
+    team = mill_creek()
+    for (point, count) in [(at(540, 540), 7), (at(460, 460), 3), (at(460, 470), 2)] {
+      _ = team.ann.send(Server.holes.report(team.project, point, Finding {
+        outcome: :finds,
+        count,
+      }))
+
+      wait(1m)
+    }
+
+    team.dig([(460, 480, :finds)])
+    tab = team.bo.open_tab("/projects/{team.project}")
+    expect tab.texts(css(".site p")) == [
+      "1 hole with finds · 10 m N–S by 10 m E–W · 7 finds",
+      "3 holes with finds · 10 m N–S by 30 m E–W · over 5 finds",
+    ]
+
+    // Site 1 has two sides inside the limits, and site 2 has four. Each needs two empty holes.
+    expect tab.texts(css(".outlook"))
+      == ["12 holes left if there are no more finds, starting with:"]
+    expect tab.count(css(".holes button")) == 6
+  })
+}
+
+test "a hole can be found by its coordinates" {
+  play(() => {
+    team = mill_creek()
+    tab = team.bo.open_tab("/projects/{team.project}")
+    tab.type("North", "505")
+    tab.type("East", "470")
+    tab.click("Go")
+    expect tab.is_visible("N505 E470 isn't on the project's grid.")
+    tab.type("North", "510")
+    tab.click("Go")
+    expect tab.is_visible("Report N510 E470")
   })
 }

@@ -20,14 +20,7 @@ export mutation report(
   finding: Finding,
 ) -> Standing {
   pass = access.pass(db, user, project_id)
-  plan = pass.project(db).plan
-  if not plan.grid.has(point) {
-    fail calls.invalid("{point.label()} isn't on the project's grid.")
-  }
-
-  if not plan.is_within_limits(point) {
-    fail calls.invalid("{point.label()} is outside the project limits.")
-  }
+  if pass.project(db).plan.why_no_hole(point) is some(reason) { fail calls.invalid(reason) }
 
   var saved = pass.hole(db, point)
   saved.add_report(Report { finding, digger_id: tx.user_id, at: tx.now })

@@ -3,10 +3,12 @@ import extra/zoomable { Zoom, Zoomable }
 import /share/plan { Plan }
 import /share/points { Metres, Point }
 import /src/boards
+import /src/projects
 import ./hole_panel { HolePanel }
 import ./map/drawing { Drawing }
 import ./map/paper { Paper }
 import ./map/symbols { Legend }
+import ./overview { Overview }
 import ./project_layout { ProjectLayout }
 
 view MapScreen(
@@ -15,12 +17,20 @@ view MapScreen(
   edit east: Metres? = none,
 ) at "/projects/{project_id}" in ProjectLayout {
   live board = await Server.boards.pooled(project_id)
+  live setup = await Server.projects.setup(project_id)
   live survey = @board.survey()
   live sheet = Paper(@board.plan)
   live chosen = hole_at(@board.plan, @north, @east)
   var zoom = Zoom()
 
   fn choose(point: Point?) { (@north, @east) = (point?.north, point?.east) }
+
+  // A hole that's chosen from the panel may be out of sight on an enlarged map.
+  fn go_to(point: Point) {
+    choose(point)
+    middle = @sheet.share_of_drawing(point)
+    if @zoom.scale > 1.0 { @zoom = Zoom(@zoom.scale, middle.x, middle.y) }
+  }
 
   <main class="field">
     <div class="chart">
@@ -43,6 +53,13 @@ view MapScreen(
           survey={@survey}
           point={point}
           on.close={choose(none)}
+        />
+      } else {
+        <Overview
+          board={@board}
+          survey={@survey}
+          briefing={@setup.details.briefing}
+          on.choose={go_to(value)}
         />
       }
     </aside>

@@ -53,6 +53,15 @@ pub fn Paper.view_box(self) -> Text {
   "{-margin} {-margin} {@width() + 2.0 * margin} {@height() + 2.0 * margin}"
 }
 
+// How far across and down the whole drawing a point is, from 0 to 1.
+pub fn Paper.share_of_drawing(self, point: Point) -> Position {
+  margin = @margin()
+  Position {
+    x: (@x(point.east) + margin) / (@width() + 2.0 * margin),
+    y: (@y(point.north) + margin) / (@height() + 2.0 * margin),
+  }
+}
+
 pub fn Paper.polygon(self, corners: [Point]) -> Text {
   corners.map(corner => @at(corner).text()).join(", ")
 }

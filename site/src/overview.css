@@ -1,0 +1,19 @@
+.overview { display: grid; gap: 1.1rem }
+section { display: grid; gap: 0.5rem }
+h2, p { margin: 0 }
+h2 { font-size: 1.125rem }
+
+.tally { display: grid; grid-template-columns: repeat(4, 1fr); margin: 0 }
+.tally dt { font-size: 0.8125rem; color: var(--muted-foreground) }
+.tally dd { margin: 0; font-size: 1.625rem; font-weight: 600; line-height: 1.2 }
+.to-dig { color: var(--to-dig) }
+
+.briefing { padding-inline-start: 0.75rem; border-inline-start: 3px solid var(--border); white-space: pre-line; overflow-wrap: anywhere }
+.briefing, .outlook { color: var(--muted-foreground) }
+
+.holes { display: grid; grid-template-columns: repeat(auto-fill, minmax(6.75rem, 1fr)); gap: 0.4rem }
+.holes:empty { display: none }
+.holes button { padding-inline: 0.25rem; border-color: color-mix(in srgb, var(--to-dig) 45%, transparent); color: var(--to-dig) }
+
+form { display: grid; grid-template-columns: 1fr 1fr auto; gap: 0.5rem; align-items: end }
+form :global(.form-error) { grid-column: 1 / -1 }

@@ -1,0 +1,70 @@
+// What's beside the map while no hole is chosen: the holes to dig, and how each site stands.
+import calls
+import /share/board { Board }
+import /share/method { Survey }
+import /share/points { Metres, Point }
+import /share/sites { sites_in }
+import ./layout { Field }
+import ./site_card { SiteCard }
+
+pub view Overview(board: Board, survey: Survey, briefing: Str, on.choose: Point) {
+  live found = sites_in(survey)
+  live to_dig = survey.holes_to_dig().keys().sorted_by(point => (-point.north, point.east))
+
+  <div class="overview">
+    <dl class="tally">
+      <div><dt>"With finds"</dt><dd>"{board.count(:finds)}"</dd></div>
+      <div><dt>"Empty"</dt><dd>"{board.count(:empty)}"</dd></div>
+      <div><dt>"Can't dig"</dt><dd>"{board.count(:undiggable)}"</dd></div>
+      <div><dt>"To dig"</dt><dd class="to-dig">"{@to_dig.size}"</dd></div>
+    </dl>
+    if not briefing.is_blank() { <p class="briefing">{briefing}</p> }
+    <section>
+      <h2>"Dig next"</h2>
+      <p class="outlook">{outlook(survey)}</p>
+      <div class="holes">
+        for point in @to_dig key point {
+          <button on.click={on.choose(point)}>{point.label()}</button>
+        }
+      </div>
+    </section>
+    for site in @found {
+      <SiteCard site={site} board={board} survey={survey} on.choose={on.choose(value)}/>
+    }
+    <HoleFinder survey={survey} on.choose={on.choose(value)}/>
+  </div>
+}
+
+fn outlook(survey: Survey) -> Text {
+  if survey.finds().is_empty() {
+    return "No finds yet. Choose any point on the map to report a hole."
+  }
+
+  (now, later) = (survey.holes_to_dig().size, survey.holes_to_follow().size)
+  if now > 0 {
+    return "{(now + later).with_noun("hole", "holes")} left if there are no more finds, starting with:"
+  }
+
+  if survey.status(survey.finds()) is :closed {
+    "Nothing is left to dig. Every site is closed."
+  } else {
+    "Nothing more can be dug, and the blocked edges stay open."
+  }
+}
+
+view HoleFinder(survey: Survey, on.choose: Point) {
+  fn go_to(north: Metres, east: Metres) {
+    point = Point { north, east }
+    if survey.plan.why_no_hole(point) is some(reason) { fail calls.invalid(reason) }
+    on.choose(point)
+  }
+
+  <section>
+    <h2>"Find a hole"</h2>
+    <form on.submit={go_to(form)}>
+      <Field label="North" name="north" inputmode="decimal" required/>
+      <Field label="East" name="east" inputmode="decimal" required/>
+      <button>"Go"</button>
+    </form>
+  </section>
+}
