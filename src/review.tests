@@ -1,5 +1,6 @@
 import tasks
-import server/scenarios { wait }
+import test_tabs { css, in_row }
+import server/scenarios { becomes_true, wait }
 import ./fieldwork { Team, mill_creek }
 import ./main { play }
 import ./people { invited }
@@ -84,5 +85,54 @@ test "striking out takes a reason, and never lets a waiting result in" {
 
     team.dee.send(team.decision(500, 500, 0, :struck_out))
     expect team.record(500, 500) == ["Ann: Empty, Struck out", "Bo: Finds, Rejected"]
+  })
+}
+
+// ## Through the page
+
+test "a director compares the results and uses one, while the digger watches" with test_tabs {
+  play(() => {
+    team = disagreeing_team()
+    address = "/projects/{team.project}/review"
+    (office, field) = (team.dee.open_tab(address), team.bo.open_tab(address, browser: "phone"))
+    expect field.texts(css(".record strong")) == ["Empty", "Finds"]
+    expect field.texts(css(".record .badge")) == ["Counts", "Waiting"]
+    expect field.texts(css("nav .badge")) == ["1"] and not field.is_visible("Use this result")
+
+    office.click("Use this result")
+    expect becomes_true(5s, () => field.is_visible("No results are waiting."))
+    expect team.record(500, 500) == ["Ann: Empty, Replaced", "Bo: Finds, Counts"]
+  })
+}
+
+test "a director is stopped once if a third result arrives under their eyes" with test_tabs {
+  play(() => {
+    team = disagreeing_team()
+    tab = team.dee.open_tab("/projects/{team.project}/review")
+    team.dig([(500, 500, :undiggable)])
+    wait(5s)
+    tab.click(in_row("Can't dig", "Reject it"))
+    expect tab.has_text(css("body"), "has changed since")
+    tab.click(in_row("Can't dig", "Reject it"))
+    expect tab.texts(css(".record .badge")) == ["Counts", "Waiting", "Rejected"]
+  })
+}
+
+test "a director strikes out a result from the map, and the hole can be dug again" with test_tabs {
+  play(() => {
+    team = mill_creek()
+    team.dig([(500, 500, :finds)])
+    address = "/projects/{team.project}?north=500&east=500"
+    expect not team.ann.open_tab(address, browser: "phone").is_visible("Strike out…")
+
+    tab = team.dee.open_tab(address)
+    tab.click("Strike out…")
+    tab.click("Strike it out")
+    expect tab.is_visible("Say why, for the record.")
+    tab.type("Reason", "Wrong flag")
+    tab.click("Strike it out")
+    expect tab.has_text(css(".ruling"), "Struck out by Dee")
+      and tab.has_text(css(".ruling"), "Wrong flag")
+    expect tab.count(css(".outline")) == 0 and tab.is_visible("Report N500 E500")
   })
 }

@@ -8,6 +8,7 @@ import ./map_screen
 import ./people_screen
 import ./projects_screen
 import ./reset_screens
+import ./review_screen
 import ./sign_in { Welcome }
 
 // The page's settings, which an ordinary app leaves as they are.

@@ -6,7 +6,7 @@ import /src/holes
 import ./hole_record { HoleRecord }
 import ./report_form { ReportForm }
 
-pub view HolePanel(project_id: Text, survey: Survey, point: Point, on.close) {
+pub view HolePanel(project_id: Text, survey: Survey, point: Point, may_decide: Bool, on.close) {
   live history = Server.holes.history(project_id, point)
   live has_result = survey.results.has(point)
 
@@ -23,7 +23,7 @@ pub view HolePanel(project_id: Text, survey: Survey, point: Point, on.close) {
     </header>
     if not @has_result { <p class="why">{why_dig(survey, point)}</p> }
     if @history is some(history) and not history.entries.is_empty() {
-      <HoleRecord history={history}/>
+      <HoleRecord project_id={project_id} history={history} may_decide={may_decide}/>
     }
     if survey.ground(point) is :finds { <Sides survey={survey} point={point}/> }
     if @is_reporting or not @has_result {

@@ -1,16 +1,63 @@
 // A hole's reports, and what has become of each.
+import calls
 import locale
+import widgets/dialog
 import /src/hole { Standing, Verdict }
 import /src/holes { Entry, History }
+import /src/review
+import ./layout { Field }
 import ./map/spots { look_of }
 import ./map/symbols { Swatch }
 
-pub view HoleRecord(history: History) {
-  <ol class="record" aria-label="Reports for {history.version.point.label()}">
+pub view HoleRecord(project_id: Text, history: History, may_decide: Bool) {
+  live decision = calls.deciding_on(history.version)
+  live hole = history.version.point.label()
+  live has_waiting = history.entries.any(entry => entry.standing is :waiting)
+  var striking: Size? = none
+
+  <ol class="record" aria-label="Reports for {@hole}" tabindex="-1">
     for entry in history.entries {
-      <li class={entry.standing.name}><EntryText entry={entry}/></li>
+      <li class={entry.standing.name}>
+        <EntryText entry={entry}/>
+        if may_decide and entry.standing is :waiting {
+          <div class="row actions">
+            for verdict in [Verdict.accepted, Verdict.rejected] {
+              <button
+                on.click={
+                  await Server.review.decide(project_id, @decision.seen, entry.number, verdict)
+                }
+              >
+                if verdict is :accepted { "Use this result" } else { "Reject it" }
+              </button>
+            }
+          </div>
+        }
+        if may_decide and entry.standing is :counts and not @has_waiting {
+          <div class="row actions">
+            <button class="small" on.click={@striking = entry.number}>"Strike out…"</button>
+          </div>
+        }
+      </li>
     }
   </ol>
+  if @striking is some(number) {
+    <dialog.Dialog aria-label="Strike out {@hole}" on.close={@striking = none}>
+      <form
+        on.submit={
+          await Server.review.decide(project_id, @decision.seen, number, :struck_out, form)
+          @striking = none
+        }
+      >
+        <h2>"Strike out the result for {@hole}?"</h2>
+        <p>"The hole goes back to being undug. The report stays in the log, with your reason."</p>
+        <Field label="Reason" name="reason" placeholder="Reported at the wrong flag" autofocus/>
+        <footer>
+          <button type="button" on.click={@striking = none}>"Cancel"</button>
+          <button class="danger">"Strike it out"</button>
+        </footer>
+      </form>
+    </dialog.Dialog>
+  }
 }
 
 view EntryText(entry: Entry) {

@@ -1,7 +1,8 @@
 // The pooled grid, with a panel beside it. The hole that's chosen is kept in the address.
 import extra/zoomable { Zoom, Zoomable }
 import /share/plan { Plan }
-import /share/points { Metres, Point }
+import /share/points { Metres, Point, short }
+import /src/account
 import /src/boards
 import /src/projects
 import ./hole_panel { HolePanel }
@@ -18,6 +19,7 @@ view MapScreen(
 ) at "/projects/{project_id}" in ProjectLayout {
   live board = await Server.boards.pooled(project_id)
   live setup = await Server.projects.setup(project_id)
+  live is_director = await Server.account.is_director()
   live survey = @board.survey()
   live sheet = Paper(@board.plan)
   live chosen = hole_at(@board.plan, @north, @east)
@@ -52,6 +54,7 @@ view MapScreen(
           project_id={project_id}
           survey={@survey}
           point={point}
+          may_decide={@is_director}
           on.close={choose(none)}
         />
       } else {
@@ -64,6 +67,10 @@ view MapScreen(
       }
     </aside>
   </main>
+}
+
+pub fn hole_address(project_id: Str, point: Point) -> Href {
+  "/projects/{project_id}?north={short(point.north)}&east={short(point.east)}"
 }
 
 // An address may name a hole that the project doesn't have.

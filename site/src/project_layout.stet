@@ -1,10 +1,12 @@
 // What a project's screens share.
 import router
 import /src/projects
+import /src/review
 import ./layout { Shell }
 
 pub view ProjectLayout(project_id: Text, children: view()) at "/projects/{project_id}" in Shell {
   live setup = await Server.projects.setup(project_id)
+  live queue = await Server.review.queue(project_id)
 
   <title>{@setup.details.name}</title>
   <div class="project">
@@ -12,6 +14,10 @@ pub view ProjectLayout(project_id: Text, children: view()) at "/projects/{projec
       <h1>{@setup.details.name}</h1>
       <nav aria-label="Project">
         <Tab href="/projects/{project_id}" section="">"Map"</Tab>
+        <Tab href="/projects/{project_id}/review" section="review">
+          "Review"
+          if not @queue.is_empty() { <span class="badge warning">"{@queue.size}"</span> }
+        </Tab>
       </nav>
     </header>
     children()
