@@ -13,6 +13,8 @@ The brief leaves these open. Each has the answer that's least likely to call a s
    from a director, who may then accept their own.
 4. **May the limits be drawn in past a hole that has a result?** Today they may not, so every
    result on the map is inside the limits.
+5. **May the grid change once digging has begun?** Only if every result is still on it, as when the
+   spacing is halved. The method then uses the new spacing, so a closed site may open again.
 
 ## Rules that always hold
 
@@ -37,7 +39,7 @@ exists. That matters, since a map of a buried site is a map for looters.
 - No report or decision is ever edited or lost.
 - Nobody reports or decides in someone else's name.
 - Every result is for a hole on the grid and inside the project limits.
-- The grid doesn't move once a hole has been reported.
+- A change to the grid or the limits never leaves a result off the grid or outside the limits.
 - The holes of a finished project don't change.
 
 ### The method

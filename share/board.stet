@@ -19,3 +19,11 @@ pub fn Board.count(self, outcome: Outcome) -> Int { @markers.count(it => it.outc
 pub fn Board.markers_in(self, area: Set<Point>) -> List<Marker> {
   @markers.filter(marker => area.has(marker.point))
 }
+
+// Says why this plan can't be used with these results, or none if it can.
+pub fn Board.problem(self) -> Text? {
+  if @plan.problem() is some(problem) { return problem }
+  left_out = try @markers.first_where(marker => not @plan.has_hole(marker.point))
+  where_to = if @plan.grid.has(left_out.point) { "outside the limits" } else { "off the grid" }
+  "{left_out.point.label()} has a result, and this would leave it {where_to}."
+}

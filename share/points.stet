@@ -23,6 +23,10 @@ pub fn Point.moved(self, direction: Direction, distance: Metres) -> Point {
   }
 }
 
+pub fn Point.halfway_to(self, other: Point) -> Point {
+  Point { north: (@north + other.north).div(2, :down), east: (@east + other.east).div(2, :down) }
+}
+
 // What's written on the hole's flag and its bag of finds, such as "N510 E492.5".
 pub fn Point.label(self) -> Text { "N{short(@north)} E{short(@east)}" }
 

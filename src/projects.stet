@@ -1,5 +1,5 @@
 // The firm's projects.
-import calls
+import calls { Edit }
 import server/backend { Tx, User }
 import server/private_rows { Private }
 import ../share/board { Board }
@@ -35,4 +35,19 @@ export mutation create(user: User, edit db: State, edit tx: Tx, wanted: Setup) -
   id = tx.new_id()
   db.projects.insert(id, Private(id, Project { details: wanted.details, plan: wanted.plan }))
   id
+}
+
+export mutation change_setup(
+  user: User,
+  edit db: State,
+  project_id: Text,
+  change: Edit<Setup>,
+) -> Setup {
+  pass = access.director_pass(db, user, project_id)
+  saved = pass.project(db)
+  Setup { details, plan } = change.over(Setup { details: saved.details, plan: saved.plan })
+  replanned = Board { ..boards.board_of(db, pass), plan }
+  if replanned.problem() is some(problem) { fail calls.invalid(problem) }
+  db.projects.put(project_id, Private(project_id, Project { details, plan }))
+  Setup { details, plan }
 }

@@ -1,7 +1,8 @@
 import test_tabs { css }
-import server/scenarios { anonymous }
+import server/scenarios { anonymous, becomes_true }
 import ./account { joined, signed_in }
-import ./fieldwork { mill_creek, small_plan, start_project }
+import ../share/points { Bounds, Metres }
+import ./fieldwork { Team, mill_creek, small_plan, start_project }
 import ./practice
 import ./main { play }
 
@@ -56,5 +57,79 @@ test "a director can make a practice project, and a newcomer is told to wait" wi
     expect theirs.has_text(css(".empty"), "Ask a director to add you")
     expect not theirs.is_visible("Add a practice project")
     expect newcomer.send(Server.practice.create()) fails e and e.kind is :forbidden
+  })
+}
+
+// ## The grid and the limits
+
+fn replan(team: Team, south: Metres, spacing: Metres) -> calls.ExportCall<Setup> {
+  saved = team.dee.send(Server.projects.setup(team.project))
+  var wanted = copy saved
+  wanted.plan.limits = plan.rectangle(Bounds { south, north: 540, west: 460, east: 540 }, 10).limits
+  wanted.plan.grid.spacing = spacing
+  Server.projects.change_setup(team.project, Edit.of(saved, wanted))
+}
+
+test "a director starts a project with a corner cut off, and sees it as they type" with test_tabs {
+  play(() => {
+    tab = signed_in("admin").open_tab("/")
+    tab.click("New project")
+    expect tab.texts(css("figcaption")) == ["121 points of the grid inside the limits"]
+
+    tab.type("Project name", "Route 9")
+    tab.type("Spacing", "50")
+    tab.click("Add a corner after 2")
+    expect tab.value("Corner 3 east") == "550.0"
+    tab.type("Corner 4 north", "550")
+    expect tab.texts(css("figcaption")) == ["8 points of the grid inside the limits"]
+
+    tab.type("Corner 1 east", "700")
+    tab.click("Start the project")
+    expect tab.has_text(css(".form-error"), "The limits cross or touch themselves.")
+    tab.type("Corner 1 east", "500")
+    tab.click("Start the project")
+    expect tab.texts(css("h1")) == ["Route 9"] and tab.count(css(".hole")) == 8
+  })
+}
+
+test "a change of plan can't leave a result out, and only a director can make one" {
+  play(() => {
+    team = mill_creek()
+    team.dig([(480, 500, :finds)])
+    expect team.dee.send(replan(team, 490, 10)) fails e
+      and e.message == "N480 E500 has a result, and this would leave it outside the limits."
+    expect team.dee.send(replan(team, 460, 15)) fails e and e.message.contains("off the grid")
+    expect team.ann.send(replan(team, 480, 5)) fails e and e.kind is :forbidden
+
+    _ = team.dee.send(replan(team, 480, 5))
+    expect team.ann.send(team.report(485, 500, :empty)) == :counts
+    expect team.ann.send(team.report(470, 500, :empty)) fails e and e.message.contains("outside")
+  })
+}
+
+test "widening the limits turns a blocked edge into holes to dig" with test_tabs {
+  play(() => {
+    team = mill_creek()
+    team.dig([(460, 500, :finds)])
+    field = team.ann.open_tab("/projects/{team.project}", browser: "phone")
+    expect field.texts(css(".site li")) == ["N460 E500, south: meets the project limit"]
+    expect not field.is_visible("Setup")
+
+    office = team.dee.open_tab("/projects/{team.project}")
+    office.click("Setup")
+    office.type("Corner 1 north", "440")
+    office.type("Corner 4 north", "440")
+    office.click("Save")
+    expect becomes_true(5s, () => field.texts(css(".holes button")).has("N450 E500"))
+    expect field.count(css(".site li")) == 0
+  })
+}
+
+test "a director's save doesn't undo another's" {
+  play(() => {
+    team = mill_creek()
+    behind = replan(team, 470, 10)
+    _ = team.dee.send(replan(team, 440, 10))
+    expect team.dee.send(behind) fails e and e.code == "changed_elsewhere"
   })
 }

@@ -85,6 +85,12 @@ pub State is saved_state.Stored {
     kept_in_place = tx.keeps_rule("a hole is on the grid and inside the limits", in_place)
     proved require kept_in_place
 
+    leaves_none_out = projects.all_changes(before.projects, (id, _, _) => {
+      before.project(id)?.plan == after.project(id)?.plan or after.plan_has_every_result(id)
+    })
+
+    tx.guard_rule("a new grid or new limits leave no result out", leaves_none_out)
+
     is_whole = all_hole_changes(before, after, (was, now) => rules.keeps_the_record(was, now))
     kept_whole = tx.keeps_rule("no report or decision is edited or lost", is_whole)
     proved require kept_whole
@@ -107,10 +113,21 @@ pub State is saved_state.Stored {
   }
 }
 
-// This and `all_hole_changes` read any project's rows, so main.stet lets only the rules use them.
+// This and the next two functions read any project's rows, so main.stet lets only the rules use
+// them.
 fn State.project(self, id: Str) -> Project? {
   stored = try @projects.get(id)
   stored.read(private_rows.read_as(id))
+}
+
+fn State.plan_has_every_result(self, id: Str) -> Bool {
+  project = @project(id) else return false
+  for row in @holes.all().under(id) {
+    has_result = opened(row.value(), private_rows.read_as(id)).counted is not none
+    if has_result and not project.plan.has_hole(point_of(row.key())) { return false }
+  }
+
+  true
 }
 
 // Tests each hole that has changed, given its record before and after.

@@ -5,8 +5,8 @@ import ./hole { decision_by, hole_with, report_by }
 
 const contested = hole_key("mill", at(500, 500))
 
-fn mill(plan: Plan) -> Private<Project> {
-  Private("mill", Project { details: Details { name: "Mill Creek" }, plan })
+fn mill(plan: Plan, name: Str = "Mill Creek") -> Private<Project> {
+  Private("mill", Project { details: Details { name }, plan })
 }
 
 // Ann is Mill Creek's crew. She has reported one hole as empty, and then as having finds.
@@ -46,8 +46,9 @@ test "only a director can set someone else's name" {
 }
 
 test "only a director sets up a project and its crew" {
-  expect is_allowed("dee", db => db.projects.put("more", mill(small_plan())))
-  expect not is_allowed("ann", db => db.projects.put("more", mill(small_plan())))
+  renamed = mill(small_plan(), name: "Mill Race")
+  expect is_allowed("dee", db => db.projects.put("mill", renamed))
+  expect not is_allowed("ann", db => db.projects.put("mill", renamed))
   expect is_allowed("dee", db => db.crews.put(("mill", "bo"), ()))
   expect not is_allowed("bo", db => db.crews.put(("mill", "bo"), ()))
 }
@@ -59,6 +60,15 @@ test "only the crew or a director reports a hole" {
 
 test "a hole is on the grid and inside the limits" {
   expect not may_report("dee", each(at(505, 500), at(550, 500)))
+}
+
+test "a new grid or new limits leave no result out" {
+  var moved = small_plan()
+  moved.grid.spacing = 5
+  expect is_allowed("dee", db => db.projects.put("mill", mill(moved)))
+  moved.grid.spacing = 15
+  expect not is_allowed("dee", db => db.projects.put("mill", mill(moved)))
+  expect not is_allowed("dee", db => db.projects.remove("mill"))
 }
 
 test "no report or decision is edited or lost" {

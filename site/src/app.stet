@@ -9,6 +9,7 @@ import ./people_screen
 import ./projects_screen
 import ./reset_screens
 import ./review_screen
+import ./setup_screens
 import ./sign_in { Welcome }
 
 // The page's settings, which an ordinary app leaves as they are.

@@ -22,7 +22,7 @@ pub view Layout(children: view()) {
 pub view Shell(children: view()) in Layout {
   live name = await Server.account.my_name()
   live is_director = await Server.account.is_director()
-  live section = router.segments().first() else "projects"
+  live section = router.segments().first() else ""
 
   task live { await Server.follow_changes() }
 
@@ -30,7 +30,7 @@ pub view Shell(children: view()) in Layout {
     <header>
       <a class="brand" href="/"><Icon name={icons.shovel}/>"Site's Edge"</a>
       <nav aria-label="Main">
-        <a href="/" aria-current={if @section == "projects" { "page" }}>
+        <a href="/" aria-current={if @section is "" | "projects" | "new-project" { "page" }}>
           <Icon name={icons.map}/>
           "Projects"
         </a>

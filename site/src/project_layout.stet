@@ -1,11 +1,13 @@
 // What a project's screens share.
 import router
+import /src/account
 import /src/projects
 import /src/review
 import ./layout { Shell }
 
 pub view ProjectLayout(project_id: Text, children: view()) at "/projects/{project_id}" in Shell {
   live setup = await Server.projects.setup(project_id)
+  live is_director = await Server.account.is_director()
   live queue = await Server.review.queue(project_id)
 
   <title>{@setup.details.name}</title>
@@ -18,6 +20,9 @@ pub view ProjectLayout(project_id: Text, children: view()) at "/projects/{projec
           "Review"
           if not @queue.is_empty() { <span class="badge warning">"{@queue.size}"</span> }
         </Tab>
+        if @is_director {
+          <Tab href="/projects/{project_id}/setup" section="setup">"Setup"</Tab>
+        }
       </nav>
     </header>
     children()

@@ -25,6 +25,7 @@ view ProjectsScreen() at "/" in Shell {
         >
           "Add a practice project"
         </button>
+        <a class="button primary" href="/new-project">"New project"</a>
       }
     </header>
     if @listed.is_empty() {

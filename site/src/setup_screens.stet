@@ -1,0 +1,68 @@
+// Where a director starts a project, or changes its grid and limits.
+import editing { Draft }
+import router
+import widgets/toasts
+import /share/plan { Plan }
+import /share/points { Bounds }
+import /src/account
+import /src/boards
+import /src/projects { Setup }
+import ./layout { Shell }
+import ./project_layout { ProjectLayout }
+import ./setup_fields { SetupFields }
+
+// Crews often number their grid from 500, so that no coordinate is negative.
+const usual_plan: Plan = plan.rectangle(Bounds { south: 500, north: 600, west: 500, east: 600 }, 10)
+
+view NewProjectScreen() at "/new-project" in Shell {
+  live is_director = await Server.account.is_director()
+  var draft = Draft<Setup>.blank().preset((edit new) => new.plan.set(usual_plan))
+
+  <title>"New project"</title>
+  <main class="flow">
+    <h1>"New project"</h1>
+    if @is_director {
+      <form
+        edits={edit @draft}
+        key={1}
+        on.submit={
+          id = await Server.projects.create(form)
+          router.push("/projects/{id}")
+        }
+      >
+        <SetupFields draft={edit @draft} markers={[]}>
+          <button class="primary">"Start the project"</button>
+          <button type="button" on.click={router.push("/")}>"Cancel"</button>
+        </SetupFields>
+      </form>
+    } else {
+      <p class="empty">"Only a director can start a project."</p>
+    }
+  </main>
+}
+
+view SetupScreen(project_id: Text) at "/projects/{project_id}/setup" in ProjectLayout {
+  live is_director = await Server.account.is_director()
+  live setup = await Server.projects.setup(project_id)
+  live board = await Server.boards.pooled(project_id)
+  var draft = Draft.of(@setup)
+
+  <main class="flow">
+    if @is_director {
+      <form
+        edits={edit @draft}
+        key={project_id}
+        on.submit={
+          await Server.projects.change_setup(project_id, form)
+          toasts.show("The setup is saved.", kind: :success)
+        }
+      >
+        <SetupFields draft={edit @draft} markers={@board.markers}>
+          <button class="primary">"Save"</button>
+        </SetupFields>
+      </form>
+    } else {
+      <p class="empty">"Only a director can change the grid or the limits."</p>
+    }
+  </main>
+}
