@@ -1,4 +1,5 @@
-import server/scenarios
+import test_tabs { css, role }
+import server/scenarios { becomes_true }
 import ./account { joined }
 import ./fieldwork { mill_creek, start_project }
 import ./main { play }
@@ -41,5 +42,36 @@ test "someone whose invitation is withdrawn leaves their crews, and can't be add
     team.dee.send(Server.people.withdraw(cy_id))
     expect team.bo.send(Server.crews.list(team.project)).map(it => it.name) == ["Ann", "Bo"]
     expect team.dee.send(Server.crews.add(team.project, cy_id)) fails e and e.kind is :not_found
+  })
+}
+
+// ## Through the page
+
+test "each person's tally has only their results that count" with test_tabs {
+  play(() => {
+    team = mill_creek()
+    team.dig([(500, 500, :finds), (510, 500, :empty), (520, 500, :undiggable)])
+    _ = team.bo.send(team.report(510, 500, :finds))
+    tab = team.bo.open_tab("/projects/{team.project}/crew")
+    expect tab.texts(css("tbody td:nth-child(2)")) == ["3", "0"]
+    expect tab.texts(css("tbody td:nth-child(3)")) == ["1", "0"]
+    expect not tab.is_visible("Add someone") and not tab.is_visible("Remove Ann")
+  })
+}
+
+test "a director adds a newcomer, whose open map goes when they're removed" with test_tabs {
+  play(() => {
+    team = mill_creek()
+    field = joined("cy").open_tab("/", browser: "phone")
+    office = team.dee.open_tab("/projects/{team.project}/crew")
+    office.type(role(:field, "Add someone"), "cy")
+    office.click("cy (cy@example.com)")
+    expect becomes_true(5s, () => field.is_visible("Mill Creek"))
+
+    field.visit("/projects/{team.project}")
+    expect field.count(css(".hole")) == 81
+    office.click("Remove cy")
+    expect becomes_true(10s, () => field.count(css(".hole")) == 0)
+    expect field.is_visible("There's no such project, or you aren't on its crew.")
   })
 }

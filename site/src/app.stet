@@ -4,6 +4,7 @@ import calls { CallError }
 import site
 import ./layout { Layout }
 import ./account_screen
+import ./crew_screen
 import ./map_screen
 import ./people_screen
 import ./projects_screen
