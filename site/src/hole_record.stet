@@ -45,7 +45,7 @@ pub view HoleRecord(project_id: Text, history: History, may_decide: Bool) {
       <form
         on.submit={
           await Server.review.decide(project_id, @decision.seen, number, :struck_out, form)
-          @striking = none
+          if @striking == number { @striking = none }
         }
       >
         <h2>"Strike out the result for {@hole}?"</h2>

@@ -10,6 +10,7 @@ import ./map/symbols { Swatch }
 pub view ReportForm(project_id: Text, point: Point, has_result: Bool, on.saved) {
   var chosen: Outcome? = none
 
+  // allow(unchecked-edit): A report is only ever added, and its fields start blank.
   <form
     key={point.label()}
     on.submit={
