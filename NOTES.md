@@ -49,3 +49,8 @@ exists. That matters, since a map of a buried site is a map for looters.
 - Undiggable holes and the project limits never count as empty. An edge that meets them stays open.
 - A site is closed only when every one of its holes with finds is settled in all four directions.
 - Nobody is sent to a hole that already has a result, or that's outside the limits.
+
+## Other rules that people will notice
+
+- A digger can take one hole at a time, which tells the crew to leave it. That lasts two hours, or
+  until anyone reports the hole, and it never stops anyone from reporting.

@@ -6,7 +6,7 @@ import server/private_rows { Reader }
 import ../share/points { Point }
 import ./hole { Hole }
 import ./roles { Role }
-import ./state { Project, State }
+import ./state { Dig, Project, State }
 
 // The right to work on one project. Only this module can make one, and it can't be saved.
 pub check Pass { reader: Reader }
@@ -63,6 +63,17 @@ pub fn Pass.holes(self, db: State) -> Map<Point, Hole> {
   var found = Map<Point, Hole>()
   for row in db.holes.all().under(@project_id()) {
     found[state.point_of(row.key())] = state.opened(row.value(), @reader)
+  }
+
+  found
+}
+
+// The hole that each person last took, by their id.
+pub fn Pass.digs(self, db: State) -> Map<Text, Dig> {
+  var found = Map<Text, Dig>()
+  for row in db.digs.all().under(@project_id()) {
+    stored = row.value()
+    found[row.key().1] = stored.read(@reader) else continue
   }
 
   found

@@ -3,6 +3,7 @@ import server/scenarios { anonymous }
 import server/two_worlds
 import ../share/finding { Finding }
 import ./account { joined, signed_in }
+import ./digging
 import ./fieldwork { at, start_project }
 import ./main { play }
 import ./people { id_of, invited }
@@ -54,6 +55,7 @@ fn set_up_users(name: Str) -> Customer {
     _ = user.send(Server.holes.report(project, at(500, 500), finding))
   }
 
+  user.send(Server.digging.take_hole(project, at(510, 500)))
   Customer {
     people: [user],
     staff: [copy admin, copy clerk],  // They may see every user's data.

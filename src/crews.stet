@@ -42,4 +42,5 @@ export mutation add(user: User, edit db: State, project_id: Text, person_id: Tex
 export mutation remove(user: User, edit db: State, project_id: Text, person_id: Text) {
   _ = access.director_pass(db, user, project_id)
   db.crews.remove((project_id, person_id))
+  db.digs.remove((project_id, person_id))
 }

@@ -7,6 +7,7 @@ import ./practice
 import ./projects
 import ./boards
 import ./crews
+import ./digging
 import ./holes
 import ./people
 import ./reset
@@ -26,6 +27,7 @@ pub fn add(edit router: backend.Router) {
   projects.add_routes(edit router)
   boards.add_routes(edit router)
   crews.add_routes(edit router)
+  digging.add_routes(edit router)
   holes.add_routes(edit router)
   people.add_routes(edit router)
   practice.add_routes(edit router)

@@ -17,6 +17,9 @@ pub type UserName = Text
 
 pub data Project { details: Details, plan: Plan }
 
+// A hole that someone has said they're digging, and how many reports it had then.
+pub data Dig { point: Point, since: Moment, reports_before: Int }
+
 // The project's id, and then the northing and the easting in tenths of a metre.
 pub type HoleKey = (Text, Int, Int)
 
@@ -35,6 +38,7 @@ pub type State {
   pub projects: store.Table<Text, Private<Project>> = store.Table(),  // by id
   pub crews: store.Table<(Text, Text), ()> = store.Table(),           // by project id and user id
   pub holes: store.Table<HoleKey, Private<Hole>> = store.Table(),
+  pub digs: store.Table<(Text, Text), Private<Dig>> = store.Table(),  // by project id and user id
 }
 
 pub State is store.Tables
@@ -60,11 +64,17 @@ pub State is saved_state.Stored {
   // This runs after every change, whichever mutation, job or sign-up made it. If a rule is broken,
   // nothing is saved. `stet prove` shows that no mutation breaks one that has a `proved require`.
   fn rules(before: State, after: State, edit tx: saved_state.Tx) {
-    State { names, projects, crews, holes } = after
+    State { names, projects, crews, holes, digs } = after
     is_director = tx.role >= Role.director.rank()
 
     only_own_name = names.all_changes(before.names, (member_id, _, _) => member_id == tx.user_id)
     tx.guard_rule("only a director can set someone else's name", only_own_name or is_director)
+
+    only_own_dig = digs.all_changes(before.digs, (key, _, dig) => {
+      key.1 == tx.user_id or (is_director and dig is none)
+    })
+
+    tx.guard_rule("nobody says that someone else is digging", only_own_dig)
 
     directors_set_up = projects.all_changes(before.projects, (_, _, _) => is_director)
       and crews.all_changes(before.crews, (_, _, _) => is_director)

@@ -45,6 +45,12 @@ test "only a director can set someone else's name" {
   expect not is_allowed("bo", db => db.names.put("ann", "Ann"))
 }
 
+test "nobody says that someone else is digging" {
+  dig = Private("mill", Dig { point: at(510, 500), since: Moment.epoch(), reports_before: 0 })
+  expect is_allowed("ann", db => db.digs.put(("mill", "ann"), dig))
+  expect not is_allowed(each("bo", "dee"), db => db.digs.put(("mill", "ann"), dig))
+}
+
 test "only a director sets up a project and its crew" {
   renamed = mill(small_plan(), name: "Mill Race")
   expect is_allowed("dee", db => db.projects.put("mill", renamed))

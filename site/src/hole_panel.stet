@@ -2,11 +2,19 @@
 import icons { Icon }
 import /share/method { Survey }
 import /share/points { Direction, Point }
+import /src/digging { Taken }
 import /src/holes
 import ./hole_record { HoleRecord }
 import ./report_form { ReportForm }
 
-pub view HolePanel(project_id: Text, survey: Survey, point: Point, may_decide: Bool, on.close) {
+pub view HolePanel(
+  project_id: Text,
+  survey: Survey,
+  point: Point,
+  taken: Taken?,
+  may_decide: Bool,
+  on.close,
+) {
   live history = Server.holes.history(project_id, point)
   live has_result = survey.results.has(point)
 
@@ -21,7 +29,10 @@ pub view HolePanel(project_id: Text, survey: Survey, point: Point, may_decide: B
         <Icon name={icons.x}/>
       </button>
     </header>
-    if not @has_result { <p class="why">{why_dig(survey, point)}</p> }
+    if not @has_result {
+      <p class="why">{why_dig(survey, point)}</p>
+      <WhoIsDigging project_id={project_id} point={point} taken={taken}/>
+    }
     if @history is some(history) and not history.entries.is_empty() {
       <HoleRecord project_id={project_id} history={history} may_decide={may_decide}/>
     }
@@ -37,6 +48,27 @@ pub view HolePanel(project_id: Text, survey: Survey, point: Point, may_decide: B
       <button on.click={@is_reporting = true}>"Report a second result"</button>
     }
   </section>
+}
+
+view WhoIsDigging(project_id: Text, point: Point, taken: Taken?) {
+  <div class="who row" tabindex="-1">
+    if taken is some(dig) {
+      <Icon name={icons.shovel}/>
+      if dig.is_mine {
+        "You're digging this one."
+        <button class="ghost end" on.click={await Server.digging.give_up(project_id, point)}>
+          "Give it up"
+        </button>
+      } else {
+        "{dig.digger} is digging this one."
+      }
+    } else {
+      <button on.click={await Server.digging.take_hole(project_id, point)}>
+        <Icon name={icons.shovel}/>
+        "I'll dig this one"
+      </button>
+    }
+  </div>
 }
 
 fn why_dig(survey: Survey, point: Point) -> Text {

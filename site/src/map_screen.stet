@@ -4,6 +4,7 @@ import /share/plan { Plan }
 import /share/points { Metres, Point, short }
 import /src/account
 import /src/boards
+import /src/digging { Taken }
 import /src/projects
 import ./hole_panel { HolePanel }
 import ./map/drawing { Drawing }
@@ -19,6 +20,7 @@ view MapScreen(
 ) at "/projects/{project_id}" in ProjectLayout {
   live board = await Server.boards.pooled(project_id)
   live setup = await Server.projects.setup(project_id)
+  live taken = await Server.digging.list(project_id)
   live is_director = await Server.account.is_director()
   live survey = @board.survey()
   live sheet = Paper(@board.plan)
@@ -39,6 +41,7 @@ view MapScreen(
       <div class="frame">
         <Zoomable label="Map" fills={true} most={@sheet.most_zoom()} zoom={edit @zoom}>
           <Drawing board={@board} on.choose={choose(value)}>
+            for dig in @taken { <Digger dig={dig} sheet={@sheet}/> }
             if @chosen is some(point) {
               <circle class="chosen" r="4.4" cx={@sheet.x(point.east)} cy={@sheet.y(point.north)}/>
             }
@@ -54,6 +57,7 @@ view MapScreen(
           project_id={project_id}
           survey={@survey}
           point={point}
+          taken={@taken.first_where(dig => dig.point == point)}
           may_decide={@is_director}
           on.close={choose(none)}
         />
@@ -61,12 +65,21 @@ view MapScreen(
         <Overview
           board={@board}
           survey={@survey}
+          taken={@taken}
           briefing={@setup.details.briefing}
           on.choose={go_to(value)}
         />
       }
     </aside>
   </main>
+}
+
+// The initial of whoever is digging a hole.
+view Digger(dig: Taken, sheet: Paper) {
+  <g class="digger" transform="translate({sheet.at(dig.point).text()})" aria-hidden="true">
+    <circle r="2.9"/>
+    <text>{dig.digger.trim().first_chars(1)}</text>
+  </g>
 }
 
 pub fn hole_address(project_id: Str, point: Point) -> Href {

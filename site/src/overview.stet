@@ -4,10 +4,17 @@ import /share/board { Board }
 import /share/method { Survey }
 import /share/points { Metres, Point }
 import /share/sites { sites_in }
+import /src/digging { Taken }
 import ./layout { Field }
 import ./site_card { SiteCard }
 
-pub view Overview(board: Board, survey: Survey, briefing: Str, on.choose: Point) {
+pub view Overview(
+  board: Board,
+  survey: Survey,
+  taken: List<Taken>,
+  briefing: Str,
+  on.choose: Point,
+) {
   live found = sites_in(survey)
   live to_dig = survey.holes_to_dig().keys().sorted_by(point => (-point.north, point.east))
 
@@ -23,10 +30,18 @@ pub view Overview(board: Board, survey: Survey, briefing: Str, on.choose: Point)
       <h2>"Dig next"</h2>
       <p class="outlook">{outlook(survey)}</p>
       <div class="holes">
-        for point in @to_dig key point {
+        for point in @to_dig if not taken.any(dig => dig.point == point) key point {
           <button on.click={on.choose(point)}>{point.label()}</button>
         }
       </div>
+      <ul class="under-way">
+        for dig in taken {
+          <li>
+            if dig.is_mine { "You're digging " } else { "{dig.digger} is digging " }
+            <button class="link" on.click={on.choose(dig.point)}>{dig.point.label()}</button>
+          </li>
+        }
+      </ul>
     </section>
     for site in @found {
       <SiteCard site={site} board={board} survey={survey} on.choose={on.choose(value)}/>

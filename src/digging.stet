@@ -1,0 +1,55 @@
+// Who is digging where, so that two people don't walk to the same hole. This is only a courtesy,
+// and never stops anyone from reporting.
+import calls
+import server/backend { Now, Tx, User }
+import server/private_rows { Private }
+import ../share/points { Point }
+import ./access { Pass }
+import ./account
+import ./state { Dig, State }
+
+// After this long, whoever took the hole has probably been called away.
+const time_to_dig = 2h
+
+pub data Taken { key point: Point, digger: Text, is_mine: Bool }
+
+export query list(user: User, db: State, now: Now, project_id: Text) -> List<Taken> {
+  under_way(db, access.pass(db, user, project_id), now).map((id, dig) => {
+    Taken { point: dig.point, digger: account.name_of(db, id), is_mine: id == user.id }
+  })
+}
+
+fn under_way(db: State, pass: Pass, now: Moment) -> Map<Text, Dig> {
+  var digs = pass.digs(db)
+  digs.retain((_, dig) => now < dig.since + time_to_dig and not is_over(db, pass, dig))
+  digs
+}
+
+// A dig ends with anyone's report, even one that's later struck out.
+fn is_over(db: State, pass: Pass, dig: Dig) -> Bool {
+  pass.hole(db, dig.point).reports.size > dig.reports_before
+}
+
+// Each person has one hole at a time, so this gives up any other.
+export mutation take_hole(user: User, edit db: State, edit tx: Tx, project_id: Text, point: Point) {
+  pass = access.pass(db, user, project_id)
+  if pass.project(db).plan.why_no_hole(point) is some(reason) { fail calls.invalid(reason) }
+  saved = pass.hole(db, point)
+  if saved.counted is not none {
+    fail calls.invalid("{point.label()} has already been reported.")
+  }
+
+  for id, dig in under_way(db, pass, tx.now) {
+    if dig.point == point and id != user.id {
+      fail calls.invalid("{account.name_of(db, id)} is already digging {point.label()}.")
+    }
+  }
+
+  dig = Dig { point, since: tx.now, reports_before: saved.reports.size }
+  db.digs.put((project_id, user.id), Private(project_id, dig))
+}
+
+export mutation give_up(user: User, edit db: State, project_id: Text, point: Point) {
+  pass = access.pass(db, user, project_id)
+  if pass.digs(db).get(user.id)?.point == point { db.digs.remove((project_id, user.id)) }
+}
