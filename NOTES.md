@@ -54,3 +54,11 @@ exists. That matters, since a map of a buried site is a map for looters.
 
 - A digger can take one hole at a time, which tells the crew to leave it. That lasts two hours, or
   until anyone reports the hole, and it never stops anyone from reporting.
+- A project can't be finished while a result is waiting. It can be with edges open, and they stay
+  marked so. Its grid and limits are then fixed too, until a director reopens it.
+- Striking out a result takes a reason, and the hole's waiting results have to be decided first. The
+  hole is then undug again, so its next report counts at once.
+- Finds belong to one site if their holes touch, even at a corner, or have one empty hole between
+  them. Sites are numbered in the order that they were found, so numbers shift when two merge.
+- Everything is in metres, to a tenth. A hole that's exactly on the limits may be dug. The limits
+  have 3 to 40 corners, and may span up to 10,000 points of the grid.

@@ -48,6 +48,16 @@ pub fn Pass.project(self, db: State) -> Project {
   stored.read(@reader) else fail calls.not_found()
 }
 
+// The project, for a change that a finished one doesn't take.
+pub fn Pass.unfinished_project(self, db: State) -> Project {
+  project = @project(db)
+  if project.is_finished {
+    fail calls.invalid("This project is finished. A director has to reopen it first.")
+  }
+
+  project
+}
+
 // The user ids of the project's crew.
 pub fn Pass.crew(self, db: State) -> List<Text> {
   db.crews.all().under(@project_id()).keys().map(key => key.1)

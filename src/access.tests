@@ -61,8 +61,8 @@ fn set_up_users(name: Str) -> Customer {
     staff: [copy admin, copy clerk],  // They may see every user's data.
     staff_only: [
       "/_calls/people/*", "/_calls/projects/create", "/_calls/projects/change_setup",
-      "/_calls/practice/create", "/_calls/crews/add", "/_calls/crews/remove",
-      "/_calls/review/decide",
+      "/_calls/projects/set_finished", "/_calls/practice/create", "/_calls/crews/add",
+      "/_calls/crews/remove", "/_calls/review/decide",
     ],
     refused: [(signed_out, "/_calls/account/my_name"), (clerk, only_for_admins)],
     leavers: [(leaver, admin.new_call(Server.people.set_disabled(leaver_id, true)))],

@@ -33,7 +33,10 @@ fn is_over(db: State, pass: Pass, dig: Dig) -> Bool {
 // Each person has one hole at a time, so this gives up any other.
 export mutation take_hole(user: User, edit db: State, edit tx: Tx, project_id: Text, point: Point) {
   pass = access.pass(db, user, project_id)
-  if pass.project(db).plan.why_no_hole(point) is some(reason) { fail calls.invalid(reason) }
+  if pass.unfinished_project(db).plan.why_no_hole(point) is some(reason) {
+    fail calls.invalid(reason)
+  }
+
   saved = pass.hole(db, point)
   if saved.counted is not none {
     fail calls.invalid("{point.label()} has already been reported.")

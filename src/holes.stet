@@ -20,7 +20,9 @@ export mutation report(
   finding: Finding,
 ) -> Standing {
   pass = access.pass(db, user, project_id)
-  if pass.project(db).plan.why_no_hole(point) is some(reason) { fail calls.invalid(reason) }
+  if pass.unfinished_project(db).plan.why_no_hole(point) is some(reason) {
+    fail calls.invalid(reason)
+  }
 
   var saved = pass.hole(db, point)
   saved.add_report(Report { finding, digger_id: tx.user_id, at: tx.now })

@@ -9,23 +9,29 @@ import ./access
 import ./boards
 import ./state { Project, State }
 
-pub data Listed { key id: Text, details: Details, board: Board }
+pub data Listed { key id: Text, details: Details, is_finished: Bool, board: Board }
 
-// The projects that the user may work on, newest first.
+// The projects that the user may work on, newest first, with the finished ones last.
 export query list(user: User, db: State) -> List<Listed> {
   var listed = List<Listed>()
   for id in db.projects.all().reversed().keys() {
     pass = access.find_pass(db, user, id) else continue
-    listed.push(Listed { id, details: pass.project(db).details, board: boards.board_of(db, pass) })
+    project = pass.project(db)
+    listed.push(Listed {
+      id,
+      details: project.details,
+      is_finished: project.is_finished,
+      board: boards.board_of(db, pass),
+    })
   }
 
-  listed
+  listed.sorted_by(it => it.is_finished)
 }
 
 pub data Setup { details: Details, plan: Plan }
 
 export query setup(user: User, db: State, project_id: Text) -> Setup {
-  Project { details, plan } = access.pass(db, user, project_id).project(db)
+  Project { details, plan, .. } = access.pass(db, user, project_id).project(db)
   Setup { details, plan }
 }
 
@@ -44,10 +50,25 @@ export mutation change_setup(
   change: Edit<Setup>,
 ) -> Setup {
   pass = access.director_pass(db, user, project_id)
-  saved = pass.project(db)
+  saved = pass.unfinished_project(db)
   Setup { details, plan } = change.over(Setup { details: saved.details, plan: saved.plan })
   replanned = Board { ..boards.board_of(db, pass), plan }
   if replanned.problem() is some(problem) { fail calls.invalid(problem) }
   db.projects.put(project_id, Private(project_id, Project { details, plan }))
   Setup { details, plan }
+}
+
+export query is_finished(user: User, db: State, project_id: Text) -> Bool {
+  access.pass(db, user, project_id).project(db).is_finished
+}
+
+// A project may be finished with edges still open, and they stay marked as open.
+export mutation set_finished(user: User, edit db: State, project_id: Text, finished: Bool) {
+  pass = access.director_pass(db, user, project_id)
+  if finished and pass.holes(db).any((_, saved) => not saved.waiting.is_empty()) {
+    fail calls.invalid("Some results are still waiting. Review them before you finish.")
+  }
+
+  project = Project { ..pass.project(db), is_finished: finished }
+  db.projects.put(project_id, Private(project_id, project))
 }

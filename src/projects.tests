@@ -2,8 +2,9 @@ import test_tabs { css }
 import server/scenarios { anonymous, becomes_true }
 import ./account { joined, signed_in }
 import ../share/points { Bounds, Metres }
-import ./fieldwork { Team, mill_creek, small_plan, start_project }
+import ./fieldwork { Team, at, mill_creek, small_plan, start_project }
 import ./practice
+import ./digging
 import ./main { play }
 
 with scenarios
@@ -131,5 +132,42 @@ test "a director's save doesn't undo another's" {
     behind = replan(team, 470, 10)
     _ = team.dee.send(replan(team, 440, 10))
     expect team.dee.send(behind) fails e and e.code == "changed_elsewhere"
+  })
+}
+
+// ## Finishing
+
+test "a finished project takes no changes until a director reopens it" {
+  play(() => {
+    team = mill_creek()
+    team.dig([(500, 500, :finds), (500, 500, :empty)])
+    finishing = Server.projects.set_finished(team.project, true)
+    expect team.dee.send(finishing) fails e and e.message.contains("still waiting")
+    team.dee.send(team.decision(500, 500, 1, :rejected))
+    expect team.ann.send(finishing) fails e and e.kind is :forbidden
+    team.dee.send(finishing)
+
+    refusal = "This project is finished. A director has to reopen it first."
+    expect team.ann.send(team.report(510, 500, :empty)) fails e and e.message == refusal
+    expect team.dee.send(team.decision(500, 500, 0, :struck_out)) fails e and e.message == refusal
+    expect team.dee.send(replan(team, 440, 10)) fails e and e.message == refusal
+    expect team.ann.send(Server.digging.take_hole(team.project, at(510, 500))) fails e
+      and e.message == refusal
+
+    team.dee.send(Server.projects.set_finished(team.project, false))
+    expect team.ann.send(team.report(510, 500, :empty)) == :counts
+  })
+}
+
+test "a finished project's open edges stay open, and its form goes" with test_tabs {
+  play(() => {
+    team = mill_creek()
+    team.dig([(500, 500, :finds)])
+    field = team.ann.open_tab("/projects/{team.project}?north=510&east=500", browser: "phone")
+    expect field.is_visible("Report N510 E500")
+
+    team.dee.open_tab("/projects/{team.project}/setup").click("Finish the project")
+    expect becomes_true(5s, () => field.is_visible("Finished"))
+    expect not field.is_visible("Report N510 E500") and field.count(css(".outline .to_dig")) == 1
   })
 }

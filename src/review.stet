@@ -32,7 +32,10 @@ export mutation decide(
 ) {
   point = seen.value.point
   pass = access.director_pass(db, user, project_id)
-  if not pass.project(db).plan.has_hole(point) { fail calls.not_found("There's no such hole.") }
+  if not pass.unfinished_project(db).plan.has_hole(point) {
+    fail calls.not_found("There's no such hole.")
+  }
+
   var saved = pass.hole(db, point)
   seen.check_unchanged(
     holes.version_of(point, saved),

@@ -15,7 +15,7 @@ import ./rules
 pub type UserName = Text
   where not it.is_blank() and it.char_count() <= 100, "Enter a name of up to 100 characters."
 
-pub data Project { details: Details, plan: Plan }
+pub data Project { details: Details, plan: Plan, is_finished: Bool = false }
 
 // A hole that someone has said they're digging, and how many reports it had then.
 pub data Dig { point: Point, since: Moment, reports_before: Int }
@@ -100,6 +100,11 @@ pub State is saved_state.Stored {
     })
 
     tx.guard_rule("a new grid or new limits leave no result out", leaves_none_out)
+
+    is_under_way =
+      holes.all_changes(before.holes, (key, _, _) => { before.project(key.0)?.is_finished != true })
+    kept_under_way = tx.keeps_rule("a finished project's holes don't change", is_under_way)
+    proved require kept_under_way
 
     is_whole = all_hole_changes(before, after, (was, now) => rules.keeps_the_record(was, now))
     kept_whole = tx.keeps_rule("no report or decision is edited or lost", is_whole)

@@ -5,8 +5,8 @@ import ./hole { decision_by, hole_with, report_by }
 
 const contested = hole_key("mill", at(500, 500))
 
-fn mill(plan: Plan, name: Str = "Mill Creek") -> Private<Project> {
-  Private("mill", Project { details: Details { name }, plan })
+fn mill(plan: Plan, name: Str = "Mill Creek", is_finished: Bool = false) -> Private<Project> {
+  Private("mill", Project { details: Details { name }, plan, is_finished })
 }
 
 // Ann is Mill Creek's crew. She has reported one hole as empty, and then as having finds.
@@ -19,8 +19,7 @@ fn sample() -> State {
 }
 
 // Dee is a director, and everyone else is a digger.
-fn is_allowed(user_id: Str, make_edit: fn(edit State)) -> Bool {
-  before = sample()
+fn is_allowed(user_id: Str, before: State = sample(), make_edit: fn(edit State)) -> Bool {
   role: Role = if user_id == "dee" { :director } else { :digger }
   var after = copy before, tx = saved_state.fake_tx(user_id, Moment.epoch(), role.rank())
   make_edit(edit after)
@@ -75,6 +74,14 @@ test "a new grid or new limits leave no result out" {
   moved.grid.spacing = 15
   expect not is_allowed("dee", db => db.projects.put("mill", mill(moved)))
   expect not is_allowed("dee", db => db.projects.remove("mill"))
+}
+
+test "a finished project's holes don't change" {
+  var finished = sample()
+  finished.projects.put("mill", mill(small_plan(), is_finished: true))
+  row = Private("mill", hole_with([:empty, :finds, :finds]))
+  expect is_allowed("ann", db => db.holes.put(contested, row))
+  expect not is_allowed("ann", finished, db => db.holes.put(contested, row))
 }
 
 test "no report or decision is edited or lost" {

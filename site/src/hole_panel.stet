@@ -12,6 +12,7 @@ pub view HolePanel(
   survey: Survey,
   point: Point,
   taken: Taken?,
+  may_report: Bool,
   may_decide: Bool,
   on.close,
 ) {
@@ -29,7 +30,7 @@ pub view HolePanel(
         <Icon name={icons.x}/>
       </button>
     </header>
-    if not @has_result {
+    if may_report and not @has_result {
       <p class="why">{why_dig(survey, point)}</p>
       <WhoIsDigging project_id={project_id} point={point} taken={taken}/>
     }
@@ -37,7 +38,9 @@ pub view HolePanel(
       <HoleRecord project_id={project_id} history={history} may_decide={may_decide}/>
     }
     if survey.ground(point) is :finds { <Sides survey={survey} point={point}/> }
-    if @is_reporting or not @has_result {
+    if not may_report {
+      <p class="muted">"This project is finished, so it takes no more reports."</p>
+    } else if @is_reporting or not @has_result {
       <ReportForm
         project_id={project_id}
         point={point}

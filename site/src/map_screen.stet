@@ -20,6 +20,7 @@ view MapScreen(
 ) at "/projects/{project_id}" in ProjectLayout {
   live board = await Server.boards.pooled(project_id)
   live setup = await Server.projects.setup(project_id)
+  live is_finished = await Server.projects.is_finished(project_id)
   live taken = await Server.digging.list(project_id)
   live is_director = await Server.account.is_director()
   live survey = @board.survey()
@@ -58,7 +59,8 @@ view MapScreen(
           survey={@survey}
           point={point}
           taken={@taken.first_where(dig => dig.point == point)}
-          may_decide={@is_director}
+          may_report={not @is_finished}
+          may_decide={@is_director and not @is_finished}
           on.close={choose(none)}
         />
       } else {

@@ -56,7 +56,11 @@ view ProjectCard(project: Listed) {
       "{project.board.markers.size.with_noun("hole", "holes")} reported · {sites_summary(@found)}"
     </p>
     <div class="row">
-      if @to_dig > 0 { <span class="badge to-dig">"{@to_dig} to dig"</span> }
+      if project.is_finished {
+        <span class="badge">"Finished"</span>
+      } else if @to_dig > 0 {
+        <span class="badge to-dig">"{@to_dig} to dig"</span>
+      }
       if @to_review > 0 { <span class="badge warning">"{@to_review} to review"</span> }
     </div>
   </li>

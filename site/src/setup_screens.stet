@@ -45,10 +45,20 @@ view SetupScreen(project_id: Text) at "/projects/{project_id}/setup" in ProjectL
   live is_director = await Server.account.is_director()
   live setup = await Server.projects.setup(project_id)
   live board = await Server.boards.pooled(project_id)
+  live is_finished = await Server.projects.is_finished(project_id)
   var draft = Draft.of(@setup)
 
-  <main class="flow">
-    if @is_director {
+  <main class="flow" tabindex="-1">
+    if not @is_director {
+      <p class="empty">"Only a director can change the grid or the limits."</p>
+    } else if @is_finished {
+      <div class="empty">
+        <p>"This project is finished, so its plan and its holes can't change."</p>
+        <button on.click={await Server.projects.set_finished(project_id, false)}>
+          "Reopen it"
+        </button>
+      </div>
+    } else {
       <form
         edits={edit @draft}
         key={project_id}
@@ -61,8 +71,17 @@ view SetupScreen(project_id: Text) at "/projects/{project_id}/setup" in ProjectL
           <button class="primary">"Save"</button>
         </SetupFields>
       </form>
-    } else {
-      <p class="empty">"Only a director can change the grid or the limits."</p>
+      <section>
+        <h2>"When the fieldwork is over"</h2>
+        <p class="muted">
+          "A finished project takes no more reports, and any open edges stay marked as open. You can reopen it."
+        </p>
+        <p>
+          <button on.click={await Server.projects.set_finished(project_id, true)}>
+            "Finish the project"
+          </button>
+        </p>
+      </section>
     }
   </main>
 }
