@@ -6,7 +6,11 @@ import ../share/finding { Finding }
 pub data Report { finding: Finding, digger_id: Text, at: Moment }
 
 // A waiting report is accepted or rejected. The one that counts can be struck out.
-pub type Verdict = accepted | rejected | struck_out
+pub table Verdict | label: Str {
+  accepted        | "Accepted"
+  rejected        | "Rejected"
+  struck_out      | "Struck out"
+}
 
 pub data Decision { report: Size, verdict: Verdict, reason: Note, director_id: Text, at: Moment }
 

@@ -9,6 +9,7 @@ import ./boards
 import ./crews
 import ./digging
 import ./holes
+import ./log
 import ./people
 import ./reset
 import ./review
@@ -29,6 +30,7 @@ pub fn add(edit router: backend.Router) {
   crews.add_routes(edit router)
   digging.add_routes(edit router)
   holes.add_routes(edit router)
+  log.add_routes(edit router)
   people.add_routes(edit router)
   practice.add_routes(edit router)
   reset.add_routes(edit router)

@@ -5,6 +5,7 @@ import site
 import ./layout { Layout }
 import ./account_screen
 import ./crew_screen
+import ./log_screen
 import ./map_screen
 import ./people_screen
 import ./projects_screen

@@ -72,20 +72,14 @@ view EntryText(entry: Entry) {
   <small>"{entry.digger} · {locale.date_time(entry.at)}"</small>
   for i, ruling in entry.rulings key i {
     <small class="ruling">
-      "{verdict_label(ruling.verdict)} by {ruling.director} · {locale.date_time(ruling.at)}"
+      "{ruling.verdict.label} by {ruling.director} · {locale.date_time(ruling.at)}"
       if not ruling.reason.is_blank() { " · “{ruling.reason}”" }
     </small>
   }
 }
 
-pub view StandingBadge(standing: Standing) {
+view StandingBadge(standing: Standing) {
   <span class="badge" class.success={standing is :counts} class.warning={standing is :waiting}>
     {standing.label}
   </span>
-}
-
-table verdict_label(verdict: Verdict) -> Str {
-  :accepted   => "Accepted"
-  :rejected   => "Rejected"
-  :struck_out => "Struck out"
 }

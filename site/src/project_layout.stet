@@ -22,6 +22,7 @@ pub view ProjectLayout(project_id: Text, children: view()) at "/projects/{projec
           "Review"
           if not @queue.is_empty() { <span class="badge warning">"{@queue.size}"</span> }
         </Tab>
+        <Tab href="/projects/{project_id}/log" section="log">"Log"</Tab>
         <Tab href="/projects/{project_id}/crew" section="crew">"Crew"</Tab>
         if @is_director {
           <Tab href="/projects/{project_id}/setup" section="setup">"Setup"</Tab>

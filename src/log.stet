@@ -1,0 +1,57 @@
+// Every report that a project has had, for the lab and for the written report.
+import fields
+import server/backend { User }
+import ../share/points { Metres, Point }
+import ./access
+import ./holes { Entry }
+import ./state { State }
+
+// The outcome and the standing are the words that people see, so that a search finds them.
+pub data Line {
+  id: Text,
+  hole: Text,
+  north: Metres,
+  east: Metres,
+  outcome: Text,
+  count: Int?,
+  depth_cm: Int?,
+  note: Text,
+  digger: Text,
+  at: Moment,
+  standing: Text,
+  decision: Text,
+}
+
+pub Line is fields.Fields
+
+// The oldest is first.
+export query lines(user: User, db: State, project_id: Text) -> List<Line> {
+  var found = List<Line>()
+  for point, saved in access.pass(db, user, project_id).holes(db) {
+    for entry in holes.history_of(db, point, saved).entries { found.push(line_for(point, entry)) }
+  }
+
+  found.sorted_by(line => line.at)
+}
+
+fn line_for(point: Point, entry: Entry) -> Line {
+  Line {
+    id: "{point.label()} {entry.number}",
+    hole: point.label(),
+    north: point.north,
+    east: point.east,
+    outcome: entry.finding.outcome.label,
+    count: entry.finding.count,
+    depth_cm: entry.finding.depth_cm,
+    note: entry.finding.note,
+    digger: entry.digger,
+    at: entry.at,
+    standing: entry.standing.label,
+    decision: entry.rulings
+      .map(ruling => {
+        because = if ruling.reason.is_blank() { "" } else { ": {ruling.reason}" }
+        "{ruling.verdict.label} by {ruling.director}{because}"
+      })
+      .join("; "),
+  }
+}

@@ -1,0 +1,53 @@
+import csv
+import test_tabs { css }
+import server/scenarios { wait }
+import ../share/finding { Finding }
+import ./fieldwork { Team, at, mill_creek }
+import ./main { play }
+
+with scenarios, test_tabs
+
+fn team_with_reports() -> Team {
+  team = mill_creek()
+  finding = Finding { outcome: :finds, count: 3, depth_cm: 40, note: "=2 flakes, 1 nail" }
+  _ = team.ann.send(Server.holes.report(team.project, at(520, 470), finding))
+  wait(1m)
+  _ = team.ann.send(team.report(460, 500, :undiggable))
+  wait(1m)
+  _ = team.bo.send(team.report(520, 470, :empty))
+  team.dee.send(team.decision(520, 470, 1, :rejected))
+  team
+}
+
+test "the log has every report, newest first, and leads to its hole" {
+  play(() => {
+    team = team_with_reports()
+    tab = team.ann.open_tab("/projects/{team.project}/log")
+    expect tab.texts(css("tbody td:nth-child(2)")) == ["Empty", "Can't dig", "Finds"]
+    expect tab.texts(css("tbody td:nth-child(6)")) == ["Bo", "Ann", "Ann"]
+    expect tab.texts(css("tbody td:nth-child(8)")) == ["Rejected", "Counts", "Counts"]
+    tab.click("N460 E500")
+    expect tab.texts(css(".record strong")) == ["Can't dig"]
+  })
+}
+
+data Row { north: Text, east: Text, finds: Text, note: Text, decision: Text }
+
+Row is csv.Csv {
+  north as "North", east as "East", finds as "Finds", note as "Note", decision as "Decision"
+}
+
+test "the download has every report, and a note can't run as a formula" {
+  play(() => {
+    team = team_with_reports()
+    tab = team.dee.open_tab("/projects/{team.project}/log")
+    tab.click("Download all")
+    file = copy tab.downloads()[0]
+    rows = csv.decode<Row>(file.text(), ',')
+    expect file.name == "Mill Creek.csv"
+    expect rows.map(row => "{row.north} {row.east} {row.finds}")
+      == ["520 470 3", "460 500 ", "520 470 "]
+    expect rows[0].note == "'=2 flakes, 1 nail"
+      and rows[2].decision == "Rejected by Dee: Wrong flag"
+  })
+}
