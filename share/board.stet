@@ -5,7 +5,7 @@ import ./plan { Plan }
 import ./points { Point }
 
 // The result that counts for a hole. `has_waiting` says that another awaits a director.
-pub data Marker { point: Point, outcome: Outcome, count: Int?, has_waiting: Bool }
+pub data Marker { point: Point, outcome: Outcome, count: Int? = none, has_waiting: Bool = false }
 
 // The markers are in the order that they were reported.
 pub data Board { plan: Plan, markers: List<Marker> = [] }

@@ -30,6 +30,7 @@
   margin-inline: auto;
   padding: 1.5rem;
 }
+@media (max-width: 48rem) { .welcome [inert] { display: none } }
 .welcome h1 { font-size: 2.75rem }
 .welcome h1 + p { font-size: 1.125rem; color: var(--muted-foreground) }
 

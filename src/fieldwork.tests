@@ -42,7 +42,7 @@ pub fn Team.history(self, north: Metres, east: Metres) -> History {
   @dee.send(Server.holes.history(@project, at(north, east)))
 }
 
-// A line for each of a hole's reports, such as "Ann: Empty, Counts".
+// A line for each of a hole's reports, such as "Ann: Empty, On the map".
 pub fn Team.record(self, north: Metres, east: Metres) -> List<Text> {
   @history(north, east).entries
     .map(it => "{it.digger}: {it.finding.outcome.label}, {it.standing.label}")

@@ -80,7 +80,7 @@ pub fn Hole.decide(edit self, decision: Decision) {
 }
 
 pub table Standing | label: Str {
-  counts           | "Counts"
+  counts           | "On the map"
   waiting          | "Waiting"
   replaced         | "Replaced"
   rejected         | "Rejected"

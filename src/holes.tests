@@ -20,7 +20,7 @@ test "a second result waits, even a director's, and the first survives a restart
     kill()
     start([])
     expect team.record(500, 510)
-      == ["Ann: Empty, Counts", "Bo: Finds, Waiting", "Dee: Empty, Waiting"]
+      == ["Ann: Empty, On the map", "Bo: Finds, Waiting", "Dee: Empty, Waiting"]
   })
 }
 
@@ -45,7 +45,7 @@ test "a report that's sent again after a crash isn't taken for a second result" 
     same_call = team.ann.with_header("idempotency-key", "first-hole")
     _ = simulate(() => same_call.post_call(team.report(500, 500, :finds)))
     expect same_call.send(team.report(500, 500, :finds)) == :counts
-    expect team.record(500, 500) == ["Ann: Finds, Counts"]
+    expect team.record(500, 500) == ["Ann: Finds, On the map"]
   })
 }
 
@@ -138,7 +138,7 @@ test "a bad connection doesn't turn one report into two" with test_tabs {
     tab.set_network(each(:lost_request(1), :lost_reply(1), :repeat(5s)))
     send_form(tab, "N500 E500", "Empty")
     wait(45s)
-    expect team.record(500, 500) == ["Ann: Empty, Counts"]
+    expect team.record(500, 500) == ["Ann: Empty, On the map"]
   })
 }
 
@@ -154,6 +154,6 @@ test "with no signal, what was typed stays until it can be sent" with test_tabs 
 
     tab.set_network(:ok)
     tab.click("Report N500 E500")
-    expect becomes_true(10s, () => team.record(500, 500) == ["Ann: Can't dig, Counts"])
+    expect becomes_true(10s, () => team.record(500, 500) == ["Ann: Can't dig, On the map"])
   })
 }

@@ -25,7 +25,7 @@ test "the log has every report, newest first, and leads to its hole" {
     tab = team.ann.open_tab("/projects/{team.project}/log")
     expect tab.texts(css("tbody td:nth-child(2)")) == ["Empty", "Can't dig", "Finds"]
     expect tab.texts(css("tbody td:nth-child(6)")) == ["Bo", "Ann", "Ann"]
-    expect tab.texts(css("tbody td:nth-child(8)")) == ["Rejected", "Counts", "Counts"]
+    expect tab.texts(css("tbody td:nth-child(8)")) == ["Rejected", "On the map", "On the map"]
     tab.click("N460 E500")
     expect tab.texts(css(".record strong")) == ["Can't dig"]
   })

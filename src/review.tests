@@ -23,7 +23,7 @@ test "a director accepts a second result, and the first stays in the record" {
   play(() => {
     team = disagreeing_team()
     team.dee.send(team.decision(500, 500, 1, :accepted))
-    expect team.record(500, 500) == ["Ann: Empty, Replaced", "Bo: Finds, Counts"]
+    expect team.record(500, 500) == ["Ann: Empty, Replaced", "Bo: Finds, On the map"]
     expect team.history(500, 500).entries[1].rulings.map(it => it.director) == ["Dee"]
     expect queued(team).is_empty()
   })
@@ -37,7 +37,7 @@ test "a second result waits however long it takes, and the longest wait is first
     _ = team.ann.send(team.report(470, 460, :empty))
     wait(100h)
     expect queued(team) == ["N500 E500", "N460 E460"]
-    expect team.record(500, 500) == ["Ann: Empty, Counts", "Bo: Finds, Waiting"]
+    expect team.record(500, 500) == ["Ann: Empty, On the map", "Bo: Finds, Waiting"]
   })
 }
 
@@ -96,12 +96,12 @@ test "a director compares the results and uses one, while the digger watches" wi
     address = "/projects/{team.project}/review"
     (office, field) = (team.dee.open_tab(address), team.bo.open_tab(address, browser: "phone"))
     expect field.texts(css(".record strong")) == ["Empty", "Finds"]
-    expect field.texts(css(".record .badge")) == ["Counts", "Waiting"]
+    expect field.texts(css(".record .badge")) == ["On the map", "Waiting"]
     expect field.texts(css("nav .badge")) == ["1"] and not field.is_visible("Use this result")
 
     office.click("Use this result")
     expect becomes_true(5s, () => field.is_visible("No results are waiting."))
-    expect team.record(500, 500) == ["Ann: Empty, Replaced", "Bo: Finds, Counts"]
+    expect team.record(500, 500) == ["Ann: Empty, Replaced", "Bo: Finds, On the map"]
   })
 }
 
@@ -114,7 +114,7 @@ test "a director is stopped once if a third result arrives under their eyes" wit
     tab.click(in_row("Can't dig", "Reject it"))
     expect tab.has_text(css("body"), "has changed since")
     tab.click(in_row("Can't dig", "Reject it"))
-    expect tab.texts(css(".record .badge")) == ["Counts", "Waiting", "Rejected"]
+    expect tab.texts(css(".record .badge")) == ["On the map", "Waiting", "Rejected"]
   })
 }
 

@@ -35,7 +35,11 @@ view LogScreen(project_id: Text) at "/projects/{project_id}/log" in ProjectLayou
             {line.hole}
           </a>
           "at" => "{locale.date_time(line.at)}"
-          "note" => <div>{line.note} <div class="muted">{line.decision}</div></div>
+          "note" => if line.decision.is_empty() {
+            {line.note}
+          } else {
+            <div>{line.note} <div class="muted">{line.decision}</div></div>
+          }
           else => "{@table.cell_text(line, field)}"
         }
       }

@@ -14,7 +14,8 @@ h2 { font-size: 1.125rem }
 .holes { display: grid; grid-template-columns: repeat(auto-fill, minmax(6.75rem, 1fr)); gap: 0.4rem }
 .under-way { margin: 0; padding: 0; list-style: none }
 .holes:empty, .under-way:empty { display: none }
-.holes button { padding-inline: 0.25rem; border-color: color-mix(in srgb, var(--to-dig) 45%, transparent); color: var(--to-dig) }
+.holes button { padding-inline: 0.25rem; background: color-mix(in srgb, var(--to-dig) 11%, var(--card)); font-weight: 600; color: var(--to-dig) }
 
 form { display: grid; grid-template-columns: 1fr 1fr auto; gap: 0.5rem; align-items: end }
+form button { align-self: end }
 form :global(.form-error) { grid-column: 1 / -1 }

@@ -62,10 +62,10 @@ view Corners(edit corners: Draft<List<Point>>) {
       <li>
         <span class="number">"{i + 1}"</span>
         <div class="input">
-          "N" <input aria-label="Corner {i + 1} north" value={edit @corners[i].north}/>
+          <span>"N"</span> <input aria-label="Corner {i + 1} north" value={edit @corners[i].north}/>
         </div>
         <div class="input">
-          "E" <input aria-label="Corner {i + 1} east" value={edit @corners[i].east}/>
+          <span>"E"</span> <input aria-label="Corner {i + 1} east" value={edit @corners[i].east}/>
         </div>
         <button
           type="button"

@@ -27,6 +27,7 @@ view NewProjectScreen() at "/new-project" in Shell {
         key={1}
         on.submit={
           id = await Server.projects.create(form)
+          toasts.show("The project is started. Add its diggers under Crew.", kind: :success)
           router.push("/projects/{id}")
         }
       >

@@ -1,8 +1,11 @@
 // Signing in and joining. Either one loads the page afresh, at the same address.
 import calls
 import ../../share/joining { anyone_may_join }
+import ../../share/board { Board, Marker }
+import ../../share/sketch
 import ../../src/account
 import ./layout { Field }
+import ./map/drawing { Drawing }
 
 pub view Welcome() {
   <main class="welcome">
@@ -11,9 +14,24 @@ pub view Welcome() {
       <p>
         "Report each test hole as you dig it. The whole crew sees the site's outline, and the holes still needed to close it."
       </p>
+      <div inert><Drawing board={illustration()}/></div>
     </div>
     <SignInForm/>
   </main>
+}
+
+fn illustration() -> Board {
+  survey = sketch.survey("""
+    . . . o . . . . .
+    . . o o o . . . .
+    . o o F F . . . .
+    o o F F F F o . .
+    . o o F F x . . .
+    . . o o o . . . .
+    . . . o o . . . .
+    """)
+  markers = survey.results.map((point, outcome) => Marker { point, outcome })
+  Board { plan: survey.plan, markers }
 }
 
 view SignInForm() {

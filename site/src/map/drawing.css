@@ -31,3 +31,8 @@
 .margins text { fill: var(--muted-foreground); text-anchor: middle }
 .margins path { fill: none; stroke: var(--muted-foreground) }
 .margins :is(.scale, .north) { text-anchor: start }
+
+@media screen and (max-width: 48rem) {
+  .margins text { font-size: 1.45em }
+  .site-name { font-size: 3.6px }
+}

@@ -92,7 +92,7 @@ view Margins(plan: Plan, sheet: Paper) {
     <g transform="translate(0 {sheet.height() + @gap + @letter})">
       <path d="M0 {-@letter / 2.0} V0 H{sheet.length(@bar)} V{-@letter / 2.0}"/>
       <text class="scale" x={sheet.length(@bar) + @letter / 2.0}>"{short(@bar)} m"</text>
-      <text class="north" x={sheet.length(@bar) + 6.0 * @letter}>"↑ North"</text>
+      <text class="north" x={sheet.length(@bar) + 7.0 * @letter}>"↑ North"</text>
     </g>
   </g>
 }
