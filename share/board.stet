@@ -27,3 +27,9 @@ pub fn Board.problem(self) -> Text? {
   where_to = if @plan.grid.has(left_out.point) { "outside the limits" } else { "off the grid" }
   "{left_out.point.label()} has a result, and this would leave it {where_to}."
 }
+
+// The board as it would be if this were the result at a hole that has one.
+pub fn Board.supposing(self, point: Point, outcome: Outcome) -> Board {
+  markers = @markers.map(it => if it.point == point { Marker { point, outcome } } else { it })
+  Board { plan: @plan, markers }
+}

@@ -66,9 +66,11 @@ pub fn Plan.why_no_hole(self, point: Point) -> Text? {
 }
 
 // Every place where a hole may be dug, in rows from north to south.
-pub fn Plan.holes(self) -> List<Point> {
-  columns = @grid.columns(@bounds())
-  @grid.rows(@bounds())
+pub fn Plan.holes(self) -> List<Point> { @holes_in(@bounds()) }
+
+pub fn Plan.holes_in(self, bounds: Bounds) -> List<Point> {
+  columns = @grid.columns(bounds)
+  @grid.rows(bounds)
     .reversed()
     .flat_map(north => columns.map(east => Point { north, east }))
     .filter(point => @is_within_limits(point))

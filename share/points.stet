@@ -47,6 +47,15 @@ pub fn Bounds.around(points: [Point]) -> Bounds {
   }
 }
 
+pub fn Bounds.near(point: Point, reach: Metres) -> Bounds {
+  Bounds {
+    south: point.north - reach,
+    north: point.north + reach,
+    west: point.east - reach,
+    east: point.east + reach,
+  }
+}
+
 pub fn Bounds.has(self, point: Point) -> Bool {
   @south <= point.north <= @north and @west <= point.east <= @east
 }

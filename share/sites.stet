@@ -83,3 +83,10 @@ pub fn Site.is_near(self, survey: Survey, point: Point) -> Bool {
     )
   })
 }
+
+// Such as "3 sites, 2 open".
+pub fn summary(found: [Site]) -> Text {
+  if found.is_empty() { return "no finds" }
+  open = found.count(site => site.status != :closed)
+  "{found.size.with_noun("site", "sites")}, {if open == 0 { "closed" } else { "{open} open" }}"
+}

@@ -98,6 +98,8 @@ test "a director compares the results and uses one, while the digger watches" wi
     expect field.texts(css(".record strong")) == ["Empty", "Finds"]
     expect field.texts(css(".record .badge")) == ["On the map", "Waiting"]
     expect field.texts(css("nav .badge")) == ["1"] and not field.is_visible("Use this result")
+    expect office.texts(css("figcaption"))
+      == ["With this result: no finds, 0 to dig", "With this result: 1 site, 1 open, 4 to dig"]
 
     office.click("Use this result")
     expect becomes_true(5s, () => field.is_visible("No results are waiting."))

@@ -9,7 +9,8 @@ import ./layout { Field }
 import ./map/spots { look_of }
 import ./map/symbols { Swatch }
 
-pub view HoleRecord(project_id: Text, history: History, may_decide: Bool) {
+// `picture` is drawn at the top of each report.
+pub view HoleRecord(project_id: Text, history: History, may_decide: Bool, picture: view(Entry)) {
   live decision = calls.deciding_on(history.version)
   live hole = history.version.point.label()
   live has_waiting = history.entries.any(entry => entry.standing is :waiting)
@@ -18,6 +19,7 @@ pub view HoleRecord(project_id: Text, history: History, may_decide: Bool) {
   <ol class="record" aria-label="Reports for {@hole}" tabindex="-1">
     for entry in history.entries {
       <li class={entry.standing.name}>
+        picture(entry)
         <EntryText entry={entry}/>
         if may_decide and entry.standing is :waiting {
           <div class="row actions">

@@ -1,6 +1,6 @@
 // The first screen, which lists the projects that this person may work on.
 import router
-import /share/sites { Site, sites_in }
+import /share/sites { sites_in }
 import /src/account
 import /src/practice
 import /src/projects { Listed }
@@ -53,7 +53,7 @@ view ProjectCard(project: Listed) {
     <Thumbnail survey={@survey} found={@found}/>
     <h2><a href="/projects/{project.id}">{project.details.name}</a></h2>
     <p class="muted">
-      "{project.board.markers.size.with_noun("hole", "holes")} reported · {sites_summary(@found)}"
+      "{project.board.markers.size.with_noun("hole", "holes")} reported · {sites.summary(@found)}"
     </p>
     <div class="row">
       if project.is_finished {
@@ -64,10 +64,4 @@ view ProjectCard(project: Listed) {
       if @to_review > 0 { <span class="badge warning">"{@to_review} to review"</span> }
     </div>
   </li>
-}
-
-fn sites_summary(found: [Site]) -> Text {
-  if found.is_empty() { return "no finds" }
-  open = found.count(site => site.status != :closed)
-  "{found.size.with_noun("site", "sites")}, {if open == 0 { "closed" } else { "{open} open" }}"
 }

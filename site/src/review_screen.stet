@@ -1,12 +1,15 @@
 // The holes that have a second result waiting. The crew can see these, and a director decides.
 import /src/account
+import /src/boards
 import /src/review
 import ./hole_record { HoleRecord }
+import ./map/close_up { CloseUp }
 import ./map_screen { hole_address }
 import ./project_layout { ProjectLayout }
 
 view ReviewScreen(project_id: Text) at "/projects/{project_id}/review" in ProjectLayout {
   live queue = await Server.review.queue(project_id)
+  live board = await Server.boards.pooled(project_id)
   live is_director = await Server.account.is_director()
 
   <main class="flow" tabindex="-1">
@@ -22,7 +25,13 @@ view ReviewScreen(project_id: Text) at "/projects/{project_id}/review" in Projec
           <h3>{point.label()}</h3>
           <a href={hole_address(project_id, point)}>"See it on the map"</a>
         </header>
-        <HoleRecord project_id={project_id} history={history} may_decide={@is_director}/>
+        <HoleRecord project_id={project_id} history={history} may_decide={@is_director}>
+          view picture(entry) {
+            if entry.standing is :counts | :waiting {
+              <CloseUp board={@board.supposing(point, entry.finding.outcome)} middle={point}/>
+            }
+          }
+        </HoleRecord>
       </section>
     }
   </main>

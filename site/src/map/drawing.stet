@@ -13,10 +13,10 @@ pub view Drawing(board: Board, on.choose: Point, children: view()) {
   live sheet = Paper(board.plan)
   live survey = board.survey()
   live found = sites_in(@survey)
-  live all_spots = spots_on(board)
+  live all_spots = spots_on(board, @sheet.bounds)
 
   <svg class="drawing" viewBox={@sheet.view_box()} role="group" aria-label="Map of the holes">
-    <polygon class="limits" points={@sheet.polygon(board.plan.limits)}/>
+    <Limits plan={board.plan} sheet={@sheet}/>
     <Margins plan={board.plan} sheet={@sheet}/>
     for site in @found {
       <SiteOutline site={site} survey={@survey} sheet={@sheet}/>
@@ -29,7 +29,11 @@ pub view Drawing(board: Board, on.choose: Point, children: view()) {
   </svg>
 }
 
-view SiteOutline(site: Site, survey: Survey, sheet: Paper) {
+pub view Limits(plan: Plan, sheet: Paper) {
+  <polygon class="limits" points={sheet.polygon(plan.limits)}/>
+}
+
+pub view SiteOutline(site: Site, survey: Survey, sheet: Paper) {
   live stretches = sheet.outline(survey, site).flat_map(it => it)
 
   <g class="outline" role="img" aria-label="Outline of site {site.number}">
@@ -102,7 +106,7 @@ pub view Thumbnail(survey: Survey, found: [Site]) {
   live sheet = Paper(survey.plan)
 
   <svg class="thumbnail" viewBox={@sheet.view_box()} aria-hidden="true">
-    <polygon class="limits" points={@sheet.polygon(survey.plan.limits)}/>
+    <Limits plan={survey.plan} sheet={@sheet}/>
     for site in found {
       <SiteOutline site={site} survey={survey} sheet={@sheet}/>
     }

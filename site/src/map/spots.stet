@@ -1,7 +1,7 @@
 // What the map shows at each point of the grid.
 import /share/board { Board, Marker }
 import /share/finding { Outcome }
-import /share/points { Point }
+import /share/points { Bounds, Point }
 
 pub table Look | label: Str {
   finds        | "Finds"
@@ -24,12 +24,12 @@ pub fn Spot.description(self) -> Text {
   "{@point.label()}: {@look.label}{if @has_waiting { ", second result waiting" } else { "" }}"
 }
 
-// Every point of the grid that's inside the limits.
-pub fn spots_on(board: Board) -> List<Spot> {
+// Every point of the grid that's inside both the limits and these bounds.
+pub fn spots_on(board: Board, bounds: Bounds) -> List<Spot> {
   survey = board.survey()
   (next, later) = (survey.holes_to_dig(), survey.holes_to_follow())
   markers = Map.of(board.markers, marker => (marker.point, marker))
-  board.plan.holes().map(point => {
+  board.plan.holes_in(bounds).map(point => {
     if markers.get(point) is some(marker) { return reported(marker) }
     Spot {
       point,
