@@ -12,7 +12,7 @@ test "a digger sees only the projects whose crew they're on, for as long as they
   play(() => {
     team = mill_creek()
     other = start_project(team.dee, "Route 9")
-    expect team.ann.send(Server.projects.list()).map(it => it.details.name) == ["Mill Creek"]
+    expect team.ann.send(Server.projects.list()).map(it => it.name) == ["Mill Creek"]
     expect team.ann.send(Server.projects.setup(other)) fails e and e.kind is :not_found
 
     team.dee.send(Server.crews.remove(team.project, id_of(team.dee, "Ann")))

@@ -20,13 +20,20 @@ export query list(user: User, db: State, now: Now, project_id: Text) -> List<Tak
 }
 
 fn under_way(db: State, pass: Pass, now: Moment) -> Map<Text, Dig> {
+  project = pass.project(db)
   var digs = pass.digs(db)
-  digs.retain((_, dig) => now < dig.since + time_to_dig and not is_over(db, pass, dig))
+  digs.retain((_, dig) => {
+    now < dig.since + time_to_dig
+      and not project.is_finished
+      and project.plan.has_hole(dig.point)
+      and not is_reported(db, pass, dig)
+  })
+
   digs
 }
 
 // A dig ends with anyone's report, even one that's later struck out.
-fn is_over(db: State, pass: Pass, dig: Dig) -> Bool {
+fn is_reported(db: State, pass: Pass, dig: Dig) -> Bool {
   pass.hole(db, dig.point).reports.size > dig.reports_before
 }
 

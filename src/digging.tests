@@ -5,6 +5,7 @@ import ./fieldwork { Team, at, mill_creek }
 import ./main { play }
 import ./people { id_of }
 import ./crews
+import ./projects
 
 with scenarios
 
@@ -43,6 +44,15 @@ test "a hole is free again when its digger takes another, leaves the crew, or ta
     wait(119m)
     expect taken(team) == ["Ann: N510 E500"]
     wait(1m)
+    expect taken(team).is_empty()
+  })
+}
+
+test "nobody is shown digging on a finished project" {
+  play(() => {
+    team = mill_creek()
+    team.ann.send(Server.digging.take_hole(team.project, at(500, 500)))
+    team.dee.send(Server.projects.set_finished(team.project, true))
     expect taken(team).is_empty()
   })
 }

@@ -9,9 +9,10 @@ import ./access
 import ./boards
 import ./state { Project, State }
 
-pub data Listed { key id: Text, details: Details, is_finished: Bool, board: Board }
+// A finished project has no board here, since those pile up over the years.
+pub data Listed { key id: Text, name: Text, board: Board? }
 
-// The projects that the user may work on, newest first, with the finished ones last.
+// The projects that the user may work on, newest first.
 export query list(user: User, db: State) -> List<Listed> {
   var listed = List<Listed>()
   for id in db.projects.all().reversed().keys() {
@@ -19,13 +20,12 @@ export query list(user: User, db: State) -> List<Listed> {
     project = pass.project(db)
     listed.push(Listed {
       id,
-      details: project.details,
-      is_finished: project.is_finished,
-      board: boards.board_of(db, pass),
+      name: project.details.name,
+      board: if project.is_finished { none } else { boards.board_of(db, pass) },
     })
   }
 
-  listed.sorted_by(it => it.is_finished)
+  listed
 }
 
 pub data Setup { details: Details, plan: Plan }

@@ -169,5 +169,8 @@ test "a finished project's open edges stay open, and its form goes" with test_ta
     team.dee.open_tab("/projects/{team.project}/setup").click("Finish the project")
     expect becomes_true(5s, () => field.is_visible("Finished"))
     expect not field.is_visible("Report N510 E500") and field.count(css(".outline .to_dig")) == 1
+
+    field.visit("/")
+    expect field.texts(css("section li")) == ["Mill Creek"] and field.count(css(".card")) == 0
   })
 }

@@ -1,5 +1,6 @@
 // The first screen, which lists the projects that this person may work on.
 import router
+import /share/board { Board }
 import /share/sites { sites_in }
 import /src/account
 import /src/practice
@@ -10,6 +11,7 @@ import ./map/drawing { Thumbnail }
 view ProjectsScreen() at "/" in Shell {
   live listed = await Server.projects.list()
   live is_director = await Server.account.is_director()
+  live finished = @listed.filter(project => project.board is none)
 
   <title>"Projects"</title>
   <main class="flow">
@@ -38,27 +40,37 @@ view ProjectsScreen() at "/" in Shell {
       </p>
     }
     <ul class="cards">
-      for project in @listed { <ProjectCard project={project}/> }
+      for project in @listed {
+        if project.board is some(board) { <ProjectCard project={project} board={board}/> }
+      }
     </ul>
+    if not @finished.is_empty() {
+      <section>
+        <h2>"Finished"</h2>
+        <ul class="list">
+          for project in @finished {
+            <li><a href="/projects/{project.id}">{project.name}</a></li>
+          }
+        </ul>
+      </section>
+    }
   </main>
 }
 
-view ProjectCard(project: Listed) {
-  live survey = project.board.survey()
+view ProjectCard(project: Listed, board: Board) {
+  live survey = board.survey()
   live found = sites_in(@survey)
   live to_dig = @survey.holes_to_dig().size
-  live to_review = project.board.markers.count(marker => marker.has_waiting)
+  live to_review = board.markers.count(marker => marker.has_waiting)
 
   <li class="card">
     <Thumbnail survey={@survey} found={@found}/>
-    <h2><a href="/projects/{project.id}">{project.details.name}</a></h2>
+    <h2><a href="/projects/{project.id}">{project.name}</a></h2>
     <p class="muted">
-      "{project.board.markers.size.with_noun("hole", "holes")} reported · {sites.summary(@found)}"
+      "{board.markers.size.with_noun("hole", "holes")} reported · {sites.summary(@found)}"
     </p>
     <div class="row">
-      if project.is_finished {
-        <span class="badge">"Finished"</span>
-      } else if @to_dig > 0 {
+      if @to_dig > 0 {
         <span class="badge to-dig">"{@to_dig} to dig"</span>
       }
       if @to_review > 0 { <span class="badge warning">"{@to_review} to review"</span> }
