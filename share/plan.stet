@@ -12,7 +12,7 @@ pub data Plan { grid: Grid, limits: List<Point> }
 
 const max_corners = 40
 
-// The map draws each point of the grid, so this keeps it quick on a phone.
+// The map draws each point of the grid, so it gets slow beyond this.
 const max_grid_points = 10_000
 
 // This is enough for UTM coordinates, and too little for any sum to overflow.

@@ -1,9 +1,13 @@
 // These scenes read the map back from the page.
 import test_tabs { BrowserTab, css }
 import server/scenarios { becomes_true, wait }
+import ../share/details { Details }
 import ../share/finding { Finding }
+import ../share/plan
+import ../share/points { Bounds }
 import ./fieldwork { Team, at, mill_creek }
 import ./main { play }
+import ./projects { Setup }
 import ./holes
 
 with scenarios, test_tabs
@@ -147,5 +151,44 @@ test "a hole can be found by its coordinates" {
     tab.type("North", "510")
     tab.click("Go")
     expect tab.is_visible("Report N510 E470")
+  })
+}
+
+test "a large grid opens on its finds, and moves to a hole that's asked for" {
+  play(() => {
+    team = mill_creek()
+    wide = plan.rectangle(Bounds { south: 0, north: 100, west: 0, east: 900 }, 10)
+    id = team.dee.send(Server.projects.create(Setup {
+      details: Details { name: "Road" },
+      plan: wide,
+    }))
+
+    _ = team.dee.send(Server.holes.report(id, at(50, 700), Finding { outcome: :finds }))
+    tab = team.dee.open_tab("/projects/{id}")
+    expect is_in_middle(tab, "N50 E700: Finds")
+
+    tab.type("North", "50")
+    tab.type("East", "200")
+    tab.click("Go")
+    expect becomes_true(2s, () => is_in_middle(tab, "N50 E200: Not dug"))
+  })
+}
+
+// Whether the hole is in the middle of the frame, and large enough to press.
+fn is_in_middle(tab: BrowserTab, label: Str) -> Bool {
+  (frame, target) = (tab.bounding_box(css(".frame")), tab.bounding_box(label))
+  target.width > 24.0 and target.x < frame.x + frame.width / 2.0 < target.x + target.width
+}
+
+test "every screen fits a phone" {
+  play(() => {
+    team = mill_creek()
+    team.dig([(500, 500, :finds), (500, 500, :empty)])
+    tab = team.dee.open_tab("/")
+    tab.resize(360, 740)
+    for screen in ["", "?north=500&east=500", "/review", "/log", "/crew", "/setup"] {
+      tab.visit("/projects/{team.project}{screen}")
+      expect tab.is_visible("Mill Creek") and not tab.overflows_horizontally(css("html"))
+    }
   })
 }

@@ -1,5 +1,5 @@
 // The pooled grid, with a panel beside it. The hole that's chosen is kept in the address.
-import extra/zoomable { Zoom, Zoomable }
+import extra/zoomable { Zoomable }
 import /share/plan { Plan }
 import /share/points { Metres, Point, short }
 import /src/account
@@ -8,6 +8,7 @@ import /src/digging { Taken }
 import /src/projects
 import ./hole_panel { HolePanel }
 import ./map/drawing { Drawing }
+import ./map/framing
 import ./map/paper { Paper }
 import ./map/symbols { Legend }
 import ./overview { Overview }
@@ -26,21 +27,21 @@ view MapScreen(
   live survey = @board.survey()
   live sheet = Paper(@board.plan)
   live chosen = hole_at(@board.plan, @north, @east)
-  var zoom = Zoom()
+  var zoom = framing.showing(@sheet, if @chosen is some(point) { [point] } else { @survey.finds() })
 
   fn choose(point: Point?) { (@north, @east) = (point?.north, point?.east) }
 
-  // A hole that's chosen from the panel may be out of sight on an enlarged map.
+  // A hole that's chosen from the panel may be out of sight, or too small to see.
   fn go_to(point: Point) {
     choose(point)
-    middle = @sheet.share_of_drawing(point)
-    if @zoom.scale > 1.0 { @zoom = Zoom(@zoom.scale, middle.x, middle.y) }
+    scale = max(@zoom.scale, framing.showing(@sheet, [point]).scale)
+    @zoom = framing.centred_on(@sheet, point, scale)
   }
 
   <main class="field">
     <div class="chart">
       <div class="frame">
-        <Zoomable label="Map" fills={true} most={@sheet.most_zoom()} zoom={edit @zoom}>
+        <Zoomable label="Map" fills={true} most={framing.most_zoom(@sheet)} zoom={edit @zoom}>
           <Drawing board={@board} on.choose={choose(value)}>
             for dig in @taken { <Digger dig={dig} sheet={@sheet}/> }
             if @chosen is some(point) {

@@ -1,4 +1,4 @@
-.drawing { display: block; user-select: none }
+.drawing { display: block; width: auto; max-width: 100%; height: auto; user-select: none }
 .thumbnail { display: block; width: 100%; height: 11rem }
 
 .limits {

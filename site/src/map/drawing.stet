@@ -15,7 +15,15 @@ pub view Drawing(board: Board, on.choose: Point, children: view()) {
   live found = sites_in(@survey)
   live all_spots = spots_on(board, @sheet.bounds)
 
-  <svg class="drawing" viewBox={@sheet.view_box()} role="group" aria-label="Map of the holes">
+  // A frame that zooms fits itself round a picture that has a size of its own, as a photo does.
+  <svg
+    class="drawing"
+    width={@sheet.whole_width() * 40.0}
+    height={@sheet.whole_height() * 40.0}
+    viewBox={@sheet.view_box()}
+    role="group"
+    aria-label="Map of the holes"
+  >
     <Limits plan={board.plan} sheet={@sheet}/>
     <Margins plan={board.plan} sheet={@sheet}/>
     for site in @found {

@@ -45,21 +45,11 @@ pub fn Paper.letter(self) -> F64 { max(max(@width(), @height()), 6.0 * cell) / 5
 // The room round the limits, for the coordinates, the scale bar and the north arrow.
 pub fn Paper.margin(self) -> F64 { cell / 2.0 + 2.2 * @letter() }
 
-// However large the grid is, it can be enlarged until about five holes fill the frame.
-pub fn Paper.most_zoom(self) -> F64 { max(2.0, max(@width(), @height()) / (5.0 * cell)) }
+pub fn Paper.whole_width(self) -> F64 { @width() + 2.0 * @margin() }
+pub fn Paper.whole_height(self) -> F64 { @height() + 2.0 * @margin() }
 
 pub fn Paper.view_box(self) -> Text {
-  margin = @margin()
-  "{-margin} {-margin} {@width() + 2.0 * margin} {@height() + 2.0 * margin}"
-}
-
-// How far across and down the whole drawing a point is, from 0 to 1.
-pub fn Paper.share_of_drawing(self, point: Point) -> Position {
-  margin = @margin()
-  Position {
-    x: (@x(point.east) + margin) / (@width() + 2.0 * margin),
-    y: (@y(point.north) + margin) / (@height() + 2.0 * margin),
-  }
+  "{-@margin()} {-@margin()} {@whole_width()} {@whole_height()}"
 }
 
 pub fn Paper.polygon(self, corners: [Point]) -> Text {
