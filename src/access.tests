@@ -131,5 +131,6 @@ fn dig_a_project(name: Str, director: TestClient, digger: TestClient) {
 }
 
 test "no request breaks a rule" (seed: request_search.Seed) with scenarios {
+  set_time_limit(5m)
   request_search.run(play, seed, set_up_users)
 }

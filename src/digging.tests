@@ -15,8 +15,8 @@ fn taken(team: Team) -> List<Text> {
 
 test "of two people who take one hole at once, one gets it, but either may report it" {
   play(() => {
+    team = mill_creek()
     simulate(only: [], () => {
-      team = mill_creek()
       diggers = [copy team.ann, copy team.bo]
       taking = Server.digging.take_hole(team.project, at(500, 500))
       replies = tasks.map_index(2, i => diggers[i].post_call(taking))

@@ -26,8 +26,8 @@ test "a second result waits, even a director's, and the first survives a restart
 
 test "of three people who report one hole at once, exactly one counts, and none is lost" {
   play(() => {
+    team = mill_creek()
     simulate(only: [], () => {
-      team = mill_creek()
       people = [copy team.ann, copy team.bo, copy team.dee]
       answers = tasks.map_index(3, i => people[i].send(team.report(500, 500, Outcome.all[i])))
       expect answers.count(it => it == :counts) == 1 and answers.count(it => it == :waiting) == 2

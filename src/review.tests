@@ -61,9 +61,9 @@ test "a decision is refused if another result has come in since the director loo
 
 test "of two directors who decide at once, only one does" {
   play(() => {
+    team = disagreeing_team()
+    directors = [copy team.dee, invited("Eve", :director).0]
     simulate(only: [], () => {
-      team = disagreeing_team()
-      directors = [copy team.dee, invited("Eve", :director).0]
       decisions = [team.decision(500, 500, 1, :accepted), team.decision(500, 500, 1, :rejected)]
       is_saved = tasks.map_index(2, i => directors[i].post_call(decisions[i]).status() < 300)
       expect is_saved[0] != is_saved[1]
