@@ -41,6 +41,14 @@ test "the map pools the crew's results, and marks where to dig" {
     expect drawn_as(tab, "Finds") == ["N510 E480"] and drawn_as(tab, "Empty") == ["N520 E480"]
     expect drawn_as(tab, "Dig next") == ["N530 E480", "N510 E490", "N500 E480"]
     expect drawn_as(tab, "Likely after that") == ["N510 E500", "N490 E480"]
+
+    symbols = [
+      ("N510 E480", "finds"), ("N520 E480", "hollow"), ("N510 E470", "undiggable"),
+      ("N530 E480", "next"), ("N510 E500", "later"),
+    ]
+    for (hole, symbol) in symbols {
+      expect tab.count(css(`.hole[aria-label^="` + hole + `"] .` + symbol)) == 1
+    }
   })
 }
 
@@ -57,6 +65,11 @@ test "north is up, and each side of the outline is drawn as closed, open or bloc
     expect stroke(tab, "blocked") == "M7.5 32.5 Q5 30 7.5 27.5"
     expect tab.attribute(css(".limits"), "points") == "0 80, 0 0, 80 0, 80 80"
     expect tab.texts(css(".easting")).first() == "E460" and tab.texts(css(".scale")) == ["10 m"]
+    expect tab.attribute(css(".northing", text: "N510"), "transform")?.contains(" 30)") == true
+
+    tab.click("N510 E470: Finds")
+    ring = css(".chosen")
+    expect tab.attribute(ring, "cx") == "10" and tab.attribute(ring, "cy") == "30"
   })
 }
 

@@ -1,5 +1,5 @@
 import test_tabs { css, role }
-import server/scenarios { becomes_true }
+import server/scenarios { becomes_true, wait }
 import ./account { joined }
 import ./fieldwork { mill_creek, start_project }
 import ./main { play }
@@ -52,9 +52,12 @@ test "each person's tally has only their results that count" with test_tabs {
     team = mill_creek()
     team.dig([(500, 500, :finds), (510, 500, :empty), (520, 500, :undiggable)])
     _ = team.bo.send(team.report(510, 500, :finds))
+    wait(3h)
+    team.dig([(520, 500, :undiggable)])
     tab = team.bo.open_tab("/projects/{team.project}/crew")
     expect tab.texts(css("tbody td:nth-child(2)")) == ["3", "0"]
     expect tab.texts(css("tbody td:nth-child(3)")) == ["1", "0"]
+    expect tab.texts(css("tbody td:nth-child(4)")) == ["now", "3 hours ago"]
     expect not tab.is_visible("Add someone") and not tab.is_visible("Remove Ann")
   })
 }

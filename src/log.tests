@@ -31,10 +31,15 @@ test "the log has every report, newest first, and leads to its hole" {
   })
 }
 
-data Row { north: Text, east: Text, finds: Text, note: Text, decision: Text }
+data Row { north: Text, east: Text, finds: Text, depth: Text, note: Text, decision: Text }
 
 Row is csv.Csv {
-  north as "North", east as "East", finds as "Finds", note as "Note", decision as "Decision"
+  north as "North",
+  east as "East",
+  finds as "Finds",
+  depth as "Depth (cm)",
+  note as "Note",
+  decision as "Decision"
 }
 
 test "the download has every report, and a note can't run as a formula" {
@@ -47,6 +52,7 @@ test "the download has every report, and a note can't run as a formula" {
     expect file.name == "Mill Creek.csv"
     expect rows.map(row => "{row.north} {row.east} {row.finds}")
       == ["520 470 3", "460 500 ", "520 470 "]
+    expect rows.map(row => row.depth) == ["40", "", ""]
     expect rows[0].note == "'=2 flakes, 1 nail"
       and rows[2].decision == "Rejected by Dee: Wrong flag"
   })
