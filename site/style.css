@@ -17,7 +17,13 @@
 }
 
 .shell > header { padding-inline: min(1.5rem, 4vw) }
-.account-link { display: flex; gap: 0.5rem; align-items: center; color: inherit; text-decoration: none }
+.account-link {
+  display: flex;
+  gap: 0.5rem;
+  align-items: center;
+  color: inherit;
+  text-decoration: none;
+}
 
 .welcome {
   display: grid;
@@ -42,4 +48,7 @@
 .sign-in-again::backdrop { background: var(--background) }
 fieldset[name=code] { display: contents }
 
-.badge.to-dig { background: color-mix(in srgb, var(--to-dig) 14%, transparent); color: var(--to-dig) }
+.badge.to-dig {
+  background: color-mix(in srgb, var(--to-dig) 14%, transparent);
+  color: var(--to-dig);
+}

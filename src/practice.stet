@@ -40,6 +40,7 @@ export mutation create(user: User, edit db: State, edit tx: Tx) -> Text {
   (id, cut_plan) = (tx.new_id(), Plan { ..survey.plan, limits })
   db.projects.insert(id, Private(id, Project { details: about, plan: cut_plan }))
 
+  // The invariant shows the prover that each row added so far obeys `State.rules`.
   spec before = db.holes
   for point, outcome in survey.results {
     invariant every key: HoleKey {

@@ -5,7 +5,13 @@ h2 { margin: 0; font: 700 1.5rem var(--font-sans); outline: none }
 .why { margin: -0.5rem 0 0; color: var(--muted-foreground) }
 .who { font-weight: 500; color: var(--to-dig); outline: none }
 
-.sides { display: grid; grid-template-columns: auto 1fr; gap: 0.2rem 1rem; align-items: baseline; margin: 0 }
+.sides {
+  display: grid;
+  grid-template-columns: auto 1fr;
+  gap: 0.2rem 1rem;
+  align-items: baseline;
+  margin: 0;
+}
 .sides dt { text-transform: capitalize; color: var(--muted-foreground) }
 .sides dd { margin: 0; font-weight: 500 }
 .closed { color: var(--closed) }

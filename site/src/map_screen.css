@@ -1,10 +1,39 @@
-.field { display: grid; flex: 1 1 0; grid-template: minmax(0, 1fr) / minmax(0, 1fr) 25rem; min-height: 30rem; padding: 0 }
-.chart { display: grid; grid-template-rows: minmax(0, 1fr) auto; gap: 0.5rem; padding: 1rem 1.5rem 0.75rem }
-.frame { position: relative; overflow: hidden; border: 1px solid var(--border); border-radius: var(--radius); background: var(--card) }
-.chosen { fill: none; stroke: var(--foreground); stroke-width: 2.5; vector-effect: non-scaling-stroke; pointer-events: none }
+.field {
+  display: grid;
+  flex: 1 1 0;
+  grid-template: minmax(0, 1fr) / minmax(0, 1fr) 25rem;
+  min-height: 30rem;
+  padding: 0;
+}
+.chart {
+  display: grid;
+  grid-template-rows: minmax(0, 1fr) auto;
+  gap: 0.5rem;
+  padding: 1rem 1.5rem 0.75rem;
+}
+.frame {
+  position: relative;
+  overflow: hidden;
+  border: 1px solid var(--border);
+  border-radius: var(--radius);
+  background: var(--card);
+}
+.chosen {
+  fill: none;
+  stroke: var(--foreground);
+  stroke-width: 2.5;
+  vector-effect: non-scaling-stroke;
+  pointer-events: none;
+}
 .digger { pointer-events: none }
 .digger circle { fill: var(--card); stroke: var(--to-dig); stroke-width: 0.7 }
-.digger text { font-size: 3.2px; font-weight: 700; fill: var(--to-dig); text-anchor: middle; dominant-baseline: central }
+.digger text {
+  font-size: 3.2px;
+  font-weight: 700;
+  fill: var(--to-dig);
+  text-anchor: middle;
+  dominant-baseline: central;
+}
 
 aside { overflow-y: auto; padding: 1rem 1.5rem 1.5rem 0.25rem; outline: none }
 

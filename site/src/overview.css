@@ -8,13 +8,27 @@ h2 { font-size: 1.125rem }
 .tally dd { margin: 0; font-size: 1.625rem; font-weight: 600; line-height: 1.2 }
 .to-dig { color: var(--to-dig) }
 
-.briefing { padding-inline-start: 0.75rem; border-inline-start: 3px solid var(--border); white-space: pre-line; overflow-wrap: anywhere }
+.briefing {
+  padding-inline-start: 0.75rem;
+  border-inline-start: 3px solid var(--border);
+  white-space: pre-line;
+  overflow-wrap: anywhere;
+}
 .briefing, .outlook { color: var(--muted-foreground) }
 
-.holes { display: grid; grid-template-columns: repeat(auto-fill, minmax(6.75rem, 1fr)); gap: 0.4rem }
+.holes {
+  display: grid;
+  grid-template-columns: repeat(auto-fill, minmax(6.75rem, 1fr));
+  gap: 0.4rem;
+}
 .under-way { margin: 0; padding: 0; list-style: none }
 .holes:empty, .under-way:empty { display: none }
-.holes button { padding-inline: 0.25rem; background: color-mix(in srgb, var(--to-dig) 11%, var(--card)); font-weight: 600; color: var(--to-dig) }
+.holes button {
+  padding-inline: 0.25rem;
+  background: color-mix(in srgb, var(--to-dig) 11%, var(--card));
+  font-weight: 600;
+  color: var(--to-dig);
+}
 
 form { display: grid; grid-template-columns: 1fr 1fr auto; gap: 0.5rem; align-items: end }
 form button { align-self: end }

@@ -1,4 +1,9 @@
-.project { display: flex; flex-direction: column; min-width: 0; min-height: calc(100dvh - var(--look-bars)) }
+.project {
+  display: flex;
+  flex-direction: column;
+  min-width: 0;
+  min-height: calc(100dvh - var(--look-bars));
+}
 
 header {
   display: flex;
@@ -29,4 +34,8 @@ nav a[aria-current] { border-color: var(--primary) }
   h1 { padding-bottom: 0; font-size: 1.125rem }
   nav { flex-basis: 100% }
   nav a { flex: 1; justify-content: center; padding-inline: 0.4rem }
+}
+
+@media print {
+  nav { display: none }
 }

@@ -15,11 +15,22 @@ fieldset { margin: 0; padding: 0; border: 0 }
   font-size: 1rem;
   font-weight: 600;
 }
-.outcomes label:has(:checked) { border-color: var(--primary); background: color-mix(in srgb, var(--primary) 12%, var(--card)) }
+.outcomes label:has(:checked) {
+  border-color: var(--primary);
+  background: color-mix(in srgb, var(--primary) 12%, var(--card));
+}
 .outcomes label:has(:focus-visible) { outline: 2px solid var(--ring); outline-offset: 2px }
 
 /* The radio button is unseen, and covers its whole tile. */
-.outcomes input { position: absolute; inset: 0; width: 100%; height: 100%; margin: 0; opacity: 0; cursor: pointer }
+.outcomes input {
+  position: absolute;
+  inset: 0;
+  width: 100%;
+  height: 100%;
+  margin: 0;
+  opacity: 0;
+  cursor: pointer;
+}
 
 .measures { display: grid; grid-template-columns: 1fr 1fr; gap: 0.5rem }
 textarea { min-height: 2.5rem }

@@ -25,7 +25,13 @@
   .hole:hover .target { fill: var(--ink); fill-opacity: 0.08; cursor: pointer }
 }
 
-.count { font-size: 2.7px; font-weight: 700; fill: var(--card); text-anchor: middle; dominant-baseline: central }
+.count {
+  font-size: 2.7px;
+  font-weight: 700;
+  fill: var(--card);
+  text-anchor: middle;
+  dominant-baseline: central;
+}
 .count.long { font-size: 1.8px }
 
 .margins text { fill: var(--muted-foreground); text-anchor: middle }

@@ -42,7 +42,7 @@ pub view Limits(plan: Plan, sheet: Paper) {
 }
 
 pub view SiteOutline(site: Site, survey: Survey, sheet: Paper) {
-  live stretches = sheet.outline(survey, site).flat_map(it => it)
+  live stretches = sheet.outline(survey, site)
 
   <g class="outline" role="img" aria-label="Outline of site {site.number}">
     <path class="area" d={paper.path(@stretches)}/>

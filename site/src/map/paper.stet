@@ -59,9 +59,9 @@ pub fn Paper.polygon(self, corners: [Point]) -> Text {
 // A piece of an outline. It curves from `start` to `end`, and is pulled toward `bend`.
 pub data Stretch { start: Position, bend: Position, end: Position, status: Status }
 
-// Each of the site's loops, with a stretch for each hole that it passes.
-pub fn Paper.outline(self, survey: Survey, site: Site) -> List<List<Stretch>> {
-  outline.loops(survey, site).map(crossings => {
+// The site's loops, one after another, with a stretch for each hole that they pass.
+pub fn Paper.outline(self, survey: Survey, site: Site) -> List<Stretch> {
+  outline.loops(survey, site).flat_map(crossings => {
     bends = crossings.map(crossing => @bend_at(survey, crossing))
     count = bends.size
     List.filled_by(count, i => Stretch {
