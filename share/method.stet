@@ -51,11 +51,16 @@ table side_for(first: Ground, second: Ground) -> Side {
 
 // The point that's one spacing away.
 pub fn Survey.first(self, from: Point, direction: Direction) -> Point {
+  // The claims below share this and `second` with the code, so both need claims of their own.
+  claim result == from.moved(direction, @plan.grid.spacing)
+
   @plan.grid.next(from, direction)
 }
 
 // The point that's two spacings away.
 pub fn Survey.second(self, from: Point, direction: Direction) -> Point {
+  claim result == from.moved(direction, @plan.grid.spacing * 2)
+
   @first(@first(from, direction), direction)
 }
 
