@@ -1,21 +1,5 @@
 # Notes
 
-## Open questions
-
-The brief leaves these open. Each has the answer that's least likely to call a site closed too soon.
-
-1. **Does a hole with finds count if there's an undug or undiggable hole on the way to it?** Today
-   it doesn't. The method looks outward one hole at a time, and passes only a single empty one. So
-   one undiggable hole in the middle of a site keeps that site open.
-2. **Can two empty holes beyond an undiggable one close an edge?** Today they can't. The edge stays
-   open, and the app asks for no holes behind the obstacle. Diggers may still report them.
-3. **Does a second result wait even if it agrees with the first?** Today it does, and so does one
-   from a director, who may then accept their own.
-4. **May the limits be drawn in past a hole that has a result?** Today they may not, so every
-   result on the map is inside the limits.
-5. **May the grid change once digging has begun?** Only if every result is still on it, as when the
-   spacing is halved. The method then uses the new spacing, so a closed site may open again.
-
 ## Rules that always hold
 
 ### Who may do what
@@ -34,19 +18,26 @@ exists. That matters, since a map of a buried site is a map for looters.
 
 ### The record
 
-- A second result for a hole waits for a director. It never replaces the first by itself.
+- A second result for a hole waits for a director. It never replaces the first by itself. It waits
+  even if it agrees with the first, or comes from a director, who may then accept their own.
 - Only a director changes or strikes out the result that counts, or ends a result's wait.
 - No report or decision is ever edited or lost.
 - Nobody reports or decides in someone else's name.
 - Every result is for a hole on the grid and inside the project limits.
-- A change to the grid or the limits never leaves a result off the grid or outside the limits.
+- The limits can't be drawn in past a hole that has a result.
+- Once digging has begun, the grid may change only if every result is still on it, as when the
+  spacing is halved. The method then uses the new spacing, so a closed site may open again.
 - The holes of a finished project don't change.
 
 ### The method
 
 - A hole with finds is settled in a compass direction when the next hole has finds, or the next is
   empty and the one after it is either empty or has finds.
+- Finds beyond an undug or undiggable hole don't settle a side. So one undiggable hole in the middle
+  of a site keeps that site open.
 - Undiggable holes and the project limits never count as empty. An edge that meets them stays open.
+- Two empty holes beyond an undiggable one don't close an edge. The app asks for no holes behind the
+  obstacle, though diggers may still report them.
 - A site is closed only when every one of its holes with finds is settled in all four directions.
 - Nobody is sent to a hole that already has a result, or that's outside the limits.
 

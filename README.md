@@ -19,7 +19,7 @@ Anyone can create an account, but sees no project until a director adds them. Ad
 can demote or disable each other. Reporting needs a connection: with no signal the form keeps what
 was typed, and the digger has to send it again.
 
-NOTES.md has the rules, and the questions that the brief left open.
+NOTES.md has the rules.
 
 ## What's proved, and what's only tested
 
