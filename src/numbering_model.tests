@@ -1,0 +1,127 @@
+// Takes a project through any reports and decisions, and checks the sites' numbers after each.
+import server/backend
+import server/private_rows { Private }
+import ../share/board { Board }
+import ../share/details { Details }
+import ../share/finding { Finding, Outcome }
+import ../share/points { Point }
+import ../share/sites { sites_in }
+import ./access
+import ./boards
+import ./fieldwork { at, small_plan }
+import ./hole { Decision, Hole, Report, Verdict }
+import ./state { Project, State }
+
+// The first three are in a row, so their sites can merge and split. The last is apart.
+const places = [at(480, 480), at(480, 490), at(480, 500), at(520, 470)]
+
+type Place = Int where 0 <= it < 4
+type Choice = Int where 0 <= it < 3  // One of the waiting results, which needn't be the oldest.
+type Action = report(Outcome) | accept(Choice) | reject(Choice) | strike_out
+type Minutes = Int where -1 <= it <= 3  // Steps can tie, and the server's clock can be set back.
+
+data Step { place: Place, action: Action, minutes_later: Minutes }
+
+// `found` is the model. It notes each hole's moment as it happens, and never reads the record.
+type Season { db: State, now: Moment = Moment.epoch(), found: Map<Point, Moment> = Map() }
+
+fn Season.new() -> Season {
+  var db = State {}
+  project = Project { details: Details { name: "Mill Creek" }, plan: small_plan() }
+  db.projects.put("mill", Private("mill", project))
+  db.crews.put(("mill", "ann"), ())
+  Season { db }
+}
+
+fn Season.pass(self) -> access.Pass { access.pass(@db, backend.fake_user("ann"), "mill") }
+fn Season.board(self) -> Board { boards.board_of(@db, @pass()) }
+
+fn Season.outcome(self, point: Point) -> Outcome? {
+  @pass().hole(@db, point).result()?.finding.outcome
+}
+
+// A step that the hole's record would refuse is skipped.
+fn Season.advance(edit self, step: Step) {
+  point = places[step.place]
+  @now += 1m * step.minutes_later
+  var saved = @pass().hole(@db, point)
+  match step.action {
+    :report(outcome) =>
+      saved.add_report(Report { finding: Finding { outcome }, digger_id: "ann", at: @now })
+    :accept(choice) => saved.decide(@decision(waiting(saved, choice) else return, :accepted))
+    :reject(choice) => saved.decide(@decision(waiting(saved, choice) else return, :rejected))
+    :strike_out if not saved.waiting.is_empty() => return
+    :strike_out => saved.decide(@decision(saved.counted else return, :struck_out))
+  }
+
+  @db.holes.put(state.hole_key("mill", point), Private("mill", saved))
+  if @outcome(point) != :finds {
+    _ = @found.swap_remove(point)
+  } else if not @found.has(point) {
+    @found[point] = @now
+  }
+}
+
+fn waiting(saved: Hole, choice: Choice) -> Size? {
+  if saved.waiting.is_empty() { none } else { saved.waiting[choice % saved.waiting.size] }
+}
+
+fn Season.decision(self, report: Size, verdict: Verdict) -> Decision {
+  Decision { report, verdict, reason: "", director_id: "dee", at: @now }
+}
+
+// Each site's number and its holes with finds, from the south-west.
+fn numbers_on(board: Board) -> List<(Int, List<Point>)> {
+  sites_in(board.survey())
+    .map(site => (site.number, site.finds.sorted_by(point => (point.north, point.east))))
+}
+
+test "sites are numbered from 1 by their earliest found holes" (steps: List<Step>) {
+  var season = Season()
+  for step in steps {
+    season.advance(step)
+    oldest_first = season.found.keys()
+      .sorted_by(point => (season.found.get(point) else never, point.north, point.east))
+    numbers = numbers_on(season.board())
+    in_order = numbers
+      .map(it => it.1)
+      .sorted_by(finds => oldest_first.find_where(point => finds.has(point)) else never)
+    expect numbers == List.filled_by(in_order.size, i => (i + 1, copy in_order[i]))
+  }
+}
+
+test "no number changes unless a hole changes its kind of result" (steps: List<Step>) {
+  var season = Season()
+  for step in steps {
+    point = places[step.place]
+    (outcome, numbers) = (season.outcome(point), numbers_on(season.board()))
+    season.advance(step)
+    if season.outcome(point) == outcome { expect numbers_on(season.board()) == numbers }
+  }
+}
+
+test "a new site that's apart takes the next number, and changes no other" (steps: List<Step>) {
+  var season = Season()
+  for step in steps {
+    point = places[step.place]
+    (outcome, numbers) = (season.outcome(point), numbers_on(season.board()))
+
+    // Here time goes forward, since sites that are found at once are numbered from the south-west.
+    season.advance(Step { ..step, minutes_later: 1 })
+    after = numbers_on(season.board())
+    if outcome != :finds and after.any(it => it.1 == [point]) {
+      expect after == numbers + [(numbers.size + 1, [point])]
+    }
+  }
+}
+
+test "a director's preview numbers the sites as accepting the result does" (steps: List<Step>) {
+  var season = Season()
+  for step in steps {
+    (point, before) = (places[step.place], season.board())
+    season.advance(Step { ..step, minutes_later: 1 })
+    if step.action is :accept(_) and season.outcome(point) is some(outcome) {
+      expect numbers_on(before.supposing(point, outcome)) == numbers_on(season.board())
+    }
+  }
+}
