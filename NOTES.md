@@ -1,5 +1,11 @@
 # Notes
 
+## Open questions
+
+1. **Should a new site take the next number even if its moment isn't the latest?** That happens only
+   if two are found in the same millisecond, or the server's clock has been set back. Today the
+   moments and the rule for ties decide, so the new site can then come before an older one.
+
 ## Rules that always hold
 
 ### Who may do what
@@ -41,6 +47,11 @@ exists. That matters, since a map of a buried site is a map for looters.
 - A site is closed only when every one of its holes with finds is settled in all four directions.
 - Nobody is sent to a hole that already has a result, or that's outside the limits.
 
+### The sites' numbers
+
+- Accepting a result of the same kind as the one that it replaces never changes any site's number.
+- A new site that's apart from the others takes the next number, and changes nobody else's.
+
 ## Other rules that people will notice
 
 - A digger can take one hole at a time, which tells the crew to leave it. That lasts two hours, or
@@ -50,6 +61,13 @@ exists. That matters, since a map of a buried site is a map for looters.
 - Striking out a result takes a reason, and the hole's waiting results have to be decided first. The
   hole is then undug again, so its next report counts at once.
 - Finds belong to one site if their holes touch, even at a corner, or have one empty hole between
-  them. Sites are numbered in the order that they were found, so numbers shift when two merge.
+  them.
+- Sites are numbered from 1, by the earliest found of their holes with finds. So numbers shift when
+  sites merge or split, or one loses its earliest hole. Of holes found at the same moment, as in a
+  practice project, the southern comes first, and then the western.
+- A hole is found when it comes onto the map as holding finds. That's when it's reported, if the
+  report counts at once, or when it's accepted, if it replaces an empty or undiggable result.
+  Accepting finds in place of finds leaves that moment alone. A hole that stops holding finds loses
+  its moment, and gets a new one if it holds finds again. The log keeps each report's own time.
 - Everything is in metres, to a tenth. A hole that's exactly on the limits may be dug. The limits
   have 3 to 40 corners, and may span up to 10,000 points of the grid.

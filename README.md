@@ -19,7 +19,7 @@ Anyone can create an account, but sees no project until a director adds them. Ad
 can demote or disable each other. Reporting needs a connection: with no signal the form keeps what
 was typed, and the digger has to send it again.
 
-NOTES.md has the rules.
+NOTES.md has the rules, and any open question.
 
 ## What's proved, and what's only tested
 
@@ -47,7 +47,8 @@ It shows these for the functions that decide them:
   clue, such as which holes have been dug, is only tested.
 
 That a new grid or new limits leave no result out is checked on every change, and tested. Everything
-else is only tested, including all that the page shows, taking a hole, the log and the accounts.
+else is only tested, including the sites' numbers, all that the page shows, taking a hole, the log
+and the accounts. The numbers are compared with a model, over generated reports and decisions.
 
     stet prove --thorough
     stet test --thorough --scripts    # also needs Chromium and Python 3

@@ -7,7 +7,7 @@ import ./points { Point }
 // The result that counts for a hole. `has_waiting` says that another awaits a director.
 pub data Marker { point: Point, outcome: Outcome, count: Int? = none, has_waiting: Bool = false }
 
-// The markers are in the order that they were reported.
+// The markers with finds are in the order that they were found, and the sites are numbered by that.
 pub data Board { plan: Plan, markers: List<Marker> = [] }
 
 pub fn Board.survey(self) -> Survey {
@@ -28,8 +28,15 @@ pub fn Board.problem(self) -> Text? {
   "{left_out.point.label()} has a result, and this would leave it {where_to}."
 }
 
-// The board as it would be if this were the result at a hole that has one.
+// The board as it would be if this were the result at a hole that has one. A different kind of
+// result goes last, since new finds are found when they're accepted.
 pub fn Board.supposing(self, point: Point, outcome: Outcome) -> Board {
-  markers = @markers.map(it => if it.point == point { Marker { point, outcome } } else { it })
+  supposed = Marker { point, outcome }
+  markers = if @markers.any(it => it.point == point and it.outcome == outcome) {
+    @markers.map(it => if it.point == point { supposed } else { it })
+  } else {
+    @markers.filter(it => it.point != point) + [supposed]
+  }
+
   Board { plan: @plan, markers }
 }

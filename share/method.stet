@@ -4,7 +4,7 @@ import ./finding { Outcome }
 import ./plan { Plan }
 import ./points { Direction, Point }
 
-// `results` has the outcome that counts for each hole, in the order that they were reported.
+// `results` has the outcome that counts for each hole, with finds in the order they were found.
 pub data Survey { plan: Plan, results: Map<Point, Outcome> }
 
 // What's known of one point of the grid.

@@ -14,9 +14,10 @@ pub fn board_of(db: State, pass: Pass) -> Board {
   var dated = List<(Moment, Marker)>()
   for point, saved in pass.holes(db) {
     counted = saved.result() else continue
-    dated.push((counted.at, marker_of(point, saved) else continue))
+    dated.push((saved.found_at() else counted.at, marker_of(point, saved) else continue))
   }
 
+  // The sort is stable, so of holes that tie, the southern comes first, and then the western.
   Board { plan: pass.project(db).plan, markers: dated.sorted_by(it => it.0).map(it => it.1) }
 }
 

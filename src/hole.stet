@@ -79,6 +79,31 @@ pub fn Hole.decide(edit self, decision: Decision) {
   @decisions.push(decision)
 }
 
+// When the hole came onto the map as holding finds, or none if it doesn't hold any now. This goes
+// by the order of the record and not by its times, which can tie or go back.
+pub fn Hole.found_at(self) -> Moment? {
+  var found = @time_if_finds(0), first_undecided = 0
+  for decision in @decisions {
+    first_undecided = max(first_undecided, decision.report + 1)
+    match decision.verdict {
+      :accepted if @reports[decision.report].finding.outcome is :finds =>
+        found = found else decision.at
+      :accepted => found = none
+      :rejected => continue
+
+      // Nothing is waiting when a result is struck out, so the next report counted at once.
+      :struck_out => found = @time_if_finds(first_undecided)
+    }
+  }
+
+  found
+}
+
+fn Hole.time_if_finds(self, number: Int) -> Moment? {
+  report = try @reports.get(number)
+  if report.finding.outcome is :finds { report.at } else { none }
+}
+
 pub table Standing | label: Str {
   counts           | "On the map"
   waiting          | "Waiting"

@@ -6,11 +6,11 @@ import ../share/points { Point }
 import ../share/sites { sites_in }
 import ./boards
 import ./fieldwork { Team, at, mill_creek }
+import ./hole { Verdict }
 import ./holes
+import ./log
 import ./main { play }
 import ./practice
-import ./hole { Verdict }
-import ./log
 
 with scenarios, test_tabs
 
@@ -141,5 +141,15 @@ test "a practice project's sites, all found at once, keep their order from the s
     found = numbered(team)
     expect found.map(finds => finds.size) == [3, 12, 1]
     expect found[0] == southern and found[2] == [at(550, 610)]
+  })
+}
+
+test "a rejected result isn't taken for the one that follows a striking out" {
+  play(() => {
+    team = finds_at([a, a])
+    decide_latest(team, a, :rejected)
+    team.dee.send(team.decision(a.north, a.east, 0, :struck_out))
+    for point in [b, a] { report(team, point) }
+    expect numbered(team) == [[b], [a]]
   })
 }
