@@ -5,7 +5,7 @@ pub fn report_by(digger_id: Str, outcome: Outcome) -> Report {
 }
 
 pub fn decision_by(director_id: Str, report: Size, verdict: Verdict) -> Decision {
-  Decision { report, verdict, reason: "", director_id, at: Moment.epoch() }
+  Decision { report, verdict, reason: "Wrong flag", director_id, at: Moment.epoch() }
 }
 
 pub fn hole_with(outcomes: [Outcome]) -> Hole {

@@ -16,16 +16,36 @@ pub fn is_signed_by(user_id: Str, was: Hole, now: Hole) -> Bool {
     )
 }
 
-// A change that comes with no decision leaves the result and the queue alone, and any report that
-// it adds to a hole with a result joins the queue.
+// With two at once, the record wouldn't say which came first.
+pub fn adds_one_entry_at_most(was: Hole, now: Hole) -> Bool {
+  now.reports.size + now.decisions.size <= was.reports.size + was.decisions.size + 1
+}
+
+// A new report counts at once if the hole has no result, and otherwise joins the end of the queue.
+// Nothing else but a decision changes the result or the queue.
 pub fn makes_second_results_wait(was: Hole, now: Hole) -> Bool {
-  if now.decisions.size > was.decisions.size { return true }
-  if was.counted is none {
-    return now.waiting == was.waiting and (now.counted is none or now.counted == was.reports.size)
+  if now.reports.size > was.reports.size {
+    added = was.reports.size
+    if was.counted is none { return now.counted == added and now.waiting == was.waiting }
+    return now.counted == was.counted and now.waiting == was.waiting + [added]
   }
 
-  now.counted == was.counted
-    and was.waiting.all(report => now.waiting.has(report))
-    and (now.reports.size == was.reports.size
-      or (now.reports.size == was.reports.size + 1 and now.waiting.has(was.reports.size)))
+  now.decisions.size > was.decisions.size
+    or (now.counted == was.counted and now.waiting == was.waiting)
+}
+
+// A new decision does what its verdict says to the report that it names, and touches no other.
+pub fn does_as_decided(was: Hole, now: Hole) -> Bool {
+  decision = now.decisions.get(was.decisions.size) else return true
+  report = decision.report
+  ends_its_wait = was.waiting.has(report) and now.waiting == was.waiting.filter(it => it != report)
+  match decision.verdict {
+    :accepted => ends_its_wait and now.counted == report
+    :rejected => ends_its_wait and now.counted == was.counted
+    :struck_out => was.counted == report
+      and was.waiting.is_empty()
+      and not decision.reason.is_blank()
+      and now.counted is none
+      and now.waiting.is_empty()
+  }
 }

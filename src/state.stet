@@ -115,9 +115,18 @@ pub State is saved_state.Stored {
     kept_signed = tx.keeps_rule("nobody reports or decides in someone else's name", is_signed)
     proved require kept_signed
 
+    is_single =
+      all_hole_changes(before, after, (was, now) => rules.adds_one_entry_at_most(was, now))
+    kept_single = tx.keeps_rule("a hole gets one report or decision at a time", is_single)
+    proved require kept_single
+
     waits = all_hole_changes(before, after, (was, now) => rules.makes_second_results_wait(was, now))
     kept_waiting = tx.keeps_rule("a second result waits for a decision", waits)
     proved require kept_waiting
+
+    as_decided = all_hole_changes(before, after, (was, now) => rules.does_as_decided(was, now))
+    kept_as_decided = tx.keeps_rule("a decision does just what it says", as_decided)
+    proved require kept_as_decided
 
     directors_decide = all_hole_changes(before, after, (was, now) => {
       is_director or now.decisions == was.decisions

@@ -1,7 +1,7 @@
 // These tests break each rule in `State.rules` on purpose. The mutations never do, so nothing else
 // would notice if a rule were weakened or removed.
 import ./fieldwork { at, small_plan }
-import ./hole { decision_by, hole_with, report_by }
+import ./hole { Verdict, decision_by, hole_with, report_by }
 
 const contested = hole_key("mill", at(500, 500))
 
@@ -19,12 +19,25 @@ fn sample() -> State {
 }
 
 // Dee is a director, and everyone else is a digger.
-fn is_allowed(user_id: Str, before: State = sample(), make_edit: fn(edit State)) -> Bool {
+fn broken_by(user_id: Str, before: State = sample(), make_edit: fn(edit State)) -> Text? {
   role: Role = if user_id == "dee" { :director } else { :digger }
   var after = copy before, tx = saved_state.fake_tx(user_id, Moment.epoch(), role.rank())
   make_edit(edit after)
   saved_state.run_rules(before, after, edit tx)
-  tx.broken_rule is none
+  tx.broken_rule.map(rule => "{rule}")
+}
+
+fn is_allowed(user_id: Str, before: State = sample(), make_edit: fn(edit State)) -> Bool {
+  broken_by(user_id, before, make_edit) is none
+}
+
+// The first rule that Dee would break by this edit. Naming it shows that no other rule is covering
+// for the one that's being tested.
+fn broken_by_editing(was: Hole, make_edit: fn(edit Hole)) -> Text? {
+  var before = sample(), changed = copy was
+  before.holes.put(contested, Private("mill", was))
+  make_edit(edit changed)
+  broken_by("dee", before, db => db.holes.put(contested, Private("mill", changed)))
 }
 
 fn may_edit_hole(user_id: Str, make_edit: fn(edit Hole)) -> Bool {
@@ -105,6 +118,71 @@ test "a second result waits for a decision" {
   expect not may_edit_hole(user_id, changed => { changed.counted = each(some(1), none) })
   expect not may_edit_hole(user_id, changed => changed.waiting.clear())
   expect not may_edit_hole(user_id, changed => changed.reports.push(report_by(user_id, :empty)))
+}
+
+test "a hole gets one report or decision at a time" {
+  rule = "a hole gets one report or decision at a time"
+  two_reports = broken_by_editing(Hole {}, changed => {
+    changed.add_report(report_by("dee", :empty))
+    changed.reports.push(report_by("dee", :finds))
+  })
+
+  report_and_decision = broken_by_editing(hole_with([:empty, :finds]), changed => {
+    changed.decide(decision_by("dee", 1, :rejected))
+    changed.reports.push(report_by("dee", :finds))
+  })
+
+  expect two_reports == rule and report_and_decision == rule
+}
+
+// Every result and queue that these tests try to leave a hole with.
+const results: List<Size?> = [none, some(0), some(1), some(2), some(3)]
+const queues: List<List<Size>> = [[], [0], [1], [2], [3], [1, 2], [2, 1], [1, 2, 3], [3, 1, 2]]
+
+// Those that the rules allow, after an edit that adds to the record.
+fn allowed_after(was: Hole, rule: Str, add_entry: fn(edit Hole)) -> List<(Size?, List<Size>)> {
+  var allowed = List<(Size?, List<Size>)>()
+  for counted in results {
+    for waiting in queues {
+      broken = broken_by_editing(was, changed => {
+        add_entry(edit changed)
+        (changed.counted, changed.waiting) = (counted, copy waiting)
+      })
+
+      if broken is none { allowed.push((counted, copy waiting)) } else { expect broken == rule }
+    }
+  }
+
+  allowed
+}
+
+test "a first result has to count, and a later one has to go to the end of the queue" {
+  (rule, report) = ("a second result waits for a decision", report_by("dee", :finds))
+  thrice = hole_with([:empty, :finds, :finds])
+  expect allowed_after(Hole {}, rule, it => it.reports.push(report)) == [(some(0), [])]
+  expect allowed_after(thrice, rule, it => it.reports.push(report)) == [(some(0), [1, 2, 3])]
+  expect allowed_after(thrice, rule, _ => {}) == [(some(0), [1, 2])]
+}
+
+fn allowed_by(was: Hole, report: Size, verdict: Verdict) -> List<(Size?, List<Size>)> {
+  decision = decision_by("dee", report, verdict)
+  allowed_after(was, "a decision does just what it says", it => it.decisions.push(decision))
+}
+
+test "a decision does just what its verdict says, to the report that it names" {
+  (once, thrice) = (hole_with([:empty]), hole_with([:empty, :finds, :finds]))
+  expect allowed_by(thrice, 2, :accepted) == [(some(2), [1])]
+  expect allowed_by(thrice, 1, :rejected) == [(some(0), [2])]
+  expect allowed_by(once, 0, :struck_out) == [(none, [])]
+
+  expect allowed_by(thrice, each(0, 3), each(Verdict.all)).is_empty()
+  expect allowed_by(once, 1, :struck_out).is_empty()
+}
+
+test "a result isn't struck out without a reason" {
+  unexplained = hole.Decision { ..decision_by("dee", 0, :struck_out), reason: " " }
+  expect broken_by_editing(hole_with([:empty]), changed => changed.decide(unexplained))
+    == "a decision does just what it says"
 }
 
 test "only a director decides" {
