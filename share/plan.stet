@@ -29,7 +29,36 @@ pub fn Grid.next(self, point: Point, direction: Direction) -> Point {
   point.moved(direction, @spacing)
 }
 
+spec data Steps { count: Int }
+
+spec fn is_whole_spacings(distance: Int, spacing: Spacing) -> Bool {
+  any steps: Steps { distance == steps.count * spacing.units }
+}
+
+proof fn is_whole_if_it_divides(distance: Int, spacing: Spacing, steps: Steps) {
+  require steps.count == distance / spacing.units
+  claim is_whole_spacings(distance, spacing) == (distance % spacing.units == 0)
+}
+
+spec fn Grid.passes_through(self, point: Point) -> Bool {
+  opaque
+
+  is_whole_spacings(point.north.units - @datum.north.units, @spacing)
+    and is_whole_spacings(point.east.units - @datum.east.units, @spacing)
+}
+
+// Where a hole may be dug. The claims about saved rows use this, since it can't overflow.
+pub spec fn Plan.allows(self, point: Point) -> Bool {
+  world.has(point) and @grid.passes_through(point) and polygon.encloses(@limits, point)
+}
+
 pub fn Grid.has(self, point: Point) -> Bool {
+  claim result == (world.has(point) and @passes_through(point))
+
+  spec north = point.north.units - @datum.north.units
+  spec east = point.east.units - @datum.east.units
+  proof is_whole_if_it_divides(north, @spacing, Steps { count: north / @spacing.units })
+  proof is_whole_if_it_divides(east, @spacing, Steps { count: east / @spacing.units })
   world.has(point)
     and (point.north - @datum.north).units % @spacing.units == 0
     and (point.east - @datum.east).units % @spacing.units == 0
@@ -54,12 +83,20 @@ fn lines(datum: Metres, spacing: Spacing, low: Metres, high: Metres) -> List<Met
 pub fn Plan.bounds(self) -> Bounds { Bounds.around(@limits) }
 
 pub fn Plan.is_within_limits(self, point: Point) -> Bool {
+  claim result == (world.has(point) and polygon.encloses(@limits, point))
+
   world.has(point) and polygon.contains(@limits, point)
 }
 
-pub fn Plan.has_hole(self, point: Point) -> Bool { @grid.has(point) and @is_within_limits(point) }
+pub fn Plan.has_hole(self, point: Point) -> Bool {
+  claim result == @allows(point)
+
+  @grid.has(point) and @is_within_limits(point)
+}
 
 pub fn Plan.why_no_hole(self, point: Point) -> Text? {
+  claim (result is none) == @allows(point)
+
   if not @grid.has(point) { return "{point.label()} isn't on the project's grid." }
   if not @is_within_limits(point) { return "{point.label()} is outside the project limits." }
   none

@@ -33,3 +33,21 @@ test "no numbers that a caller sends cause a panic" (plan: Plan, point: Point) {
   _ = square(20, 10).has_hole(point)
   if plan.problem() is none { _ = plan.has_hole(point) }
 }
+
+type Tenths = Int where -20 <= it <= 20
+type Pace = Int where 5 <= it <= 12
+
+fn in_tenths(north: Int, east: Int) -> Point {
+  Point { north: Metres.units(north), east: Metres.units(east) }
+}
+
+test "the map offers just the holes that may be reported" (
+  corners: [(Tenths, Tenths); 3],
+  datum: (Tenths, Tenths),
+  pace: Pace,
+) {
+  grid = Grid { datum: in_tenths(datum.0, datum.1), spacing: Metres.units(pace) }
+  plan = Plan { grid, limits: corners.map(((north, east)) => in_tenths(north, east)) }
+  everywhere = List.filled_by(45 * 45, i => in_tenths(22 - i / 45, i % 45 - 22))
+  expect plan.holes() == everywhere.filter(point => plan.has_hole(point))
+}

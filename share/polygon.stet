@@ -2,10 +2,56 @@
 // whole tenths of a metre, so a hole that's exactly on a slanted edge is never rounded off it.
 import ./points { Bounds, Point }
 
+part proofs/polygon
+
+// What it is to be inside: on an edge, or with an odd number of edges due east. This and its
+// helpers share nothing with the code, and their sums can't overflow.
+pub spec fn encloses(corners: [Point], point: Point) -> Bool {
+  opaque
+
+  (any i in 0..corners.size { lies_between(point, corners[i], corner_after(corners, i)) })
+    or edges_east_of(point, corners, corners.size) % 2 == 1
+}
+
+spec fn corner_after(corners: [Point], i: Int) -> Point {
+  if i + 1 < corners.size { corners[i + 1] } else { corners[0] }
+}
+
+spec fn lies_between(point: Point, a: Point, b: Point) -> Bool {
+  (north, east) = (point.north.units - a.north.units, point.east.units - a.east.units)
+  (a.north <= point.north <= b.north or b.north <= point.north <= a.north)
+    and (a.east <= point.east <= b.east or b.east <= point.east <= a.east)
+    and east * (b.north.units - a.north.units) == north * (b.east.units - a.east.units)
+}
+
+// Of the first `count` edges. An edge has its southern end and not its northern one, so that a
+// corner which is due east isn't counted twice.
+spec fn edges_east_of(point: Point, corners: [Point], count: Int) -> Int {
+  claim result >= 0
+
+  if count <= 0 or count > corners.size { return 0 }
+  (a, b) = (corners[count - 1], corner_after(corners, count - 1))
+  is_east = rises_east_of(point, a, b) or rises_east_of(point, b, a)
+  edges_east_of(point, corners, count - 1) + if is_east { 1 } else { 0 }
+}
+
+spec fn rises_east_of(point: Point, low: Point, high: Point) -> Bool {
+  (north, east) = (point.north.units - low.north.units, point.east.units - low.east.units)
+  low.north <= point.north < high.north
+    and east * (high.north.units - low.north.units) < north * (high.east.units - low.east.units)
+}
+
 // A point on an edge counts as inside.
 pub fn contains(corners: [Point], point: Point) -> Bool {
+  claim result == encloses(corners, point)
+
   var is_inside = false
   for i, from in corners {
+    invariant is_inside == (edges_east_of(point, corners, i) % 2 == 1)
+    invariant every j in 0..i {
+      not lies_between(point, corners[j], corner_after(corners, j))
+    }
+
     to = corners[(i + 1) % corners.size]
     if is_on_edge(point, from, to) { return true }
 
@@ -42,6 +88,8 @@ fn turn(from: Point, to: Point, point: Point) -> Int {
 }
 
 fn is_on_edge(point: Point, from: Point, to: Point) -> Bool {
+  claim result == lies_between(point, from, to)
+
   turn(from, to, point) == 0 and Bounds.around([from, to]).has(point)
 }
 
