@@ -22,6 +22,9 @@ pub fn Board.markers_in(self, area: Set<Point>) -> List<Marker> {
 
 // Says why this plan can't be used with these results, or none if it can.
 pub fn Board.problem(self) -> Text? {
+  claim (result is none)
+    == (@plan.problem() is none and every marker in @markers { @plan.allows(marker.point) })
+
   if @plan.problem() is some(problem) { return problem }
   left_out = try @markers.first_where(marker => not @plan.has_hole(marker.point))
   where_to = if @plan.grid.has(left_out.point) { "outside the limits" } else { "off the grid" }

@@ -70,8 +70,16 @@ pub fn Pass.hole(self, db: State, point: Point) -> Hole {
 
 // Every hole that has been reported, from the south-west to the north-east.
 pub fn Pass.holes(self, db: State) -> Map<Point, Hole> {
+  claim every point: Point { (result.get(point) else Hole {}) == @hole(db, point) }
+
   var found = Map<Point, Hole>()
   for row in db.holes.all().under(@project_id()) {
+    invariant every point: Point {
+      if _rest.rows_left().get(state.hole_key(@project_id(), point)) is none {
+        (found.get(point) else Hole {}) == @hole(db, point)
+      }
+    }
+
     found[state.point_of(row.key())] = state.opened(row.value(), @reader)
   }
 

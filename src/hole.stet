@@ -23,6 +23,24 @@ pub data Hole {
 
 pub fn Hole.result(self) -> read Report? { @reports.get(try @counted) }
 
+// Whether the result and the queue agree with the record. `found_at` relies on this, and
+// `State.invariants` asks it of every saved hole.
+pub fn Hole.is_consistent(self) -> Bool {
+  newest = @reports.size - 1
+  if @decisions.any(it => it.report > newest) or @waiting.any(it => it > newest) { return false }
+  is_newest_decided = @decisions.any(it => it.report == newest)
+  counted = @counted
+    else return @waiting.is_empty()
+      and (@reports.is_empty() or (is_newest_decided and @decisions.last()?.verdict == :struck_out))
+
+  struck_through = @decisions.find_last_where(it => it.verdict is :struck_out) else -1
+  is_dug_afresh = @decisions[..struck_through + 1].all(it => it.report < newest)
+  is_newest_placed = is_newest_decided
+    or @waiting.any(it => it == newest)
+    or (counted == newest and @waiting.is_empty())
+  counted <= newest and is_dug_afresh and is_newest_placed
+}
+
 pub fn Hole.add_report(edit self, report: Report) {
   spec position = old @reports.size
   claim @reports == old @reports + [report] and @decisions == old @decisions
@@ -31,6 +49,8 @@ pub fn Hole.add_report(edit self, report: Report) {
   } else {
     @counted == old @counted and @waiting == old @waiting + [position]
   }
+
+  claim if old @is_consistent() { @is_consistent() }
 
   if @counted is none { @counted = @reports.size } else { @waiting.push(@reports.size) }
   @reports.push(report)
@@ -63,6 +83,8 @@ pub fn Hole.decide(edit self, decision: Decision) {
         :struck_out => none
       }
   }
+
+  claim if old @is_consistent() { @is_consistent() }
 
   if decision.verdict is :struck_out {
     if @counted != decision.report { fail Refusal.not_counted }

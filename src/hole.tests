@@ -44,3 +44,17 @@ test "a hole whose result is struck out can be dug afresh" {
   hole.add_report(report_by("bo", :undiggable))
   expect standings(hole) == [:replaced, :struck_out, :counts]
 }
+
+test "a record is inconsistent if it names a report that isn't there, or drops the newest" {
+  twice = hole_with([:empty, :finds])
+  expect twice.is_consistent()
+  expect not Hole { ..twice, counted: each(some(2), none) }.is_consistent()
+  expect not Hole { ..twice, waiting: [1, 2] }.is_consistent()
+  expect not Hole { ..twice, waiting: [] }.is_consistent()
+  expect not Hole { ..twice, decisions: [decision_by("dee", 2, :rejected)] }.is_consistent()
+}
+
+test "a record is inconsistent if a result was struck out and still counts" {
+  struck = Hole { ..hole_with([:finds]), decisions: [decision_by("dee", 0, :struck_out)] }
+  expect not struck.is_consistent() and Hole { ..struck, counted: none }.is_consistent()
+}

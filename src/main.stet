@@ -18,7 +18,11 @@ import ./routes
 import ./state { database }
 
 // Only someone who has been let into a project can look inside its rows. This doesn't cover a copy.
-claim never uses private_rows.read_as except [access.find_pass, state.State.rules]
+claim never uses private_rows.read_as except [
+  access.find_pass,
+  state.State.rules,
+  state.State.invariants,
+]
 
 fn main() {
   system.private_file_modes()  // so that this machine's other users can't read what it saves

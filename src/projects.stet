@@ -54,6 +54,14 @@ export mutation change_setup(
   Setup { details, plan } = change.over(Setup { details: saved.details, plan: saved.plan })
   replanned = Board { ..boards.board_of(db, pass), plan }
   if replanned.problem() is some(problem) { fail calls.invalid(problem) }
+
+  // This shows the prover that the new plan leaves no result out, as `State.rules` asks.
+  prove every key: state.HoleKey {
+    if key.0 == project_id and pass.hole(db, state.point_of(key)).result() is not none {
+      plan.allows(state.point_of(key))
+    }
+  }
+
   db.projects.put(project_id, Private(project_id, Project { details, plan }))
   Setup { details, plan }
 }

@@ -76,6 +76,13 @@ pub State is saved_state.Stored {
 
     tx.guard_rule("nobody says that someone else is digging", only_own_dig)
 
+    // A row that had another owner would read as missing, and so slip past the rules below.
+    is_owned = projects.all_changes(before.projects, (id, _, row) => is_owned_by(row, id))
+      and holes.all_changes(before.holes, (key, _, row) => is_owned_by(row, key.0))
+      and digs.all_changes(before.digs, (key, _, row) => is_owned_by(row, key.0))
+    kept_owned = tx.keeps_rule("a private row belongs to its project", is_owned)
+    proved require kept_owned
+
     directors_set_up = projects.all_changes(before.projects, (_, _, _) => is_director)
       and crews.all_changes(before.crews, (_, _, _) => is_director)
     kept_set_up = tx.keeps_rule("only a director sets up a project and its crew", directors_set_up)
@@ -100,6 +107,9 @@ pub State is saved_state.Stored {
     })
 
     tx.guard_rule("a new grid or new limits leave no result out", leaves_none_out)
+    if not tx.skips_proof {
+      proved require if before.is_valid() { leaves_none_out }
+    }
 
     is_under_way =
       holes.all_changes(before.holes, (key, _, _) => { before.project(key.0)?.is_finished != true })
@@ -135,23 +145,61 @@ pub State is saved_state.Stored {
     kept_decisions = tx.keeps_rule("only a director decides", directors_decide)
     proved require kept_decisions
   }
+
+  // No change can make a valid state invalid, so this only has to test the rows that another
+  // release may have saved. It's given those at a start, with an empty `before`.
+  fn invariants(before: State, after: State, edit checks: saved_state.Checks) {
+    is_sound = before.holes.size() > 0 or after.has_valid_holes()
+    checks.guard_rule("every hole agrees with its record, and with its project's plan", is_sound)
+
+    // The prover doesn't learn `is_sound` from `have_passed`, though a start stops if it's false.
+    proved require if before.is_valid() and is_sound and checks.have_passed() { after.is_valid() }
+  }
 }
 
-// This and the next two functions read any project's rows, so main.stet lets only the rules use
-// them.
+fn is_owned_by<T>(row: Private<T>?, project_id: Str) -> Bool {
+  row is none or row?.owner == project_id
+}
+
+// What the proofs may take for granted about the rows that a change doesn't touch.
+spec fn State.is_valid(self) -> Bool {
+  every key: HoleKey { @hole(key).is_consistent() and @has_place_for(key) }
+}
+
+// A hole whose result has been struck out may be left behind by a new plan.
+spec fn State.has_place_for(self, key: HoleKey) -> Bool {
+  @hole(key).counted is none
+    or (@project(key.0) is some(project) and project.plan.allows(point_of(key)))
+}
+
+pub proof fn new_state_is_valid() { claim State {}.is_valid() }
+
+// This and the functions below read any project's rows, so main.stet lets only the rules use them.
 fn State.project(self, id: Str) -> Project? {
   stored = try @projects.get(id)
   stored.read(private_rows.read_as(id))
 }
 
-fn State.plan_has_every_result(self, id: Str) -> Bool {
-  project = @project(id) else return false
-  for row in @holes.all().under(id) {
-    has_result = opened(row.value(), private_rows.read_as(id)).counted is not none
-    if has_result and not project.plan.has_hole(point_of(row.key())) { return false }
-  }
+fn State.hole(self, key: HoleKey) -> Hole { opened(@holes.get(key), private_rows.read_as(key.0)) }
 
-  true
+fn State.is_on_plan(self, key: HoleKey) -> Bool {
+  claim result == @has_place_for(key)
+
+  @hole(key).counted is none
+    or (@project(key.0) is some(project) and project.plan.has_hole(point_of(key)))
+}
+
+fn State.has_valid_holes(self) -> Bool {
+  claim result == @is_valid()
+
+  @holes.keys_in(:all).all(key => @hole(key).is_consistent() and @is_on_plan(key))
+}
+
+fn State.plan_has_every_result(self, id: Str) -> Bool {
+  claim result
+    == (@project(id) is not none and every key: HoleKey { key.0 != id or @has_place_for(key) })
+
+  @project(id) is not none and @holes.keys_in(:under(id)).all(key => @is_on_plan(key))
 }
 
 // Tests each hole that has changed, given its record before and after.

@@ -63,6 +63,16 @@ test "nobody says that someone else is digging" {
   expect not is_allowed(each("bo", "dee"), db => db.digs.put(("mill", "ann"), dig))
 }
 
+test "a private row belongs to its project" {
+  rule = "a private row belongs to its project"
+  project = Project { details: Details { name: "Route 9" }, plan: small_plan() }
+  (key, first) = (hole_key("mill", at(510, 500)), hole_with([:finds]))
+  dig = Dig { point: at(510, 500), since: Moment.epoch(), reports_before: 0 }
+  expect broken_by("dee", db => db.projects.put("route", Private("mill", project))) == rule
+  expect broken_by("ann", db => db.holes.put(key, Private("ann", first))) == rule
+  expect broken_by("ann", db => db.digs.put(("mill", "ann"), Private("ann", dig))) == rule
+}
+
 test "only a director sets up a project and its crew" {
   renamed = mill(small_plan(), name: "Mill Race")
   expect is_allowed("dee", db => db.projects.put("mill", renamed))
@@ -87,6 +97,29 @@ test "a new grid or new limits leave no result out" {
   moved.grid.spacing = 15
   expect not is_allowed("dee", db => db.projects.put("mill", mill(moved)))
   expect not is_allowed("dee", db => db.projects.remove("mill"))
+
+  drawn_in = Plan { ..small_plan(), limits: [at(510, 460), at(540, 460), at(540, 540)] }
+  expect not is_allowed("dee", db => db.projects.put("mill", mill(drawn_in)))
+
+  var (struck, dug_in_error) = (sample(), hole_with([:finds]))
+  dug_in_error.decide(decision_by("dee", 0, :struck_out))
+  struck.holes.put(contested, Private("mill", dug_in_error))
+  expect is_allowed("dee", struck, db => db.projects.put("mill", mill(drawn_in)))
+}
+
+test "a start refuses a result that has no place, or that disagrees with its record" {
+  expect sample().has_valid_holes()
+
+  (key, saved) = each(
+    (hole_key("mill", at(505, 500)), hole_with([:finds])),
+    (hole_key("mill", at(550, 500)), hole_with([:finds])),
+    (hole_key("route", at(500, 500)), hole_with([:finds])),
+    (hole_key("mill", at(510, 500)), Hole { ..hole_with([:finds]), counted: none }),
+  )
+
+  var db = sample()
+  db.holes.put(key, Private(key.0, saved))
+  expect not db.has_valid_holes()
 }
 
 test "a finished project's holes don't change" {
