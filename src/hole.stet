@@ -3,6 +3,8 @@
 import ../share/details { Note }
 import ../share/finding { Finding }
 
+part proofs/hole
+
 pub data Report { finding: Finding, digger_id: Text, at: Moment }
 
 // A waiting report is accepted or rejected. The one that counts can be struck out.
@@ -23,11 +25,14 @@ pub data Hole {
 
 pub fn Hole.result(self) -> read Report? { @reports.get(try @counted) }
 
+pub fn Hole.holds_finds(self) -> Bool { @result()?.finding.outcome == :finds }
+
 // Whether the result and the queue agree with the record. `found_at` relies on this, and
 // `State.invariants` asks it of every saved hole.
 pub fn Hole.is_consistent(self) -> Bool {
   newest = @reports.size - 1
   if @decisions.any(it => it.report > newest) or @waiting.any(it => it > newest) { return false }
+  if (@found_at() is not none) != @holds_finds() { return false }
   is_newest_decided = @decisions.any(it => it.report == newest)
   counted = @counted
     else return @waiting.is_empty()
@@ -50,8 +55,9 @@ pub fn Hole.add_report(edit self, report: Report) {
     @counted == old @counted and @waiting == old @waiting + [position]
   }
 
-  claim if old @is_consistent() { @is_consistent() }
+  claim if old @is_consistent() { @is_consistent() and is_dated(old self, self, report.at) }
 
+  proof one_more_report(self, report)
   if @counted is none { @counted = @reports.size } else { @waiting.push(@reports.size) }
   @reports.push(report)
 }
@@ -84,7 +90,7 @@ pub fn Hole.decide(edit self, decision: Decision) {
       }
   }
 
-  claim if old @is_consistent() { @is_consistent() }
+  claim if old @is_consistent() { @is_consistent() and is_dated(old self, self, decision.at) }
 
   if decision.verdict is :struck_out {
     if @counted != decision.report { fail Refusal.not_counted }
@@ -101,15 +107,31 @@ pub fn Hole.decide(edit self, decision: Decision) {
   @decisions.push(decision)
 }
 
+// A hole is found when it comes to hold finds, and keeps that moment for as long as it does.
+spec fn is_dated(was: Hole, now: Hole, at: Moment) -> Bool {
+  now.found_at()
+    == if not now.holds_finds() {
+      none
+    } else if was.holds_finds() {
+      was.found_at()
+    } else {
+      some(at)
+    }
+}
+
 // When the hole came onto the map as holding finds, or none if it doesn't hold any now. This goes
 // by the order of the record and not by its times, which can tie or go back.
 pub fn Hole.found_at(self) -> Moment? {
+  claim result == found_after(@reports, @decisions)
+
   var found = @time_if_finds(0), first_undecided = 0
-  for decision in @decisions {
+  for done, decision in @decisions {
+    invariant found == found_after(@reports, @decisions[..done])
+    invariant first_undecided == undecided_from(@decisions[..done])
+
     first_undecided = max(first_undecided, decision.report + 1)
     match decision.verdict {
-      :accepted if @reports[decision.report].finding.outcome is :finds =>
-        found = found else decision.at
+      :accepted if @time_if_finds(decision.report) is not none => found = found else decision.at
       :accepted => found = none
       :rejected => continue
 

@@ -51,6 +51,7 @@ export mutation create(user: User, edit db: State, edit tx: Tx) -> Text {
           and is_first_result(
             state.opened(db.holes.row(key), private_rows.read_as(id)),
             tx.user_id,
+            tx.now,
           ))
     }
 
@@ -63,9 +64,10 @@ export mutation create(user: User, edit db: State, edit tx: Tx) -> Text {
   id
 }
 
-spec fn is_first_result(saved: Hole, user_id: Str) -> Bool {
+spec fn is_first_result(saved: Hole, user_id: Str, now: Moment) -> Bool {
   saved.reports.size == 1
     and saved.reports[0].digger_id == user_id
+    and saved.reports[0].at == now
     and saved.counted == 0
     and saved.waiting.is_empty()
     and saved.decisions.is_empty()

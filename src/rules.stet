@@ -49,3 +49,10 @@ pub fn does_as_decided(was: Hole, now: Hole) -> Bool {
       and now.waiting.is_empty()
   }
 }
+
+// The sites are numbered by when their holes were found, so that mustn't move under a hole that
+// goes on holding finds.
+pub fn dates_finds(time: Moment, was: Hole, now: Hole) -> Bool {
+  if not now.holds_finds() { return now.found_at() is none }
+  now.found_at() == if was.holds_finds() { was.found_at() } else { some(time) }
+}

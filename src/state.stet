@@ -144,6 +144,12 @@ pub State is saved_state.Stored {
 
     kept_decisions = tx.keeps_rule("only a director decides", directors_decide)
     proved require kept_decisions
+
+    is_dated = all_hole_changes(before, after, (was, now) => rules.dates_finds(tx.now, was, now))
+    tx.guard_rule("a hole is found when it comes to hold finds", is_dated)
+    if not tx.skips_proof {
+      proved require if before.is_valid() { is_dated }
+    }
   }
 
   // No change can make a valid state invalid, so this only has to test the rows that another

@@ -222,3 +222,14 @@ test "only a director decides" {
   expect may_edit_hole("dee", changed => changed.decide(decision_by("dee", 1, :accepted)))
   expect not may_edit_hole("ann", changed => changed.decide(decision_by("ann", 1, :accepted)))
 }
+
+test "a hole is found when it comes to hold finds, and not at some other time" {
+  (rule, later) = ("a hole is found when it comes to hold finds", Moment.epoch() + 1h)
+  report = hole.Report { ..report_by("dee", :finds), at: later }
+  accepting = hole.Decision { ..decision_by("dee", 1, :accepted), at: later }
+  expect broken_by_editing(Hole {}, it => it.add_report(report)) == rule
+  expect broken_by_editing(hole_with([:empty, :finds]), it => it.decide(accepting)) == rule
+
+  // Finds in place of finds keep their moment, whenever they're accepted.
+  expect broken_by_editing(hole_with([:finds, :finds]), it => it.decide(accepting)) is none
+}
