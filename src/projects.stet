@@ -77,6 +77,11 @@ export mutation set_finished(user: User, edit db: State, project_id: Text, finis
     fail calls.invalid("Some results are still waiting. Review them before you finish.")
   }
 
+  // This shows the prover that nothing is waiting, as `State.rules` asks.
+  prove every key: state.HoleKey {
+    if finished and key.0 == project_id { pass.hole(db, state.point_of(key)).waiting.is_empty() }
+  }
+
   project = Project { ..pass.project(db), is_finished: finished }
   db.projects.put(project_id, Private(project_id, project))
 }

@@ -116,6 +116,20 @@ pub State is saved_state.Stored {
     kept_under_way = tx.keeps_rule("a finished project's holes don't change", is_under_way)
     proved require kept_under_way
 
+    is_fixed = projects.all_changes(before.projects, (id, _, _) => {
+      before.project(id)?.is_finished != true or after.project(id)?.plan == before.project(id)?.plan
+    })
+
+    kept_fixed = tx.keeps_rule("a finished project's grid and limits don't change", is_fixed)
+    proved require kept_fixed
+
+    is_reviewed = projects.all_changes(before.projects, (id, _, _) => {
+      after.project(id)?.is_finished != true or not after.has_waiting_result(id)
+    })
+
+    kept_reviewed = tx.keeps_rule("a project isn't finished while a result waits", is_reviewed)
+    proved require kept_reviewed
+
     is_whole = all_hole_changes(before, after, (was, now) => rules.keeps_the_record(was, now))
     kept_whole = tx.keeps_rule("no report or decision is edited or lost", is_whole)
     proved require kept_whole
@@ -206,6 +220,12 @@ fn State.plan_has_every_result(self, id: Str) -> Bool {
     == (@project(id) is not none and every key: HoleKey { key.0 != id or @has_place_for(key) })
 
   @project(id) is not none and @holes.keys_in(:under(id)).all(key => @is_on_plan(key))
+}
+
+fn State.has_waiting_result(self, id: Str) -> Bool {
+  claim result == any key: HoleKey { key.0 == id and not @hole(key).waiting.is_empty() }
+
+  @holes.keys_in(:under(id)).any(key => not @hole(key).waiting.is_empty())
 }
 
 // Tests each hole that has changed, given its record before and after.

@@ -130,6 +130,26 @@ test "a finished project's holes don't change" {
   expect not is_allowed("ann", finished, db => db.holes.put(contested, row))
 }
 
+test "a finished project's grid and limits don't change, even as it's reopened" {
+  var finished = State {}, halved = small_plan()
+  finished.projects.put("mill", mill(small_plan(), is_finished: true))
+  halved.grid.spacing = 5
+  replanned = mill(halved, is_finished: each(false, true))
+  expect is_allowed("dee", finished, db => db.projects.put("mill", mill(small_plan())))
+  expect broken_by("dee", finished, db => db.projects.put("mill", replanned))
+    == "a finished project's grid and limits don't change"
+}
+
+test "a project isn't finished while a result waits" {
+  finished = mill(small_plan(), is_finished: true)
+  expect broken_by("dee", db => db.projects.put("mill", finished))
+    == "a project isn't finished while a result waits"
+
+  var reviewed = sample()
+  reviewed.holes.put(contested, Private("mill", hole_with([:empty])))
+  expect is_allowed("dee", reviewed, db => db.projects.put("mill", finished))
+}
+
 test "no report or decision is edited or lost" {
   expect not is_allowed("dee", db => db.holes.remove(contested))
   expect not may_edit_hole("dee", changed => { changed.reports[0].finding.outcome = :finds })
