@@ -88,8 +88,38 @@ spec fn Survey.waits_for(self, from: Point, direction: Direction, point: Point) 
     and (point == first or (@was_reported(first, :empty) and point == @second(from, direction)))
 }
 
+spec fn Survey.is_obstacle(self, point: Point) -> Bool {
+  not @plan.is_within_limits(point) or @results.get(point) == :undiggable
+}
+
+// Whether the method, looking this way from a hole with finds, has stopped at a hole to dig.
+pub spec fn Survey.is_waiting(self, from: Point, direction: Direction) -> Bool {
+  @waits_for(from, direction, @first(from, direction))
+    or @waits_for(from, direction, @second(from, direction))
+}
+
+// Whether it has stopped at an undiggable hole or at the limits.
+pub spec fn Survey.is_blocked(self, from: Point, direction: Direction) -> Bool {
+  first = @first(from, direction)
+  @is_obstacle(first) or (@was_reported(first, :empty) and @is_obstacle(@second(from, direction)))
+}
+
+// "Can't be closed" would be a lie if digging could close it. `later` has had more holes dug.
+pub proof fn digging_never_settles_a_blocked_side(
+  survey: Survey,
+  later: Survey,
+  from: Point,
+  direction: Direction,
+) {
+  require later.plan == survey.plan
+  require every point, outcome in survey.results { later.results.get(point) == outcome }
+  claim if survey.is_blocked(from, direction) { not later.is_settled(from, direction) }
+}
+
 pub fn Survey.side(self, from: Point, direction: Direction) -> Side {
   claim (result.status == :closed) == @is_settled(from, direction)
+  claim (result.status == :to_dig) == @is_waiting(from, direction)
+  claim (result.status == :blocked) == @is_blocked(from, direction)
 
   // The harm would be to close an edge on ground that nobody has seen.
   claim every point in [@first(from, direction), @second(from, direction)] {
@@ -116,6 +146,11 @@ pub fn Survey.hole_for(self, from: Point, direction: Direction) -> Point? {
 pub fn Survey.status(self, finds: [Point]) -> Status {
   claim (result == :closed) == every from in finds {
     every direction: Direction { @is_settled(from, direction) }
+  }
+
+  // So a site "can't be closed" only once digging has nothing more to offer.
+  claim (result == :to_dig) == any from in finds {
+    any direction: Direction { @is_waiting(from, direction) }
   }
 
   if finds.any(from => @has_side(from, :to_dig)) { return :to_dig }
@@ -159,7 +194,15 @@ pub fn Survey.holes_to_dig(self) -> Set<Point> {
 
 // The holes that it will ask for afterward, if all of those turn out empty.
 pub fn Survey.holes_to_follow(self) -> Set<Point> {
+  claim every point in result { not @results.has(point) and @plan.is_within_limits(point) }
+
   var hoped = copy self
-  for point in @holes_to_dig() { hoped.results[point] = :empty }
+  for point in @holes_to_dig() {
+    invariant identical(hoped.plan, @plan)
+    invariant every dug, _ in @results { hoped.results.has(dug) }
+
+    hoped.results[point] = :empty
+  }
+
   hoped.holes_to_dig()
 }
