@@ -64,8 +64,8 @@ pub fn Survey.second(self, from: Point, direction: Direction) -> Point {
   @first(@first(from, direction), direction)
 }
 
-spec fn Survey.was_reported(self, point: Point, outcome: Outcome) -> Bool {
-  @plan.is_within_limits(point) and @results.get(point) == outcome
+pub spec fn Survey.was_reported(self, point: Point, outcome: Outcome) -> Bool {
+  @plan.encloses(point) and @results.get(point) == outcome
 }
 
 spec fn Survey.can_be_dug(self, point: Point) -> Bool {
@@ -118,6 +118,10 @@ pub proof fn digging_never_settles_a_blocked_side(
 
 pub fn Survey.side(self, from: Point, direction: Direction) -> Side {
   claim (result.status == :closed) == @is_settled(from, direction)
+  claim (result == :continues)
+    == (@is_settled(from, direction)
+      and not (@was_reported(@first(from, direction), :empty)
+        and @was_reported(@second(from, direction), :empty)))
   claim (result.status == :to_dig) == @is_waiting(from, direction)
   claim (result.status == :blocked) == @is_blocked(from, direction)
 
@@ -161,7 +165,12 @@ fn Survey.has_side(self, from: Point, status: Status) -> Bool {
   Direction.all.any(direction => @side(from, direction).status == status)
 }
 
+pub spec fn Survey.finds_in_order(self) -> [Point] {
+  @results.keys().filter(point => @results.get(point) == :finds)
+}
+
 pub fn Survey.finds(self) -> List<Point> {
+  claim result == @finds_in_order()
   claim every point: Point { result.has(point) == (@results.get(point) == :finds) }
 
   @results.keys().filter(point => @results.get(point) == :finds)

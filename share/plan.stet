@@ -47,9 +47,13 @@ spec fn Grid.passes_through(self, point: Point) -> Bool {
     and is_whole_spacings(point.east.units - @datum.east.units, @spacing)
 }
 
-// Where a hole may be dug. The claims about saved rows use this, since it can't overflow.
+// These two are for claims, since they can't overflow as `is_within_limits` and `has_hole` might.
+pub spec fn Plan.encloses(self, point: Point) -> Bool {
+  world.has(point) and polygon.encloses(@limits, point)
+}
+
 pub spec fn Plan.allows(self, point: Point) -> Bool {
-  world.has(point) and @grid.passes_through(point) and polygon.encloses(@limits, point)
+  @grid.passes_through(point) and @encloses(point)
 }
 
 pub fn Grid.has(self, point: Point) -> Bool {
@@ -83,7 +87,7 @@ fn lines(datum: Metres, spacing: Spacing, low: Metres, high: Metres) -> List<Met
 pub fn Plan.bounds(self) -> Bounds { Bounds.around(@limits) }
 
 pub fn Plan.is_within_limits(self, point: Point) -> Bool {
-  claim result == (world.has(point) and polygon.encloses(@limits, point))
+  claim result == @encloses(point)
 
   world.has(point) and polygon.contains(@limits, point)
 }

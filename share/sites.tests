@@ -49,3 +49,57 @@ test "a crew that digs what it's asked to closes a site that's clear of the limi
 
   expect sites_in(survey).map(site => site.status) == [:closed]
 }
+
+// ## Against a model
+
+// Generated holes are too sparse to meet often, so this fills a patch of five by five in any order.
+pub type Patch = [(Outcome?, u8); 25]
+
+pub fn patch_survey(patch: Patch) -> Survey {
+  order = List.filled_by(25, i => i).sorted_by(i => patch[i].1)
+  dug(order.filter_map(i => some((Line(i / 5), Line(i % 5), try patch[i].0))))
+}
+
+// The rule as NOTES.md words it, which only speaks of the holes with finds.
+fn are_linked(survey: Survey, a: Point, b: Point) -> Bool {
+  (north, east) = ((a.north - b.north).units.abs(), (a.east - b.east).units.abs())
+  is_in_line = (north, east) == (200, 0) or (north, east) == (0, 200)
+  max(north, east) == 100 or (is_in_line and survey.results.get(a.halfway_to(b)) == :empty)
+}
+
+// Each hole with finds starts in a site of its own, and linked sites merge into the earlier one.
+fn modelled_sites(survey: Survey) -> List<Set<Point>> {
+  finds = survey.results.keys().filter(point => survey.results.get(point) == :finds)
+  var site_at = List.filled_by(finds.size, i => i)
+  for i, a in finds {
+    for j, b in finds {
+      if not are_linked(survey, a, b) { continue }
+      (earlier, later) = (min(site_at[i], site_at[j]), max(site_at[i], site_at[j]))
+      site_at = site_at.map(it => if it == later { earlier } else { it })
+    }
+  }
+
+  Set.of(site_at.sorted())
+    .keys()
+    .map(site => Set.of(finds.filter(it => site_at[finds.find(it) else never] == site)))
+}
+
+test "the sites and their order agree with a model" (patch: Patch) {
+  survey = patch_survey(patch)
+  (found, modelled) = (sites_in(survey), modelled_sites(survey))
+  expect found.map(site => Set.of(site.finds)) == modelled
+  expect found.map(site => site.finds.size) == modelled.map(finds => finds.size)
+}
+
+// The page warns that a site may change if a result is waiting near it.
+test "a site can only be changed by a result that's near it" (patch: Patch, outcome: Outcome) {
+  survey = patch_survey(patch)
+  for point, _ in survey.results {
+    var changed = copy survey
+    changed.results[point] = outcome
+    afterward = sites_in(changed).map(site => (copy site.area, site.status))
+    for site in sites_in(survey) {
+      expect site.is_near(survey, point) or afterward.has((copy site.area, site.status))
+    }
+  }
+}
