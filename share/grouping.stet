@@ -91,14 +91,21 @@ pub spec fn is_judged_by(site: Site, survey: Survey) -> Bool {
     and ((site.status == :to_dig) == any from in site.finds {
       any direction: Direction { survey.is_waiting(from, direction) }
     })
-    and every open: OpenSide {
-      site.open_sides.has(open) == (site.finds.has(open.from) and is_open(survey, open))
-    }
+    and (every open in site.open_sides { site.finds.has(open.from) and is_open(survey, open) })
+    and every from in site.finds { lists_open_sides(survey, from, site.open_sides) }
 }
 
 pub spec fn is_open(survey: Survey, open: OpenSide) -> Bool {
   not survey.is_settled(open.from, open.direction)
-    and open.side == survey.side(open.from, open.direction)
+    and open.side.status
+      == if survey.is_waiting(open.from, open.direction) { :to_dig } else { :blocked }
+}
+
+pub spec fn lists_open_sides(survey: Survey, from: Point, open_sides: [OpenSide]) -> Bool {
+  every direction: Direction {
+    survey.is_settled(from, direction)
+      or any open in open_sides { open.from == from and open.direction == direction }
+  }
 }
 
 pub spec fn are_sites_of(survey: Survey, finds: [Point], found: [Site]) -> Bool {

@@ -69,7 +69,7 @@ pub spec fn Survey.was_reported(self, point: Point, outcome: Outcome) -> Bool {
 }
 
 spec fn Survey.can_be_dug(self, point: Point) -> Bool {
-  @plan.is_within_limits(point) and not @results.has(point)
+  @plan.encloses(point) and not @results.has(point)
 }
 
 // The method, as the brief words it.
@@ -89,7 +89,7 @@ spec fn Survey.waits_for(self, from: Point, direction: Direction, point: Point) 
 }
 
 spec fn Survey.is_obstacle(self, point: Point) -> Bool {
-  not @plan.is_within_limits(point) or @results.get(point) == :undiggable
+  not @plan.encloses(point) or @results.get(point) == :undiggable
 }
 
 // Whether the method, looking this way from a hole with finds, has stopped at a hole to dig.
@@ -128,7 +128,7 @@ pub fn Survey.side(self, from: Point, direction: Direction) -> Side {
   // The harm would be to close an edge on ground that nobody has seen.
   claim every point in [@first(from, direction), @second(from, direction)] {
     if result.status == :closed and @results.get(@first(from, direction)) != :finds {
-      @plan.is_within_limits(point) and @results.has(point) and @results.get(point) != :undiggable
+      @plan.encloses(point) and @results.has(point) and @results.get(point) != :undiggable
     }
   }
 
@@ -196,14 +196,14 @@ pub fn Survey.holes_to_dig(self) -> Set<Point> {
   }
 
   // The harm would be to send someone to dig a hole twice, or on land that isn't the project's.
-  claim every point in result { not @results.has(point) and @plan.is_within_limits(point) }
+  claim every point in result { not @results.has(point) and @plan.encloses(point) }
 
   Set.of(@finds().flat_map(from => @holes_around(from)))
 }
 
 // The holes that it will ask for afterward, if all of those turn out empty.
 pub fn Survey.holes_to_follow(self) -> Set<Point> {
-  claim every point in result { not @results.has(point) and @plan.is_within_limits(point) }
+  claim every point in result { not @results.has(point) and @plan.encloses(point) }
 
   var hoped = copy self
   for point in @holes_to_dig() {

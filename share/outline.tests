@@ -1,5 +1,5 @@
 import ./finding { Outcome }
-import ./sites { Line, dug, sites_in }
+import ./sites { Line, Patch, dug, patch_survey, sites_in }
 import ./sketch
 
 // Each loop of the first site, as the first letters of the directions that it faces.
@@ -40,4 +40,28 @@ test "the outline passes every side once, and is solid only if the site is close
     is_solid = crossings.all(it => status_at(survey, site, it) == :closed)
     expect is_solid == (site.status == :closed) and is_solid == site.open_sides.is_empty()
   }
+}
+
+// The page joins each crossing to the next with a curve, and the last to the first.
+test "each loop goes round in short steps, and passes no side twice" (patch: Patch) {
+  survey = patch_survey(patch)
+  for site in sites_in(survey) {
+    traced = loops(survey, site)
+    everywhere = traced.flat_map(it => it)
+    expect Set.of(everywhere).size == everywhere.size
+    for crossings in traced {
+      bends = crossings.map(it => it.inside.halfway_to(survey.first(it.inside, it.direction)))
+      for i, bend in bends {
+        next = bends[(i + 1) % bends.size]
+        expect (next.north - bend.north).units.abs() + (next.east - bend.east).units.abs() == 100
+      }
+    }
+  }
+}
+
+test "beside an empty hole, a blocked side wins over one that's still to dig" {
+  (west, status) = each(("x", Status.blocked), (".", Status.to_dig))
+  survey = sketch.survey(". . .\n{west} o .\nF o F")
+  gap = Crossing { inside: sketch.point_at(0, 1), direction: :north }
+  expect status_at(survey, sites_in(survey)[0], gap) == status
 }

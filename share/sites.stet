@@ -67,10 +67,7 @@ fn site_of(survey: Survey, number: Int, area: [Point]) -> Site {
   finds = area.filter(point => survey.results.get(point) == :finds)
   open_sides = finds.flat_map(from => open_sides_of(survey, from))
   prove every open in open_sides { finds.has(open.from) and is_open(survey, open) }
-  prove every open: OpenSide {
-    if finds.has(open.from) and is_open(survey, open) { open_sides.has(open) }
-  }
-
+  prove every from in finds { grouping.lists_open_sides(survey, from, open_sides) }
   Site { number, status: survey.status(finds), open_sides, finds, area: Set.of(area) }
 }
 
@@ -200,9 +197,8 @@ fn neighbors(survey: Survey, middle: Point) -> [Point; 8] {
 }
 
 fn open_sides_of(survey: Survey, from: Point) -> List<OpenSide> {
-  claim every open: OpenSide {
-    result.has(open) == (open.from == from and is_open(survey, open))
-  }
+  claim every open in result { open.from == from and is_open(survey, open) }
+  claim grouping.lists_open_sides(survey, from, result)
 
   Direction.all
     .map(direction => OpenSide { from, direction, side: survey.side(from, direction) })
