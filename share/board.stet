@@ -10,7 +10,17 @@ pub data Marker { point: Point, outcome: Outcome, count: Int? = none, has_waitin
 // The markers with finds are in the order that they were found, and the sites are numbered by that.
 pub data Board { plan: Plan, markers: List<Marker> = [] }
 
+pub spec fn Board.has_one_marker_a_hole(self) -> Bool {
+  @markers.all_distinct(marker => marker.point)
+}
+
 pub fn Board.survey(self) -> Survey {
+  claim result.plan == @plan
+  claim if @has_one_marker_a_hole() {
+    result.results.keys() == @markers.map(marker => marker.point)
+      and every marker in @markers { result.results.get(marker.point) == marker.outcome }
+  }
+
   Survey { plan: @plan, results: Map.of(@markers, marker => (marker.point, marker.outcome)) }
 }
 

@@ -24,7 +24,28 @@ pub fn board_of(db: State, pass: Pass) -> Board {
     }
   }
 
+  claim if succeeds {
+    result.plan == pass.project(db).plan and result.has_one_marker_a_hole()
+  }
+
+  claim if succeeds {
+    every j in 0..result.markers.size {
+      every i in 0..j {
+        (a, b) = (result.markers[i].point, result.markers[j].point)
+        is_in_order(a, pass.hole(db, a), b, pass.hole(db, b))
+      }
+    }
+  }
+
   Board { plan: pass.project(db).plan, markers: markers_of(pass.holes(db)) }
+}
+
+// Of two holes with finds, the earlier found comes first, then the southern, and then the western.
+pub spec fn is_in_order(a: Point, at_a: Hole, b: Point, at_b: Hole) -> Bool {
+  if at_a.found_at() is some(first) and at_b.found_at() is some(second) {
+    first < second
+      or (first == second and (a.north < b.north or (a.north == b.north and a.east < b.east)))
+  }
 }
 
 fn markers_of(holes: Map<Point, Hole>) -> List<Marker> {
@@ -36,6 +57,14 @@ fn markers_of(holes: Map<Point, Hole>) -> List<Marker> {
     holes.get(marker.point) is some(saved) and marker_of(marker.point, saved) == marker
   }
 
+  claim result.all_distinct(marker => marker.point)
+  claim every j in 0..result.size {
+    every i in 0..j {
+      (a, b) = (result[i].point, result[j].point)
+      is_in_order(a, holes[a], b, holes[b])
+    }
+  }
+
   var dated = List<(Moment, Marker)>()
   for point, saved in holes {
     invariant every done, earlier in holes {
@@ -45,15 +74,19 @@ fn markers_of(holes: Map<Point, Hole>) -> List<Marker> {
     }
 
     invariant every it in dated {
-      holes.get(it.1.point) is some(earlier) and marker_of(it.1.point, earlier) == it.1
+      holes.get(it.1.point) is some(earlier)
+        and marker_of(it.1.point, earlier) == it.1
+        and (earlier.found_at() else it.0) == it.0
+        and not _rest.has(it.1.point)
     }
+
+    invariant dated.all_distinct(it => it.1.point)
 
     counted = saved.result() else continue
     dated.push((saved.found_at() else counted.at, marker_of(point, saved) else continue))
   }
 
-  // The sort is stable, so of holes that tie, the southern comes first, and then the western.
-  dated.sorted_by(it => it.0).map(it => it.1)
+  dated.sorted_by(it => (it.0, it.1.point.north, it.1.point.east)).map(it => it.1)
 }
 
 fn marker_of(point: Point, saved: Hole) -> Marker? {

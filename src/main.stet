@@ -16,6 +16,7 @@ import ./access
 import ./people
 import ./routes
 import ./state { database }
+import ./whole_map  // so that its claims are proved
 
 // Only someone who has been let into a project can look inside its rows. This doesn't cover a copy.
 claim never uses private_rows.read_as except [
