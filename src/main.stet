@@ -16,7 +16,7 @@ import ./access
 import ./people
 import ./routes
 import ./state { database }
-import ./whole_map  // so that its claims are proved
+import ./site_numbers  // so that its claims, and those in whole_map.stet, are proved
 
 // Only someone who has been let into a project can look inside its rows. This doesn't cover a copy.
 claim never uses private_rows.read_as except [
