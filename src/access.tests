@@ -59,6 +59,21 @@ test "someone who isn't on a project's crew can't tell what has been found there
   })
 }
 
+test "someone who's on no crew can't tell that any project exists" with scenarios {
+  set_time_limit(5m)
+  two_worlds.run(play, worlds => {
+    (admin, (mal, _)) = (signed_in("admin"), invited("Mal"))
+    setup = Setup { details: Details { name: "Mill Creek" }, plan: small_plan() }
+    _ = worlds.secretly(
+      owner: admin,
+      outsiders: [mal, anonymous()],
+      () => admin.post_call(Server.projects.create(setup)),
+    )
+
+    for outsider in [mal, anonymous()] { try_to_set_up(outsider, "unknown") }
+  })
+}
+
 test "an outsider gets the same answer for a real project as for a made-up one" with scenarios {
   play(() => {
     (team, mal) = (mill_creek(), joined("mal"))

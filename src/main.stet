@@ -16,7 +16,11 @@ import ./access
 import ./people
 import ./routes
 import ./state { database }
-import ./site_numbers  // so that its claims, and those in whole_map.stet, are proved
+
+// Nothing calls these, and they're imported so that their claims are proved.
+import ./privacy
+import ./site_numbers
+import ./whole_map
 
 // Only someone who has been let into a project can look inside its rows. This doesn't cover a copy.
 claim never uses private_rows.read_as except [

@@ -7,6 +7,7 @@ import ../share/details { Details }
 import ../share/plan { Plan }
 import ./access
 import ./boards
+import ./roles { Role }
 import ./state { Project, State }
 
 // A finished project has no board here, since those pile up over the years.
@@ -14,6 +15,10 @@ pub data Listed { key id: Text, name: Text, board: Board? }
 
 // The projects that the user may work on, newest first.
 export query list(user: User, db: State) -> List<Listed> {
+  claim if succeeds and user.role < Role.director.rank() {
+    every project in result { db.crews.has((project.id, user.id)) }
+  }
+
   var listed = List<Listed>()
   for id in db.projects.all().reversed().keys() {
     pass = access.find_pass(db, user, id) else continue
