@@ -1,0 +1,184 @@
+// Sends the real server any run of requests, and compares it with a plain model after each. The
+// proofs say what's never saved, and this shows that whatever the rules allow is accepted.
+import calls { Edit, Seen }
+import random
+import server/scenarios { kill, start }
+import ../share/finding { Finding, Outcome }
+import ../share/plan { Plan }
+import ../share/points { Bounds, Metres, Point }
+import ./boards
+import ./crews
+import ./fieldwork { Team, at, mill_creek }
+import ./hole { Standing, Verdict }
+import ./holes
+import ./main { play }
+import ./people { id_of }
+import ./projects { Setup }
+import ./review
+
+// Dee directs, and Bo may be taken off the crew.
+type Person = dee | ann | bo
+
+// Each place is left out by a different layout.
+table Place | point: Point {
+  middle    | at(500, 500)
+  south     | at(460, 500)
+  halfway   | at(505, 500)
+}
+
+table Layout | places: List<Place> {
+  usual      | [:middle, :south]
+  drawn_in   | [:middle]
+  halved     | [:middle, :south, :halfway]
+}
+
+fn plan_for(layout: Layout) -> Plan {
+  south: Metres = if layout is :drawn_in { 470 } else { 460 }
+  bounds = Bounds { south, north: 540, west: 460, east: 540 }
+  plan.rectangle(bounds, if layout is :halved { 5 } else { 10 })
+}
+
+type Number = Int where 0 <= it < 3
+
+type Request =
+  | report(Place, Outcome)
+  | decide(Place, Number, Verdict)
+  | replan(Layout)
+  | set_finished(Bool)
+  | set_bo_on_crew(Bool)
+
+// Nothing in the model calls the server's code.
+data Entry { place: Place, outcome: Outcome, standing: Standing }
+
+type Model {
+  layout: Layout = :usual,
+  is_finished: Bool = false,
+  is_bo_on_crew: Bool = true,
+  entries: List<Entry> = [],
+}
+
+fn Model.has(self, place: Place, standing: Standing) -> Bool {
+  @entries.any(it => it.place == place and it.standing == standing)
+}
+
+// Returns whether the request is allowed.
+fn Model.apply(edit self, person: Person, request: Request) -> Bool {
+  may_ask = person is :dee or (request is :report(_, _) and (person is :ann or @is_bo_on_crew))
+  if not may_ask { return false }
+  match request {
+    :report(place, outcome) => {
+      if @is_finished or not @layout.places.has(place) { return false }
+      standing: Standing = if @has(place, :counts) { :waiting } else { :counts }
+      @entries.push(Entry { place, outcome, standing })
+    }
+    :decide(place, number, verdict) => return not @is_finished and @decide(place, number, verdict)
+    :replan(layout) => {
+      if @is_finished or Place.all.any(it => @has(it, :counts) and not layout.places.has(it)) {
+        return false
+      }
+
+      @layout = layout
+    }
+    :set_finished(finished) => {
+      if finished and Place.all.any(it => @has(it, :waiting)) { return false }
+      @is_finished = finished
+    }
+    :set_bo_on_crew(is_on_crew) => @is_bo_on_crew = is_on_crew
+  }
+
+  true
+}
+
+fn Model.decide(edit self, place: Place, number: Number, verdict: Verdict) -> Bool {
+  here = List.filled_by(@entries.size, i => i).filter(i => @entries[i].place == place)
+  chosen = here.get(number) else return false
+  match (verdict, @entries[chosen].standing) {
+    (:accepted, :waiting) => {
+      for i in here {
+        if @entries[i].standing is :counts { @entries[i].standing = :replaced }
+      }
+
+      @entries[chosen].standing = :counts
+    }
+    (:rejected, :waiting) => @entries[chosen].standing = :rejected
+    (:struck_out, :counts) if not @has(place, :waiting) => @entries[chosen].standing = :struck_out
+    else => return false
+  }
+
+  true
+}
+
+// Returns the reply's status.
+fn send(team: Team, person: Person, request: Request) -> Int {
+  client = copy [copy team.dee, copy team.ann, copy team.bo][Int(person)]
+  reply = match request {
+    :report(place, outcome) =>
+      client.post_call(team.report(place.point.north, place.point.east, outcome))
+    :decide(place, number, verdict) =>
+      client.post_call(team.decision(place.point.north, place.point.east, number, verdict))
+    :replan(layout) => {
+      saved = team.dee.send(Server.projects.setup(team.project))
+      change = Edit.of(saved, Setup { ..saved, plan: plan_for(layout) })
+      client.post_call(Server.projects.change_setup(team.project, change))
+    }
+    :set_finished(finished) =>
+      client.post_call(Server.projects.set_finished(team.project, finished))
+    :set_bo_on_crew(true) => client.post_call(Server.crews.add(team.project, id_of(team.dee, "bo")))
+    :set_bo_on_crew(false) =>
+      client.post_call(Server.crews.remove(team.project, id_of(team.dee, "bo")))
+  }
+
+  reply.status()
+}
+
+fn expect_same(team: Team, model: Model) {
+  board = team.ann.send(Server.boards.pooled(team.project))
+  expect board.plan == plan_for(model.layout)
+  for place in Place.all {
+    here = model.entries.filter(it => it.place == place)
+    expect team.history(place.point.north, place.point.east).entries
+        .map(it => (it.finding.outcome, it.standing))
+      == here.map(it => (it.outcome, it.standing))
+    expect board.markers
+        .filter(it => it.point == place.point)
+        .map(it => (it.outcome, it.has_waiting))
+      == here
+        .filter(it => it.standing is :counts)
+        .map(it => (it.outcome, model.has(place, :waiting)))
+  }
+}
+
+// Most decisions are only allowed after two reports of one hole, so drawing the requests evenly
+// would seldom reach them.
+fn any_request(edit rng: random.Rng) -> (Person, Request) {
+  person: Person = if rng.below(3) == 0 { Person.all[rng.below(3)] } else { :dee }
+  place = Place.all[min(rng.below(3), rng.below(3))]
+  request: Request = match rng.below(12) {
+    0..=2 => :report(place, Outcome.all[rng.below(3)])
+    3..=8 => :decide(place, Number(rng.below(3)), Verdict.all[rng.below(3)])
+    9 => :replan(Layout.all[rng.below(3)])
+    10 => :set_finished(rng.below(3) == 0)
+    else => :set_bo_on_crew(rng.below(2) == 0)
+  }
+
+  (person, request)
+}
+
+test "the server accepts just what the model does, and keeps it through a restart" (seed: u32)
+    with scenarios {
+  set_time_limit(2m)
+  play(() => {
+    team = mill_creek()
+    var model = Model {}, rng = random.new(seed)
+    for _ in 0..50 {
+      (person, request) = any_request(edit rng)
+      status = send(team, person, request)
+      expect if model.apply(person, request) { 200 <= status < 300 } else { 400 <= status < 500 }
+      expect_same(team, model)
+    }
+
+    kill()
+    start([])
+    expect_same(team, model)
+  })
+}
