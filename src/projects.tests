@@ -108,6 +108,25 @@ test "a change of plan can't leave a result out, and only a director can make on
   })
 }
 
+test "the limits may be drawn in past a hole once its result is struck out" {
+  play(() => {
+    team = mill_creek()
+    team.dig([(480, 500, :finds)])
+    team.dee.send(team.decision(480, 500, 0, :struck_out))
+    expect team.dee.send(replan(team, 490, 10)).plan.bounds().south == 490
+    expect team.record(480, 500) == ["Ann: Finds, Struck out"]
+  })
+}
+
+test "a change of plan is refused if a crew couldn't work to it" {
+  play(() => {
+    team = mill_creek()
+    expect team.dee.send(replan(team, 540, 10)) fails e and e.message.contains("cross or touch")
+    expect team.dee.send(replan(team, 460, 0.5)) fails e
+      and e.message.contains("10,000 grid points")
+  })
+}
+
 test "widening the limits turns a blocked edge into holes to dig" with test_tabs {
   play(() => {
     team = mill_creek()

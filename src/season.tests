@@ -38,11 +38,9 @@ fn plan_for(layout: Layout) -> Plan {
   plan.rectangle(bounds, if layout is :halved { 5 } else { 10 })
 }
 
-type Number = Int where 0 <= it < 3
-
 type Request =
   | report(Place, Outcome)
-  | decide(Place, Number, Verdict)
+  | decide(Place, Size, Verdict)
   | replan(Layout)
   | set_finished(Bool)
   | set_bo_on_crew(Bool)
@@ -89,7 +87,7 @@ fn Model.apply(edit self, person: Person, request: Request) -> Bool {
   true
 }
 
-fn Model.decide(edit self, place: Place, number: Number, verdict: Verdict) -> Bool {
+fn Model.decide(edit self, place: Place, number: Size, verdict: Verdict) -> Bool {
   here = List.filled_by(@entries.size, i => i).filter(i => @entries[i].place == place)
   chosen = here.get(number) else return false
   match (verdict, @entries[chosen].standing) {
@@ -148,20 +146,28 @@ fn expect_same(team: Team, model: Model) {
   }
 }
 
-// Most decisions are only allowed after two reports of one hole, so drawing the requests evenly
-// would seldom reach them.
-fn any_request(edit rng: random.Rng) -> (Person, Request) {
-  person: Person = if rng.below(3) == 0 { Person.all[rng.below(3)] } else { :dee }
-  place = Place.all[min(rng.below(3), rng.below(3))]
-  request: Request = match rng.below(12) {
-    0..=2 => :report(place, Outcome.all[rng.below(3)])
-    3..=8 => :decide(place, Number(rng.below(3)), Verdict.all[rng.below(3)])
-    9 => :replan(Layout.all[rng.below(3)])
-    10 => :set_finished(rng.below(3) == 0)
-    else => :set_bo_on_crew(rng.below(2) == 0)
-  }
+// Few decisions that are drawn blindly would be allowed, so most are on a report that's in play.
+fn any_request(model: Model, edit rng: random.Rng) -> Request {
+  place = Place.all[rng.below(3)]
+  here = model.entries.filter(it => it.place == place)
+  in_play = List.filled_by(here.size, i => i).filter(i => here[i].standing is :counts | :waiting)
+  match rng.below(16) {
+    0..=5 if not in_play.is_empty() => {
+      number = in_play[rng.below(in_play.size)]
+      verdict: Verdict = if here[number].standing is :counts {
+        :struck_out
+      } else {
+        Verdict.all[rng.below(2)]
+      }
 
-  (person, request)
+      :decide(place, number, verdict)
+    }
+    0..=8 => :report(place, Outcome.all[rng.below(3)])
+    9..=10 => :decide(place, rng.below(here.size + 1), Verdict.all[rng.below(3)])
+    11..=13 => :replan(Layout.all[rng.below(3)])
+    14 => :set_finished(rng.below(3) == 0)
+    else => :set_bo_on_crew(not model.is_bo_on_crew)
+  }
 }
 
 test "the server accepts just what the model does, and keeps it through a restart" (seed: u32)
@@ -170,8 +176,9 @@ test "the server accepts just what the model does, and keeps it through a restar
   play(() => {
     team = mill_creek()
     var model = Model {}, rng = random.new(seed)
-    for _ in 0..50 {
-      (person, request) = any_request(edit rng)
+    for _ in 0..100 {
+      person: Person = if rng.below(3) == 0 { Person.all[rng.below(3)] } else { :dee }
+      request = any_request(model, edit rng)
       status = send(team, person, request)
       expect if model.apply(person, request) { 200 <= status < 300 } else { 400 <= status < 500 }
       expect_same(team, model)
