@@ -111,7 +111,7 @@ pub proof fn digging_never_settles_a_blocked_side(
   from: Point,
   direction: Direction,
 ) {
-  require later.plan == survey.plan
+  require later.plan == survey.plan and survey.plan.encloses(from)
   require every point, outcome in survey.results { later.results.get(point) == outcome }
   claim if survey.is_blocked(from, direction) { not later.is_settled(from, direction) }
 }

@@ -10,11 +10,9 @@ import ./boards
 import ./crews
 import ./fieldwork { Team, at, mill_creek }
 import ./hole { Standing, Verdict }
-import ./holes
 import ./main { play }
 import ./people { id_of }
 import ./projects { Setup }
-import ./review
 
 // Dee directs, and Bo may be taken off the crew.
 type Person = dee | ann | bo

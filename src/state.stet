@@ -163,6 +163,7 @@ pub State is saved_state.Stored {
     tx.guard_rule("a hole is found when it comes to hold finds", is_dated)
     if not tx.skips_proof {
       proved require if before.is_valid() { is_dated }
+      proved require if before.is_valid() { after.is_valid() }
     }
   }
 
