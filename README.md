@@ -23,32 +23,75 @@ NOTES.md has the rules, and any open question.
 
 ## What's proved, and what's only tested
 
-`stet prove` shows these for every mutation on the server, including any that's added later:
+### The record
 
-- A second result for a hole waits. The result that counts is replaced or removed only along with a
-  decision, and only a director makes those.
+`stet prove` shows these for every mutation on the server, including any that's added later. They're
+also checked as each change is saved.
+
+- A hole gets one report or decision at a time. A first result counts, and a second waits.
+- A decision does just what its verdict says, to the report that it names, and nothing else changes
+  the result that counts or ends a wait. Only a director decides, and striking out takes a reason.
 - No report or decision is edited or lost, or saved in someone else's name.
-- Only a project's crew or a director reports its holes, and nobody does once it's finished.
-- Only a director changes a project or its crew.
-- A hole is on the grid and inside the limits when it's reported. Working out whether a point is on
-  the grid, or inside the limits, is only tested.
+- Only a project's crew or a director reports its holes. Only a director changes it or its crew.
+- Every result is on the grid and inside the limits, and no new grid or limits leave one out.
+- A project isn't finished while a result waits. Once it is, its holes, grid and limits are fixed.
+- A hole is found when it comes to hold finds, and keeps that moment for as long as it does.
 
-It shows these for the functions that decide them:
+The proofs about a new plan and about a hole's moment suppose that the saved holes agree with their
+records and their plans. It's proved that every change keeps that so. Holes that another release
+saved are checked when the server starts.
 
+These say what's never saved. That the server accepts all that it should, and saves the outcome that
+was sent, is only tested, by comparing it with a plain model over runs of random requests.
+
+### The map
+
+These are proved of the functions that the server and the page call:
+
+- The map is made from the result that counts for each hole, and from no other.
 - A side of a hole with finds is settled exactly when the method says so, and never by an undug or
-  undiggable hole or by ground beyond the limits. A site is closed exactly when all those sides are
-  settled. Gathering the results for the map, grouping them into sites, and tracing and drawing the
-  outlines are only tested.
-- The holes to dig next are exactly those that the method is waiting for. None has a result or is
-  outside the limits. The fainter "likely after that" holes are only tested.
-- Accepting, rejecting or striking out a result does just that to the hole's record.
-- A pass to read a project goes only to its crew and to directors. The compiler checks that nothing
-  else but the rules can open a project's details or its reports. That no reply gives an outsider a
-  clue, such as which holes have been dug, is only tested.
+  undiggable hole or by ground beyond the limits. It has "more to dig" exactly when the method is
+  waiting for a hole. Otherwise it "can't be closed", and digging other holes never settles it.
+- Each hole with finds is in just one site. A site is all that's joined, even at a corner, by holes
+  with finds and by single empty holes between them.
+- A site is closed exactly when all its sides are settled, and has "more to dig" exactly when one
+  of them has.
+- The outline passes every outer side of a site, and no other. Beside a hole with finds it shows how
+  that side stands. A closed site's is solid all round, and each open side shows somewhere on it.
+  The order in which it passes them is only tested.
+- The holes to dig next are exactly those that the method is waiting for. None of them, and none of
+  the fainter "likely after that" holes, has a result or is outside the limits. Which holes are the
+  fainter ones is only tested.
+- Sites are numbered by their earliest found holes. Accepting a result of the same kind changes no
+  number. A new site that's apart takes the next number and changes no other, if it's found later
+  than all the other finds. NOTES.md has the open question on when it isn't.
+- A point is on the grid exactly when it's a whole number of spacings from the datum, each way. It's
+  inside the limits exactly when it's on an edge or has an odd number of edges due east. Either way
+  it has to be within 10,000 km of zero. It follows that the corners are inside, that nothing beyond
+  the outermost corners is, and that a rectangle listed clockwise from the south-west has just its
+  own ground. Other shapes are compared with a model that works by angles: every triangle and
+  four-sided shape on a small grid, and generated ones with more corners.
 
-That a new grid or new limits leave no result out is checked on every change, and tested. Everything
-else is only tested, including the sites' numbers, all that the page shows, taking a hole, the log
-and the accounts. The numbers are compared with a model, over generated reports and decisions.
+The proofs stop short of the screen. That the page passes these functions the right values, and
+draws what they give, is only tested. So are the counts of finds, the mark for a waiting result, the
+director's preview, and whether a plan's limits cross themselves or span too much.
+
+### Who sees what
+
+- A pass to read a project goes only to its crew and to directors. The compiler checks that nothing
+  else but the rules can open a project's details or its reports.
+- A digger's list of projects has only those whose crew they're on.
+- Anyone else who asks about a project is refused in just the same way whatever the server holds.
+  That covers the exports that src/privacy.stet lists, which today is all that take a project's id.
+  It says nothing of how long a reply takes.
+
+That no other reply gives an outsider a clue, and that only directors see email addresses, is only
+tested. That nobody takes a hole in someone else's name, and that only a director sets someone else's
+name, is checked on every change. Everything else is only tested, including the rest of taking a
+hole, the log and the accounts.
+
+The proofs are about calls that return, so they don't rule out a panic, and they take Stet's store
+at its word.
 
     stet prove --thorough
     stet test --thorough --scripts    # also needs Chromium and Python 3
@@ -60,10 +103,12 @@ Its map took about two seconds to open on a desktop machine, and hasn't been tri
 ## The code
 
 - share/ has what the server and the page both use. Start with method.stet, which is the firm's
-  method, and then sites.stet and outline.stet.
+  method, and then sites.stet and outline.stet. grouping.stet says what a site is, for the claims.
 - src/ is the server. state.stet has the saved data and its rules, hole.stet is one hole's record,
   and access.stet says who may see what.
 - site/src/ is the page, with the drawing in map/.
+- Some files never run, and are only there to be proved: whole_map.stet, site_numbers.stet and
+  privacy.stet in src/, and the lemmas in src/proofs/ and share/proofs/.
 
 The page uses Stet's look, data tables, zoomable frame, dialog, toasts and combobox. It leaves these:
 
@@ -80,5 +125,6 @@ For a hosting service, run `stet release --verify --target x86_64-linux-gnu` and
 - HOST=0.0.0.0 serves other machines, and PORT is 8080 by default. HOSTS lists the names that people call it by, separated by commas, such as notes.example.com or a router's nas.lan or nas.fritz.box. The server refuses any other, apart from an address or a local name such as localhost.
 - STET_BEHIND_PROXY=https says that a proxy in front of it handles TLS. With no proxy, as on a local network, set it to `none`. Passwords and cookies then travel unencrypted.
 - DATA is the folder that it saves in, which has to be on a disk that lasts. After the first start, set DATA_THERE=1, so that it won't start empty if that disk is missing. Back it up with `out/backup --from FOLDER --to NEW_FOLDER`, and never with cp.
+- A new release may check the saved holes as it starts. If one disagrees with its record or its project's plan, the server doesn't start and changes nothing, and its log says what to do.
 - ADMIN_EMAIL and ADMIN_PASSWORD add an admin. Use an address that's yours, since its mail can reset the password. If no admin can sign in, a new address adds another.
 - SMTP is the mail relay's HOST:PORT, and SMTP_LOGIN is user:password@HOST if it needs a login. MAIL_FROM is the sender's address, and SITE_URL is where a mail's links lead.
