@@ -157,3 +157,44 @@ test "with no signal, what was typed stays until it can be sent" with test_tabs 
     expect becomes_true(10s, () => team.record(500, 500) == ["Ann: Can't dig, On the map"])
   })
 }
+
+test "with no signal, a digger can go on to the next hole, and send both later" with test_tabs {
+  play(() => {
+    team = mill_creek()
+    tab = team.ann.open_tab("/projects/{team.project}?north=500&east=500")
+    tab.set_network(:offline)
+    for (hole, outcome) in [("N500 E500", "Can't dig"), ("N510 E500", "Empty")] {
+      tab.click("{hole}: Not dug")
+      tab.type("Note", "Roots at {hole}")
+      send_form(tab, hole, outcome)
+      wait(2m)
+    }
+
+    tab.set_network(:ok)
+    wait(1m)
+    for hole in ["N500 E500", "N510 E500"] {
+      tab.click("{hole}: Not dug")
+      expect tab.value("Note") == "Roots at {hole}"
+      tab.click("Report {hole}")
+      wait(1s)
+    }
+
+    expect team.record(500, 500) == ["Ann: Can't dig, On the map"]
+    expect team.record(510, 500) == ["Ann: Empty, On the map"]
+  })
+}
+
+test "the form stays too if the hole's result was struck out after it was chosen" with test_tabs {
+  play(() => {
+    team = mill_creek()
+    team.dig([(500, 500, :finds)])
+    tab = team.bo.open_tab("/projects/{team.project}?north=500&east=500")
+    team.dee.send(team.decision(500, 500, 0, :struck_out))
+    expect becomes_true(5s, () => tab.is_visible("Report N500 E500"))
+    tab.type("Note", "One sherd")
+
+    team.dig([(500, 500, :empty)])
+    expect becomes_true(5s, () => drawn_as(tab, "Empty") == ["N500 E500"])
+    expect tab.is_visible("Report N500 E500") and tab.value("Note") == "One sherd"
+  })
+}
