@@ -1,0 +1,96 @@
+// A report is only on the digger's phone until it's sent, and the hole may be filled in by then.
+import test_tabs { BrowserTab, css, role }
+import server/scenarios { wait }
+import ../share/finding { Finding, Outcome }
+import ./fieldwork { Team, mill_creek }
+import ./main { play }
+import ./projects
+
+with scenarios, test_tabs
+
+// What may come between filling in a report and sending it.
+type Interruption =
+  | closes_the_panel
+  | fills_in_another_hole
+  | visits_another_screen
+  | reloads
+  | sends_with_no_signal
+  | someone_else_reports
+  | result_is_struck_out
+  | project_is_finished_for_a_while
+
+const hole = css(`.hole[aria-label^="N500 E500"]`)
+
+// Each of these begins and ends with the hole chosen. A click on the map would need Chromium, which
+// is slow, so holes are chosen by key.
+fn interrupt(team: Team, tab: BrowserTab, interruption: Interruption) {
+  match interruption {
+    :closes_the_panel => tab.click("Close")
+    :fills_in_another_hole => {
+      tab.press_in("N510 E500: Not dug", "enter")
+      tab.click(role(:radio, "Can't dig"))
+      tab.type("Note", "Another hole")
+    }
+    :visits_another_screen => {
+      tab.click("Review")
+      tab.click("Map")
+    }
+    :reloads => tab.reload()
+    :sends_with_no_signal => {
+      tab.set_network(:offline)
+      tab.click("Report N500 E500")
+      wait(40s)
+      tab.set_network(:ok)
+    }
+    :someone_else_reports => if counted(team) is none { team.dig([(500, 500, :empty)]) }
+    :result_is_struck_out => if counted(team) is some(number) {
+      team.dee.send(team.decision(500, 500, number, :struck_out))
+    }
+    :project_is_finished_for_a_while => for is_finished in [true, false] {
+      team.dee.send(Server.projects.set_finished(team.project, is_finished))
+      wait(5s)
+    }
+  }
+
+  wait(10s)
+  tab.press_in(hole, "enter")
+}
+
+fn counted(team: Team) -> Size? {
+  team.history(500, 500).entries.first_where(entry => entry.standing is :counts)?.number
+}
+
+test "whatever comes in between, a report is sent once, just as it was filled in" (
+  was_dug: Bool,
+  outcome: Outcome,
+  interruptions: [Interruption; 3],
+) {
+  set_time_limit(5m)
+  play(() => {
+    team = mill_creek()
+    if was_dug { team.dig([(500, 500, :empty)]) }
+    tab = team.bo.open_tab("/projects/{team.project}?north=500&east=500")
+    if was_dug { tab.click("Report a second result") }
+
+    // The count is typed even if the digger then thinks better of the finds.
+    tab.click(role(:radio, "Finds"))
+    tab.type("Number of finds", "7")
+    tab.click(role(:radio, outcome.label))
+    tab.type("Depth (cm)", "45")
+    tab.type("Note", "Red clay")
+    for interruption in interruptions {
+      interrupt(team, tab, interruption)
+      expect tab.is_visible("Report N500 E500") and tab.value("Note") == "Red clay"
+    }
+
+    tab.click("Report N500 E500")
+    count = if outcome is :finds { some(7) } else { none }
+    expect team.history(500, 500).entries.filter(it => it.digger == "Bo").map(it => it.finding)
+      == [Finding { outcome, count, depth_cm: 45, note: "Red clay" }]
+
+    wait(1s)
+    tab.press_in(hole, "enter")
+    tab.click("Report a second result")
+    expect tab.value("Note") == ""
+  })
+}
