@@ -56,6 +56,9 @@ exists. That matters, since a map of a buried site is a map for looters.
 
 - A digger can take one hole at a time, which tells the crew to leave it. That lasts two hours, or
   until anyone reports the hole, and it never stops anyone from reporting.
+- A report that hasn't been sent stays on the device, under its hole, until the digger sends or
+  discards it. It's never sent by itself later. It's erased if they sign out, or if the page is
+  opened after their session has ended.
 - A project can't be finished while a result is waiting. It can be with edges open, and they stay
   marked so. Its grid and limits are then fixed too, until a director reopens it.
 - Striking out a result takes a reason, and the hole's waiting results have to be decided first. The

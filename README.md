@@ -16,8 +16,8 @@ way. Invite directors and diggers under **People**, and put diggers on a project
 With no mail settings, `stet run` prints the mail that it would send. It needs Node 22.15 or later.
 
 Anyone can create an account, but sees no project until a director adds them. Admins give roles, and
-can demote or disable each other. Reporting needs a connection: with no signal the form keeps what
-was typed, and the digger has to send it again.
+can demote or disable each other. Reporting needs a connection. With no signal, each hole's form keeps
+what was typed, and the digger sends them afterward from **Not sent yet**.
 
 NOTES.md has the rules, and any open question.
 

@@ -1,5 +1,5 @@
 import tasks
-import test_tabs { BrowserTab, css, role }
+import test_tabs { BrowserTab, TabStorageArea, css, role }
 import server/scenarios { anonymous, becomes_true, kill, start, wait }
 import ../share/finding { Outcome }
 import ./account { joined }
@@ -196,5 +196,49 @@ test "the form stays too if the hole's result was struck out after it was chosen
     team.dig([(500, 500, :empty)])
     expect becomes_true(5s, () => drawn_as(tab, "Empty") == ["N500 E500"])
     expect tab.is_visible("Report N500 E500") and tab.value("Note") == "One sherd"
+  })
+}
+
+test "unsent reports are listed by hole until they're sent or discarded" with test_tabs {
+  play(() => {
+    team = mill_creek()
+    tab = team.ann.open_tab("/projects/{team.project}")
+    for hole in ["N480 E520", "N500 E500", "N510 E470"] {
+      tab.click("{hole}: Not dug")
+      tab.click(role(:radio, "Empty"))
+      tab.click("Close")
+    }
+
+    tab.reload()
+    expect tab.texts(css(".unsent button")) == ["N510 E470", "N500 E500", "N480 E520"]
+    tab.click("Open your report for N500 E500")
+    tab.click("Report N500 E500")
+    expect tab.texts(css(".unsent button")) == ["N510 E470", "N480 E520"]
+
+    wait(1s)
+    tab.click("Open your report for N510 E470")
+    tab.click(css(".hole-panel button", text: "Discard"))
+    tab.click("Close")
+    expect tab.texts(css(".unsent button")) == ["N480 E520"]
+    expect team.dee.send(Server.boards.pooled(team.project)).markers.size == 1
+  })
+}
+
+test "signing out leaves no unsent report on the phone" with test_tabs {
+  play(() => {
+    team = mill_creek()
+    tab = team.ann.open_tab("/projects/{team.project}?north=500&east=500")
+    tab.type("Note", "Gold torc")
+    tab.click("Close")
+    expect has_stored(tab, "Gold torc")
+
+    tab.click("Sign out")
+    expect not has_stored(tab, "Gold torc")
+  })
+}
+
+fn has_stored(tab: BrowserTab, text: Str) -> Bool {
+  TabStorageArea.all.any(area => {
+    tab.stored_keys(area).any(key => tab.stored(area, key)?.contains(text) == true)
   })
 }

@@ -14,8 +14,8 @@ import ./review_screen
 import ./setup_screens
 import ./sign_in { Welcome }
 
-// The page's settings, which an ordinary app leaves as they are.
-const config = site.Config {}
+// An unsent report says where finds are, so it isn't left on a phone that's been signed out of.
+const config = site.Config { erase_unsent_at_sign_out: true }
 
 // This takes a screen's place if there's no such address, or if a query that the screen awaits is
 // refused.

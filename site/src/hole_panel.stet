@@ -5,7 +5,7 @@ import /share/points { Direction, Point }
 import /src/digging { Taken }
 import /src/holes
 import ./hole_record { HoleRecord }
-import ./report_form { ReportForm }
+import ./report_form { ReportForm, has_unsent_report }
 
 pub view HolePanel(
   project_id: Text,
@@ -19,9 +19,15 @@ pub view HolePanel(
   live history = Server.holes.history(project_id, point)
   live has_result = survey.results.has(point)
 
-  // This isn't live, so that the form stays if someone else reports the hole while it's being
-  // filled in.
-  var is_reporting = not survey.results.has(point)
+  var is_reporting = not survey.results.has(point) or has_unsent_report(point)
+
+  // Once it's open the form stays, since someone else may report the hole while it's being filled
+  // in.
+  task open_form {
+    run while not @has_result
+
+    @is_reporting = true
+  }
 
   <section class="hole-panel" aria-label="Hole {point.label()}" on.keydown.escape={on.close()}>
     <header>
@@ -40,7 +46,7 @@ pub view HolePanel(
     if survey.ground(point) is :finds { <Sides survey={survey} point={point}/> }
     if not may_report {
       <p class="muted">"This project is finished, so it takes no more reports."</p>
-    } else if @is_reporting or not @has_result {
+    } else if @is_reporting {
       <ReportForm
         project_id={project_id}
         point={point}

@@ -36,6 +36,7 @@
 }
 
 aside { overflow-y: auto; padding: 1rem 1.5rem 1.5rem 0.25rem; outline: none }
+.drafts > :global(*) { margin-top: 1rem; padding-top: 1rem; border-top: 1px solid var(--border) }
 
 @media (max-width: 48rem) {
   .field { display: block; flex: none }

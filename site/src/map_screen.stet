@@ -1,4 +1,5 @@
 // The pooled grid, with a panel beside it. The hole that's chosen is kept in the address.
+import drafts
 import extra/zoomable { Zoomable }
 import /share/plan { Plan }
 import /share/points { Metres, Point, short }
@@ -73,6 +74,8 @@ view MapScreen(
           on.choose={go_to(value)}
         />
       }
+      // Under a hole's form, another hole's draft could be taken for its own.
+      <div class="drafts" hidden={@chosen is not none}><drafts.UnsavedDrafts/></div>
     </aside>
   </main>
 }

@@ -29,6 +29,10 @@ h2 { font-size: 1.125rem }
   font-weight: 600;
   color: var(--to-dig);
 }
+.unsent .holes button {
+  background: color-mix(in srgb, var(--waiting) 25%, var(--card));
+  color: var(--foreground);
+}
 
 form { display: grid; grid-template-columns: 1fr 1fr auto; gap: 0.5rem; align-items: end }
 form button { align-self: end }

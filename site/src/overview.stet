@@ -1,11 +1,14 @@
 // What's beside the map while no hole is chosen: the holes to dig, and how each site stands.
 import calls
+import drafts
 import /share/board { Board }
 import /share/method { Survey }
+import /share/plan { Plan }
 import /share/points { Metres, Point }
 import /share/sites { sites_in }
 import /src/digging { Taken }
 import ./layout { Field }
+import ./report_form { has_unsent_report }
 import ./site_card { SiteCard }
 
 pub view Overview(
@@ -19,6 +22,9 @@ pub view Overview(
   live to_dig = survey.holes_to_dig().keys().sorted_by(point => (-point.north, point.east))
 
   <div class="overview">
+    if not drafts.all.is_empty() {
+      <Unsent plan={survey.plan} on.choose={on.choose(value)}/>
+    }
     <dl class="tally">
       <div><dt>"With finds"</dt><dd>"{board.count(:finds)}"</dd></div>
       <div><dt>"Empty"</dt><dd>"{board.count(:empty)}"</dd></div>
@@ -48,6 +54,23 @@ pub view Overview(
     }
     <HoleFinder survey={survey} on.choose={on.choose(value)}/>
   </div>
+}
+
+view Unsent(plan: Plan, on.choose: Point) {
+  live unsent = plan.holes().filter(point => has_unsent_report(point))
+
+  if not @unsent.is_empty() {
+    <section class="unsent">
+      <h2>"Not sent yet"</h2>
+      <div class="holes">
+        for point in @unsent key point {
+          <button aria-label="Open your report for {point.label()}" on.click={on.choose(point)}>
+            {point.label()}
+          </button>
+        }
+      </div>
+    </section>
+  }
 }
 
 fn outlook(survey: Survey) -> Text {

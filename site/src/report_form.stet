@@ -1,17 +1,26 @@
 // The form that a digger fills in at the hole, most likely on a phone and in gloves.
+import drafts
+import editing { Draft }
 import widgets/toasts
-import /share/finding { Outcome }
+import /share/finding { Finding, Outcome }
 import /share/points { Point }
 import /src/holes
 import ./layout { Field }
 import ./map/spots { look_of }
 import ./map/symbols { Swatch }
 
-pub view ReportForm(project_id: Text, point: Point, has_result: Bool, on.saved) {
-  var chosen: Outcome? = none
+// Each hole's form is kept on the device until it's saved, so a digger with no signal can go on to
+// the next.
+pub fn has_unsent_report(point: Point) -> Bool { drafts.exists(draft_name(point)) }
 
-  // allow(unchecked-edit): A report is only ever added, and its fields start blank.
+fn draft_name(point: Point) -> Text { "report {point.label()}" }
+
+pub view ReportForm(project_id: Text, point: Point, has_result: Bool, on.saved) {
+  var draft = Draft<Finding>.blank()
+  live chosen = @draft.outcome.value()
+
   <form
+    edits={edit @draft}
     key={point.label()}
     on.submit={
       hole = point.label()
@@ -31,7 +40,7 @@ pub view ReportForm(project_id: Text, point: Point, has_result: Bool, on.saved) 
       </p>
     }
     <fieldset name="outcome">
-      <legend>"What did you find?"</legend>
+      <legend>"What did you find at {point.label()}?"</legend>
       <div class="outcomes">
         for outcome in Outcome.all {
           <label>
@@ -40,7 +49,8 @@ pub view ReportForm(project_id: Text, point: Point, has_result: Bool, on.saved) 
               name="outcome"
               value={outcome.name}
               required
-              on.change={@chosen = outcome}
+              checked={edit @draft.outcome}
+              on.change={if outcome is not :finds { @draft.count.set(none) }}
             />
             <Swatch look={look_of(outcome)}/>
             {outcome.label}
@@ -49,12 +59,25 @@ pub view ReportForm(project_id: Text, point: Point, has_result: Bool, on.saved) 
       </div>
     </fieldset>
     <div class="measures">
-      <Field label="Depth (cm)" name="depth_cm" inputmode="numeric" placeholder="Optional"/>
+      <Field
+        label="Depth (cm)"
+        value={edit @draft.depth_cm}
+        inputmode="numeric"
+        placeholder="Optional"
+      />
       if @chosen is some(:finds) {
-        <Field label="Number of finds" name="count" inputmode="numeric" placeholder="Optional"/>
+        <Field
+          label="Number of finds"
+          value={edit @draft.count}
+          inputmode="numeric"
+          placeholder="Optional"
+        />
       }
     </div>
-    <label>"Note" <textarea name="note" placeholder={hint_for(@chosen)}></textarea></label>
+    <label>
+      "Note" <textarea value={edit @draft.note} placeholder={hint_for(@chosen)}></textarea>
+    </label>
+    <drafts.Autosave name={draft_name(point)}/>
     <button class="primary">"Report {point.label()}"</button>
   </form>
 }
