@@ -1,7 +1,9 @@
 import tasks
 import test_tabs { css, in_row }
 import server/scenarios { becomes_true, wait }
-import ./fieldwork { Team, mill_creek }
+import ../share/points { Point }
+import ./boards
+import ./fieldwork { Team, mill_creek, small_plan }
 import ./main { play }
 import ./people { invited }
 
@@ -136,5 +138,31 @@ test "a director strikes out a result from the map, and the hole can be dug agai
     expect tab.has_text(css(".ruling"), "Struck out by Dee")
       and tab.has_text(css(".ruling"), "Wrong flag")
     expect tab.count(css(".outline")) == 0 and tab.is_visible("Report N500 E500")
+  })
+}
+
+// Ann reports each of these holes as empty, and then as holding finds.
+fn dispute(team: Team, disputed: [Point]) {
+  for hole in disputed {
+    team.dig([(hole.north, hole.east, :empty), (hole.north, hole.east, :finds)])
+  }
+}
+
+test "a long queue is drawn a few holes at a time, and a director works through it all"
+    with test_tabs {
+  set_time_limit(2m)
+  play(() => {
+    team = mill_creek()
+    disputed = small_plan().holes()[..24]
+    dispute(team, disputed)
+    tab = team.dee.open_tab("/projects/{team.project}/review")
+    for hole in disputed.map(point => point.label()) {
+      expect tab.texts(css("h3"))[0] == hole and 2 <= tab.count(css("figure")) <= 20
+      tab.click(css(`section[aria-label="` + hole + `"] button`, text: "Use this result"))
+      wait(1s)
+    }
+
+    expect tab.is_visible("No results are waiting.")
+    expect team.dee.send(Server.boards.pooled(team.project)).count(:finds) == 24
   })
 }
