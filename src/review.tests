@@ -166,3 +166,22 @@ test "a long queue is drawn a few holes at a time, and a director works through 
     expect team.dee.send(Server.boards.pooled(team.project)).count(:finds) == 24
   })
 }
+
+// Each picture of the sites is worked out from the whole map, and again whenever anyone reports.
+test "no screen has more pictures to draw because more results are waiting" with test_tabs {
+  set_time_limit(2m)
+  play(() => {
+    team = mill_creek()
+    screen = each("/", "", "?north=540&east=460", "/review", "/log", "/crew", "/setup")
+    address = if screen == "/" { "/" } else { "/projects/{team.project}{screen}" }
+    var pictures = List<Int>()
+    for holes in small_plan().holes()[..40].chunks(20) {
+      dispute(team, holes)
+      tab = team.dee.open_tab(address)
+      pictures.push(tab.count(css(".limits")))
+      tab.close()
+    }
+
+    expect pictures[1] <= pictures[0]
+  })
+}
