@@ -18,7 +18,8 @@ view ReviewScreen(project_id: Text) at "/projects/{project_id}/review" in Projec
       <p>"The first result for a hole stays on the map until a director accepts another."</p>
     </hgroup>
     if @queue.is_empty() { <p class="empty">"No results are waiting."</p> }
-    for history in @queue key history.version.point {
+    // Each picture works out the whole map afresh, so only the holes near the window are drawn.
+    for history in @queue key history.version.point row_height 420 {
       point = history.version.point
       <section aria-label={point.label()}>
         <header>
