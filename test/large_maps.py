@@ -15,6 +15,8 @@ from largest import ADMIN, PORT, point, sign_in
 
 SITE = f"http://127.0.0.1:{PORT}"
 PHONE = (390, 1400)  # This is tall so that the hole's panel doesn't cover the map.
+DESKTOP = (1280, 900)
+SHAPES = [(5, 5), (30, 30), (100, 100), (5, 300), (1000, 5)]  # rows and columns
 
 
 class Tab:
@@ -86,9 +88,10 @@ COVERED = """(() => {
   return %s.flatMap(label => {
     const hole = document.querySelector(`.hole[aria-label^="${label}:"]`);
     const box = hole.getBoundingClientRect();
-    const over = [[.5, .5], [.25, .5], [.75, .5], [.5, .25], [.5, .75]]
-      .flatMap(([x, y]) => document.elementsFromPoint(box.x + x * box.width, box.y + y * box.height))
-      .filter(part => part.matches('.drawing *') && !hole.contains(part));
+    const parts = [[.5, .5], [.25, .5], [.75, .5], [.5, .25], [.5, .75]].flatMap(
+      ([x, y]) => document.elementsFromPoint(box.x + x * box.width, box.y + y * box.height));
+    if (!parts.some(part => hole.contains(part))) return [`${label} is out of sight`];
+    const over = parts.filter(part => part.matches('.drawing *') && !hole.contains(part));
     return [...new Set(over)].map(part => `${label} by .${part.classList}`);
   });
 })()"""
@@ -109,9 +112,16 @@ def covered(tab):
 
 
 def check(admin, tab):
-    tab.open(f"/projects/{start_project(admin, 100, 100)}?north=20&east=20", PHONE)
-    hidden = covered(tab)
-    assert not hidden, f"these holes are covered: {hidden}"
+    failures = []
+    for shape in SHAPES:
+        project = start_project(admin, *shape)
+        for size in (PHONE, DESKTOP):
+            tab.open(f"/projects/{project}?north=20&east=20", size)
+            for zoom in ("as it opens", "zoomed in"):
+                if hidden := covered(tab):
+                    failures.append(f"{shape} holes on a screen of {size}, {zoom}: {hidden}")
+                tab.run("""document.querySelector('[aria-label="Zoom in"]').click()""")
+    assert not failures, "\n".join(["these holes are covered:", *failures])
 
 
 if __name__ == "__main__":
