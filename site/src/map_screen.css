@@ -18,13 +18,7 @@
   border-radius: var(--radius);
   background: var(--card);
 }
-.chosen {
-  fill: none;
-  stroke: var(--foreground);
-  stroke-width: 2.5;
-  vector-effect: non-scaling-stroke;
-  pointer-events: none;
-}
+.chosen { fill: none; stroke: var(--foreground); stroke-width: 0.6; pointer-events: none }
 .digger { pointer-events: none }
 .digger circle { fill: var(--card); stroke: var(--to-dig); stroke-width: 0.7 }
 .digger text {

@@ -9,6 +9,8 @@
   stroke-linejoin: round;
   vector-effect: non-scaling-stroke;
 }
+/* A frame's zoom enlarges even a non-scaling stroke, so there lines are sized by the holes. */
+.drawing .limits { stroke-width: 0.25; stroke-dasharray: 3 1 0.5 1; vector-effect: none }
 
 .area { fill: var(--finds); fill-opacity: 0.16; fill-rule: evenodd }
 
