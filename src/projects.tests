@@ -93,6 +93,16 @@ test "a director starts a project with a corner cut off, and sees it as they typ
   })
 }
 
+test "a double click removes one corner, and not the next as well" with test_tabs {
+  play(() => {
+    tab = signed_in("admin").open_tab("/new-project")
+    for corner in [2, 1] { tab.click("Add a corner after {corner}") }
+    tab.double_click("Remove corner 2")
+    expect tab.count(css(".corners li")) == 5
+    expect tab.texts(css("figcaption")) == ["121 points of the grid inside the limits"]
+  })
+}
+
 test "a change of plan can't leave a result out, and only a director can make one" {
   play(() => {
     team = mill_creek()
