@@ -1,5 +1,5 @@
 import test_tabs { css }
-import server/scenarios { anonymous, becomes_true }
+import server/scenarios { anonymous, becomes_true, wait }
 import ./account { joined, signed_in }
 import ../share/points { Bounds, Metres }
 import ./fieldwork { Team, at, mill_creek, small_plan, start_project }
@@ -100,6 +100,11 @@ test "a double click removes one corner, and not the next as well" with test_tab
     tab.double_click("Remove corner 2")
     expect tab.count(css(".corners li")) == 5
     expect tab.texts(css("figcaption")) == ["121 points of the grid inside the limits"]
+
+    // A later press removes the next corner, and the keyboard keeps its place.
+    wait(1s)
+    tab.press_in("Remove corner 2", "enter")
+    expect tab.count(css(".corners li")) == 4 and tab.is_focused(css(".corners li:nth-child(2)"))
   })
 }
 

@@ -59,7 +59,7 @@ view Corners(edit corners: Draft<List<Point>>) {
 
   <ol class="corners">
     for i, _ in @corners key i {
-      <li>
+      <li tabindex="-1">
         <span class="number">"{i + 1}"</span>
         <div class="input">
           <span>"N"</span> <input aria-label="Corner {i + 1} north" value={edit @corners[i].north}/>
@@ -75,7 +75,10 @@ view Corners(edit corners: Draft<List<Point>>) {
         >
           <Icon name={icons.plus}/>
         </button>
+        // The key makes this a new button after a removal, so the rest of a double click is
+        // dropped.
         <button
+          key={@corners.size}
           type="button"
           class="ghost icon"
           aria-label="Remove corner {i + 1}"
