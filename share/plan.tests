@@ -51,3 +51,9 @@ test "the map offers just the holes that may be reported" (
   everywhere = List.filled_by(45 * 45, i => in_tenths(22 - i / 45, i % 45 - 22))
   expect plan.holes() == everywhere.filter(point => plan.has_hole(point))
 }
+
+test "a square kilometre with a hole in the middle of each 10 metre square is allowed" {
+  grid = Grid { datum: Point { north: 5, east: 5 }, spacing: 10 }
+  plan = Plan { grid, limits: square(1000, 10).limits }
+  expect plan.holes().size == 10_000 and plan.problem() is none
+}
