@@ -57,3 +57,25 @@ test "a square kilometre with a hole in the middle of each 10 metre square is al
   plan = Plan { grid, limits: square(1000, 10).limits }
   expect plan.holes().size == 10_000 and plan.problem() is none
 }
+
+type Rows = Int where 1 <= it <= 200
+type Margin = Int where 1 <= it <= 99  // in tenths, so less than a spacing
+
+test "limits are too large just when they span over 10,000 points, wherever the grid falls" (
+  rows: Rows,
+  has_extra_column: Bool,
+  margins: [Margin; 4],
+) {
+  columns = 10_000 / rows + if has_extra_column { 1 } else { 0 }
+  bounds = Bounds {
+    south: Metres.units(-margins[0]),
+    north: Metres.units((rows - 1) * 100 + margins[1]),
+    west: Metres.units(-margins[2]),
+    east: Metres.units((columns - 1) * 100 + margins[3]),
+  }
+
+  grid = Grid { datum: in_tenths(0, 0), spacing: 10 }
+  plan = Plan { grid, limits: rectangle(bounds, 10).limits }
+  expect plan.holes().size == rows * columns
+  expect (plan.problem() is none) == (rows * columns <= 10_000)
+}
