@@ -79,9 +79,21 @@ pub fn Grid.columns(self, bounds: Bounds) -> List<Metres> {
 }
 
 fn lines(datum: Metres, spacing: Spacing, low: Metres, high: Metres) -> List<Metres> {
+  (first, count) = line_range(datum, spacing, low, high)
+  List.filled_by(count, i => datum + spacing * (first + i))
+}
+
+// How many spacings the first of those lines is from the datum, and how many lines there are.
+fn line_range(datum: Metres, spacing: Spacing, low: Metres, high: Metres) -> (Int, Int) {
   first = (low - datum).units.ceil_div(spacing.units)
   last = (high - datum).units.floor_div(spacing.units)
-  List.filled_by(max(0, last - first + 1), i => datum + spacing * (first + i))
+  (first, max(0, last - first + 1))
+}
+
+fn Grid.count_points(self, bounds: Bounds) -> Int {
+  (_, row_count) = line_range(@datum.north, @spacing, bounds.south, bounds.north)
+  (_, column_count) = line_range(@datum.east, @spacing, bounds.west, bounds.east)
+  row_count * column_count
 }
 
 pub fn Plan.bounds(self) -> Bounds { Bounds.around(@limits) }
@@ -132,17 +144,14 @@ pub fn Plan.problem(self) -> Text? {
     return "The limits cross or touch themselves. List the corners in order around the area."
   }
 
-  if @grid_points_spanned() > max_grid_points {
+  spanned = @grid.count_points(@bounds())
+  if spanned > max_grid_points {
     return "The limits span over {max_grid_points.with_commas()} grid points. Widen the spacing, or split the project."
   }
 
-  if @holes().is_empty() { "No point of the grid is inside these limits." } else { none }
-}
-
-fn Plan.grid_points_spanned(self) -> Int {
-  (bounds, spacing) = (@bounds(), @grid.spacing.units)
-  ((bounds.north - bounds.south).units / spacing + 1)
-    * ((bounds.east - bounds.west).units / spacing + 1)
+  // A strip between two columns spans no points, but may have too many rows to list.
+  if spanned == 0 or @holes().is_empty() { return "No point of the grid is inside these limits." }
+  none
 }
 
 // A plan with its datum in the south-west corner of a rectangle.

@@ -79,3 +79,9 @@ test "limits are too large just when they span over 10,000 points, wherever the 
   expect plan.holes().size == rows * columns
   expect (plan.problem() is none) == (rows * columns <= 10_000)
 }
+
+test "the longest strip between two columns has no point of the grid" {
+  strip = rectangle(Bounds { south: -10_000_000, north: 10_000_000, west: 0.1, east: 0.4 }, 0.5)
+  expect Plan { ..strip, grid: Grid { datum: in_tenths(0, 0), spacing: 0.5 } }.problem()
+    == "No point of the grid is inside these limits."
+}
