@@ -3,8 +3,16 @@
 ## Open questions
 
 1. **Should a new site take the next number even if its moment isn't the latest?** That happens only
-   if two are found in the same millisecond, or the server's clock has been set back. Today the
-   moments and the rule for ties decide, so the new site can then come before an older one.
+   if two are found in the same millisecond, or the server's clock has been set back. After a step
+   back of under a minute, all finds tie until the clock has caught up. Today the moments and the
+   rule for ties decide, so the new site can then take an older one's number. The alternative is to
+   save the order of the finds, and use the rule for ties only in a practice project.
+2. **Should an edge stay open where the limits cut between two holes?** A strip that's left out of
+   the project, such as a road, may be narrower than the spacing. Today only the holes themselves
+   are looked at, so two empty ones across the road close the edge. The alternative is to mark that
+   side as meeting the limits.
+3. **Should unsent reports outlast a sign-out?** Today they're erased, since they say where finds
+   are and a phone may be shared. The alternative is to keep them for that digger's next sign-in.
 
 ## Rules that always hold
 
@@ -54,8 +62,8 @@ exists. That matters, since a map of a buried site is a map for looters.
 
 ## Other rules that people will notice
 
-- A digger can take one hole at a time, which tells the crew to leave it. That lasts two hours, or
-  until anyone reports the hole, and it never stops anyone from reporting.
+- A digger can take one hole at a time on each project, which tells the crew to leave it. That lasts
+  two hours, or until anyone reports the hole, and it never stops anyone from reporting.
 - A report that hasn't been sent stays on the device, under its hole, until the digger sends or
   discards it. It's never sent by itself later. It's erased if they sign out, or if the page is
   opened after their session has ended.
@@ -73,4 +81,5 @@ exists. That matters, since a map of a buried site is a map for looters.
   Accepting finds in place of finds leaves that moment alone. A hole that stops holding finds loses
   its moment, and gets a new one if it holds finds again. The log keeps each report's own time.
 - Everything is in metres, to a tenth. A hole that's exactly on the limits may be dug. The limits
-  have 3 to 40 corners, and may span up to 10,000 points of the grid.
+  have 3 to 40 corners, and the north–south rectangle round them may hold up to 10,000 points of the
+  grid.

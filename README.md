@@ -31,10 +31,12 @@ also checked as each change is saved.
 - A hole gets one report or decision at a time. A first result counts, and a second waits.
 - A decision does just what its verdict says, to the report that it names, and nothing else changes
   the result that counts or ends a wait. Only a director decides, and striking out takes a reason.
-- No report or decision is edited or lost, or saved in someone else's name.
+- No report or decision is edited or lost, or saved under someone else's account. The log shows only
+  an account's name, though, and two people may have the same one.
 - Only a project's crew or a director reports its holes. Only a director changes it or its crew.
 - Every result is on the grid and inside the limits, and no new grid or limits leave one out.
-- A project isn't finished while a result waits. Once it is, its holes, grid and limits are fixed.
+- A project isn't finished while a result waits. While it's finished, its holes, grid and limits are
+  fixed.
 - A hole is found when it comes to hold finds, and keeps that moment for as long as it does.
 
 The proofs about a new plan and about a hole's moment suppose that the saved holes agree with their
@@ -73,8 +75,9 @@ These are proved of the functions that the server and the page call:
   four-sided shape on a small grid, and generated ones with more corners.
 
 The proofs stop short of the screen. That the page passes these functions the right values, and
-draws what they give, is only tested. So are the counts of finds, the mark for a waiting result, the
-director's preview, and whether a plan's limits cross themselves or span too much.
+draws what they give, is only tested. So are which points of the grid it draws, the counts of finds,
+the mark for a waiting result, the director's preview, and whether a plan's limits cross themselves
+or span too much.
 
 ### Who sees what
 
@@ -88,7 +91,7 @@ director's preview, and whether a plan's limits cross themselves or span too muc
 That no other reply gives an outsider a clue, and that only directors see email addresses, is only
 tested. That nobody takes a hole in someone else's name, and that only a director sets someone else's
 name, is checked on every change. Everything else is only tested, including the rest of taking a
-hole, the log and the accounts.
+hole, unsent reports, the log and the accounts.
 
 The proofs are about calls that return, so they don't rule out a panic, and they take Stet's store
 at its word.
@@ -99,6 +102,7 @@ at its word.
 The tests cover people acting at once, screens that are out of date, lost replies, crashes and
 strangers who call the server. test/largest.py fills the largest allowed project, of 10,000 holes.
 Its map took about two seconds to open on a desktop machine, and hasn't been tried on a real phone.
+test/large_maps.py checks in Chromium that nothing is painted over a large map's holes.
 
 ## The code
 
