@@ -19,15 +19,20 @@ type Interruption =
   | result_is_struck_out
   | project_is_finished_for_a_while
 
-const hole = css(`.hole[aria-label^="N500 E500"]`)
+// A click on the map would need Chromium, which is slow. The Tab is because a page drops keys for
+// a moment after a field that was being typed in has gone.
+fn choose(tab: BrowserTab, hole: Str) {
+  tab.press("tab")
+  tab.press_in(css(`.hole[aria-label^="` + hole + `"]`), "enter")
+  expect tab.texts(css(".hole-panel h2")) == [hole]
+}
 
-// Each of these begins and ends with the hole chosen. A click on the map would need Chromium, which
-// is slow, so holes are chosen by key.
+// Each of these begins and ends with the hole chosen.
 fn interrupt(team: Team, tab: BrowserTab, interruption: Interruption) {
   match interruption {
     :closes_the_panel => tab.click("Close")
     :fills_in_another_hole => {
-      tab.press_in("N510 E500: Not dug", "enter")
+      choose(tab, "N510 E500")
       tab.click(role(:radio, "Can't dig"))
       tab.type("Note", "Another hole")
     }
@@ -53,7 +58,7 @@ fn interrupt(team: Team, tab: BrowserTab, interruption: Interruption) {
   }
 
   wait(10s)
-  tab.press_in(hole, "enter")
+  choose(tab, "N500 E500")
 }
 
 fn counted(team: Team) -> Size? {
@@ -89,7 +94,7 @@ test "whatever comes in between, a report is sent once, just as it was filled in
       == [Finding { outcome, count, depth_cm: 45, note: "Red clay" }]
 
     wait(1s)
-    tab.press_in(hole, "enter")
+    choose(tab, "N500 E500")
     tab.click("Report a second result")
     expect tab.value("Note") == ""
   })
