@@ -1,8 +1,10 @@
 // A report is only on the digger's phone until it's sent, and the hole may be filled in by then.
-import test_tabs { BrowserTab, css, role }
-import server/scenarios { wait }
+import test_tabs { BrowserTab, css, open_tab, role }
+import server/scenarios { day, wait }
 import ../share/finding { Finding, Outcome }
+import ./account { sign_in_by_form }
 import ./fieldwork { Team, mill_creek }
+import ./log
 import ./main { play }
 import ./projects
 
@@ -97,5 +99,83 @@ test "whatever comes in between, a report is sent once, just as it was filled in
     choose(tab, "N500 E500")
     tab.click("Report a second result")
     expect tab.value("Note") == ""
+  })
+}
+
+// ## From one session to the next
+
+// Bo fills in a report on a phone, and doesn't send it.
+fn leave_unsent(team: Team) -> BrowserTab {
+  tab = team.bo.open_tab("/projects/{team.project}?north=500&east=500", browser: "phone")
+  tab.click(role(:radio, "Finds"))
+  tab.type("Number of finds", "7")
+  tab.type("Depth (cm)", "45")
+  tab.type("Note", "Red clay")
+  tab.click("Close")
+  tab
+}
+
+fn change_to(tab: BrowserTab, name: Str) {
+  tab.click("Sign out")
+  sign_in_by_form(tab, name, "a-password")
+  tab.click("Mill Creek")
+}
+
+fn reopen_unsent(tab: BrowserTab) {
+  expect tab.is_visible("Not sent yet") and tab.texts(css(".unsent button")) == ["N500 E500"]
+  tab.click("Open your report for N500 E500")
+  expect tab.is_checked(role(:radio, "Finds"))
+  expect ["Number of finds", "Depth (cm)", "Note"].map(field => tab.value(field))
+    == ["7", "45", "Red clay"]
+}
+
+test "an unsent report is there after signing out and in, and only its digger's press sends it" {
+  play(() => {
+    team = mill_creek()
+    tab = leave_unsent(team)
+    change_to(tab, "bo")
+    reopen_unsent(tab)
+    wait(1m)
+    expect team.dee.send(Server.log.lines(team.project)).is_empty()
+
+    tab.click("Report N500 E500")
+    expect team.dee.send(Server.log.lines(team.project))
+        .map(it => (it.digger, it.outcome, it.count, it.depth_cm, it.note))
+      == [("Bo", "Finds", some(7), some(45), "Red clay")]
+    expect not tab.is_visible("Not sent yet")
+  })
+}
+
+test "another digger on the same phone doesn't see an unsent report, or erase it" {
+  play(() => {
+    team = mill_creek()
+    tab = leave_unsent(team)
+    change_to(tab, "ann")
+    expect not tab.is_visible("Not sent yet")
+    choose(tab, "N500 E500")
+    expect is_form_blank(tab)
+    tab.click(role(:radio, "Empty"))
+    tab.click("Report N500 E500")
+
+    change_to(tab, "bo")
+    reopen_unsent(tab)
+    tab.click("Report N500 E500")
+    expect team.record(500, 500) == ["Ann: Empty, On the map", "Bo: Finds, Waiting"]
+  })
+}
+
+fn is_form_blank(tab: BrowserTab) -> Bool {
+  not Outcome.all.any(outcome => tab.is_checked(role(:radio, outcome.label)))
+    and ["Depth (cm)", "Note"].all(field => tab.value(field) == "")
+}
+
+test "an unsent report outlasts its session, even from one season to the next" {
+  play(() => {
+    team = mill_creek()
+    leave_unsent(team).close()
+    wait(day * each(31, 400), jumps: 2)
+    tab = open_tab("/projects/{team.project}", browser: "phone")
+    sign_in_by_form(tab, "bo", "a-password")
+    reopen_unsent(tab)
   })
 }
