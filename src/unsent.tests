@@ -1,8 +1,8 @@
 // A report is only on the digger's phone until it's sent, and the hole may be filled in by then.
 import test_tabs { BrowserTab, css, open_tab, role }
-import server/scenarios { day, wait }
+import server/scenarios { day, move_clock, wait }
 import ../share/finding { Finding, Outcome }
-import ./account { sign_in_by_form }
+import ./account { sign_in_by_form, signed_in }
 import ./fieldwork { Team, mill_creek }
 import ./log
 import ./main { play }
@@ -177,5 +177,60 @@ test "an unsent report outlasts its session, even from one season to the next" {
     tab = open_tab("/projects/{team.project}", browser: "phone")
     sign_in_by_form(tab, "bo", "a-password")
     reopen_unsent(tab)
+  })
+}
+
+type Leaving = form_closed | form_open | sent_with_no_signal
+type Ending = signs_out | page_is_closed | page_stays_open
+
+// Bo signs in again, perhaps after Dee, who may see all that the server has, has used the phone.
+fn come_back(team: Team, tab: BrowserTab, is_lent: Bool) {
+  expect tab.is_visible("Sign in") and not gives_report_away(tab)
+  if is_lent {
+    sign_in_by_form(tab, "dee", "a-password")
+    for hole in ["", "?north=500&east=500"] {
+      expect not gives_report_away(tab)
+      tab.visit("/projects/{team.project}{hole}")
+    }
+
+    expect is_form_blank(tab) and not gives_report_away(tab)
+    tab.click("Sign out")
+  }
+
+  sign_in_by_form(tab, "bo", "a-password")
+}
+
+fn gives_report_away(tab: BrowserTab) -> Bool {
+  shown = tab.screen()
+  ["Red clay", "Not sent yet", "Discard"].any(clue => shown.contains(clue))
+}
+
+test "however a session ends, a report waits all winter for its digger, and for nobody else" {
+  set_time_limit(5m)
+  (leaving, ending, is_lent) = (each(Leaving.all), each(Ending.all), each(false, true))
+  play(() => {
+    var team = mill_creek(), tab = leave_unsent(team)
+    if leaving is not :form_closed { reopen_unsent(tab) }
+    if leaving is :sent_with_no_signal { interrupt(team, tab, :sends_with_no_signal) }
+
+    if ending is :page_stays_open {
+      move_clock(day * 200)  // A wait would run each of the page's timers.
+      wait(2m)
+    } else {
+      address = tab.address()
+      if ending is :signs_out { tab.click("Sign out") }
+      tab.close()
+      wait(day * 200, jumps: 2)
+      tab = open_tab(address, browser: "phone")
+    }
+
+    come_back(team, tab, is_lent)
+    team.dee = signed_in("Dee")
+    tab.visit("/projects/{team.project}")
+    reopen_unsent(tab)
+    wait(1m)
+    expect team.record(500, 500).is_empty()
+    tab.click("Report N500 E500")
+    expect team.record(500, 500) == ["Bo: Finds, On the map"]
   })
 }
