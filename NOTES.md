@@ -11,8 +11,6 @@
    the project, such as a road, may be narrower than the spacing. Today only the holes themselves
    are looked at, so two empty ones across the road close the edge. The alternative is to mark that
    side as meeting the limits.
-3. **Should unsent reports outlast a sign-out?** Today they're erased, since they say where finds
-   are and a phone may be shared. The alternative is to keep them for that digger's next sign-in.
 
 ## Rules that always hold
 
@@ -43,6 +41,13 @@ exists. That matters, since a map of a buried site is a map for looters.
   spacing is halved. The method then uses the new spacing, so a closed site may open again.
 - The holes of a finished project don't change.
 
+### Unsent reports
+
+- An unsent report stays on the device, under its hole, until its digger sends or discards it. It
+  outlasts a sign-out, the end of a session, and anyone else's signing in there.
+- The app shows it to nobody else, whether they're signed in or a visitor, and nobody else can send it.
+- It's never sent by itself later.
+
 ### The method
 
 - A hole with finds is settled in a compass direction when the next hole has finds, or the next is
@@ -64,9 +69,6 @@ exists. That matters, since a map of a buried site is a map for looters.
 
 - A digger can take one hole at a time on each project, which tells the crew to leave it. That lasts
   two hours, or until anyone reports the hole, and it never stops anyone from reporting.
-- A report that hasn't been sent stays on the device, under its hole, until the digger sends or
-  discards it. It's never sent by itself later. It's erased if they sign out, or if the page is
-  opened after their session has ended.
 - A project can't be finished while a result is waiting. It can be with edges open, and they stay
   marked so. Its grid and limits are then fixed too, until a director reopens it.
 - Striking out a result takes a reason, and the hole's waiting results have to be decided first. The

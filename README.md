@@ -19,6 +19,11 @@ Anyone can create an account, but sees no project until a director adds them. Ad
 can demote or disable each other. Reporting needs a connection. With no signal, each hole's form keeps
 what was typed, and the digger sends them afterward from **Not sent yet**.
 
+Unsent reports stay in the browser's storage until they're sent or discarded, even after a sign-out.
+The app shows them only to their digger, but whoever has the phone could read that storage. So **send
+or discard each one before giving a phone away.** They're lost if the browser's data for this site is
+cleared, whether by a person or by the browser itself.
+
 NOTES.md has the rules, and any open question.
 
 ## What's proved, and what's only tested

@@ -1,5 +1,5 @@
 import tasks
-import test_tabs { BrowserTab, TabStorageArea, css, role }
+import test_tabs { BrowserTab, css, role }
 import server/scenarios { anonymous, becomes_true, kill, start, wait }
 import ../share/finding { Outcome }
 import ./account { joined }
@@ -221,24 +221,5 @@ test "unsent reports are listed by hole until they're sent or discarded" with te
     tab.click("Close")
     expect tab.texts(css(".unsent button")) == ["N480 E520"]
     expect team.dee.send(Server.boards.pooled(team.project)).markers.size == 1
-  })
-}
-
-test "signing out leaves no unsent report on the phone" with test_tabs {
-  play(() => {
-    team = mill_creek()
-    tab = team.ann.open_tab("/projects/{team.project}?north=500&east=500")
-    tab.type("Note", "Gold torc")
-    tab.click("Close")
-    expect has_stored(tab, "Gold torc")
-
-    tab.click("Sign out")
-    expect not has_stored(tab, "Gold torc")
-  })
-}
-
-fn has_stored(tab: BrowserTab, text: Str) -> Bool {
-  TabStorageArea.all.any(area => {
-    tab.stored_keys(area).any(key => tab.stored(area, key)?.contains(text) == true)
   })
 }

@@ -1,10 +1,10 @@
 // The page. Each screen is a view with an address. To add one, write it in a file of its own and
 // import that file here.
 import calls { CallError }
-import site
 import ./layout { Layout }
 import ./account_screen
 import ./crew_screen
+import ./lasting_drafts
 import ./log_screen
 import ./map_screen
 import ./people_screen
@@ -13,9 +13,6 @@ import ./reset_screens
 import ./review_screen
 import ./setup_screens
 import ./sign_in { Welcome }
-
-// An unsent report says where finds are, so it isn't left on a phone that's been signed out of.
-const config = site.Config { erase_unsent_at_sign_out: true }
 
 // This takes a screen's place if there's no such address, or if a query that the screen awaits is
 // refused.
