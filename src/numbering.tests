@@ -1,6 +1,6 @@
 // Crews write the sites' numbers on bags, so these check which site has which.
 import test_tabs { BrowserTab, css }
-import server/scenarios { kill, start, wait }
+import server/scenarios { kill, move_clock, start, wait }
 import ../share/finding { FindCount, Finding, Outcome }
 import ../share/points { Point }
 import ../share/sites { sites_in }
@@ -151,5 +151,38 @@ test "a rejected result isn't taken for the one that follows a striking out" {
     team.dee.send(team.decision(a.north, a.east, 0, :struck_out))
     for point in [b, a] { report(team, point) }
     expect numbered(team) == [[b], [a]]
+  })
+}
+
+// ## When the clock is no guide
+
+test "a new site takes the next number after the clock is set back, and after a restart" {
+  play(() => {
+    team = mill_creek()
+    team.dig([(520, 520, :finds)])
+    move_clock(-30s)
+    team.dig([(480, 480, :finds)])
+    expect numbered(team) == [[b], [a]]
+
+    move_clock(-1h)
+    kill()
+    start([])
+    team.dig([(460, 520, :finds)])
+    expect numbered(team) == [[b], [a], [at(460, 520)]]
+
+    // The log still goes by each report's own time.
+    lines = team.ann.send(Server.log.lines(team.project))
+    expect lines[0].hole == "N460 E520" and (lines[2].at - lines[0].at).ms() / 60_000 == 60
+  })
+}
+
+test "sites that are found within one millisecond are numbered as they were reported" {
+  play(() => {
+    team = mill_creek()
+    move_clock(-30s)  // The store's time then stands still until the clock catches up.
+    team.dig([(520, 520, :finds), (480, 480, :finds), (460, 520, :finds)])
+    lines = team.ann.send(Server.log.lines(team.project))
+    expect lines.all(line => line.at == lines[0].at)
+    expect numbered(team) == [[b], [a], [at(460, 520)]]
   })
 }
