@@ -22,8 +22,8 @@ type Minutes = Int where -1 <= it <= 3  // Steps can tie, and the server's clock
 
 data Step { place: Place, action: Action, minutes_later: Minutes }
 
-// `found` is the model. It notes each hole's moment as it happens, and never reads the record.
-type Season { db: State, now: Moment = Moment.epoch(), found: Map<Point, Moment> = Map() }
+// `found` is the model. It lists the holes as they come to hold finds, and never reads the clock.
+type Season { db: State, now: Moment = Moment.epoch(), found: List<Point> = [] }
 
 fn Season.new() -> Season {
   var db = State {}
@@ -56,9 +56,9 @@ fn Season.advance(edit self, step: Step) {
 
   @db.holes.put(state.hole_key("mill", point), Private("mill", saved))
   if @outcome(point) != :finds {
-    _ = @found.swap_remove(point)
+    @found.retain(other => other != point)
   } else if not @found.has(point) {
-    @found[point] = @now
+    @found.push(point)
   }
 }
 
@@ -80,12 +80,10 @@ test "sites are numbered from 1 by their earliest found holes" (steps: List<Step
   var season = Season()
   for step in steps {
     season.advance(step)
-    oldest_first = season.found.keys()
-      .sorted_by(point => (season.found.get(point) else never, point.north, point.east))
     numbers = numbers_on(season.board())
     in_order = numbers
       .map(it => it.1)
-      .sorted_by(finds => oldest_first.find_where(point => finds.has(point)) else never)
+      .sorted_by(finds => season.found.find_where(point => finds.has(point)) else never)
     expect numbers == List.filled_by(in_order.size, i => (i + 1, copy in_order[i]))
   }
 }
@@ -105,9 +103,7 @@ test "a new site that's apart takes the next number, and changes no other" (step
   for step in steps {
     point = places[step.place]
     (outcome, numbers) = (season.outcome(point), numbers_on(season.board()))
-
-    // Here time goes forward, since sites that are found at once are numbered from the south-west.
-    season.advance(Step { ..step, minutes_later: 1 })
+    season.advance(step)
     after = numbers_on(season.board())
     if outcome != :finds and after.any(it => it.1 == [point]) {
       expect after == numbers + [(numbers.size + 1, [point])]
@@ -119,7 +115,7 @@ test "a director's preview numbers the sites as accepting the result does" (step
   var season = Season()
   for step in steps {
     (point, before) = (places[step.place], season.board())
-    season.advance(Step { ..step, minutes_later: 1 })
+    season.advance(step)
     if step.action is :accept(_) and season.outcome(point) is some(outcome) {
       expect numbers_on(before.supposing(point, outcome)) == numbers_on(season.board())
     }

@@ -51,8 +51,8 @@ pub proof fn same_kinds_keep_their_numbers(pass: Pass, before: View, after: View
   grouping.same_walks_begin_same_sites(before.survey, after.survey, finds)
 }
 
-// A new site that's apart from the others takes the next number, and changes nobody else's. It has
-// to be found later than they were (NOTES.md has the open question on ties).
+// A new site that's apart from the others takes the next number, and changes nobody else's, whatever
+// the clock says.
 pub proof fn a_new_site_takes_the_next_number(
   pass: Pass,
   before: View,
@@ -70,9 +70,6 @@ pub proof fn a_new_site_takes_the_next_number(
   }
 
   require every other in finds { not is_joined(after.survey, other, added) }
-  require every other in finds {
-    pass.hole(before.db, other).found_at() is some(found) and found < time
-  }
 
   claim keeps_numbers(before, after) and after.sites.size == before.sites.size + 1
   claim after.sites.last() is some(site)
