@@ -2,12 +2,7 @@
 
 ## Open questions
 
-1. **Should a new site take the next number even if its moment isn't the latest?** That happens only
-   if two are found in the same millisecond, or the server's clock has been set back. After a step
-   back of under a minute, all finds tie until the clock has caught up. Today the moments and the
-   rule for ties decide, so the new site can then take an older one's number. The alternative is to
-   save the order of the finds, and use the rule for ties only in a practice project.
-2. **Should an edge stay open where the limits cut between two holes?** A strip that's left out of
+1. **Should an edge stay open where the limits cut between two holes?** A strip that's left out of
    the project, such as a road, may be narrower than the spacing. Today only the holes themselves
    are looked at, so two empty ones across the road close the edge. The alternative is to mark that
    side as meeting the limits.
@@ -63,7 +58,9 @@ exists. That matters, since a map of a buried site is a map for looters.
 ### The sites' numbers
 
 - Accepting a result of the same kind as the one that it replaces never changes any site's number.
-- A new site that's apart from the others takes the next number, and changes nobody else's.
+- A new site that's apart from the others takes the next number, and changes nobody else's, whatever
+  the clock says.
+- Upgrading changes no site's number.
 
 ## Other rules that people will notice
 
@@ -76,12 +73,15 @@ exists. That matters, since a map of a buried site is a map for looters.
 - Finds belong to one site if their holes touch, even at a corner, or have one empty hole between
   them.
 - Sites are numbered from 1, by the earliest found of their holes with finds. So numbers shift when
-  sites merge or split, or one loses its earliest hole. Of holes found at the same moment, as in a
-  practice project, the southern comes first, and then the western.
+  sites merge or split, or one loses its earliest hole.
+- "Earliest found" goes by the order in which holes came onto the map as finds, whatever the clock
+  says, and even within one millisecond. A practice project's starting holes, and finds that were
+  saved before that order was kept, come first. They go by their saved moments, and of those that
+  tie, the southern comes first, and then the western.
 - A hole is found when it comes onto the map as holding finds. That's when it's reported, if the
   report counts at once, or when it's accepted, if it replaces an empty or undiggable result.
-  Accepting finds in place of finds leaves that moment alone. A hole that stops holding finds loses
-  its moment, and gets a new one if it holds finds again. The log keeps each report's own time.
+  Accepting finds in place of finds leaves its place in the order alone. A hole that stops holding
+  finds loses its place, and goes last if it holds finds again. The log keeps each report's own time.
 - Everything is in metres, to a tenth. A hole that's exactly on the limits may be dug. The limits
   have 3 to 40 corners, and the north–south rectangle round them may hold up to 10,000 points of the
   grid.

@@ -42,9 +42,10 @@ also checked as each change is saved.
 - Every result is on the grid and inside the limits, and no new grid or limits leave one out.
 - A project isn't finished while a result waits. While it's finished, its holes, grid and limits are
   fixed.
-- A hole is found when it comes to hold finds, and keeps that moment for as long as it does.
+- A hole that comes to hold finds goes after all the others, whatever the clock says, and keeps its
+  place for as long as it holds them. The holes that a practice project starts with are found at once.
 
-The proofs about a new plan and about a hole's moment suppose that the saved holes agree with their
+The proofs about a new plan and about a hole's place suppose that the saved holes agree with their
 records and their plans. It's proved that every change keeps that so. Holes that another release
 saved are checked when the server starts.
 
@@ -70,8 +71,8 @@ These are proved of the functions that the server and the page call:
   the fainter "likely after that" holes, has a result or is outside the limits. Which holes are the
   fainter ones is only tested.
 - Sites are numbered by their earliest found holes. Accepting a result of the same kind changes no
-  number. A new site that's apart takes the next number and changes no other, if it's found later
-  than all the other finds. NOTES.md has the open question on when it isn't.
+  number. A new site that's apart takes the next number and changes no other, whatever the clock
+  says. That an upgrade changes no number is only tested.
 - A point is on the grid exactly when it's a whole number of spacings from the datum, each way. It's
   inside the limits exactly when it's on an edge or has an odd number of edges due east. Either way
   it has to be within 10,000 km of zero. It follows that the corners are inside, that nothing beyond
@@ -135,5 +136,6 @@ For a hosting service, run `stet release --verify --target x86_64-linux-gnu` and
 - STET_BEHIND_PROXY=https says that a proxy in front of it handles TLS. With no proxy, as on a local network, set it to `none`. Passwords and cookies then travel unencrypted.
 - DATA is the folder that it saves in, which has to be on a disk that lasts. After the first start, set DATA_THERE=1, so that it won't start empty if that disk is missing. Back it up with `out/backup --from FOLDER --to NEW_FOLDER`, and never with cp.
 - A new release may check the saved holes as it starts. If one disagrees with its record or its project's plan, the server doesn't start and changes nothing, and its log says what to do.
+- Once new finds have been reported, a release from before the order of finds was saved won't start on the data. Take a backup before that upgrade.
 - ADMIN_EMAIL and ADMIN_PASSWORD add an admin. Use an address that's yours, since its mail can reset the password. If no admin can sign in, a new address adds another.
 - SMTP is the mail relay's HOST:PORT, and SMTP_LOGIN is user:password@HOST if it needs a login. MAIL_FROM is the sender's address, and SITE_URL is where a mail's links lead.

@@ -40,13 +40,20 @@ pub fn board_of(db: State, pass: Pass) -> Board {
   Board { plan: pass.project(db).plan, markers: markers_of(pass.holes(db)) }
 }
 
-// Of two holes with finds, the earlier found comes first, then the southern, and then the western.
+// Of two holes with finds, the one with the earlier turn comes first. If neither has a turn, it's
+// the one with the earlier moment, then the southern, and then the western.
 pub spec fn is_in_order(a: Point, at_a: Hole, b: Point, at_b: Hole) -> Bool {
   if at_a.found_at() is some(first) and at_b.found_at() is some(second) {
-    first < second
-      or (first == second and (a.north < b.north or (a.north == b.north and a.east < b.east)))
+    if at_a.turn != at_b.turn {
+      at_a.turn < at_b.turn
+    } else {
+      first < second
+        or (first == second and (a.north < b.north or (a.north == b.north and a.east < b.east)))
+    }
   }
 }
+
+data Dated { turn: Size, at: Moment, marker: Marker }
 
 fn markers_of(holes: Map<Point, Hole>) -> List<Marker> {
   claim every point, saved in holes {
@@ -65,28 +72,30 @@ fn markers_of(holes: Map<Point, Hole>) -> List<Marker> {
     }
   }
 
-  var dated = List<(Moment, Marker)>()
+  var dated = List<Dated>()
   for point, saved in holes {
     invariant every done, earlier in holes {
       if not _rest.has(done) and marker_of(done, earlier) is some(marker) {
-        any it in dated { it.1 == marker }
+        any it in dated { it.marker == marker }
       }
     }
 
     invariant every it in dated {
-      holes.get(it.1.point) is some(earlier)
-        and marker_of(it.1.point, earlier) == it.1
-        and (earlier.found_at() else it.0) == it.0
-        and not _rest.has(it.1.point)
+      holes.get(it.marker.point) is some(earlier)
+        and marker_of(it.marker.point, earlier) == it.marker
+        and earlier.turn == it.turn
+        and (earlier.found_at() else it.at) == it.at
+        and not _rest.has(it.marker.point)
     }
 
-    invariant dated.all_distinct(it => it.1.point)
+    invariant dated.all_distinct(it => it.marker.point)
 
     counted = saved.result() else continue
-    dated.push((saved.found_at() else counted.at, marker_of(point, saved) else continue))
+    marker = marker_of(point, saved) else continue
+    dated.push(Dated { turn: saved.turn, at: saved.found_at() else counted.at, marker })
   }
 
-  dated.sorted_by(it => (it.0, it.1.point.north, it.1.point.east)).map(it => it.1)
+  dated.sorted_by(it => (it.turn, it.at, it.marker.point.north, it.marker.point.east)).map(it => it.marker)
 }
 
 fn marker_of(point: Point, saved: Hole) -> Marker? {

@@ -21,6 +21,9 @@ pub data Hole {
   decisions: List<Decision> = [],
   counted: Size? = none,  // The report that the map uses.
   waiting: List<Size> = [],
+  // Its place in the order that holes came to hold finds, which numbers the sites. It's 0 for a
+  // practice project's starting holes, and for finds that were saved before there were turns.
+  turn: Size = 0,
 }
 
 pub fn Hole.result(self) -> read Report? { @reports.get(try @counted) }

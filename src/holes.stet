@@ -4,7 +4,7 @@ import server/backend { Tx, User }
 import server/private_rows { Private }
 import ../share/finding { Finding }
 import ../share/points { Point }
-import ./access
+import ./access { Pass }
 import ./account
 import ./hole { Decision, Hole, Report, Standing, Verdict }
 import ./state { State }
@@ -27,8 +27,18 @@ export mutation report(
   var saved = pass.hole(db, point)
   saved.add_report(Report { finding, digger_id: tx.user_id, at: tx.now })
   standing = saved.standing_of(saved.reports.size - 1)
-  db.holes.put(state.hole_key(project_id, point), Private(project_id, saved))
+  save(edit db, pass, point, saved)
   standing
+}
+
+// Saves a hole's record, and gives it the next turn if it has just come to hold finds.
+pub fn save(edit db: State, pass: Pass, point: Point, take changed: Hole) {
+  if changed.holds_finds() and not pass.hole(db, point).holds_finds() {
+    db.last_turn += 1
+    changed.turn = db.last_turn
+  }
+
+  db.holes.put(state.hole_key(pass.project_id(), point), Private(pass.project_id(), changed))
 }
 
 // A hole as a director saw it when they decided. The revision goes up with each change.

@@ -1,4 +1,5 @@
 // Crews write the sites' numbers on bags, so these check which site has which.
+import tasks
 import test_tabs { BrowserTab, css }
 import server/scenarios { kill, move_clock, start, wait }
 import ../share/finding { FindCount, Finding, Outcome }
@@ -141,6 +142,10 @@ test "a practice project's sites, all found at once, keep their order from the s
     found = numbered(team)
     expect found.map(finds => finds.size) == [3, 12, 1]
     expect found[0] == southern and found[2] == [at(550, 610)]
+
+    move_clock(-1h)
+    report(team, at(500, 500))
+    expect numbered(team) == found + [[at(500, 500)]]
   })
 }
 
@@ -184,5 +189,31 @@ test "sites that are found within one millisecond are numbered as they were repo
     lines = team.ann.send(Server.log.lines(team.project))
     expect lines.all(line => line.at == lines[0].at)
     expect numbered(team) == [[b], [a], [at(460, 520)]]
+  })
+}
+
+test "finds that are accepted after the clock is set back take the next number too" {
+  play(() => {
+    team = mill_creek()
+    team.dig([(480, 480, :empty), (480, 480, :finds), (520, 520, :finds)])
+    move_clock(-1h)
+    decide_latest(team, a, :accepted)
+    expect numbered(team) == [[b], [a]]
+  })
+}
+
+test "of three sites that are reported at once, each keeps the number that its digger first saw" {
+  play(() => {
+    team = mill_creek()
+    simulate(only: [], () => {
+      (people, places) = ([copy team.ann, copy team.bo, copy team.dee], [b, a, at(460, 520)])
+      first_seen = tasks.map_index(3, i => {
+        _ = people[i].send(team.report(places[i].north, places[i].east, :finds))
+        numbered(team)
+      })
+
+      in_the_end = numbered(team)
+      expect in_the_end.size == 3 and first_seen.all(seen => seen == in_the_end[..seen.size])
+    })
   })
 }

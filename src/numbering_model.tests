@@ -9,7 +9,8 @@ import ../share/sites { sites_in }
 import ./access
 import ./boards
 import ./fieldwork { at, small_plan }
-import ./hole { Decision, Hole, Report, Verdict }
+import ./hole { Decision, Hole, Report, Verdict, hole_with }
+import ./holes
 import ./state { Project, State }
 
 // The first three are in a row, so their sites can merge and split. The last is apart.
@@ -22,8 +23,14 @@ type Minutes = Int where -1 <= it <= 3  // Steps can tie, and the server's clock
 
 data Step { place: Place, action: Action, minutes_later: Minutes }
 
-// `found` is the model. It lists the holes as they come to hold finds, and never reads the clock.
-type Season { db: State, now: Moment = Moment.epoch(), found: List<Point> = [] }
+// `found` is the model. It lists the holes as they come to hold finds, and their moments matter
+// only to an upgrade.
+type Season {
+  db: State,
+  now: Moment = Moment.epoch(),
+  found: List<(Moment, Point)> = [],
+  has_turns: Bool = true,
+}
 
 fn Season.new() -> Season {
   var db = State {}
@@ -54,12 +61,27 @@ fn Season.advance(edit self, step: Step) {
     :strike_out => saved.decide(@decision(saved.counted else return, :struck_out))
   }
 
-  @db.holes.put(state.hole_key("mill", point), Private("mill", saved))
-  if @outcome(point) != :finds {
-    @found.retain(other => other != point)
-  } else if not @found.has(point) {
-    @found.push(point)
+  if @has_turns {
+    pass = @pass()
+    holes.save(edit @db, pass, point, saved)
+  } else {
+    @db.holes.put(state.hole_key("mill", point), Private("mill", saved))
   }
+
+  if @outcome(point) != :finds {
+    @found.retain(it => it.1 != point)
+  } else if not @found.any(it => it.1 == point) {
+    @found.push((@now, point))
+  }
+}
+
+// A season that began with these steps, under a release that gave no turns.
+fn upgraded_after(steps: [Step]) -> Season {
+  var season = Season { ..Season(), has_turns: false }
+  for step in steps { season.advance(step) }
+  season.found.sort_by(it => (it.0, it.1.north, it.1.east))
+  season.has_turns = true
+  season
 }
 
 fn waiting(saved: Hole, choice: Choice) -> Size? {
@@ -76,16 +98,35 @@ fn numbers_on(board: Board) -> List<(Int, List<Point>)> {
     .map(site => (site.number, site.finds.sorted_by(point => (point.north, point.east))))
 }
 
-test "sites are numbered from 1 by their earliest found holes" (steps: List<Step>) {
-  var season = Season()
+test "sites are numbered from 1 by their earliest found holes, and an upgrade changes none" (
+  before_upgrade: List<Step>,
+  steps: List<Step>,
+) {
+  var season = upgraded_after(before_upgrade)
+  season.check_numbers()
   for step in steps {
     season.advance(step)
-    numbers = numbers_on(season.board())
-    in_order = numbers
-      .map(it => it.1)
-      .sorted_by(finds => season.found.find_where(point => finds.has(point)) else never)
-    expect numbers == List.filled_by(in_order.size, i => (i + 1, copy in_order[i]))
+    season.check_numbers()
   }
+}
+
+fn Season.check_numbers(self) {
+  numbers = numbers_on(@board())
+  in_order =
+    numbers.map(it => it.1).sorted_by(finds => @found.find_where(it => finds.has(it.1)) else never)
+  expect numbers == List.filled_by(in_order.size, i => (i + 1, copy in_order[i]))
+}
+
+test "a tie that was saved before the upgrade stays as it was, and new finds come after it" {
+  var season = Season()
+  for point in [at(520, 520), at(480, 480)] {
+    season.db.holes.put(state.hole_key("mill", point), Private("mill", hole_with([:finds])))
+  }
+
+  pass = season.pass()
+  holes.save(edit season.db, pass, at(460, 520), hole_with([:finds]))
+  expect numbers_on(season.board())
+    == [(1, [at(480, 480)]), (2, [at(520, 520)]), (3, [at(460, 520)])]
 }
 
 test "no number changes unless a hole changes its kind of result" (steps: List<Step>) {

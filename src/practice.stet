@@ -71,6 +71,7 @@ spec fn is_first_result(saved: Hole, user_id: Str, now: Moment) -> Bool {
     and saved.counted == 0
     and saved.waiting.is_empty()
     and saved.decisions.is_empty()
+    and saved.turn == 0
 }
 
 fn made_up(point: Point, outcome: Outcome) -> Finding {

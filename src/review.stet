@@ -1,7 +1,6 @@
 // The results that are waiting, and a director's decisions about them.
 import calls { Seen }
 import server/backend { Tx, User }
-import server/private_rows { Private }
 import ../share/details { Note }
 import ./access
 import ./hole { Decision, Refusal, Verdict }
@@ -48,5 +47,5 @@ export mutation decide(
 
   decision = Decision { report, verdict, reason, director_id: tx.user_id, at: tx.now }
   saved.decide(decision) catch Refusal(refusal) { fail calls.invalid(refusal.message) }
-  db.holes.put(state.hole_key(project_id, point), Private(project_id, saved))
+  holes.save(edit db, pass, point, saved)
 }

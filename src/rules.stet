@@ -50,8 +50,15 @@ pub fn does_as_decided(was: Hole, now: Hole) -> Bool {
   }
 }
 
-// The sites are numbered by when their holes were found, so that mustn't move under a hole that
-// goes on holding finds.
+// The sites are numbered by their holes' turns. A hole that comes to hold finds goes after every
+// turn so far, and keeps its own for as long as it holds them.
+pub fn takes_its_turn(last_turn: Size, was: Hole, now: Hole) -> Bool {
+  if not now.holds_finds() { return true }
+  if was.holds_finds() { now.turn == was.turn } else { now.turn > last_turn }
+}
+
+// Holes that have no turn go by when they were found, so that mustn't move under a hole that goes
+// on holding finds.
 pub fn dates_finds(time: Moment, was: Hole, now: Hole) -> Bool {
   if not now.holds_finds() { return now.found_at() is none }
   now.found_at() == if was.holds_finds() { was.found_at() } else { some(time) }

@@ -18,7 +18,11 @@ spec fn is_change(pass: Pass, before: View, after: View, time: Moment) -> Bool {
     and after.survey.plan == before.survey.plan
     and every point: Point {
       (was, now) = (pass.hole(before.db, point), pass.hole(after.db, point))
-      was.is_consistent() and (now == was or rules.dates_finds(time, was, now))
+      last_turn = before.db.last_turn
+      was.is_consistent()
+        and was.turn <= last_turn
+        and (now == was
+          or (rules.takes_its_turn(last_turn, was, now) and rules.dates_finds(time, was, now)))
     }
 }
 
@@ -43,6 +47,7 @@ pub proof fn same_kinds_keep_their_numbers(pass: Pass, before: View, after: View
   spec finds = before.survey.finds_in_order()
   prove every point in finds {
     pass.hole(after.db, point).found_at() == pass.hole(before.db, point).found_at()
+      and pass.hole(after.db, point).turn == pass.hole(before.db, point).turn
       and pass.hole(after.db, point).found_at() is not none
   }
 
@@ -78,9 +83,11 @@ pub proof fn a_new_site_takes_the_next_number(
 
   prove every point in finds {
     pass.hole(after.db, point).found_at() == pass.hole(before.db, point).found_at()
+      and pass.hole(after.db, point).turn == pass.hole(before.db, point).turn
   }
 
   prove pass.hole(after.db, added).found_at() == time
+  prove every point in finds { pass.hole(after.db, point).turn < pass.hole(after.db, added).turn }
   has_one_order(pass, after, finds + [added])
   grouping.finds_apart_change_no_walk(before.survey, after.survey, finds, added)
   grouping.same_walks_begin_same_sites(before.survey, after.survey, finds)

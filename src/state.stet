@@ -39,6 +39,8 @@ pub type State {
   pub crews: store.Table<(Text, Text), ()> = store.Table(),           // by project id and user id
   pub holes: store.Table<HoleKey, Private<Hole>> = store.Table(),
   pub digs: store.Table<(Text, Text), Private<Dig>> = store.Table(),  // by project id and user id
+  // The latest `Hole.turn` that has been given, in any project.
+  pub last_turn: Size = 0,
 }
 
 pub State is store.Tables
@@ -64,7 +66,7 @@ pub State is saved_state.Stored {
   // This runs after every change, whichever mutation, job or sign-up made it. If a rule is broken,
   // nothing is saved. `stet prove` shows that no mutation breaks one that has a `proved require`.
   fn rules(before: State, after: State, edit tx: saved_state.Tx) {
-    State { names, projects, crews, holes, digs } = after
+    State { names, projects, crews, holes, digs, last_turn } = after
     is_director = tx.role >= Role.director.rank()
 
     only_own_name = names.all_changes(before.names, (member_id, _, _) => member_id == tx.user_id)
@@ -159,9 +161,19 @@ pub State is saved_state.Stored {
     kept_decisions = tx.keeps_rule("only a director decides", directors_decide)
     proved require kept_decisions
 
+    // The holes that a project starts with, as a practice project's do, need no turns.
+    in_turn = before.last_turn <= last_turn and holes.all_changes(before.holes, (key, _, _) => {
+      (was, now) = (before.hole(key), after.hole(key))
+      now.turn <= last_turn
+        and (not before.projects.has(key.0) or rules.takes_its_turn(before.last_turn, was, now))
+    })
+
+    tx.guard_rule("new finds take the next turn, and keep it", in_turn)
+
     is_dated = all_hole_changes(before, after, (was, now) => rules.dates_finds(tx.now, was, now))
     tx.guard_rule("a hole is found when it comes to hold finds", is_dated)
     if not tx.skips_proof {
+      proved require if before.is_valid() { in_turn }
       proved require if before.is_valid() { is_dated }
       proved require if before.is_valid() { after.is_valid() }
     }
@@ -184,7 +196,9 @@ fn is_owned_by<T>(row: Private<T>?, project_id: Str) -> Bool {
 
 // What the proofs may take for granted about the rows that a change doesn't touch.
 spec fn State.is_valid(self) -> Bool {
-  every key: HoleKey { @hole(key).is_consistent() and @has_place_for(key) }
+  every key: HoleKey {
+    @hole(key).is_consistent() and @hole(key).turn <= @last_turn and @has_place_for(key)
+  }
 }
 
 // A hole whose result has been struck out may be left behind by a new plan.
@@ -213,7 +227,10 @@ fn State.is_on_plan(self, key: HoleKey) -> Bool {
 fn State.has_valid_holes(self) -> Bool {
   claim result == @is_valid()
 
-  @holes.keys_in(:all).all(key => @hole(key).is_consistent() and @is_on_plan(key))
+  @holes.keys_in(:all).all(key => {
+    saved = @hole(key)
+    saved.is_consistent() and saved.turn <= @last_turn and @is_on_plan(key)
+  })
 }
 
 fn State.plan_has_every_result(self, id: Str) -> Bool {

@@ -1,7 +1,10 @@
 // These tests break each rule in `State.rules` on purpose. The mutations never do, so nothing else
 // would notice if a rule were weakened or removed.
+import server/backend
+import ./access
 import ./fieldwork { at, small_plan }
 import ./hole { Verdict, decision_by, hole_with, report_by }
+import ./holes as reporting
 
 const contested = hole_key("mill", at(500, 500))
 
@@ -31,19 +34,25 @@ fn is_allowed(user_id: Str, before: State = sample(), make_edit: fn(edit State))
   broken_by(user_id, before, make_edit) is none
 }
 
+// This gives the hole a turn if it needs one.
+fn save_contested(edit db: State, changed: Hole) {
+  pass = access.find_pass(db, backend.fake_user("ann"), "mill") else panic("Ann is on the crew")
+  reporting.save(edit db, pass, point_of(contested), changed)
+}
+
 // The first rule that Dee would break by this edit. Naming it shows that no other rule is covering
 // for the one that's being tested.
 fn broken_by_editing(was: Hole, make_edit: fn(edit Hole)) -> Text? {
   var before = sample(), changed = copy was
   before.holes.put(contested, Private("mill", was))
   make_edit(edit changed)
-  broken_by("dee", before, db => db.holes.put(contested, Private("mill", changed)))
+  broken_by("dee", before, db => save_contested(edit db, changed))
 }
 
 fn may_edit_hole(user_id: Str, make_edit: fn(edit Hole)) -> Bool {
   var changed = hole_with([:empty, :finds])
   make_edit(edit changed)
-  is_allowed(user_id, db => db.holes.put(contested, Private("mill", changed)))
+  is_allowed(user_id, db => save_contested(edit db, changed))
 }
 
 fn may_report(user_id: Str, point: Point) -> Bool {
@@ -115,6 +124,7 @@ test "a start refuses a result that has no place, or that disagrees with its rec
     (hole_key("mill", at(550, 500)), hole_with([:finds])),
     (hole_key("route", at(500, 500)), hole_with([:finds])),
     (hole_key("mill", at(510, 500)), Hole { ..hole_with([:finds]), counted: none }),
+    (hole_key("mill", at(510, 500)), Hole { ..hole_with([:finds]), turn: 1 }),
   )
 
   var db = sample()
@@ -252,4 +262,26 @@ test "a hole is found when it comes to hold finds, and not at some other time" {
 
   // Finds in place of finds keep their moment, whenever they're accepted.
   expect broken_by_editing(hole_with([:finds, :finds]), it => it.decide(accepting)) is none
+}
+
+// The turns that the rules let a hole be given with one more report of finds, as `last_turn` goes
+// from 5 to 6.
+fn turns_allowed(was: Hole) -> List<Size> {
+  var before = sample(), now = copy was
+  before.last_turn = 5
+  before.holes.put(contested, Private("mill", was))
+  now.add_report(report_by("ann", :finds))
+  turns: List<Size> = [0, 3, 5, 6, 7]
+  turns.filter(turn => is_allowed("ann", before, db => {
+    db.last_turn = 6
+    db.holes.put(contested, Private("mill", Hole { ..now, turn }))
+  }))
+}
+
+test "new finds take the next turn, and keep it" {
+  expect turns_allowed(Hole {}) == [6]
+  expect turns_allowed(Hole { ..hole_with([:finds]), turn: 3 }) == [3]
+  expect turns_allowed(hole_with([:finds])) == [0]
+  expect broken_by("dee", State { ..sample(), last_turn: 5 }, db => { db.last_turn = 4 })
+    == "new finds take the next turn, and keep it"
 }
