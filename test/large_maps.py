@@ -57,7 +57,7 @@ class Tab:
         assert "exceptionDetails" not in reply, f"{script}: {reply}"
         return reply["result"].get("value")
 
-    def open(self, path, size):
+    def open(self, path, size, awaited=".record"):
         self.session, previous = {}, self.target
         self.target = self.send("Target.createTarget", url="about:blank")
         if previous:
@@ -69,7 +69,7 @@ class Tab:
         self.send("Emulation.setDeviceMetricsOverride", **metrics)
         self.send("Page.navigate", url=SITE + path)
         for _ in range(600):
-            if self.run("!!document.querySelector('.record')"):
+            if self.run(f"!!document.querySelector('{awaited}')"):
                 return
             time.sleep(0.1)
         raise SystemExit(f"{path} didn't open")
@@ -124,7 +124,7 @@ def check(admin, tab):
     assert not failures, "\n".join(["these holes are covered:", *failures])
 
 
-if __name__ == "__main__":
+def run_in_chromium(check):
     chromium = os.environ.get("CHROME_PATH") or shutil.which("chromium")
     if not chromium:
         with open(os.environ["SKIP_FILE"], "w") as reason:
@@ -142,3 +142,7 @@ if __name__ == "__main__":
     finally:
         server.terminate()
         server.wait()
+
+
+if __name__ == "__main__":
+    run_in_chromium(check)
