@@ -1,6 +1,7 @@
 #!/usr/bin/env python3
 """Measures the map's lettering in Chromium, as a digger would see it."""
-import re
+import itertools
+import random
 import sys
 import time
 
@@ -9,8 +10,17 @@ from large_maps import DESKTOP, run_in_chromium
 
 PHONE = (390, 800)
 
-# Each text that shows in the frame, apart from those on the sites, and the middle of each row and
-# column of holes. They're in pixels from the frame's corner.
+# The south-west corner, the spacing, the rows and columns of holes, and the one that has finds.
+PROJECTS = {
+    "a corridor": ((0, 0), 10, (5, 300), (2, 150)),
+    "a large square": ((0, 0), 10, (60, 60), (30, 30)),
+    "a small square": ((460, 460), 10, (9, 9), (4, 4)),
+    "a tall strip in UTM": ((4_512_002.5, 512_002.5), 7.5, (200, 12), (100, 6)),
+    "a field round zero": ((-75, -300), 15, (20, 45), (10, 22)),
+}
+
+# The lettering that shows in the frame, and the middle of each row and column of holes, in pixels
+# from the frame's corner.
 MEASURE = """(() => {
   const frame = document.querySelector('.frame'), whole = frame.getBoundingClientRect();
   const place = box => [box.left - whole.x, box.top - whole.y, box.right - whole.x, box.bottom - whole.y];
@@ -23,7 +33,8 @@ MEASURE = """(() => {
     const box = place(range.getBoundingClientRect()), matrix = element.getScreenCTM?.();
     if (box[2] <= 0 || box[3] <= 0 || box[0] >= whole.width || box[1] >= whole.height) continue;
     const size = parseFloat(getComputedStyle(element).fontSize) * (matrix ? Math.hypot(matrix.a, matrix.b) : 1);
-    texts.push({text: element.textContent, box, size});
+    const pressed = document.elementFromPoint(whole.x + (box[0] + box[2]) / 2, whole.y + (box[1] + box[3]) / 2);
+    texts.push({text: element.textContent, box, size, takesPresses: !pressed?.closest('[aria-label=Map]')});
   }
   for (const hole of frame.querySelectorAll('.hole')) {
     const [north, east] = hole.ariaLabel.split(/[ :]/);
@@ -31,16 +42,20 @@ MEASURE = """(() => {
     const box = place(hole.querySelector('.target').getBoundingClientRect());
     [lines[east], lines[north]] = [(box[0] + box[2]) / 2, (box[1] + box[3]) / 2];
   }
-  return {frame: [whole.width, whole.height], texts, lines};
+  const bar = frame.querySelector('.scale').previousElementSibling.getBoundingClientRect().width;
+  return {frame: [whole.width, whole.height], texts, lines, bar};
 })()"""
 
 
-def start_project(admin, north, east, finds):
-    corners = [{"north": n, "east": e} for n, e in [(0, 0), (north, 0), (north, east), (0, east)]]
-    plan = {"grid": {"datum": corners[0], "spacing": 10}, "limits": corners}
+def start_project(admin, corner, spacing, shape, finds):
+    def point(row, column):
+        return {"north": corner[0] + row * spacing, "east": corner[1] + column * spacing}
+
+    top, last = shape[0] - 1, shape[1] - 1
+    corners = [point(0, 0), point(top, 0), point(top, last), point(0, last)]
+    plan = {"grid": {"datum": point(0, 0), "spacing": spacing}, "limits": corners}
     project = admin.call("projects/create", wanted={"details": {"name": "Large"}, "plan": plan})
-    point = {"north": finds[0], "east": finds[1]}
-    admin.call("holes/report", project_id=project, point=point, finding={"outcome": "finds"})
+    admin.call("holes/report", project_id=project, point=point(*finds), finding={"outcome": "finds"})
     return project
 
 
@@ -58,35 +73,78 @@ def zoom_in_fully(tab):
         settle(tab)
 
 
-def faults(tab):
+def mouse(tab, event, x, y):
+    tab.send("Input.dispatchMouseEvent", type=f"mouse{event}", x=x, y=y, button="left", clickCount=1)
+
+
+def move_at_random(tab, dice):
+    for _ in range(dice.randint(1, 2)):
+        tab.run("""document.querySelector('[aria-label="Zoom out"]').click()""")
+        settle(tab)
+    frame = tab.run("document.querySelector('.frame').getBoundingClientRect().toJSON()")
+    start, end = [
+        (frame["x"] + dice.uniform(0.1, 0.9) * frame["width"], frame["y"] + dice.uniform(0.1, 0.8) * frame["height"])
+        for _ in range(2)
+    ]
+    mouse(tab, "Pressed", *start)
+    mouse(tab, "Moved", *end)
+    time.sleep(0.15)  # so that it isn't flung
+    mouse(tab, "Released", *end)
+
+
+def faults(tab, spacing, least=(0, 0)):
+    """`least` is how many eastings and northings have to show."""
     settle(tab)
     seen = tab.run(MEASURE)
-    width, height = seen["frame"]
-    whole = []
-    for label in seen["texts"]:
-        text, (left, top, right, bottom) = label["text"], label["box"]
+    frame, labels, lines = seen["frame"], seen["texts"], seen["lines"]
+    for label in labels:
         if not 9 <= label["size"] <= 20:
-            yield f"{text} is {label['size']:.0f} pixels in size"
-        if re.match("[EN]", text):
-            middle = (left + right) / 2 if text[0] == "E" else (top + bottom) / 2
-            if abs(middle - seen["lines"][text]) > 2:
-                yield f"{text} is out of line"
-        if left >= 0 and top >= 0 and right <= width and bottom <= height:
-            whole.append(text[0])
-    if whole.count("E") < 2 or whole.count("N") < 1:
-        yield f"{whole.count('E')} eastings and {whole.count('N')} northings are whole"
+            yield f"{label['text']} is {label['size']:.0f} pixels in size"
+        if min(label["box"]) < 0 or label["box"][2] > frame[0] or label["box"][3] > frame[1]:
+            yield f"{label['text']} is cut off"
+        if label["takesPresses"]:
+            yield f"{label['text']} takes presses"
+    for a, b in itertools.combinations(labels, 2):
+        if all(a["box"][i] < b["box"][i + 2] and b["box"][i] < a["box"][i + 2] for i in (0, 1)):
+            yield f"{a['text']} overlaps {b['text']}"
+
+    for axis, letter in enumerate("EN"):
+        named = {label["text"]: label["box"] for label in labels if label["text"][0] == letter}
+        if len(named) < least[axis]:
+            yield f"only {len(named)} labels begin with {letter}"
+        for text, box in named.items():
+            if abs((box[axis] + box[axis + 2]) / 2 - lines[text]) > 2 or box[3 - axis] > 30:
+                yield f"{text} isn't where its line meets the frame"
+
+        # A line that has room for its label is only skipped for one that's near.
+        length = 9 * (1 + max(len(text) for text in lines if text[0] == letter))
+        for text, at in lines.items():
+            if text[0] == letter and 2 * length < at < frame[axis] - 2 * length:
+                if not any(abs(lines[other] - at) < 2 * length for other in named):
+                    yield f"there's no label near {text}"
+                    break
+
+    scales = [float(label["text"][:-2]) for label in labels if label["text"].endswith(" m")]
+    columns = sorted(at for text, at in lines.items() if text[0] == "E")
+    if not scales or not any(label["text"] == "↑ North" for label in labels):
+        yield "the scale bar or the north arrow is out of sight"
+    elif abs(seen["bar"] - scales[0] / spacing * (columns[1] - columns[0])) > 2:
+        yield f"the scale bar isn't {scales[0]} m long"
 
 
 def check(admin, tab):
-    failures = []
-    for north, east, finds in [(40, 2990, (20, 1500)), (590, 590, (300, 300))]:
-        project = start_project(admin, north, east, finds)
+    failures, dice = [], random.Random(1)
+    for name, (corner, spacing, shape, finds) in PROJECTS.items():
+        project = start_project(admin, corner, spacing, shape, finds)
         for size in (PHONE, DESKTOP):
-            where = f"N{north} E{east} on a screen of {size}"
+            where = f"{name} on a screen of {size}"
             tab.open(f"/projects/{project}", size, ".hole")
-            failures += [f"{where}, as it opens: {fault}" for fault in faults(tab)]
+            failures += [f"{where}, as it opens: {fault}" for fault in faults(tab, spacing, (2, 1))]
             zoom_in_fully(tab)
-            failures += [f"{where}, zoomed in: {fault}" for fault in faults(tab)]
+            failures += [f"{where}, zoomed in: {fault}" for fault in faults(tab, spacing, (2, 1))]
+            for move in range(3):
+                move_at_random(tab, dice)
+                failures += [f"{where}, move {move}: {fault}" for fault in faults(tab, spacing)]
     assert not failures, "\n".join(["the lettering is wrong:", *failures])
 
 
