@@ -95,7 +95,9 @@ fn markers_of(holes: Map<Point, Hole>) -> List<Marker> {
     dated.push(Dated { turn: saved.turn, at: saved.found_at() else counted.at, marker })
   }
 
-  dated.sorted_by(it => (it.turn, it.at, it.marker.point.north, it.marker.point.east)).map(it => it.marker)
+  dated
+    .sorted_by(it => (it.turn, it.at, it.marker.point.north, it.marker.point.east))
+    .map(it => it.marker)
 }
 
 fn marker_of(point: Point, saved: Hole) -> Marker? {

@@ -56,8 +56,8 @@ pub proof fn same_kinds_keep_their_numbers(pass: Pass, before: View, after: View
   grouping.same_walks_begin_same_sites(before.survey, after.survey, finds)
 }
 
-// A new site that's apart from the others takes the next number, and changes nobody else's, whatever
-// the clock says.
+// A new site that's apart from the others takes the next number, and changes nobody else's,
+// whatever the clock says.
 pub proof fn a_new_site_takes_the_next_number(
   pass: Pass,
   before: View,
@@ -87,7 +87,10 @@ pub proof fn a_new_site_takes_the_next_number(
   }
 
   prove pass.hole(after.db, added).found_at() == time
-  prove every point in finds { pass.hole(after.db, point).turn < pass.hole(after.db, added).turn }
+  prove every point in finds {
+    pass.hole(after.db, point).turn < pass.hole(after.db, added).turn
+  }
+
   has_one_order(pass, after, finds + [added])
   grouping.finds_apart_change_no_walk(before.survey, after.survey, finds, added)
   grouping.same_walks_begin_same_sites(before.survey, after.survey, finds)
