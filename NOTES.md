@@ -82,6 +82,11 @@ exists. That matters, since a map of a buried site is a map for looters.
   report counts at once, or when it's accepted, if it replaces an empty or undiggable result.
   Accepting finds in place of finds leaves its place in the order alone. A hole that stops holding
   finds loses its place, and goes last if it holds finds again. The log keeps each report's own time.
+- Wherever the map is zoomed or moved to, the columns in view are lettered along the top of its frame
+  and the rows up the left, at the legend's size. Where labels would crowd, every other one is
+  skipped, as many times as it takes. So is one that the frame would cut through.
+- The scale bar and the north arrow stay in the frame's corner, and the bar shows a round distance.
+  A press on any lettering goes to the hole under it.
 - Everything is in metres, to a tenth. A hole that's exactly on the limits may be dug. The limits
   have 3 to 40 corners, and the north–south rectangle round them may hold up to 10,000 points of the
   grid.

@@ -108,7 +108,8 @@ at its word.
 The tests cover people acting at once, screens that are out of date, lost replies, crashes and
 strangers who call the server. test/largest.py fills the largest allowed project, of 10,000 holes.
 Its map took about two seconds to open on a desktop machine, and hasn't been tried on a real phone.
-test/large_maps.py checks in Chromium that nothing is painted over a large map's holes.
+test/large_maps.py checks in Chromium that nothing is painted over a large map's holes, and
+test/lettering.py measures its coordinates and scale bar as it's zoomed and dragged.
 
 ## The code
 

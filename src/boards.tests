@@ -64,12 +64,21 @@ test "north is up, and each side of the outline is drawn as closed, open or bloc
     expect stroke(tab, "to_dig") == "M12.5 27.5 Q15 30 12.5 32.5 Q10 35 7.5 32.5"
     expect stroke(tab, "blocked") == "M7.5 32.5 Q5 30 7.5 27.5"
     expect tab.attribute(css(".limits"), "points") == "0 80, 0 0, 80 0, 80 80"
-    expect tab.texts(css(".easting")).first() == "E460" and tab.texts(css(".scale")) == ["10 m"]
-    expect tab.attribute(css(".northing", text: "N510"), "transform")?.contains(" 30)") == true
+    expect tab.texts(css(".eastings span")).first() == "E460"
+    expect tab.texts(css(".scale")) == ["10 m"]
 
     tab.click("N510 E470: Finds")
     ring = css(".chosen")
     expect tab.attribute(ring, "cx") == "10" and tab.attribute(ring, "cy") == "30"
+  })
+}
+
+test "the plan under Setup, which doesn't zoom, has its coordinates in its own margins" {
+  play(() => {
+    team = mill_creek()
+    tab = team.dee.open_tab("/projects/{team.project}/setup")
+    expect tab.texts(css(".easting")).first() == "E460" and tab.texts(css(".scale")) == ["10 m"]
+    expect tab.attribute(css(".northing", text: "N510"), "transform")?.contains(" 30)") == true
   })
 }
 

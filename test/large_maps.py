@@ -53,7 +53,7 @@ class Tab:
                 return reply["result"]
 
     def run(self, script):
-        reply = self.send("Runtime.evaluate", expression=script, returnByValue=True)
+        reply = self.send("Runtime.evaluate", expression=script, returnByValue=True, awaitPromise=True)
         assert "exceptionDetails" not in reply, f"{script}: {reply}"
         return reply["result"].get("value")
 

@@ -15,7 +15,7 @@ PROJECTS = {
     "a corridor": ((0, 0), 10, (5, 300), (2, 150)),
     "a large square": ((0, 0), 10, (60, 60), (30, 30)),
     "a small square": ((460, 460), 10, (9, 9), (4, 4)),
-    "a tall strip in UTM": ((4_512_002.5, 512_002.5), 7.5, (200, 12), (100, 6)),
+    "the end of a tall strip in UTM": ((4_512_002.5, 512_002.5), 7.5, (400, 9), (5, 4)),
     "a field round zero": ((-75, -300), 15, (20, 45), (10, 22)),
 }
 
@@ -31,10 +31,15 @@ MEASURE = """(() => {
     if (!walker.currentNode.data || !/^([EN]-?\\d|[\\d.]+ m|↑)/.test(element.textContent)) continue;
     range.selectNodeContents(element);
     const box = place(range.getBoundingClientRect()), matrix = element.getScreenCTM?.();
-    if (box[2] <= 0 || box[3] <= 0 || box[0] >= whole.width || box[1] >= whole.height) continue;
+    const clips = [];
+    for (let outer = element; frame.contains(outer); outer = outer.parentElement) {
+      if (getComputedStyle(outer).overflow != 'visible') clips.push(place(outer.getBoundingClientRect()));
+    }
+    if (clips.some(clip => [0, 1].some(i => box[i + 2] <= clip[i] || box[i] >= clip[i + 2]))) continue;
+    const isCut = clips.some(clip => [0, 1].some(i => box[i] < clip[i] || box[i + 2] > clip[i + 2]));
     const size = parseFloat(getComputedStyle(element).fontSize) * (matrix ? Math.hypot(matrix.a, matrix.b) : 1);
     const pressed = document.elementFromPoint(whole.x + (box[0] + box[2]) / 2, whole.y + (box[1] + box[3]) / 2);
-    texts.push({text: element.textContent, box, size, takesPresses: !pressed?.closest('[aria-label=Map]')});
+    texts.push({text: element.textContent, box, size, isCut, takesPresses: !pressed?.closest('[aria-label=Map]')});
   }
   for (const hole of frame.querySelectorAll('.hole')) {
     const [north, east] = hole.ariaLabel.split(/[ :]/);
@@ -95,12 +100,13 @@ def move_at_random(tab, dice):
 def faults(tab, spacing, least=(0, 0)):
     """`least` is how many eastings and northings have to show."""
     settle(tab)
+    tab.run("new Promise(done => setTimeout(done, 150))")  # The map is then at rest.
     seen = tab.run(MEASURE)
     frame, labels, lines = seen["frame"], seen["texts"], seen["lines"]
     for label in labels:
         if not 9 <= label["size"] <= 20:
             yield f"{label['text']} is {label['size']:.0f} pixels in size"
-        if min(label["box"]) < 0 or label["box"][2] > frame[0] or label["box"][3] > frame[1]:
+        if label["isCut"]:
             yield f"{label['text']} is cut off"
         if label["takesPresses"]:
             yield f"{label['text']} takes presses"

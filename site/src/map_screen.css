@@ -18,6 +18,12 @@
   border-radius: var(--radius);
   background: var(--card);
 }
+/* Left to itself, the browser rounds one side down and shrinks the other to match. Zooming in on a
+   long project would turn that sliver into a gap between each line and its label. */
+.frame :global(svg.drawing) {
+  width: min(100cqw, 100cqh * var(--paper-width) / var(--paper-height) + 0.02px);
+  height: min(100cqh, 100cqw * var(--paper-height) / var(--paper-width) + 0.02px);
+}
 .chosen { fill: none; stroke: var(--foreground); stroke-width: 0.6; pointer-events: none }
 .digger { pointer-events: none }
 .digger circle { fill: var(--card); stroke: var(--to-dig); stroke-width: 0.7 }

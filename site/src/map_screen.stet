@@ -10,6 +10,7 @@ import /src/projects
 import ./hole_panel { HolePanel }
 import ./map/drawing { Drawing }
 import ./map/framing
+import ./map/lettering { Lettering }
 import ./map/paper { Paper }
 import ./map/symbols { Legend }
 import ./overview { Overview }
@@ -41,7 +42,11 @@ view MapScreen(
 
   <main class="field">
     <div class="chart">
-      <div class="frame">
+      <div
+        class="frame"
+        style.--paper-width="{@sheet.whole_width()}"
+        style.--paper-height="{@sheet.whole_height()}"
+      >
         <Zoomable label="Map" fills={true} most={framing.most_zoom(@sheet)} zoom={edit @zoom}>
           <Drawing board={@board} on.choose={choose(value)}>
             for dig in @taken { <Digger dig={dig} sheet={@sheet}/> }
@@ -50,6 +55,7 @@ view MapScreen(
             }
           </Drawing>
         </Zoomable>
+        <Lettering grid={@board.plan.grid} sheet={@sheet} zoom={@zoom}/>
       </div>
       <Legend/>
     </div>

@@ -5,7 +5,7 @@ import /share/board { Board, Marker }
 import /share/points { Point }
 import /src/projects { Setup }
 import ./layout { Field }
-import ./map/drawing { Drawing }
+import ./map/drawing { Drawing, Margins }
 import ./map/paper { Paper }
 
 // `markers` are the results so far, and `children` are the form's buttons.
@@ -99,6 +99,7 @@ view Preview(board: Board) {
     sheet = Paper(board.plan)
     <div inert>
       <Drawing board={board}>
+        <Margins plan={board.plan} sheet={sheet}/>
         for i, corner in board.plan.limits key i {
           <g
             class="corner"

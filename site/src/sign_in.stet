@@ -5,16 +5,21 @@ import ../../share/board { Board, Marker }
 import ../../share/sketch
 import ../../src/account
 import ./layout { Field }
-import ./map/drawing { Drawing }
+import ./map/drawing { Drawing, Margins }
+import ./map/paper { Paper }
 
 pub view Welcome() {
+  live board = illustration()
+
   <main class="welcome">
     <div class="stack">
       <h1>"Site's Edge"</h1>
       <p>
         "Report each test hole as you dig it. The whole crew sees the site's outline, and the holes still needed to close it."
       </p>
-      <div inert><Drawing board={illustration()}/></div>
+      <div inert>
+        <Drawing board={@board}><Margins plan={@board.plan} sheet={Paper(@board.plan)}/></Drawing>
+      </div>
     </div>
     <SignInForm/>
   </main>

@@ -25,7 +25,6 @@ pub view Drawing(board: Board, on.choose: Point, children: view()) {
     aria-label="Map of the holes"
   >
     <Limits plan={board.plan} sheet={@sheet}/>
-    <Margins plan={board.plan} sheet={@sheet}/>
     for site in @found {
       <SiteOutline site={site} survey={@survey} sheet={@sheet}/>
     }
@@ -82,8 +81,9 @@ view Hole(spot: Spot, sheet: Paper, on.choose) {
   </g>
 }
 
-// The coordinates along the top and the left, and a scale bar and a north arrow below.
-view Margins(plan: Plan, sheet: Paper) {
+// The coordinates along the top and the left, and a scale bar and a north arrow below. These are
+// for a Drawing that's always shown whole. One that zooms has a `Lettering` instead.
+pub view Margins(plan: Plan, sheet: Paper) {
   live letter = sheet.letter()
   live gap = cell / 2.0 + 0.3 * @letter
 

@@ -1,7 +1,7 @@
 // Which part of the drawing is in the frame.
 import extra/zoomable { Zoom }
 import /share/points { Bounds, Point }
-import ./paper { Paper, cell }
+import ./paper { Paper, Position, cell }
 
 // However large the grid is, it can be enlarged until about five holes fill the frame.
 pub fn most_zoom(sheet: Paper) -> F64 {
@@ -24,4 +24,12 @@ pub fn centred_on(sheet: Paper, point: Point, scale: F64) -> Zoom {
     (sheet.x(point.east) + sheet.margin()) / sheet.whole_width(),
     (sheet.y(point.north) + sheet.margin()) / sheet.whole_height(),
   )
+}
+
+// The place on the paper that's in the middle of the frame.
+pub fn middle_of(sheet: Paper, zoom: Zoom) -> Position {
+  Position {
+    x: zoom.x * sheet.whole_width() - sheet.margin(),
+    y: zoom.y * sheet.whole_height() - sheet.margin(),
+  }
 }

@@ -39,7 +39,7 @@ pub fn Paper.at(self, point: Point) -> Position {
 pub fn Paper.width(self) -> F64 { @x(@bounds.east) }
 pub fn Paper.height(self) -> F64 { @y(@bounds.south) }
 
-// Lettering grows with the drawing, so that it's about one size on the screen.
+// Where the whole drawing is shown, lettering grows with it, to be about one size on the screen.
 pub fn Paper.letter(self) -> F64 { max(max(@width(), @height()), 6.0 * cell) / 50.0 }
 
 // The room round the limits, for the coordinates, the scale bar and the north arrow.

@@ -1,0 +1,71 @@
+/* This is declared so that it's worked out once, and not for each label. */
+@property --unit { syntax: "<length>"; inherits: true; initial-value: 0px }
+
+.lettering {
+  position: absolute;
+  inset: 0;
+  container-type: size;
+  contain: strict;
+  font-size: 0.8125rem;
+  font-variant-numeric: tabular-nums;
+  line-height: 1.125rem;
+  color: var(--muted-foreground);
+  white-space: nowrap;
+  pointer-events: none;
+  user-select: none;
+}
+
+.lettering > div {
+  /* One unit of the paper, on the screen. The frame fits the whole drawing in, and then zooms it. */
+  --unit: calc(var(--scale) * min(100cqw / var(--paper-width), 100cqh / var(--paper-height)));
+}
+
+.edge { position: absolute; overflow: clip; width: var(--edge); height: 1.5rem }
+.eastings { --edge: 100cqw; --centre: 50cqw }
+
+/* This edge reads upward, and stops short of the other. */
+.northings {
+  --edge: calc(100cqh - 1.25rem);
+  --centre: 50cqh;
+
+  top: 100%;
+  rotate: -90deg;
+  transform-origin: 0 0;
+}
+
+/* A label that would meet another, or be cut by an end of its edge, is pushed out of sight. */
+.edge span {
+  --place: calc(var(--centre) + (var(--at) - var(--at-rest)) * var(--unit));
+  --to-end: min(var(--place), var(--edge) - var(--place));
+  --has: min(var(--room) * var(--unit), 2 * max(var(--to-end), -1 * var(--to-end)));
+
+  position: absolute;
+  top: min(0px, (var(--has) - var(--need)) * 10000);
+  left: calc(var(--centre) + var(--at) * var(--unit));
+  padding: 0 0.1em 0.15em;
+  translate: -50%;
+  /* The image is a tick that points along the label's line. */
+  background: linear-gradient(currentColor 0 0) bottom / 1px 0.3em no-repeat;
+}
+
+.edge span, .key {
+  border-radius: 0.2em;
+  background-color: color-mix(in srgb, var(--card) 85%, transparent);
+}
+
+.key {
+  position: absolute;
+  bottom: 0;
+  left: 1.5rem;
+  display: flex;
+  gap: 0.4em;
+  align-items: baseline;
+}
+.bar {
+  box-sizing: border-box;
+  width: calc(var(--length) * var(--unit));
+  height: 0.5em;
+  border: 1.5px solid;
+  border-top: 0;
+}
+.north { margin-left: 0.6em }
