@@ -93,6 +93,19 @@ test "a director starts a project with a corner cut off, and sees it as they typ
   })
 }
 
+test "a corner can be added between two huge ones, though they can't be saved" with test_tabs {
+  play(() => {
+    tab = signed_in("admin").open_tab("/new-project")
+    tab.type("Project name", "Route 9")
+    for corner in [1, 2] { tab.type("Corner {corner} north", "900000000000000000") }
+    tab.click("Add a corner after 1")
+    expect tab.count(css(".corners li")) == 5
+
+    tab.click("Start the project")
+    expect tab.has_text(css(".form-error"), "more than 10,000,000 metres from zero")
+  })
+}
+
 test "a double click removes one corner, and not the next as well" with test_tabs {
   play(() => {
     tab = signed_in("admin").open_tab("/new-project")
