@@ -106,6 +106,32 @@ test "a corner can be added between two huge ones, though they can't be saved" w
   })
 }
 
+// The ends of what a field can hold, on the server and in a browser, and of what a plan may have.
+const extremes: List<Text> = [
+  "922337203685477580.7", "-922337203685477580.8", "900719925474099.1", "-900719925474099.1",
+  "90000000000000000", "10000000", "-10000000", "99999999999999999999", "",
+]
+
+test "whatever numbers are typed in a plan, a corner can be added to each side" with test_tabs {
+  set_time_limit(2m)
+  play(() => {
+    (tab, first) = (signed_in("admin").open_tab("/new-project"), each(0..extremes.size))
+    (one, other) = (extremes[first], extremes[(first + 1) % extremes.size])
+    for (field, typed) in [
+      ("Datum", one),
+      ("Corner 1", one),
+      ("Corner 2", one),
+      ("Corner 3", other),
+    ] {
+      for axis in ["north", "east"] { tab.type("{field} {axis}", typed) }
+    }
+
+    for corner in reverse 1..=4 { tab.click("Add a corner after {corner}") }
+    expect tab.count(css(".corners li")) == 8
+    expect ["", "{one}", "{one}.0"].has(tab.value("Corner 2 north"))
+  })
+}
+
 test "a double click removes one corner, and not the next as well" with test_tabs {
   play(() => {
     tab = signed_in("admin").open_tab("/new-project")
