@@ -24,7 +24,12 @@ pub fn Point.moved(self, direction: Direction, distance: Metres) -> Point {
 }
 
 pub fn Point.halfway_to(self, other: Point) -> Point {
-  Point { north: (@north + other.north).div(2, :down), east: (@east + other.east).div(2, :down) }
+  Point { north: halfway(@north, other.north), east: halfway(@east, other.east) }
+}
+
+// These may be as someone typed them, so their sum needn't fit in Metres.
+fn halfway(a: Metres, b: Metres) -> Metres {
+  Metres.units(Int((i128(a.units) + i128(b.units)) / 2))
 }
 
 // What's written on the hole's flag and its bag of finds, such as "N510 E492.5".
