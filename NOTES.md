@@ -2,10 +2,7 @@
 
 ## Open questions
 
-1. **Should an edge stay open where the limits cut between two holes?** A strip that's left out of
-   the project, such as a road, may be narrower than the spacing. Today only the holes themselves
-   are looked at, so two empty ones across the road close the edge. The alternative is to mark that
-   side as meeting the limits.
+None.
 
 ## Rules that always hold
 
@@ -29,7 +26,8 @@ exists. That matters, since a map of a buried site is a map for looters.
   even if it agrees with the first, or comes from a director, who may then accept their own.
 - Only a director changes or strikes out the result that counts, or ends a result's wait.
 - No report or decision is ever edited or lost.
-- Nobody reports or decides in someone else's name.
+- Nobody reports or decides in someone else's name. That's about accounts, and two people may have
+  the same name.
 - Every result is for a hole on the grid and inside the project limits.
 - The limits can't be drawn in past a hole that has a result.
 - Once digging has begun, the grid may change only if every result is still on it, as when the
@@ -50,6 +48,8 @@ exists. That matters, since a map of a buried site is a map for looters.
 - Finds beyond an undug or undiggable hole don't settle a side. So one undiggable hole in the middle
   of a site keeps that site open.
 - Undiggable holes and the project limits never count as empty. An edge that meets them stays open.
+- The method looks only at the holes. A strip outside the limits that lies between two holes, such
+  as a narrow road, doesn't keep an edge open.
 - Two empty holes beyond an undiggable one don't close an edge. The app asks for no holes behind the
   obstacle, though diggers may still report them.
 - A site is closed only when every one of its holes with finds is settled in all four directions.

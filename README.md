@@ -117,7 +117,8 @@ test/lettering.py measures its coordinates and scale bar as it's zoomed and drag
   method, and then sites.stet and outline.stet. grouping.stet says what a site is, for the claims.
 - src/ is the server. state.stet has the saved data and its rules, hole.stet is one hole's record,
   and access.stet says who may see what.
-- site/src/ is the page, with the drawing in map/.
+- site/src/ is the page, with the drawing in map/. lasting_drafts.stet rests on how Stet stores a
+  draft, so look at it when you upgrade Stet.
 - Some files never run, and are only there to be proved: whole_map.stet, site_numbers.stet and
   privacy.stet in src/, and the lemmas in src/proofs/ and share/proofs/.
 

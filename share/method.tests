@@ -50,3 +50,18 @@ test "a site is closed, or blocked, only once there's nothing left to dig" {
   cornered = sketch.survey("F .\no .")
   expect cornered.status(cornered.finds()) == :to_dig
 }
+
+test "a narrow road between two holes doesn't keep an edge open" {
+  var survey = sketch.survey(". . o . .\n. . o . .\no o F o o\n. . o . .\n. . o . .")
+  corners: List<(points.Metres, points.Metres)> = [
+    (460, 460), (540, 460), (540, 503), (470, 503), (470, 507), (540, 507), (540, 540), (460, 540),
+  ]
+  survey.plan.limits = corners.map(((north, east)) => Point { north, east })
+  survey.results = Map.of(survey.results.keys(), point => {
+    (point.moved(:south, 20).moved(:west, 20), survey.results[point])
+  })
+
+  expect not survey.plan.is_within_limits(Point { north: 500, east: 505 })
+  expect survey.finds() == [Point { north: 500, east: 500 }]
+  expect survey.plan.problem() is none and survey.status(survey.finds()) == :closed
+}
