@@ -12,7 +12,7 @@ None.
 |-|-|-|-|-|
 | See a project, its map, its log and its crew's names | no | if on its crew | all | all |
 | Report a hole, or say that they're digging it | no | if on its crew | all | all |
-| Start or finish a project, and set its grid, limits and crew | no | no | yes | yes |
+| Start or finish a project, and set its grid, limits, largest offset and crew | no | no | yes | yes |
 | Accept or reject a second result, or strike out a result | no | no | yes | yes |
 | See email addresses, and invite or disable diggers | no | no | yes | yes |
 | Give roles | no | no | no | yes |
@@ -34,12 +34,27 @@ exists. That matters, since a map of a buried site is a map for looters.
   spacing is halved. The method then uses the new spacing, so a closed site may open again.
 - The holes of a finished project don't change.
 
+### Offsets
+
+- A project's largest offset is less than half its spacing. 0 means no offsets, and every project
+  starts there.
+- Where offsets are allowed, a report of finds or empty may have one: a compass direction, and a
+  distance from 0.1 m up to the largest. "Can't dig" may have the tick, "No room for an offset
+  either". Any other use of an offset or the tick is refused, with the reason.
+- Every result that counts or waits was dug inside the limits or on them, and no farther from its
+  grid point than the project's largest offset. A change of setup that would break that is refused,
+  and names such a hole. Rejected, replaced and struck-out reports stop nothing.
+- An offset result is a result for its grid point. The method, the outline, and the sites' sizes and
+  numbers all go by the grid point.
+- An offset result never replaces "Can't dig" without a director.
+
 ### Unsent reports
 
 - An unsent report stays on the device, under its hole, until its digger sends or discards it. It
   outlasts a sign-out, the end of a session, and anyone else's signing in there.
 - The app shows it to nobody else, whether they're signed in or a visitor, and nobody else can send it.
 - It's never sent by itself later.
+- It keeps its offset or tick, and never goes without it because the setup has changed.
 
 ### The method
 
@@ -48,12 +63,16 @@ exists. That matters, since a map of a buried site is a map for looters.
 - Finds beyond an undug or undiggable hole don't settle a side. So one undiggable hole in the middle
   of a site keeps that site open.
 - Undiggable holes and the project limits never count as empty. An edge that meets them stays open.
+- Where offsets are allowed, a side that meets an undiggable hole has "more to dig", and the app asks
+  for an offset there. If the result that counts has the tick, the side "can't be closed", even if
+  the largest offset is later raised. An undiggable hole that no side meets isn't asked for.
 - The method looks only at the holes. A strip outside the limits that lies between two holes, such
   as a narrow road, doesn't keep an edge open.
 - Two empty holes beyond an undiggable one don't close an edge. The app asks for no holes behind the
   obstacle, though diggers may still report them.
 - A site is closed only when every one of its holes with finds is settled in all four directions.
-- Nobody is sent to a hole that already has a result, or that's outside the limits.
+- Nobody is sent to a hole that's outside the limits, or to one that already has a result, unless
+  it's asked for as an offset.
 
 ### The sites' numbers
 
@@ -66,8 +85,23 @@ exists. That matters, since a map of a buried site is a map for looters.
 
 - A digger can take one hole at a time on each project, which tells the crew to leave it. That lasts
   two hours, or until anyone reports the hole, and it never stops anyone from reporting.
+- A hole that's asked for as an offset counts under both "Can't dig" and "To dig", and is listed under
+  "Dig next" as an offset. It has its own mark on the map, and its panel says which sides it would
+  test and how far one may move. It can be taken, and is free again if it stops being asked for.
+- While any result waits at such a hole, it still counts under "To dig", but nobody can take it, and
+  the list says that it's waiting for a director.
+- "Likely after that" supposes that each offset which is asked for is empty. An undiggable hole that
+  a side would meet only then is counted among the holes left, but is drawn as "Can't dig" until a
+  side meets it.
+- An offset result is drawn at its grid point, with a pointer toward where it was dug. The legend has
+  the two marks for offsets only where offsets are allowed.
+- A hole's record, the review and the log show each report's offset, as "2 m east" or "No room". The
+  log has that column once any report has either. The spreadsheet always ends with "Offset", "Dug
+  north" and "Dug east". The spot is the grid point if there was no offset, and blank for "Can't dig".
+- In the form, choosing "Can't dig" takes the offset off, and choosing another result takes the tick
+  off.
 - A project can't be finished while a result is waiting. It can be with edges open, and they stay
-  marked so. Its grid and limits are then fixed too, until a director reopens it.
+  marked so. Its grid, limits and largest offset are then fixed too, until a director reopens it.
 - Striking out a result takes a reason, and the hole's waiting results have to be decided first. The
   hole is then undug again, so its next report counts at once.
 - Finds belong to one site if their holes touch, even at a corner, or have one empty hole between
