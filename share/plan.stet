@@ -7,8 +7,11 @@ pub type Spacing = Metres where 0.5 <= it <= 100, "Choose a spacing from 0.5 to 
 // The datum is any one point of the grid. The others are whole numbers of spacings from it.
 pub data Grid { datum: Point, spacing: Spacing }
 
-// `limits` has the corners of the project's area, in order around it.
-pub data Plan { grid: Grid, limits: List<Point> }
+pub type LargestOffset = Metres where it >= 0, "Enter a distance in metres, or 0 for no offsets."
+
+// `limits` has the corners of the project's area, in order around it. `largest_offset` is how far
+// from its grid point a hole may be dug.
+pub data Plan { grid: Grid, limits: List<Point>, largest_offset: LargestOffset = 0 }
 
 const max_corners = 40
 
@@ -132,6 +135,13 @@ pub fn Plan.holes_in(self, bounds: Bounds) -> List<Point> {
 // Says why a crew couldn't work to this plan, or none if they could. The other methods are only
 // for a plan that has passed.
 pub fn Plan.problem(self) -> Text? {
+  // Otherwise a hole could be dug as near to another point of the grid as to its own.
+  claim if result is none { @largest_offset.units * 2 < @grid.spacing.units }
+
+  if @largest_offset >= @grid.spacing - @largest_offset {
+    return "The largest offset has to be less than half the spacing."
+  }
+
   if not (3 <= @limits.size <= max_corners) {
     return "The limits need from 3 to {max_corners} corners."
   }

@@ -29,6 +29,17 @@ test "a plan that a crew couldn't work to is explained" {
     == "No point of the grid is inside these limits."
 }
 
+test "the largest offset is less than half the spacing" {
+  pairs: List<(Spacing, Metres)> = [(10, 4.9), (7.5, 3.7), (0.5, 0.2)]
+  (spacing, largest) = pairs[each(0..3)]
+  plan = Plan { ..square(20, spacing), largest_offset: largest }
+  expect plan.problem() is none
+  expect Plan {
+    ..plan,
+    largest_offset: each(largest + 0.1, Metres.units(Int.max_value())),
+  }.problem() == "The largest offset has to be less than half the spacing."
+}
+
 test "no numbers that a caller sends cause a panic" (plan: Plan, point: Point) {
   _ = square(20, 10).has_hole(point)
   if plan.problem() is none { _ = plan.has_hole(point) }

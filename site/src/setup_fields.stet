@@ -27,6 +27,13 @@ pub view SetupFields(edit draft: Draft<Setup>, markers: List<Marker>, children: 
         <Field label="Datum north" value={edit @draft.plan.grid.datum.north}/>
         <Field label="Datum east" value={edit @draft.plan.grid.datum.east}/>
       </div>
+      <h3>"Offsets"</h3>
+      <p class="muted">
+        "How far a digger may step aside from an obstacle. Keep it under half the spacing, or leave it at 0 for no offsets."
+      </p>
+      <div class="grid-fields">
+        <Field label="Largest offset" value={edit @draft.plan.largest_offset} inputmode="decimal"/>
+      </div>
       <h3>"Project limits"</h3>
       <p class="muted">
         "List the corners in order around the area. A hole on the line may be dug."
