@@ -1,5 +1,6 @@
 // What a digger says about a hole.
 import ./details { Note }
+import ./points { Direction, Metres, Point, short }
 
 pub table Outcome | label: Str {
   finds           | "Finds"
@@ -10,13 +11,29 @@ pub table Outcome | label: Str {
 pub type FindCount = Int where 1 <= it <= 9_999, "Enter a count from 1 to 9,999, or leave it blank."
 pub type Depth = Int where 0 <= it <= 999, "Enter a depth of up to 999 cm, or leave it blank."
 
+pub type Distance = Metres where it >= 0.1, "Enter a distance of at least 0.1 m."
+
+// Where a hole was dug, from its grid point.
+pub data Offset { direction: Direction, distance: Distance }
+
+// Such as "2 m east".
+pub fn Offset.label(self) -> Text { "{short(@distance)} m {@direction.name}" }
+
+pub fn Offset.spot(self, point: Point) -> Point { point.moved(@direction, @distance) }
+
 // Only the outcome is needed, since a bag may not be counted until it's back in the lab.
 pub data Finding {
   outcome: Outcome,
   count: FindCount? = none,
   depth_cm: Depth? = none,
   note: Note = "",
-} where outcome == :finds or count is none, "Only a hole with finds can have a count."
+  offset: Offset? = none,
+  has_no_room: Bool = false,  // An offset can't be dug either.
+}
+  where outcome == :finds or count is none, "Only a hole with finds can have a count.",
+    outcome != :undiggable or offset is none, "A hole that can't be dug takes no offset.",
+    outcome == :undiggable or not has_no_room,
+    "Only a hole that can't be dug can have no room for an offset."
 
 // Such as "2 finds, dug to 45 cm".
 pub fn Finding.summary(self) -> Text {

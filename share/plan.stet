@@ -1,5 +1,6 @@
 // Where a project's holes may be dug: on its grid, and inside its limits.
-import ./points { Bounds, Direction, Metres, Point }
+import ./finding { Finding, Offset }
+import ./points { Bounds, Direction, Metres, Point, short }
 import ./polygon
 
 pub type Spacing = Metres where 0.5 <= it <= 100, "Choose a spacing from 0.5 to 100 metres."
@@ -57,6 +58,11 @@ pub spec fn Plan.encloses(self, point: Point) -> Bool {
 
 pub spec fn Plan.allows(self, point: Point) -> Bool {
   @grid.passes_through(point) and @encloses(point)
+}
+
+// Whether a hole may be dug at this offset from `point`.
+pub spec fn Plan.allows_offset(self, point: Point, offset: Offset) -> Bool {
+  offset.distance <= @largest_offset and @encloses(offset.spot(point))
 }
 
 pub fn Grid.has(self, point: Point) -> Bool {
@@ -119,6 +125,35 @@ pub fn Plan.why_no_hole(self, point: Point) -> Text? {
   if not @grid.has(point) { return "{point.label()} isn't on the project's grid." }
   if not @is_within_limits(point) { return "{point.label()} is outside the project limits." }
   none
+}
+
+pub fn Plan.has_offsets(self) -> Bool { @largest_offset > 0 }
+
+pub fn Plan.reaches(self, point: Point, offset: Offset) -> Bool {
+  claim result == @allows_offset(point, offset)
+
+  offset.distance <= @largest_offset and @is_within_limits(offset.spot(point))
+}
+
+// Says why this can't be reported at `point`, or none if it can.
+pub fn Plan.why_refused(self, point: Point, finding: Finding) -> Text? {
+  claim (result is none)
+    == (@allows(point)
+      and (@largest_offset > 0 or not finding.has_no_room)
+      and if finding.offset is some(offset) { @allows_offset(point, offset) })
+
+  if @why_no_hole(point) is some(reason) { return reason }
+  if not @has_offsets() and (finding.offset is not none or finding.has_no_room) {
+    return "This project allows no offsets, so a report can't have one, or say that there's no room for one."
+  }
+
+  offset = try finding.offset
+  if offset.distance > @largest_offset {
+    return "An offset of {offset.label()} is over this project's largest, which is {short(@largest_offset)} m."
+  }
+
+  if @reaches(point, offset) { return none }
+  "{offset.label()} of {point.label()} is outside the project limits."
 }
 
 // Every place where a hole may be dug, in rows from north to south.

@@ -4,7 +4,8 @@ import server/request_search
 import server/scenarios { TestClient, anonymous }
 import server/two_worlds
 import ../share/details { Details }
-import ../share/finding { Finding }
+import ../share/finding { Finding, Offset }
+import ../share/plan { Plan }
 import ./account { joined, signed_in }
 import ./digging
 import ./fieldwork { at, mill_creek, small_plan, start_project }
@@ -91,6 +92,7 @@ fn try_to_set_up(outsider: TestClient, project_id: Str) {
   setup = Setup { details: Details { name: "Mine" }, plan: small_plan() }
   _ = outsider.post_call(Server.projects.create(setup))
   _ = outsider.post_call(Server.projects.change_setup(project_id, Edit.of(setup, setup)))
+  _ = outsider.post_call(Server.holes.report(project_id, at(500, 500), Finding { outcome: :empty }))
   seen = Seen.of(Version { point: at(500, 500), revision: 1 })
   _ = outsider.post_call(Server.review.decide(project_id, seen, 0, :struck_out, "Mine"))
 }
@@ -132,10 +134,15 @@ fn dig_a_project(name: Str, director: TestClient, digger: TestClient) {
   project = start_project(director, "{name} field")
   director.send(Server.crews.add(project, id_of(director, name)))
   saved = director.send(Server.projects.setup(project))
-  briefed = Setup { ..saved, details: Details { ..saved.details, briefing: "Ask for {name}" } }
+  briefed = Setup {
+    details: Details { ..saved.details, briefing: "Ask for {name}" },
+    plan: Plan { ..saved.plan, largest_offset: 3 },
+  }
+
   _ = director.send(Server.projects.change_setup(project, Edit.of(saved, briefed)))
 
-  finding = Finding { outcome: :finds, note: "{name} pottery" }
+  offset = Offset { direction: :east, distance: 2 }
+  finding = Finding { outcome: :finds, note: "{name} pottery", offset }
   for _ in 0..3 {
     _ = digger.send(Server.holes.report(project, at(500, 500), finding))
   }

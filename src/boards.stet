@@ -114,6 +114,8 @@ fn marker_of(point: Point, saved: Hole) -> Marker? {
     point,
     outcome: finding.outcome,
     count: finding.count,
+    offset: finding.offset,
     has_waiting: not saved.waiting.is_empty(),
+    waiting_offsets: saved.waiting.filter_map(number => saved.offset_of(number)),
   }
 }

@@ -1,10 +1,10 @@
 // What the scenes share: a project with a director and two diggers.
-import calls { ExportCall, Seen }
+import calls { Edit, ExportCall, Seen }
 import server/scenarios { TestClient }
 import ../share/details { Details }
-import ../share/finding { Finding, Outcome }
+import ../share/finding { Finding, Offset, Outcome }
 import ../share/plan { Plan }
-import ../share/points { Bounds, Metres, Point }
+import ../share/points { Bounds, Direction, Metres, Point }
 import ./crews
 import ./hole { Standing, Verdict }
 import ./holes { History }
@@ -32,10 +32,46 @@ pub fn mill_creek() -> Team {
   Team { project, dee, ann, bo }
 }
 
+// The same, with offsets of up to 3 m.
+pub fn mill_creek_with_offsets() -> Team {
+  team = mill_creek()
+  team.set_largest_offset(3)
+  team
+}
+
+pub fn Team.new_plan(self, plan: Plan) -> ExportCall<Setup> {
+  saved = @dee.send(Server.projects.setup(@project))
+  Server.projects.change_setup(@project, Edit.of(saved, Setup { ..saved, plan }))
+}
+
+pub fn Team.set_largest_offset(self, largest_offset: Metres) {
+  saved = @dee.send(Server.projects.setup(@project))
+  _ = @dee.send(@new_plan(Plan { ..saved.plan, largest_offset }))
+}
+
 pub fn at(north: Metres, east: Metres) -> Point { Point { north, east } }
 
 pub fn Team.report(self, north: Metres, east: Metres, outcome: Outcome) -> ExportCall<Standing> {
   Server.holes.report(@project, at(north, east), Finding { outcome })
+}
+
+pub fn Team.report_offset(
+  self,
+  north: Metres,
+  east: Metres,
+  outcome: Outcome,
+  distance: Metres,
+  direction: Direction,
+) -> ExportCall<Standing> {
+  finding = Finding { outcome, offset: Offset { direction, distance } }
+  Server.holes.report(@project, at(north, east), finding)
+}
+
+pub fn Team.report_no_room(self, north: Metres, east: Metres) -> ExportCall<Standing> {
+  Server.holes.report(@project, at(north, east), Finding {
+    outcome: :undiggable,
+    has_no_room: true,
+  })
 }
 
 pub fn Team.history(self, north: Metres, east: Metres) -> History {

@@ -1,7 +1,9 @@
 // The record of one hole. Reports and decisions are only ever added, so a report is known by its
 // position in the list.
 import ../share/details { Note }
-import ../share/finding { Finding }
+import ../share/finding { Finding, Offset }
+import ../share/plan { Plan }
+import ../share/points { Point }
 
 part proofs/hole
 
@@ -29,6 +31,19 @@ pub data Hole {
 pub fn Hole.result(self) -> read Report? { @reports.get(try @counted) }
 
 pub fn Hole.holds_finds(self) -> Bool { @result()?.finding.outcome == :finds }
+
+pub fn Hole.offset_of(self, report: Size) -> Offset? { (try @reports.get(report)).finding.offset }
+
+// Whether the plan has a hole at `point`, and allows the offset of each report that counts or
+// waits.
+pub spec fn Hole.fits(self, plan: Plan, point: Point) -> Bool {
+  plan.allows(point) and every number in 0..@reports.size {
+    if (@counted == number or @waiting.has(number))
+        and @reports[number].finding.offset is some(offset) {
+      plan.allows_offset(point, offset)
+    }
+  }
+}
 
 // Whether the result and the queue agree with the record. `found_at` relies on this, and
 // `State.invariants` asks it of every saved hole.

@@ -20,7 +20,7 @@ export mutation report(
   finding: Finding,
 ) -> Standing {
   pass = access.pass(db, user, project_id)
-  if pass.unfinished_project(db).plan.why_no_hole(point) is some(reason) {
+  if pass.unfinished_project(db).plan.why_refused(point, finding) is some(reason) {
     fail calls.invalid(reason)
   }
 

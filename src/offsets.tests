@@ -1,8 +1,12 @@
 // Holes that are dug a little way from their grid points, beside an obstacle.
+import tasks
 import test_tabs { css }
 import server/scenarios
+import ../share/plan { Plan }
+import ../share/points { Bounds, Metres }
 import ./account { signed_in }
-import ./fieldwork { mill_creek }
+import ./fieldwork { Team, mill_creek, mill_creek_with_offsets }
+import ./log
 import ./main { play }
 import ./practice
 import ./projects
@@ -38,5 +42,137 @@ test "a director sets the largest offset, to less than half the spacing" {
     tab.type("Largest offset", "4.9")
     tab.click("Save")
     expect team.ann.send(Server.projects.setup(team.project)).plan.largest_offset == 4.9
+  })
+}
+
+fn plan_with(
+  largest_offset: Metres,
+  north: Metres = 540,
+  east: Metres = 540,
+  spacing: Metres = 10,
+) -> Plan {
+  Plan { ..plan.rectangle(Bounds { south: 460, north, west: 460, east }, spacing), largest_offset }
+}
+
+test "a change of setup can't leave out an offset that waits or counts" {
+  play(() => {
+    (team, is_accepted) = (mill_creek_with_offsets(), each(false, true))
+    team.dig([(510, 500, :undiggable)])
+    expect team.bo.send(team.report_offset(510, 500, :empty, 3, :east)) == :waiting
+    if is_accepted { team.dee.send(team.decision(510, 500, 1, :accepted)) }
+
+    (wanted, where_to) = each(
+      (plan_with(2.9), "beyond the largest offset"),
+      (plan_with(3, east: 502), "outside the limits"),
+      (plan_with(2.4, spacing: 5), "beyond the largest offset"),
+    )
+    expect team.dee.send(team.new_plan(wanted)) fails e
+      and e.message == "N510 E500 has a result from 3 m east, and this would leave it {where_to}."
+    _ = team.dee.send(team.new_plan(plan_with(3, east: 503)))
+
+    if not is_accepted {
+      team.dee.send(team.decision(510, 500, 1, :rejected))
+    } else if each(false, true) {
+      team.dee.send(team.decision(510, 500, 1, :struck_out))
+    } else {
+      team.dig([(510, 500, :finds)])
+      team.dee.send(team.decision(510, 500, 2, :accepted))
+    }
+
+    expect team.dee.send(team.new_plan(wanted)).plan == wanted
+  })
+}
+
+test "a director is warned of a waiting offset as they type" {
+  play(() => {
+    team = mill_creek_with_offsets()
+    team.dig([(510, 500, :undiggable)])
+    _ = team.bo.send(team.report_offset(510, 500, :empty, 3, :east))
+    tab = team.dee.open_tab("/projects/{team.project}/setup")
+    tab.type("Largest offset", "2.9")
+    expect tab.has_text(css("figure .alert"), "N510 E500 has a result from 3 m east")
+  })
+}
+
+test "of an offset and a setup that would leave it out, sent at once, just one is saved" {
+  play(() => {
+    team = mill_creek_with_offsets()
+    simulate(only: [], () => {
+      (report, change) =
+        (team.report_offset(510, 500, :empty, 3, :east), team.new_plan(plan_with(2)))
+      statuses = tasks.map_index(2, i => {
+        (if i == 0 { team.ann.post_call(report) } else { team.dee.post_call(change) }).status()
+      })
+
+      expect statuses.count(it => it < 300) == 1 and statuses.all(it => it < 500)
+      expect team.record(510, 500).size == if statuses[0] < 300 { 1 } else { 0 }
+    })
+  })
+}
+
+// ## Reporting
+
+fn count_reports(team: Team) -> Int { team.dee.send(Server.log.lines(team.project)).size }
+
+test "an offset may be as far as the largest, and on the limits, but no farther" {
+  play(() => {
+    team = mill_creek_with_offsets()
+    expect team.ann.send(team.report_offset(510, 500, :empty, 3.1, :north)) fails e
+      and e.message == "An offset of 3.1 m north is over this project's largest, which is 3 m."
+    expect team.ann.send(team.report_offset(540, 500, :empty, 0.1, :north)) fails e
+      and e.message == "0.1 m north of N540 E500 is outside the project limits."
+    expect team.ann.send(
+      team.report_offset(510, 500, :empty, Metres.units(Int.max_value()), :east)
+    ) fails e and e.message.contains("is over this project's largest")
+    expect count_reports(team) == 0
+
+    expect team.ann.send(team.report_offset(510, 500, :empty, 3, :north)) == :counts
+    expect team.ann.send(team.report_offset(540, 500, :empty, 2, :east)) == :counts
+  })
+}
+
+test "the grid point has to be inside the limits too" {
+  play(() => {
+    team = mill_creek()
+    _ = team.dee.send(team.new_plan(plan_with(3, north: 548)))
+    expect team.ann.send(team.report_offset(540, 500, :empty, 3, :north)) == :counts
+    expect team.ann.send(team.report_offset(550, 500, :empty, 3, :south)) fails e
+      and e.message == "N550 E500 is outside the project limits."
+    expect count_reports(team) == 1
+  })
+}
+
+// No Finding can hold these, so they're written as a caller would send them.
+test "an offset or a tick that doesn't suit the result is refused, with the reason" {
+  play(() => {
+    team = mill_creek_with_offsets()
+    for (finding, reason) in [
+      (`"empty","offset":{"direction":"north","distance":0}`, "at least 0.1 m"),
+      (`"empty","offset":{"direction":"north","distance":-2}`, "at least 0.1 m"),
+      (`"undiggable","offset":{"direction":"north","distance":2}`, "takes no offset"),
+      (`"empty","has_no_room":true`, "can have no room"),
+      (`"finds","has_no_room":true`, "can have no room"),
+    ] {
+      hole = `{"project_id":"` + team.project + `","point":{"north":510,"east":500}`
+      reply =
+        team.ann.post("/_calls/holes/report", hole + `,"finding":{"outcome":` + finding + "}}")
+      expect 400 <= reply.status() < 500 and reply.contains(reason)
+    }
+
+    expect count_reports(team) == 0
+  })
+}
+
+test "with a largest offset of 0, neither an offset nor the tick is saved" {
+  play(() => {
+    team = mill_creek()
+    for report in [
+      team.report_offset(510, 500, :empty, 0.1, :east),
+      team.report_no_room(510, 500),
+    ] {
+      expect team.ann.send(report) fails e and e.message.contains("allows no offsets")
+    }
+
+    expect count_reports(team) == 0
   })
 }

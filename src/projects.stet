@@ -63,7 +63,7 @@ export mutation change_setup(
   // This shows the prover that the new plan leaves no result out, as `State.rules` asks.
   prove every key: state.HoleKey {
     if key.0 == project_id and pass.hole(db, state.point_of(key)).result() is not none {
-      plan.allows(state.point_of(key))
+      pass.hole(db, state.point_of(key)).fits(plan, state.point_of(key))
     }
   }
 

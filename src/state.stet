@@ -104,6 +104,12 @@ pub State is saved_state.Stored {
     kept_in_place = tx.keeps_rule("a hole is on the grid and inside the limits", in_place)
     proved require kept_in_place
 
+    in_reach = holes.all_changes(before.holes, (key, _, _) => after.is_on_plan(key))
+    tx.guard_rule("an offset is inside the limits, and no more than the largest", in_reach)
+    if not tx.skips_proof {
+      proved require if before.is_valid() { in_reach }
+    }
+
     leaves_none_out = projects.all_changes(before.projects, (id, _, _) => {
       before.project(id)?.plan == after.project(id)?.plan or after.plan_has_every_result(id)
     })
@@ -201,10 +207,11 @@ spec fn State.is_valid(self) -> Bool {
   }
 }
 
-// A hole whose result has been struck out may be left behind by a new plan.
+// A hole whose result has been struck out may be left behind by a new plan, and so may the spot of
+// a report that neither counts nor waits.
 spec fn State.has_place_for(self, key: HoleKey) -> Bool {
   @hole(key).counted is none
-    or (@project(key.0) is some(project) and project.plan.allows(point_of(key)))
+    or (@project(key.0) is some(project) and @hole(key).fits(project.plan, point_of(key)))
 }
 
 pub proof fn new_state_is_valid() { claim State {}.is_valid() }
@@ -220,8 +227,12 @@ fn State.hole(self, key: HoleKey) -> Hole { opened(@holes.get(key), private_rows
 fn State.is_on_plan(self, key: HoleKey) -> Bool {
   claim result == @has_place_for(key)
 
-  @hole(key).counted is none
-    or (@project(key.0) is some(project) and project.plan.has_hole(point_of(key)))
+  (saved, point) = (@hole(key), point_of(key))
+  counted = saved.counted else return true
+  project = @project(key.0) else return false
+  project.plan.has_hole(point) and (saved.waiting + [counted]).all(report => {
+    project.plan.reaches(point, saved.offset_of(report) else return true)
+  })
 }
 
 fn State.has_valid_holes(self) -> Bool {

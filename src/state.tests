@@ -1,6 +1,8 @@
 // These tests break each rule in `State.rules` on purpose. The mutations never do, so nothing else
 // would notice if a rule were weakened or removed.
 import server/backend
+import ../share/finding { Finding, Offset }
+import ../share/points { Direction }
 import ./access
 import ./fieldwork { at, small_plan }
 import ./hole { Verdict, decision_by, hole_with, report_by }
@@ -114,6 +116,54 @@ test "a new grid or new limits leave no result out" {
   dug_in_error.decide(decision_by("dee", 0, :struck_out))
   struck.holes.put(contested, Private("mill", dug_in_error))
   expect is_allowed("dee", struck, db => db.projects.put("mill", mill(drawn_in)))
+}
+
+// Ann's report of an empty hole that's this far away.
+fn offset_report(distance: Metres, direction: Direction) -> hole.Report {
+  finding = Finding { outcome: :empty, offset: Offset { direction, distance } }
+  hole.Report { ..report_by("ann", :empty), finding }
+}
+
+// The limits are 2 m east of the contested hole.
+fn tight_plan(largest_offset: Metres = 3, east: Metres = 502) -> Plan {
+  limits = [at(460, 460), at(540, 460), at(540, east), at(460, east)]
+  Plan { ..small_plan(), limits, largest_offset }
+}
+
+fn tight_sample(saved: Hole) -> State {
+  var db = sample()
+  db.projects.put("mill", mill(tight_plan()))
+  db.holes.put(contested, Private("mill", saved))
+  db
+}
+
+test "an offset is inside the limits, and no more than the largest" {
+  was = each(Hole {}, hole_with([:undiggable]))
+  rule = "an offset is inside the limits, and no more than the largest"
+  for (report, is_in_reach) in [
+    (offset_report(3, :north), true),
+    (offset_report(3.1, :north), false),
+    (offset_report(2, :east), true),
+    (offset_report(2.1, :east), false),
+  ] {
+    var now = copy was
+    now.add_report(report)
+    broken = broken_by("ann", tight_sample(was), db => save_contested(edit db, now))
+    expect if is_in_reach { broken is none } else { broken == rule }
+    expect tight_sample(now).has_valid_holes() == is_in_reach
+  }
+}
+
+test "a new plan leaves out no offset that counts or waits" {
+  var saved = each(Hole {}, hole_with([:undiggable]))
+  saved.add_report(offset_report(2, :east))
+  tighter = mill(each(tight_plan(largest_offset: 1.9), tight_plan(east: 501.9)))
+  expect broken_by("dee", tight_sample(saved), db => db.projects.put("mill", tighter))
+    == "a new grid or new limits leave no result out"
+
+  last = saved.reports.size - 1
+  saved.decide(decision_by("dee", last, if last == 0 { :struck_out } else { :rejected }))
+  expect is_allowed("dee", tight_sample(saved), db => db.projects.put("mill", tighter))
 }
 
 test "a start refuses a result that has no place, or that disagrees with its record" {

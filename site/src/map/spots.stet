@@ -39,6 +39,6 @@ pub fn spots_on(board: Board, bounds: Bounds) -> List<Spot> {
 }
 
 fn reported(marker: Marker) -> Spot {
-  Marker { point, outcome, count, has_waiting } = marker
+  Marker { point, outcome, count, has_waiting, .. } = marker
   Spot { point, look: look_of(outcome), count, has_waiting }
 }
