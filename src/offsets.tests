@@ -1,7 +1,8 @@
 // Holes that are dug a little way from their grid points, beside an obstacle.
 import tasks
-import test_tabs { css }
-import server/scenarios
+import test_tabs { BrowserTab, css, role }
+import server/scenarios { wait }
+import ../share/finding { Finding, Offset }
 import ../share/plan { Plan }
 import ../share/points { Bounds, Metres }
 import ./account { signed_in }
@@ -174,5 +175,128 @@ test "with a largest offset of 0, neither an offset nor the tick is saved" {
     }
 
     expect count_reports(team) == 0
+  })
+}
+
+// ## The form
+
+const offset_box = "Dug at an offset"
+const no_room_box = "No room for an offset either"
+
+fn open_hole(team: Team, north: Int, east: Int) -> BrowserTab {
+  team.bo.open_tab("/projects/{team.project}?north={north}&east={east}", browser: "phone")
+}
+
+fn fill_in_offset(tab: BrowserTab, outcome: Str, distance: Str, direction: Str) {
+  tab.click(role(:radio, outcome))
+  tab.click(offset_box)
+  tab.type("Direction", direction)
+  tab.type("Distance (m)", distance)
+}
+
+fn findings(team: Team, north: Metres, east: Metres) -> List<Finding> {
+  team.history(north, east).entries.map(entry => entry.finding)
+}
+
+test "a digger reports an offset, and each mistake is explained" {
+  play(() => {
+    team = mill_creek_with_offsets()
+    tab = open_hole(team, 510, 500)
+    fill_in_offset(tab, "Empty", "0", "north")
+    tab.click("Report N510 E500")
+    expect tab.is_visible("Enter a distance of at least 0.1 m.")
+    tab.type("Distance (m)", "3.1")
+    tab.click("Report N510 E500")
+    expect tab.has_text(css(".form-error"), "over this project's largest, which is 3 m")
+
+    tab.type("Distance (m)", each("", "2"))
+    if tab.value("Distance (m)") == "2" { tab.type("Direction", "") }
+    tab.click("Report N510 E500")
+    expect tab.count(css(".field-error")) == 1 and count_reports(team) == 0
+
+    tab.type("Direction", "east")
+    tab.type("Distance (m)", "2")
+    tab.click("Report N510 E500")
+    expect findings(team, 510, 500)
+      == [Finding { outcome: :empty, offset: Offset { direction: :east, distance: 2 } }]
+  })
+}
+
+test "a digger who changes their mind sends only what suits the result" {
+  play(() => {
+    team = mill_creek_with_offsets()
+    tab = open_hole(team, 510, 500)
+    fill_in_offset(tab, "Finds", "2", "east")
+    expect not tab.is_visible(no_room_box)
+    tab.click(role(:radio, "Can't dig"))
+    tab.click(no_room_box)
+    expect not tab.is_visible(offset_box)
+
+    is_dug = each(false, true)
+    if is_dug { tab.click(role(:radio, "Empty")) }
+    tab.click("Report N510 E500")
+    expect findings(team, 510, 500)
+      == [Finding { outcome: if is_dug { :empty } else { :undiggable }, has_no_room: not is_dug }]
+  })
+}
+
+test "with a largest offset of 0, the form offers no offset and no tick" {
+  play(() => {
+    tab = open_hole(mill_creek(), 510, 500)
+    for outcome in ["Finds", "Empty", "Can't dig"] {
+      tab.click(role(:radio, outcome))
+      expect tab.count(css("input[type=checkbox]")) == 0 and not tab.screen().contains("offset")
+    }
+  })
+}
+
+test "an unsent report keeps its offset or tick while the setup doesn't allow it" {
+  play(() => {
+    (team, is_offset) = (mill_creek_with_offsets(), each(true, false))
+    tab = open_hole(team, 500, 500)
+    if is_offset {
+      fill_in_offset(tab, "Finds", "3", "south")
+    } else {
+      tab.click(role(:radio, "Can't dig"))
+      tab.click(no_room_box)
+    }
+
+    team.set_largest_offset(0)
+    wait(5s)
+    if each(false, true) { tab.reload() }
+    expect tab.is_checked(if is_offset { offset_box } else { no_room_box })
+    if is_offset {
+      expect tab.value("Direction") == "south" and tab.value("Distance (m)") == "3"
+    }
+
+    tab.click("Report N500 E500")
+    expect tab.has_text(css(".form-error"), "allows no offsets") and count_reports(team) == 0
+    tab.click("Close")
+    expect tab.texts(css(".unsent button")) == ["N500 E500"]
+
+    team.set_largest_offset(3)
+    wait(5s)
+    tab.click("Open your report for N500 E500")
+    tab.click("Report N500 E500")
+    expect tab.is_visible("N500 E500 is on the map.")
+    expect findings(team, 500, 500)
+      == if is_offset {
+        [Finding { outcome: :finds, offset: Offset { direction: :south, distance: 3 } }]
+      } else {
+        [Finding { outcome: :undiggable, has_no_room: true }]
+      }
+  })
+}
+
+test "a digger can take off an offset that's no longer allowed" {
+  play(() => {
+    team = mill_creek_with_offsets()
+    tab = open_hole(team, 500, 500)
+    fill_in_offset(tab, "Finds", "3", "south")
+    team.set_largest_offset(0)
+    wait(5s)
+    tab.click(offset_box)
+    tab.click("Report N500 E500")
+    expect findings(team, 500, 500) == [Finding { outcome: :finds }]
   })
 }

@@ -49,6 +49,7 @@ pub view HolePanel(
     } else if @is_reporting {
       <ReportForm
         project_id={project_id}
+        plan={survey.plan}
         point={point}
         has_result={@has_result}
         on.saved={on.close()}

@@ -3,7 +3,8 @@ import drafts
 import editing { Draft }
 import widgets/toasts
 import /share/finding { Finding, Outcome }
-import /share/points { Point }
+import /share/plan { Plan }
+import /share/points { Direction, Point, short }
 import /src/holes
 import ./layout { Field }
 import ./map/spots { look_of }
@@ -15,9 +16,14 @@ pub fn has_unsent_report(point: Point) -> Bool { drafts.exists(draft_name(point)
 
 fn draft_name(point: Point) -> Text { "report {point.label()}" }
 
-pub view ReportForm(project_id: Text, point: Point, has_result: Bool, on.saved) {
+pub view ReportForm(project_id: Text, plan: Plan, point: Point, has_result: Bool, on.saved) {
   var draft = Draft<Finding>.blank()
   live chosen = @draft.outcome.value()
+
+  fn drop_what_does_not_suit(outcome: Outcome) {
+    if outcome is not :finds { @draft.count.set(none) }
+    if outcome is :undiggable { @draft.offset.switch(false) } else { @draft.has_no_room.set(false) }
+  }
 
   <form
     edits={edit @draft}
@@ -50,7 +56,7 @@ pub view ReportForm(project_id: Text, point: Point, has_result: Bool, on.saved) 
               value={outcome.name}
               required
               checked={edit @draft.outcome}
-              on.change={if outcome is not :finds { @draft.count.set(none) }}
+              on.change={drop_what_does_not_suit(outcome)}
             />
             <Swatch look={look_of(outcome)}/>
             {outcome.label}
@@ -58,6 +64,7 @@ pub view ReportForm(project_id: Text, point: Point, has_result: Bool, on.saved) 
         }
       </div>
     </fieldset>
+    <OffsetFields draft={edit @draft} plan={plan}/>
     <div class="measures">
       <Field
         label="Depth (cm)"
@@ -80,6 +87,44 @@ pub view ReportForm(project_id: Text, point: Point, has_result: Bool, on.saved) 
     <drafts.Autosave name={draft_name(point)}/>
     <button class="primary">"Report {point.label()}"</button>
   </form>
+}
+
+// An offset or a tick that's been filled in stays in sight even if the setup no longer allows it.
+// The server then refuses the report, and only its digger can take that part off.
+view OffsetFields(edit draft: Draft<Finding>, plan: Plan) {
+  live is_ticked = @draft.has_no_room.value() == true
+  live is_offset = @draft.offset.is_on()
+
+  if not plan.has_offsets() and not @is_ticked and not @is_offset { return }
+  if @draft.outcome.value() is some(:undiggable) {
+    <label>
+      <input type="checkbox" checked={edit @draft.has_no_room}/>
+      "No room for an offset either"
+    </label>
+  } else {
+    <label><input type="checkbox" checked={edit @draft.offset}/>"Dug at an offset"</label>
+    if @is_offset {
+      <div class="measures">
+        <div>
+          <label>
+            "Direction"
+            <select value={edit @draft.offset.direction} required>
+              <option value="">"Choose…"</option>
+              for direction in Direction.all {
+                <option value={direction.name}>{direction.name}</option>
+              }
+            </select>
+          </label>
+        </div>
+        <Field
+          label="Distance (m)"
+          value={edit @draft.offset.distance}
+          inputmode="decimal"
+          placeholder="Up to {short(plan.largest_offset)}"
+        />
+      </div>
+    }
+  }
 }
 
 table hint_for(outcome: Outcome?) -> Str {
