@@ -40,3 +40,14 @@ pub fn Finding.summary(self) -> Text {
   what = @count.map(count => count.with_noun("find", "finds")) else Text(@outcome.label)
   if @depth_cm is some(depth) { "{what}, dug to {depth} cm" } else { what }
 }
+
+// Such as "2 m east" or "No room".
+pub fn Finding.offset_label(self) -> Text? {
+  if @has_no_room { "No room" } else { @offset.map(offset => offset.label()) }
+}
+
+// The spot that was dug, for a report at `point`.
+pub fn Finding.spot(self, point: Point) -> Point? {
+  if @outcome is :undiggable { return none }
+  @offset.map(offset => offset.spot(point)) else point
+}

@@ -20,6 +20,9 @@ pub data Line {
   at: Moment,
   standing: Text,
   decision: Text,
+  offset: Text,
+  dug_north: Metres?,
+  dug_east: Metres?,
 }
 
 pub Line is fields.Fields
@@ -35,6 +38,7 @@ export query lines(user: User, db: State, project_id: Text) -> List<Line> {
 }
 
 fn line_for(point: Point, entry: Entry) -> Line {
+  spot = entry.finding.spot(point)
   Line {
     id: "{point.label()} {entry.number}",
     hole: point.label(),
@@ -53,5 +57,8 @@ fn line_for(point: Point, entry: Entry) -> Line {
         "{ruling.verdict.label} by {ruling.director}{because}"
       })
       .join("; "),
+    offset: entry.finding.offset_label() else "",
+    dug_north: spot?.north,
+    dug_east: spot?.east,
   }
 }

@@ -23,6 +23,7 @@ li:is(.replaced, .rejected, .struck_out) strong { font-weight: 400; text-decorat
 li strong { flex: 1 }
 .actions { margin-top: 0.25rem }
 
+.offset { margin: 0 }
 .note { margin: 0; white-space: pre-line }
 .note, small { overflow-wrap: anywhere }
 small { color: var(--muted-foreground) }

@@ -70,6 +70,7 @@ view EntryText(entry: Entry) {
     <strong>{@found.summary()}</strong>
     <StandingBadge standing={entry.standing}/>
   </div>
+  if @found.offset_label() is some(offset) { <p class="offset">"Offset: " <b>{offset}</b></p> }
   if not @found.note.is_blank() { <p class="note">{@found.note}</p> }
   <small>"{entry.digger} · {locale.date_time(entry.at)}"</small>
   for i, ruling in entry.rulings key i {

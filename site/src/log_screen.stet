@@ -13,16 +13,18 @@ import ./project_layout { ProjectLayout }
 view LogScreen(project_id: Text) at "/projects/{project_id}/log" in ProjectLayout {
   live lines = await Server.log.lines(project_id)
   live setup = await Server.projects.setup(project_id)
+  live has_offsets = @lines.any(line => not line.offset.is_empty())
   live columns = [
     data_table.column("hole", "Hole"),
     data_table.column("outcome", "Result", filter: true, cell_class: "card-top"),
+    data_table.column("offset", "Offset"),
     data_table.column("count", "Finds"),
     data_table.column("depth_cm", "Depth (cm)"),
     data_table.column("note", "Note", cell_class: "wrap", also_shows: ["decision"]),
     data_table.column("digger", "Digger", filter: true),
     data_table.column("at", "Reported"),
     data_table.column("standing", "Standing", filter: true),
-  ]
+  ].filter(column => @has_offsets or column.field != "offset")
   live table = data_table.table(@lines, line => line.id, @columns, default_sort: "-at")
 
   <main class="flow">
@@ -56,7 +58,7 @@ view LogScreen(project_id: Text) at "/projects/{project_id}/log" in ProjectLayou
 
 const headings: List<Text> = [
   "Hole", "North", "East", "Result", "Finds", "Depth (cm)", "Note", "Digger", "Reported",
-  "Standing", "Decision",
+  "Standing", "Decision", "Offset", "Dug north", "Dug east",
 ]
 
 fn spreadsheet(lines: [Line]) -> Text {
@@ -75,6 +77,9 @@ fn spreadsheet(lines: [Line]) -> Text {
       "{line.at}",
       line.standing,
       line.decision,
+      line.offset,
+      line.dug_north.map(short) else "",
+      line.dug_east.map(short) else "",
     ])
   }
 
