@@ -1,5 +1,5 @@
 // The whole crew's results, pooled, as the server sends them to the map.
-import ./finding { Offset, Outcome }
+import ./finding { Finding, Offset, Outcome }
 import ./method { Survey }
 import ./plan { Plan }
 import ./points { Point }
@@ -10,6 +10,7 @@ pub data Marker {
   outcome: Outcome,
   count: Int? = none,
   offset: Offset? = none,
+  has_no_room: Bool = false,
   has_waiting: Bool = false,
   waiting_offsets: List<Offset> = [],  // A new plan has to allow for these too.
 }
@@ -28,7 +29,16 @@ pub fn Board.survey(self) -> Survey {
       and every marker in @markers { result.results.get(marker.point) == marker.outcome }
   }
 
-  Survey { plan: @plan, results: Map.of(@markers, marker => (marker.point, marker.outcome)) }
+  claim every point: Point {
+    result.no_room.has(point)
+      == any marker in @markers { marker.point == point and marker.has_no_room }
+  }
+
+  Survey {
+    plan: @plan,
+    results: Map.of(@markers, marker => (marker.point, marker.outcome)),
+    no_room: Set.of(@markers.filter(marker => marker.has_no_room).map(marker => marker.point)),
+  }
 }
 
 pub fn Board.count(self, outcome: Outcome) -> Int { @markers.count(it => it.outcome == outcome) }
@@ -70,8 +80,9 @@ fn Marker.why_left_out(self, plan: Plan) -> Text? {
 
 // The board as it would be if this were the result at a hole that has one. A different kind of
 // result goes last, since new finds are found when they're accepted.
-pub fn Board.supposing(self, point: Point, outcome: Outcome) -> Board {
-  supposed = Marker { point, outcome }
+pub fn Board.supposing(self, point: Point, finding: Finding) -> Board {
+  Finding { outcome, offset, has_no_room, .. } = finding
+  supposed = Marker { point, outcome, offset, has_no_room }
   markers = if @markers.any(it => it.point == point and it.outcome == outcome) {
     @markers.map(it => if it.point == point { supposed } else { it })
   } else {

@@ -5,16 +5,19 @@ import ./plan { Plan }
 import ./points { Direction, Point }
 
 // `results` has the outcome that counts for each hole, with finds in the order they were found.
-pub data Survey { plan: Plan, results: Map<Point, Outcome> }
+// `no_room` has the undiggable holes whose result says that there's no room for an offset either.
+pub data Survey { plan: Plan, results: Map<Point, Outcome>, no_room: Set<Point> = Set() }
 
-// What's known of one point of the grid.
-pub type Ground = finds | empty | undiggable | undug | outside
+// What's known of one point of the grid. One that's `avoidable` couldn't be dug, but may take an
+// offset.
+pub type Ground = finds | empty | avoidable | undiggable | undug | outside
 
 pub fn Survey.ground(self, point: Point) -> Ground {
   if not @plan.is_within_limits(point) { return :outside }
   match @results.get(point) {
     some(:finds) => :finds
     some(:empty) => :empty
+    some(:undiggable) if @plan.has_offsets() and not @no_room.has(point) => :avoidable
     some(:undiggable) => :undiggable
     none => :undug
   }
@@ -33,6 +36,8 @@ pub table Side     | status: Status | label: Str {
   two_empty        | :closed        | "Two empty holes"
   dig_first        | :to_dig        | "Dig the next hole"
   dig_second       | :to_dig        | "Needs a second empty hole"
+  offset_first     | :to_dig        | "Needs an offset at the next hole"
+  offset_second    | :to_dig        | "Needs an offset at the second hole"
   meets_undiggable | :blocked       | "Meets an undiggable hole"
   meets_limit      | :blocked       | "Meets the project limit"
 }
@@ -40,11 +45,13 @@ pub table Side     | status: Status | label: Str {
 table side_for(first: Ground, second: Ground) -> Side {
   :finds      | _           => :continues
   :undug      | _           => :dig_first
+  :avoidable  | _           => :offset_first
   :undiggable | _           => :meets_undiggable
   :outside    | _           => :meets_limit
   :empty      | :finds      => :continues
   :empty      | :empty      => :two_empty
   :empty      | :undug      => :dig_second
+  :empty      | :avoidable  => :offset_second
   :empty      | :undiggable => :meets_undiggable
   :empty      | :outside    => :meets_limit
 }
@@ -68,8 +75,13 @@ pub spec fn Survey.was_reported(self, point: Point, outcome: Outcome) -> Bool {
   @plan.encloses(point) and @results.get(point) == outcome
 }
 
+// This is the only kind of result that anyone may be sent to dig again.
+spec fn Survey.takes_an_offset(self, point: Point) -> Bool {
+  @results.get(point) == :undiggable and @plan.largest_offset > 0 and not @no_room.has(point)
+}
+
 spec fn Survey.can_be_dug(self, point: Point) -> Bool {
-  @plan.encloses(point) and not @results.has(point)
+  @plan.encloses(point) and (not @results.has(point) or @takes_an_offset(point))
 }
 
 // The method, as the brief words it.
@@ -81,7 +93,7 @@ pub spec fn Survey.is_settled(self, from: Point, direction: Direction) -> Bool {
 }
 
 // Whether the method, looking this way from a hole with finds, has stopped at `point` for want of
-// a result.
+// a result or an offset.
 spec fn Survey.waits_for(self, from: Point, direction: Direction, point: Point) -> Bool {
   first = @first(from, direction)
   @can_be_dug(point)
@@ -89,7 +101,7 @@ spec fn Survey.waits_for(self, from: Point, direction: Direction, point: Point) 
 }
 
 spec fn Survey.is_obstacle(self, point: Point) -> Bool {
-  not @plan.encloses(point) or @results.get(point) == :undiggable
+  not @plan.encloses(point) or (@results.get(point) == :undiggable and not @takes_an_offset(point))
 }
 
 // Whether the method, looking this way from a hole with finds, has stopped at a hole to dig.
@@ -98,13 +110,14 @@ pub spec fn Survey.is_waiting(self, from: Point, direction: Direction) -> Bool {
     or @waits_for(from, direction, @second(from, direction))
 }
 
-// Whether it has stopped at an undiggable hole or at the limits.
+// Whether it has stopped at the limits, or at an undiggable hole that takes no offset.
 pub spec fn Survey.is_blocked(self, from: Point, direction: Direction) -> Bool {
   first = @first(from, direction)
   @is_obstacle(first) or (@was_reported(first, :empty) and @is_obstacle(@second(from, direction)))
 }
 
-// "Can't be closed" would be a lie if digging could close it. `later` has had more holes dug.
+// "Can't be closed" would be a lie if digging could close it. `later` has had more holes dug, and
+// any offsets.
 pub proof fn digging_never_settles_a_blocked_side(
   survey: Survey,
   later: Survey,
@@ -112,7 +125,10 @@ pub proof fn digging_never_settles_a_blocked_side(
   direction: Direction,
 ) {
   require later.plan == survey.plan and survey.plan.encloses(from)
-  require every point, outcome in survey.results { later.results.get(point) == outcome }
+  require every point, outcome in survey.results {
+    survey.takes_an_offset(point) or later.results.get(point) == outcome
+  }
+
   claim if survey.is_blocked(from, direction) { not later.is_settled(from, direction) }
 }
 
@@ -140,8 +156,8 @@ pub fn Survey.hole_for(self, from: Point, direction: Direction) -> Point? {
   claim every point: Point { (result == point) == @waits_for(from, direction, point) }
 
   match @side(from, direction) {
-    :dig_first => @first(from, direction)
-    :dig_second => @second(from, direction)
+    :dig_first | :offset_first => @first(from, direction)
+    :dig_second | :offset_second => @second(from, direction)
     else => none
   }
 }
@@ -189,26 +205,35 @@ fn Survey.holes_around(self, from: Point) -> List<Point> {
   Direction.all.filter_map(direction => @hole_for(from, direction))
 }
 
-// The holes that the method asks for now.
+// The holes that the method asks for now. One that has a result is asked for as an offset.
 pub fn Survey.holes_to_dig(self) -> Set<Point> {
   claim every point: Point {
     result.has(point) == any from in @finds() { @needs(from, point) }
   }
 
   // The harm would be to send someone to dig a hole twice, or on land that isn't the project's.
-  claim every point in result { not @results.has(point) and @plan.encloses(point) }
+  claim every point in result {
+    @plan.encloses(point) and not @was_reported(point, :finds) and not @was_reported(point, :empty)
+  }
+
+  // Or to send them back to an obstacle that they can't get round.
+  claim every point in result {
+    if @results.has(point) { @plan.largest_offset > 0 and not @no_room.has(point) }
+  }
 
   Set.of(@finds().flat_map(from => @holes_around(from)))
 }
 
 // The holes that it will ask for afterward, if all of those turn out empty.
 pub fn Survey.holes_to_follow(self) -> Set<Point> {
-  claim every point in result { not @results.has(point) and @plan.encloses(point) }
+  claim every point in result { @can_be_dug(point) }
 
   var hoped = copy self
   for point in @holes_to_dig() {
-    invariant identical(hoped.plan, @plan)
-    invariant every dug, _ in @results { hoped.results.has(dug) }
+    invariant identical(hoped.plan, @plan) and identical(hoped.no_room, @no_room)
+    invariant every other: Point {
+      hoped.results.get(other) == @results.get(other) or hoped.results.get(other) == :empty
+    }
 
     hoped.results[point] = :empty
   }

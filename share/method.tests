@@ -65,3 +65,41 @@ test "a narrow road between two holes doesn't keep an edge open" {
   expect survey.finds() == [Point { north: 500, east: 500 }]
   expect survey.plan.problem() is none and survey.status(survey.finds()) == :closed
 }
+
+// ## Offsets
+
+fn with_offsets(drawn: Str) -> Survey {
+  var survey = sketch.survey(drawn)
+  survey.plan.largest_offset = 3
+  survey
+}
+
+test "a side that meets an undiggable hole asks for an offset there, unless there's no room" {
+  (row, column, side) = each(
+    ("F x", 1, Side.offset_first),
+    ("F x o o", 1, Side.offset_first),
+    ("F o x F", 2, Side.offset_second),
+  )
+  var survey = with_offsets("{row}\n{row}")
+  (from, obstacle) = (sketch.point_at(0, 0), sketch.point_at(0, column))
+  expect survey.side(from, :east) == side and survey.hole_for(from, :east) == obstacle
+  expect survey.status([from]) == :to_dig
+
+  survey.no_room.add(obstacle)
+  expect survey.side(from, :east) == :meets_undiggable and survey.status([from]) == :blocked
+  expect not survey.holes_to_dig().has(obstacle)
+}
+
+test "an undiggable hole that no side meets isn't asked for" {
+  expect with_offsets("o x . .\nF o o x").holes_to_dig().is_empty()
+}
+
+test "an offset is supposed empty, and an obstacle that's met after that needs one too" {
+  survey = with_offsets("""
+    x . .
+    . . .
+    F x .
+    """)
+  expect labels(survey.holes_to_dig()) == ["N500 E510", "N510 E500"]
+  expect labels(survey.holes_to_follow()) == ["N500 E520", "N520 E500"]
+}

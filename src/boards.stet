@@ -115,6 +115,7 @@ fn marker_of(point: Point, saved: Hole) -> Marker? {
     outcome: finding.outcome,
     count: finding.count,
     offset: finding.offset,
+    has_no_room: finding.has_no_room,
     has_waiting: not saved.waiting.is_empty(),
     waiting_offsets: saved.waiting.filter_map(number => saved.offset_of(number)),
   }

@@ -158,7 +158,7 @@ test "a director's preview numbers the sites as accepting the result does" (step
     (point, before) = (places[step.place], season.board())
     season.advance(step)
     if step.action is :accept(_) and season.outcome(point) is some(outcome) {
-      expect numbers_on(before.supposing(point, outcome)) == numbers_on(season.board())
+      expect numbers_on(before.supposing(point, Finding { outcome })) == numbers_on(season.board())
     }
   }
 }

@@ -1,7 +1,7 @@
 // Holes that are dug a little way from their grid points, beside an obstacle.
 import tasks
 import test_tabs { BrowserTab, css, role }
-import server/scenarios { wait }
+import server/scenarios { becomes_true, wait }
 import ../share/finding { Finding, Offset }
 import ../share/plan { Plan }
 import ../share/points { Bounds, Metres }
@@ -298,5 +298,84 @@ test "a digger can take off an offset that's no longer allowed" {
     tab.click(offset_box)
     tab.click("Report N500 E500")
     expect findings(team, 500, 500) == [Finding { outcome: :finds }]
+  })
+}
+
+// ## What to dig
+
+// N500 E500 has finds, and the two holes to its east, south and west are empty.
+fn open_to_the_north() -> Team {
+  team = mill_creek_with_offsets()
+  team.dig([(500, 500, :finds), (500, 510, :empty), (500, 520, :empty), (490, 500, :empty)])
+  team.dig([(480, 500, :empty), (500, 490, :empty), (500, 480, :empty)])
+  team
+}
+
+fn open_map(team: Team) -> BrowserTab {
+  team.bo.open_tab("/projects/{team.project}", browser: "phone")
+}
+
+// The holes with finds, the empty ones, those that can't be dug, and those to dig.
+fn tally(tab: BrowserTab) -> Text { tab.texts(css(".tally dd")).join(" ") }
+
+fn statuses(tab: BrowserTab) -> List<Text> { tab.texts(css(".site .badge")) }
+
+test "an offset at a hole with no result counts at once, and closes a site" {
+  play(() => {
+    team = open_to_the_north()
+    expect team.ann.send(team.report_offset(510, 500, :empty, 2, :east)) == :counts
+    expect team.ann.send(team.report(520, 500, :empty)) == :counts
+    tab = open_map(team)
+    expect statuses(tab) == ["Closed"] and tally(tab) == "1 8 0 0"
+  })
+}
+
+test "once there's no room for an offset, a site can't be closed, even with a larger one" {
+  play(() => {
+    (team, is_ticked_at_first) = (open_to_the_north(), each(false, true))
+    if not is_ticked_at_first { team.dig([(510, 500, :undiggable)]) }
+    expect team.ann.send(team.report_no_room(510, 500))
+      == if is_ticked_at_first { :counts } else { :waiting }
+    tab = open_map(team)
+    if not is_ticked_at_first {
+      expect statuses(tab) == ["Open: more to dig"]
+      office = team.dee.open_tab("/projects/{team.project}/review")
+      expect office.texts(css("figcaption")) == [
+        "With this result: 1 site, 1 open, 1 to dig",
+        "With this result: 1 site, 1 open, 0 to dig",
+      ]
+      office.click("Use this result")
+    }
+
+    for largest in [4, 0] {
+      wait(5s)
+      expect statuses(tab) == ["Open: can't be closed"] and tally(tab) == "1 6 1 0"
+      team.set_largest_offset(Metres.units(largest * 10))
+    }
+
+    wait(5s)
+    expect tab.texts(css(".site li")) == ["N500 E500, north: meets an undiggable hole"]
+  })
+}
+
+test "finds at an offset join two sites by their grid point, until they're struck out" {
+  play(() => {
+    team = mill_creek_with_offsets()
+    team.dig([(500, 490, :finds), (500, 510, :finds), (500, 500, :undiggable)])
+    tab = open_map(team)
+    expect tab.texts(css(".site h2")) == ["Site 1", "Site 2"] and tally(tab) == "2 0 1 7"
+    expect tab.texts(css(".holes button")).count(it => it.starts_with("N500 E500")) == 1
+
+    expect team.ann.send(team.report_offset(500, 500, :finds, 2, :north)) == :waiting
+    team.dee.send(team.decision(500, 500, 1, :accepted))
+    expect becomes_true(5s, () => tally(tab) == "3 0 0 8")
+    expect tab.texts(css(".site h2")) == ["Site 1"]
+    expect tab.texts(css(".site p")) == ["3 holes with finds · 10 m N–S by 30 m E–W"]
+
+    team.dee.send(team.decision(500, 500, 1, :struck_out))
+    expect becomes_true(5s, () => tally(tab) == "2 0 0 7")
+    expect tab.texts(css(".site h2")) == ["Site 1", "Site 2"]
+    expect tab.texts(css(".holes button")).has("N500 E500")
+      and tab.is_visible("N500 E500: Dig next")
   })
 }

@@ -29,7 +29,7 @@ view ReviewScreen(project_id: Text) at "/projects/{project_id}/review" in Projec
         <HoleRecord project_id={project_id} history={history} may_decide={@is_director}>
           view picture(entry) {
             if entry.standing is :counts | :waiting {
-              <CloseUp board={@board.supposing(point, entry.finding.outcome)} middle={point}/>
+              <CloseUp board={@board.supposing(point, entry.finding)} middle={point}/>
             }
           }
         </HoleRecord>
