@@ -1,7 +1,7 @@
 // The pooled grid.
 import server/backend { User }
 import ../share/board { Board, Marker }
-import ../share/points { Point }
+import ../share/points { Bounds, Point }
 import ./access { Pass }
 import ./hole { Hole }
 import ./state { State }
@@ -38,6 +38,14 @@ pub fn board_of(db: State, pass: Pass) -> Board {
   }
 
   Board { plan: pass.project(db).plan, markers: markers_of(pass.holes(db)) }
+}
+
+// A side reaches two spacings, so this needn't read the rest of the project's holes.
+pub fn asks_for(db: State, pass: Pass, point: Point) -> Bool {
+  plan = pass.project(db).plan
+  nearby = plan.holes_in(Bounds.near(point, plan.grid.spacing * 2))
+  markers = nearby.filter_map(other => marker_of(other, pass.hole(db, other)))
+  Board { plan, markers }.survey().holes_to_dig().has(point)
 }
 
 // Of two holes with finds, the one with the earlier turn comes first. If neither has a turn, it's

@@ -6,6 +6,7 @@ import server/private_rows { Private }
 import ../share/points { Point }
 import ./access { Pass }
 import ./account
+import ./boards
 import ./state { Dig, State }
 
 // After this long, whoever took the hole has probably been called away.
@@ -27,6 +28,7 @@ fn under_way(db: State, pass: Pass, now: Moment) -> Map<Text, Dig> {
       and not project.is_finished
       and project.plan.has_hole(dig.point)
       and not is_reported(db, pass, dig)
+      and may_be_dug(db, pass, dig.point)
   })
 
   digs
@@ -37,6 +39,11 @@ fn is_reported(db: State, pass: Pass, dig: Dig) -> Bool {
   pass.hole(db, dig.point).reports.size > dig.reports_before
 }
 
+// Nobody is sent to a hole that has a result, unless it's asked for as an offset.
+fn may_be_dug(db: State, pass: Pass, point: Point) -> Bool {
+  pass.hole(db, point).counted is none or boards.asks_for(db, pass, point)
+}
+
 // Each person has one hole at a time, so this gives up any other.
 export mutation take_hole(user: User, edit db: State, edit tx: Tx, project_id: Text, point: Point) {
   pass = access.pass(db, user, project_id)
@@ -44,9 +51,13 @@ export mutation take_hole(user: User, edit db: State, edit tx: Tx, project_id: T
     fail calls.invalid(reason)
   }
 
-  saved = pass.hole(db, point)
-  if saved.counted is not none {
+  if not may_be_dug(db, pass, point) {
     fail calls.invalid("{point.label()} has already been reported.")
+  }
+
+  saved = pass.hole(db, point)
+  if not saved.waiting.is_empty() {
+    fail calls.invalid("{point.label()} has a result that's waiting for a director.")
   }
 
   for id, dig in under_way(db, pass, tx.now) {

@@ -3,6 +3,7 @@
 header { display: flex; align-items: center; justify-content: space-between }
 h2 { margin: 0; font: 700 1.5rem var(--font-sans); outline: none }
 .why { margin: -0.5rem 0 0; color: var(--muted-foreground) }
+p.who { margin: 0 }
 .who { font-weight: 500; color: var(--to-dig); outline: none }
 
 .sides {

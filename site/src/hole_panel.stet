@@ -1,7 +1,7 @@
 // One hole: why it matters, what has been reported for it, and the form to report it.
 import icons { Icon }
 import /share/method { Survey }
-import /share/points { Direction, Point }
+import /share/points { Direction, Point, short }
 import /src/digging { Taken }
 import /src/holes
 import ./hole_record { HoleRecord }
@@ -12,19 +12,22 @@ pub view HolePanel(
   survey: Survey,
   point: Point,
   taken: Taken?,
+  has_waiting: Bool,
   may_report: Bool,
   may_decide: Bool,
   on.close,
 ) {
   live history = Server.holes.history(project_id, point)
   live has_result = survey.results.has(point)
+  live is_to_dig = not @has_result
+    or (survey.ground(point) is :avoidable and not sides_tested_by(survey, point).is_empty())
 
   var is_reporting = not survey.results.has(point) or has_unsent_report(point)
 
   // Once it's open the form stays, since someone else may report the hole while it's being filled
   // in.
   task open_form {
-    run while not @has_result
+    run while @is_to_dig and not has_waiting
 
     @is_reporting = true
   }
@@ -36,9 +39,13 @@ pub view HolePanel(
         <Icon name={icons.x}/>
       </button>
     </header>
-    if may_report and not @has_result {
+    if may_report and @is_to_dig {
       <p class="why">{why_dig(survey, point)}</p>
-      <WhoIsDigging project_id={project_id} point={point} taken={taken}/>
+      if has_waiting {
+        <p class="who">"A result here is waiting for a director, so leave it for now."</p>
+      } else {
+        <WhoIsDigging project_id={project_id} point={point} taken={taken}/>
+      }
     }
     if @history is some(history) and not history.entries.is_empty() {
       <HoleRecord project_id={project_id} history={history} may_decide={may_decide}/>
@@ -81,7 +88,7 @@ view WhoIsDigging(project_id: Text, point: Point, taken: Taken?) {
   </div>
 }
 
-fn why_dig(survey: Survey, point: Point) -> Text {
+fn sides_tested_by(survey: Survey, point: Point) -> List<Text> {
   var sides = List<Text>()
   for from in survey.finds() {
     for direction in Direction.all {
@@ -91,11 +98,17 @@ fn why_dig(survey: Survey, point: Point) -> Text {
     }
   }
 
+  sides
+}
+
+fn why_dig(survey: Survey, point: Point) -> Text {
+  sides = sides_tested_by(survey, point).join(" and ")
   if sides.is_empty() {
     return "No site needs this hole yet, but you can still report it."
   }
 
-  "Dig this next, to test {sides.join(" and ")}."
+  if not survey.results.has(point) { return "Dig this next, to test {sides}." }
+  "An offset here would test {sides}. It may be up to {short(survey.plan.largest_offset)} m north, east, south or west, inside the limits."
 }
 
 view Sides(survey: Survey, point: Point) {

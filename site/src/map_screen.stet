@@ -67,6 +67,7 @@ view MapScreen(
           survey={@survey}
           point={point}
           taken={@taken.first_where(dig => dig.point == point)}
+          has_waiting={@board.markers.any(it => it.point == point and it.has_waiting)}
           may_report={not @is_finished}
           may_decide={@is_director and not @is_finished}
           on.close={choose(none)}

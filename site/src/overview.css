@@ -29,6 +29,8 @@ h2 { font-size: 1.125rem }
   font-weight: 600;
   color: var(--to-dig);
 }
+.holes button:has(small) { flex-direction: column; gap: 0; height: auto; line-height: 1.1 }
+.holes small { color: inherit }
 .unsent .holes button {
   background: color-mix(in srgb, var(--waiting) 25%, var(--card));
   color: var(--foreground);

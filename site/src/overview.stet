@@ -20,6 +20,7 @@ pub view Overview(
 ) {
   live found = sites_in(survey)
   live to_dig = survey.holes_to_dig().keys().sorted_by(point => (-point.north, point.east))
+  live waiting = Set.of(board.markers.filter(it => it.has_waiting).map(it => it.point))
 
   <div class="overview">
     if not drafts.all.is_empty() {
@@ -36,8 +37,12 @@ pub view Overview(
       <h2>"Dig next"</h2>
       <p class="outlook">{outlook(survey)}</p>
       <div class="holes">
-        for point in @to_dig if not taken.any(dig => dig.point == point) key point {
-          <button on.click={on.choose(point)}>{point.label()}</button>
+        for point in @to_dig key point {
+          if @waiting.has(point) or taken.any(dig => dig.point == point) { continue }
+          <button on.click={on.choose(point)}>
+            {point.label()}
+            if survey.results.has(point) { " " <small>"offset"</small> }
+          </button>
         }
       </div>
       <ul class="under-way">
@@ -45,6 +50,13 @@ pub view Overview(
           <li>
             if dig.is_mine { "You're digging " } else { "{dig.digger} is digging " }
             <button class="link" on.click={on.choose(dig.point)}>{dig.point.label()}</button>
+            if survey.results.has(dig.point) { " at an offset" }
+          </li>
+        }
+        for point in @to_dig if @waiting.has(point) key point {
+          <li>
+            <button class="link" on.click={on.choose(point)}>{point.label()}</button>
+            " is waiting for a director"
           </li>
         }
       </ul>
