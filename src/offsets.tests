@@ -5,7 +5,7 @@ import test_tabs { BrowserTab, css, role }
 import server/scenarios { becomes_true, wait }
 import ../share/finding { Finding, Offset }
 import ../share/plan { Plan }
-import ../share/points { Bounds, Metres }
+import ../share/points { Bounds, Direction, Metres }
 import ./account { signed_in }
 import ./boards { drawn_as }
 import ./digging
@@ -470,5 +470,65 @@ test "nobody is left digging an offset that's no longer asked for" {
       and e.message.contains("already been reported")
     tab = open_hole(team, 510, 500)
     expect tab.count(css(".why")) == 0 and tab.is_visible("Report a second result")
+  })
+}
+
+// ## The map
+
+test "an offset result is drawn at its grid point, and points to where it was dug" {
+  play(() => {
+    (team, direction) = (mill_creek_with_offsets(), each(Direction.all))
+    _ = team.ann.send(team.report_offset(510, 500, :empty, 2, direction))
+    team.dig([(520, 500, :empty)])
+    tab = open_map(team)
+    expect tab.attribute("N510 E500: Empty, 2 m {direction.name}", "transform")
+      == "translate(40 30)"
+    expect tab.count(css(".hole .pointer")) == 1
+
+    // The pointer is clear of the symbol, on the side that it names.
+    (symbol, pointer) = (
+      tab.bounding_box(css(".hole:has(.pointer) .hollow")),
+      tab.bounding_box(css(".hole .pointer")),
+    )
+    sides = [
+      pointer.y + pointer.height < symbol.y,
+      pointer.x > symbol.x + symbol.width,
+      pointer.y > symbol.y + symbol.height,
+      pointer.x + pointer.width < symbol.x,
+    ]
+    expect sides.count(it => it) == 1 and sides[Int(direction)]
+  })
+}
+
+test "a hole that's asked for as an offset has its own mark, on the map and in a preview" {
+  play(() => {
+    team = open_to_the_north()
+    team.dig([(510, 500, :undiggable), (460, 460, :undiggable)])
+    tab = open_map(team)
+    expect drawn_as(tab, "Dig an offset") == ["N510 E500"] and tab.count(css(".hole .offset")) == 1
+    expect drawn_as(tab, "Can't dig") == ["N460 E460"] and drawn_as(tab, "Dig next").is_empty()
+
+    _ = team.bo.send(team.report_offset(510, 500, :empty, 1.5, :west))
+    expect becomes_true(5s, () => tab.is_visible("N510 E500: Dig an offset, second result waiting"))
+    expect tab.count(css(".hole .pointer")) == 0
+
+    tab.visit("/projects/{team.project}/review")
+    for (standing, marks) in [("counts", [1, 0]), ("waiting", [0, 1])] {
+      expect ["offset", "pointer"].map(mark => tab.count(css(".{standing} figure .{mark}")))
+        == marks
+    }
+  })
+}
+
+test "the legend explains both marks, where offsets are allowed" {
+  play(() => {
+    team = mill_creek()
+    tab = open_map(team)
+    before = tab.texts(css(".legend li"))
+    team.set_largest_offset(3)
+    wait(5s)
+    expect tab.texts(css(".legend li")).filter(it => not before.has(it))
+      == ["Dig an offset", "Offset, dug this way"]
+    expect tab.count(css(".legend .offset")) == 1 and tab.count(css(".legend .pointer")) == 1
   })
 }

@@ -57,7 +57,7 @@ view MapScreen(
         </Zoomable>
         <Lettering grid={@board.plan.grid} sheet={@sheet} zoom={@zoom}/>
       </div>
-      <Legend/>
+      <Legend has_offsets={@board.plan.has_offsets()}/>
     </div>
     <aside tabindex="-1">
       if @chosen is some(point) {

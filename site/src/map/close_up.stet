@@ -5,7 +5,7 @@ import /share/sites { sites_in }
 import ./drawing { Limits, SiteOutline }
 import ./paper { Paper }
 import ./spots { spots_on }
-import ./symbols { Symbol }
+import ./symbols { Pointer, Symbol }
 
 pub view CloseUp(board: Board, middle: Point) {
   live sheet = Paper(board.plan)
@@ -21,7 +21,10 @@ pub view CloseUp(board: Board, middle: Point) {
         <SiteOutline site={site} survey={@survey} sheet={@sheet}/>
       }
       for spot in spots_on(board, @nearby) {
-        <g transform="translate({@sheet.at(spot.point).text()})"><Symbol look={spot.look}/></g>
+        <g transform="translate({@sheet.at(spot.point).text()})">
+          <Symbol look={spot.look}/>
+          if spot.offset is some(offset) { <Pointer direction={offset.direction}/> }
+        </g>
       }
       <circle class="chosen" r="4.4" cx={@centre.x} cy={@centre.y}/>
     </svg>

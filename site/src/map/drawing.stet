@@ -6,7 +6,7 @@ import /share/points { Metres, Point, short }
 import /share/sites { Site, sites_in }
 import ./paper { Paper, cell }
 import ./spots { Spot, spots_on }
-import ./symbols { OutlineStroke, Symbol, WaitingMark }
+import ./symbols { OutlineStroke, Pointer, Symbol, WaitingMark }
 
 // `children` is drawn on top, in the positions that the plan's Paper gives.
 pub view Drawing(board: Board, on.choose: Point, children: view()) {
@@ -77,6 +77,7 @@ view Hole(spot: Spot, sheet: Paper, on.choose) {
     if spot.count is some(count) {
       <text class="count" class.long={count > 99}>"{count}"</text>
     }
+    if spot.offset is some(offset) { <Pointer direction={offset.direction}/> }
     if spot.has_waiting { <WaitingMark transform="translate(2.4 -2.4)"/> }
   </g>
 }

@@ -1,6 +1,6 @@
 // What the map shows at each point of the grid.
 import /share/board { Board, Marker }
-import /share/finding { Outcome }
+import /share/finding { Offset, Outcome }
 import /share/points { Bounds, Point }
 
 pub table Look | label: Str {
@@ -8,6 +8,7 @@ pub table Look | label: Str {
   empty        | "Empty"
   undiggable   | "Can't dig"
   next         | "Dig next"
+  offset       | "Dig an offset"
   later        | "Likely after that"
   undug        | "Not dug"
 }
@@ -18,10 +19,17 @@ pub table look_of(outcome: Outcome) -> Look {
   :undiggable => :undiggable
 }
 
-pub data Spot { key point: Point, look: Look, count: Int? = none, has_waiting: Bool = false }
+pub data Spot {
+  key point: Point,
+  look: Look,
+  count: Int? = none,
+  offset: Offset? = none,
+  has_waiting: Bool = false,
+}
 
 pub fn Spot.description(self) -> Text {
-  "{@point.label()}: {@look.label}{if @has_waiting { ", second result waiting" } else { "" }}"
+  dug = @offset.map(offset => ", {offset.label()}") else ""
+  "{@point.label()}: {@look.label}{dug}{if @has_waiting { ", second result waiting" } else { "" }}"
 }
 
 // Every point of the grid that's inside both the limits and these bounds.
@@ -30,7 +38,7 @@ pub fn spots_on(board: Board, bounds: Bounds) -> List<Spot> {
   (next, later) = (survey.holes_to_dig(), survey.holes_to_follow())
   markers = Map.of(board.markers, marker => (marker.point, marker))
   board.plan.holes_in(bounds).map(point => {
-    if markers.get(point) is some(marker) { return reported(marker) }
+    if markers.get(point) is some(marker) { return reported(marker, next.has(point)) }
     Spot {
       point,
       look: if next.has(point) { :next } else if later.has(point) { :later } else { :undug },
@@ -38,7 +46,13 @@ pub fn spots_on(board: Board, bounds: Bounds) -> List<Spot> {
   })
 }
 
-fn reported(marker: Marker) -> Spot {
-  Marker { point, outcome, count, has_waiting, .. } = marker
-  Spot { point, look: look_of(outcome), count, has_waiting }
+fn reported(marker: Marker, is_asked_for: Bool) -> Spot {
+  Marker { point, outcome, count, offset, has_waiting, .. } = marker
+  Spot {
+    point,
+    look: if is_asked_for { :offset } else { look_of(outcome) },
+    count,
+    offset,
+    has_waiting,
+  }
 }

@@ -2,8 +2,13 @@
 .hollow { fill: var(--card); stroke: var(--ink); stroke-width: 0.4 }
 .undiggable { stroke: var(--ink); stroke-width: 0.8; stroke-linecap: round }
 .next { fill: var(--to-dig) }
+.offset { fill: var(--to-dig); stroke: var(--to-dig); stroke-width: 0.4; stroke-linejoin: round }
+.obstacle { stroke: var(--card); stroke-width: 0.7; stroke-linecap: round }
 .later { fill: none; stroke: var(--to-dig); stroke-width: 0.3; stroke-dasharray: 0.8 0.55 }
 .undug { fill: var(--ink); opacity: 0.35 }
+
+/* The pale edge sets it off from an outline that runs under it. */
+.pointer { fill: var(--ink); stroke: var(--card); stroke-width: 0.3; stroke-linejoin: round }
 
 .waiting circle { fill: var(--waiting); stroke: var(--card); stroke-width: 0.3 }
 .waiting path { stroke: #2b2100; stroke-width: 0.5; stroke-linecap: round }
@@ -14,6 +19,7 @@
 .edge.blocked { stroke: var(--blocked); stroke-width: 0.9; stroke-dasharray: 0.01 1.4 }
 
 .swatch { flex: none; width: 1.1em; height: 1.1em }
+.swatch.pointing { width: 1.5em }
 .swatch.line { width: 2.2em }
 
 .legend {
