@@ -1,18 +1,18 @@
 // Sends the real server any run of requests, and compares it with a plain model after each. The
 // proofs say what's never saved, and this shows that whatever the rules allow is accepted.
-import calls { Edit, Seen }
 import random
 import server/scenarios { kill, start }
-import ../share/finding { Finding, Outcome }
-import ../share/plan { Plan }
+import ../share/finding { Finding, Offset, Outcome }
+import ../share/plan { Grid, Plan }
 import ../share/points { Bounds, Metres, Point }
 import ./boards
 import ./crews
 import ./fieldwork { Team, at, mill_creek }
+import ./holes
 import ./hole { Standing, Verdict }
 import ./main { play }
 import ./people { id_of }
-import ./projects { Setup }
+import ./projects
 
 // Dee directs, and Bo may be taken off the crew.
 type Person = dee | ann | bo
@@ -26,28 +26,58 @@ table Place | point: Point {
 
 table Layout | places: List<Place> {
   usual      | [:middle, :south]
+  widened    | [:middle, :south]
   drawn_in   | [:middle]
   halved     | [:middle, :south, :halfway]
 }
 
-fn plan_for(layout: Layout) -> Plan {
-  south: Metres = if layout is :drawn_in { 470 } else { 460 }
+// The largest offset. 3 m is too much for the halved grid.
+table Reach | metres: Metres {
+  zero      | 0
+  two       | 2
+  three     | 3
+}
+
+// The usual limits run through the southern place, and `widened` has 2 m to spare there.
+table Shift  | offset: Offset? {
+  unmoved    | none
+  no_room    | none
+  two_south  | Offset { direction: :south, distance: 2 }
+  three_east | Offset { direction: :east, distance: 3 }
+}
+
+fn plan_for(layout: Layout, reach: Reach) -> Plan {
+  south: Metres = match layout {
+    :drawn_in => 470
+    :widened => 458
+    else => 460
+  }
+
   bounds = Bounds { south, north: 540, west: 460, east: 540 }
-  plan.rectangle(bounds, if layout is :halved { 5 } else { 10 })
+  Plan {
+    grid: Grid { datum: at(460, 460), spacing: if layout is :halved { 5 } else { 10 } },
+    limits: plan.rectangle(bounds, 10).limits,
+    largest_offset: reach.metres,
+  }
+}
+
+fn finding_of(outcome: Outcome, shift: Shift) -> Finding {
+  Finding { outcome, offset: shift.offset, has_no_room: shift is :no_room }
 }
 
 type Request =
-  | report(Place, Outcome)
+  | report(Place, Outcome, Shift)
   | decide(Place, Size, Verdict)
-  | replan(Layout)
+  | replan(Layout, Reach)
   | set_finished(Bool)
   | set_bo_on_crew(Bool)
 
 // Nothing in the model calls the server's code.
-data Entry { place: Place, outcome: Outcome, standing: Standing }
+data Entry { place: Place, outcome: Outcome, shift: Shift, standing: Standing }
 
 type Model {
   layout: Layout = :usual,
+  reach: Reach = :zero,
   is_finished: Bool = false,
   is_bo_on_crew: Bool = true,
   entries: List<Entry> = [],
@@ -57,23 +87,31 @@ fn Model.has(self, place: Place, standing: Standing) -> Bool {
   @entries.any(it => it.place == place and it.standing == standing)
 }
 
+fn may_dig(layout: Layout, reach: Reach, place: Place, shift: Shift) -> Bool {
+  layout.places.has(place) and match shift {
+    :unmoved | :no_room => true
+    :two_south => reach is not :zero and (place is not :south or layout is :widened)
+    :three_east => reach is :three
+  }
+}
+
 // Returns whether the request is allowed.
 fn Model.apply(edit self, person: Person, request: Request) -> Bool {
-  may_ask = person is :dee or (request is :report(_, _) and (person is :ann or @is_bo_on_crew))
+  may_ask = person is :dee or (request is :report(_, _, _) and (person is :ann or @is_bo_on_crew))
   if not may_ask { return false }
   match request {
-    :report(place, outcome) => {
-      if @is_finished or not @layout.places.has(place) { return false }
+    :report(place, outcome, shift) => {
+      if @is_finished or not may_dig(@layout, @reach, place, shift) { return false }
+      if shift is :no_room and @reach is :zero { return false }
       standing: Standing = if @has(place, :counts) { :waiting } else { :counts }
-      @entries.push(Entry { place, outcome, standing })
+      @entries.push(Entry { place, outcome, shift, standing })
     }
     :decide(place, number, verdict) => return not @is_finished and @decide(place, number, verdict)
-    :replan(layout) => {
-      if @is_finished or Place.all.any(it => @has(it, :counts) and not layout.places.has(it)) {
-        return false
-      }
-
-      @layout = layout
+    :replan(layout, reach) => {
+      if @is_finished or (layout is :halved and reach is :three) { return false }
+      in_play = @entries.filter(it => it.standing is :counts | :waiting)
+      if not in_play.all(it => may_dig(layout, reach, it.place, it.shift)) { return false }
+      (@layout, @reach) = (layout, reach)
     }
     :set_finished(finished) => {
       if finished and Place.all.any(it => @has(it, :waiting)) { return false }
@@ -108,15 +146,11 @@ fn Model.decide(edit self, place: Place, number: Size, verdict: Verdict) -> Bool
 fn send(team: Team, person: Person, request: Request) -> Int {
   client = copy [copy team.dee, copy team.ann, copy team.bo][Int(person)]
   reply = match request {
-    :report(place, outcome) =>
-      client.post_call(team.report(place.point.north, place.point.east, outcome))
+    :report(place, outcome, shift) =>
+      client.post_call(Server.holes.report(team.project, place.point, finding_of(outcome, shift)))
     :decide(place, number, verdict) =>
       client.post_call(team.decision(place.point.north, place.point.east, number, verdict))
-    :replan(layout) => {
-      saved = team.dee.send(Server.projects.setup(team.project))
-      change = Edit.of(saved, Setup { ..saved, plan: plan_for(layout) })
-      client.post_call(Server.projects.change_setup(team.project, change))
-    }
+    :replan(layout, reach) => client.post_call(team.new_plan(plan_for(layout, reach)))
     :set_finished(finished) =>
       client.post_call(Server.projects.set_finished(team.project, finished))
     :set_bo_on_crew(true) => client.post_call(Server.crews.add(team.project, id_of(team.dee, "bo")))
@@ -129,18 +163,18 @@ fn send(team: Team, person: Person, request: Request) -> Int {
 
 fn expect_same(team: Team, model: Model) {
   board = team.ann.send(Server.boards.pooled(team.project))
-  expect board.plan == plan_for(model.layout)
+  expect board.plan == plan_for(model.layout, model.reach)
   for place in Place.all {
     here = model.entries.filter(it => it.place == place)
     expect team.history(place.point.north, place.point.east).entries
-        .map(it => (it.finding.outcome, it.standing))
-      == here.map(it => (it.outcome, it.standing))
+        .map(it => (it.finding, it.standing))
+      == here.map(it => (finding_of(it.outcome, it.shift), it.standing))
     expect board.markers
         .filter(it => it.point == place.point)
-        .map(it => (it.outcome, it.has_waiting))
+        .map(it => (it.outcome, it.offset, it.has_no_room, it.has_waiting))
       == here
         .filter(it => it.standing is :counts)
-        .map(it => (it.outcome, model.has(place, :waiting)))
+        .map(it => (it.outcome, it.shift.offset, it.shift is :no_room, model.has(place, :waiting)))
   }
 }
 
@@ -160,9 +194,18 @@ fn any_request(model: Model, edit rng: random.Rng) -> Request {
 
       :decide(place, number, verdict)
     }
-    0..=8 => :report(place, Outcome.all[rng.below(3)])
+    0..=8 => {
+      outcome = Outcome.all[rng.below(3)]
+      shifts: List<Shift> = if outcome is :undiggable {
+        [:unmoved, :no_room]
+      } else {
+        [:unmoved, :two_south, :three_east]
+      }
+
+      :report(place, outcome, shifts[rng.below(shifts.size)])
+    }
     9..=10 => :decide(place, rng.below(here.size + 1), Verdict.all[rng.below(3)])
-    11..=13 => :replan(Layout.all[rng.below(3)])
+    11..=13 => :replan(Layout.all[rng.below(4)], Reach.all[rng.below(3)])
     14 => :set_finished(rng.below(3) == 0)
     else => :set_bo_on_crew(not model.is_bo_on_crew)
   }
