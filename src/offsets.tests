@@ -10,8 +10,10 @@ import ./account { signed_in }
 import ./boards { drawn_as }
 import ./digging
 import ./fieldwork { Team, at, mill_creek, mill_creek_with_offsets }
+import ./crews
 import ./log
 import ./main { play }
+import ./people { id_of }
 import ./practice
 import ./projects
 
@@ -530,5 +532,67 @@ test "the legend explains both marks, where offsets are allowed" {
     expect tab.texts(css(".legend li")).filter(it => not before.has(it))
       == ["Dig an offset", "Offset, dug this way"]
     expect tab.count(css(".legend .offset")) == 1 and tab.count(css(".legend .pointer")) == 1
+  })
+}
+
+// ## From the release before offsets
+
+// What that release stored of a report of 7 finds, dug to 45 cm, with the note "Red clay".
+fn earlier_draft(id: Str, project: Str) -> Text {
+  changes = [
+    earlier_change("outcome", "parsed", "finds"),
+    earlier_change("count", "number", "7"),
+    earlier_change("depth_cm", "number", "45"),
+    earlier_change("note", "text", "Red clay"),
+  ]
+  [
+    `{"id":"` + id + `"`,
+    `"place":"/projects/` + project + `#report N500 E500"`,
+    `"path":"/projects/` + project + `"`,
+    `"key":"N500 E500[]","presets":[],"changes":[` + changes.join(",") + "]",
+    `"fields":{"outcome":[{"label":"What did you find at N500 E500?","text":"Finds"}]`,
+    `"count":[{"label":"Number of finds","text":"7"}]`,
+    `"depth_cm":[{"label":"Depth (cm)","text":"45"}],"note":[{"label":"Note","text":"Red clay"}]}`,
+    `"sent":null,"changedAt":1803891600000}`,
+  ].join(",")
+}
+
+fn earlier_change(field: Str, kind: Str, text: Str) -> Text {
+  (blank, filled) = if kind == "number" { (5, 1) } else { (0, 0) }
+  [
+    `[["` + field + `"]`,
+    `"{\"kind\":\"` + kind + `\",\"isOptional\":` + "{kind == "number"}",
+    `\"names\":[],\"parts\":[],\"rowKey\":null,\"hasPassword\":false}"`,
+    "[{blank},\"\",\"\",null,false,[]]",
+    "[{filled},\"{text}\",\"{text}\",null,false,[]]]",
+  ].join(",")
+}
+
+test "a practice project gains two offsets, and an earlier release's unsent report can be sent" {
+  play(() => {
+    var team = mill_creek()
+    team.project = team.dee.send(Server.practice.create())
+    team.dee.send(Server.crews.add(team.project, id_of(team.dee, "Bo")))
+    tab = open_map(team)
+    id = "dd37cb5e-25d4-4070-b42d-3186137ff793"
+    tab.store(:unsent, "stet-draft/{id}", earlier_draft(id, team.project))
+    tab.reload()
+    sizes = tab.texts(css(".site p"))
+    expect tally(tab) == "16 31 2 11"
+
+    team.set_largest_offset(3)
+    expect becomes_true(5s, () => tally(tab) == "16 31 2 13")
+    expect offered(tab).filter(it => it.ends_with("offset"))
+      == ["N540 E550 offset", "N500 E600 offset"]
+    expect tab.texts(css(".site p")) == sizes
+    expect statuses(tab) == ["Open: more to dig", "Open: more to dig", "Closed"]
+    expect tab.texts(css(`[aria-label="Site 1"] li`)).sorted()
+      == ["N500 E590, south: meets the project limit", "N510 E580, south: meets the project limit"]
+
+    tab.click("Open your report for N500 E500")
+    expect tab.value("Note") == "Red clay" and not tab.is_checked(offset_box)
+    tab.click("Report N500 E500")
+    expect findings(team, 500, 500)
+      == [Finding { outcome: :finds, count: 7, depth_cm: 45, note: "Red clay" }]
   })
 }
