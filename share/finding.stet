@@ -19,7 +19,22 @@ pub data Offset { direction: Direction, distance: Distance }
 // Such as "2 m east".
 pub fn Offset.label(self) -> Text { "{short(@distance)} m {@direction.name}" }
 
-pub fn Offset.spot(self, point: Point) -> Point { point.moved(@direction, @distance) }
+// This shares nothing with the code, and its sums can't overflow.
+pub spec fn Offset.leads(self, from: Point, to: Point) -> Bool {
+  (north, east) = (to.north.units - from.north.units, to.east.units - from.east.units)
+  match @direction {
+    :north => north == @distance.units and east == 0
+    :east => north == 0 and east == @distance.units
+    :south => north == -@distance.units and east == 0
+    :west => north == 0 and east == -@distance.units
+  }
+}
+
+pub fn Offset.spot(self, point: Point) -> Point {
+  claim every spot: Point { (result == spot) == @leads(point, spot) }
+
+  point.moved(@direction, @distance)
+}
 
 // Only the outcome is needed, since a bag may not be counted until it's back in the lab.
 pub data Finding {

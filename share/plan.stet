@@ -62,7 +62,10 @@ pub spec fn Plan.allows(self, point: Point) -> Bool {
 
 // Whether a hole may be dug at this offset from `point`.
 pub spec fn Plan.allows_offset(self, point: Point, offset: Offset) -> Bool {
-  offset.distance <= @largest_offset and @encloses(offset.spot(point))
+  opaque
+
+  offset.distance <= @largest_offset
+    and any spot: Point { offset.leads(point, spot) and @encloses(spot) }
 }
 
 pub fn Grid.has(self, point: Point) -> Bool {

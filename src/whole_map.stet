@@ -29,6 +29,13 @@ pub spec fn is_map_of(db: State, pass: Pass, survey: Survey, found: [Site]) -> B
   is_survey_of(db, pass, survey) and are_sites_of(survey, survey.finds_in_order(), found)
 }
 
+// Whether a hole has no room for an offset just when the result that counts says so.
+spec fn has_ticks_of(db: State, pass: Pass, survey: Survey) -> Bool {
+  every point: Point {
+    survey.no_room.has(point) == (pass.hole(db, point).result()?.finding.has_no_room == true)
+  }
+}
+
 // This makes the calls that the server and then the page make.
 pub fn shows_what_is_saved(db: State, pass: Pass) -> ProofOnly<Bool> {
   claim if succeeds { result }
@@ -42,5 +49,9 @@ pub fn shows_what_is_saved(db: State, pass: Pass) -> ProofOnly<Bool> {
     every i in 0..j { is_found_before(db, pass, points[i], points[j]) }
   }
 
-  proof_only(survey.plan == pass.project(db).plan and is_map_of(db, pass, survey, found))
+  proof_only(
+    survey.plan == pass.project(db).plan
+      and is_map_of(db, pass, survey, found)
+      and has_ticks_of(db, pass, survey)
+  )
 }
