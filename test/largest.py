@@ -56,13 +56,14 @@ def dig_row(cookie, project, row):
     digger = Client(cookie)
     for column in range(SIDE):
         finding = {"outcome": "finds" if has_finds(row, column) else "empty", "note": "x" * 500}
+        finding["offset"] = {"direction": "west" if column else "east", "distance": 4.9}
         digger.call("holes/report", project_id=project, point=point(row, column), finding=finding)
 
 
 def fill(admin):
     last = SIDE - 1
     corners = [point(0, 0), point(last, 0), point(last, last), point(0, last)]
-    plan = {"grid": {"datum": point(0, 0), "spacing": 10}, "limits": corners}
+    plan = {"grid": {"datum": point(0, 0), "spacing": 10}, "limits": corners, "largest_offset": 4.9}
     project = admin.call("projects/create", wanted={"details": {"name": "Largest"}, "plan": plan})
     with ThreadPoolExecutor(8) as crew:
         list(crew.map(lambda row: dig_row(admin.cookie, project, row), range(SIDE)))
@@ -74,7 +75,10 @@ def check(admin, project):
     finds = sum(has_finds(row, column) for row in range(SIDE) for column in range(SIDE))
     assert len(markers) == SIDE * SIDE
     assert sum(marker["outcome"] == "finds" for marker in markers) == finds
-    assert len(admin.call("log/lines", project_id=project)) == SIDE * SIDE
+    assert all(marker["offset"] for marker in markers)
+    lines = admin.call("log/lines", project_id=project)
+    assert len(lines) == SIDE * SIDE
+    assert {round(abs(float(it["dug_east"]) - float(it["east"])), 1) for it in lines} == {4.9}
     assert admin.call("review/queue", project_id=project) == []
 
 
