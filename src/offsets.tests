@@ -231,7 +231,7 @@ test "a digger who changes their mind sends only what suits the result" {
   play(() => {
     team = mill_creek_with_offsets()
     tab = open_hole(team, 510, 500)
-    fill_in_offset(tab, "Finds", "2", "east")
+    fill_in_offset(tab, "Finds", each("2", "two"), "east")
     expect not tab.is_visible(no_room_box)
     tab.click(role(:radio, "Can't dig"))
     tab.click(no_room_box)
@@ -239,6 +239,7 @@ test "a digger who changes their mind sends only what suits the result" {
 
     is_dug = each(false, true)
     if is_dug { tab.click(role(:radio, "Empty")) }
+    if each(false, true) { tab.reload() }
     tab.click("Report N510 E500")
     expect findings(team, 510, 500)
       == [Finding { outcome: if is_dug { :empty } else { :undiggable }, has_no_room: not is_dug }]

@@ -32,7 +32,7 @@ fieldset { margin: 0; padding: 0; border: 0 }
   cursor: pointer;
 }
 
-label:has(> [type=checkbox]) { align-items: center; min-height: 2.75rem }
+label:has(> [type=checkbox]) { padding-block: 0.6rem }
 .measures { display: grid; grid-template-columns: 1fr 1fr; gap: 0.5rem }
 textarea { min-height: 2.5rem }
 button.primary { width: 100%; min-height: 2.75rem }
