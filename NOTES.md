@@ -63,9 +63,9 @@ exists. That matters, since a map of a buried site is a map for looters.
 - Finds beyond an undug or undiggable hole don't settle a side. So one undiggable hole in the middle
   of a site keeps that site open.
 - Undiggable holes and the project limits never count as empty. An edge that meets them stays open.
-- Where offsets are allowed, a side that meets an undiggable hole has "more to dig", and the app asks
-  for an offset there. If the result that counts has the tick, the side "can't be closed", even if
-  the largest offset is later raised. An undiggable hole that no side meets isn't asked for.
+- Where offsets are allowed, a side that meets an undiggable hole has "more to dig", and the app
+  asks for an offset there. If the result that counts has the tick, the side "can't be closed", even
+  if the largest offset is later raised. An undiggable hole that no side meets isn't asked for.
 - The method looks only at the holes. A strip outside the limits that lies between two holes, such
   as a narrow road, doesn't keep an edge open.
 - Two empty holes beyond an undiggable one don't close an edge. The app asks for no holes behind the

@@ -4,8 +4,10 @@ A web app for archaeology crews who find a buried site's extent by digging small
 A director sets the grid and the project limits. Diggers report each hole from their phones as
 holding finds, empty or impossible to dig. Everyone sees the pooled map as it changes, with each
 site's outline drawn as closed, open or blocked, and the holes to dig next. A second result for a
-hole waits for a director, who sees what it would do to the outline before deciding. Every report
-stays in a log, which downloads as a spreadsheet.
+hole waits for a director, who sees what it would do to the outline before deciding. If a director
+sets a **Largest offset** under **Setup**, a digger can step aside from an obstacle and report where
+they dug, and the app asks for that where an undiggable hole keeps a site open. Every report stays in
+a log, which downloads as a spreadsheet.
 
 ## Starting it
 
@@ -40,14 +42,21 @@ also checked as each change is saved.
   an account's name, though, and two people may have the same one.
 - Only a project's crew or a director reports its holes. Only a director changes it or its crew.
 - Every result is on the grid and inside the limits, and no new grid or limits leave one out.
-- A project isn't finished while a result waits. While it's finished, its holes, grid and limits are
-  fixed.
+- Every result that counts or waits was dug inside the limits, and no farther from its grid point
+  than the project's largest offset, whatever is reported, decided or changed in the setup.
+- An offset is a result like any other, so it never replaces "Can't dig" without a director.
+- A project isn't finished while a result waits. While it's finished, its holes, grid, limits and
+  largest offset are fixed.
 - A hole that comes to hold finds goes after all the others, whatever the clock says, and keeps its
   place for as long as it holds them. The holes that a practice project starts with are found at once.
 
-The proofs about a new plan and about a hole's place suppose that the saved holes agree with their
-records and their plans. It's proved that every change keeps that so. Holes that another release
-saved are checked when the server starts.
+The proofs about a new plan, an offset and a hole's place suppose that the saved holes agree with
+their records and their plans. It's proved that every change keeps that so. Holes that another
+release saved are checked when the server starts.
+
+That "Can't dig" has no offset, and that only it has the tick, is checked as each report is read.
+The server's own checks are proved to refuse a largest offset of half the spacing or more, and a
+tick where there are no offsets. That it makes those two checks is only tested.
 
 These say what's never saved. That the server accepts all that it should, and saves the outcome that
 was sent, is only tested, by comparing it with a plain model over runs of random requests.
@@ -56,10 +65,12 @@ was sent, is only tested, by comparing it with a plain model over runs of random
 
 These are proved of the functions that the server and the page call:
 
-- The map is made from the result that counts for each hole, and from no other.
+- The map is made from the result that counts for each hole, with its tick, and from no other.
 - A side of a hole with finds is settled exactly when the method says so, and never by an undug or
   undiggable hole or by ground beyond the limits. It has "more to dig" exactly when the method is
-  waiting for a hole. Otherwise it "can't be closed", and digging other holes never settles it.
+  waiting for a hole, or for an offset at an undiggable one. That's where offsets are allowed and the
+  result has no tick. Otherwise it "can't be closed", and no other hole or offset that's asked for
+  can settle it.
 - Each hole with finds is in just one site. A site is all that's joined, even at a corner, by holes
   with finds and by single empty holes between them.
 - A site is closed exactly when all its sides are settled, and has "more to dig" exactly when one
@@ -68,8 +79,8 @@ These are proved of the functions that the server and the page call:
   that side stands. A closed site's is solid all round, and each open side shows somewhere on it.
   The order in which it passes them is only tested.
 - The holes to dig next are exactly those that the method is waiting for. None of them, and none of
-  the fainter "likely after that" holes, has a result or is outside the limits. Which holes are the
-  fainter ones is only tested.
+  the fainter "likely after that" holes, is outside the limits, or has any result but a "Can't dig"
+  that may take an offset. Which holes are the fainter ones is only tested.
 - Sites are numbered by their earliest found holes. Accepting a result of the same kind changes no
   number. A new site that's apart takes the next number and changes no other, whatever the clock
   says. That an upgrade changes no number is only tested.
@@ -82,8 +93,8 @@ These are proved of the functions that the server and the page call:
 
 The proofs stop short of the screen. That the page passes these functions the right values, and
 draws what they give, is only tested. So are which points of the grid it draws, the counts of finds,
-the mark for a waiting result, the director's preview, and whether a plan's limits cross themselves
-or span too much.
+the marks for a waiting result and for offsets, the director's preview, and whether a plan's limits
+cross themselves or span too much.
 
 ### Who sees what
 
@@ -97,7 +108,7 @@ or span too much.
 That no other reply gives an outsider a clue, and that only directors see email addresses, is only
 tested. That nobody takes a hole in someone else's name, and that only a director sets someone else's
 name, is checked on every change. Everything else is only tested, including the rest of taking a
-hole, unsent reports, the log and the accounts.
+hole or an offset, unsent reports, the log and the accounts.
 
 The proofs are about calls that return, so they don't rule out a panic, and they take Stet's store
 at its word.
@@ -139,5 +150,6 @@ For a hosting service, run `stet release --verify --target x86_64-linux-gnu` and
 - DATA is the folder that it saves in, which has to be on a disk that lasts. After the first start, set DATA_THERE=1, so that it won't start empty if that disk is missing. Back it up with `out/backup --from FOLDER --to NEW_FOLDER`, and never with cp.
 - A new release may check the saved holes as it starts. If one disagrees with its record or its project's plan, the server doesn't start and changes nothing, and its log says what to do.
 - Once new finds have been reported, a release from before the order of finds was saved won't start on the data. Take a backup before that upgrade.
+- A release from before offsets won't open what this one saves, so take a backup before that upgrade too.
 - ADMIN_EMAIL and ADMIN_PASSWORD add an admin. Use an address that's yours, since its mail can reset the password. If no admin can sign in, a new address adds another.
 - SMTP is the mail relay's HOST:PORT, and SMTP_LOGIN is user:password@HOST if it needs a login. MAIL_FROM is the sender's address, and SITE_URL is where a mail's links lead.
