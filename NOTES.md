@@ -13,7 +13,7 @@ None.
 | See a project, its map, its log and its crew's names | no | if on its crew | all | all |
 | Report a hole, or say that they're digging it | no | if on its crew | all | all |
 | Start or finish a project, and set its grid, limits, largest offset and crew | no | no | yes | yes |
-| Accept or reject a second result, or strike out a result | no | no | yes | yes |
+| Accept or reject a second result, or strike out or move a result | no | no | yes | yes |
 | See email addresses, and invite or disable diggers | no | no | yes | yes |
 | Give roles | no | no | no | yes |
 
@@ -24,7 +24,7 @@ exists. That matters, since a map of a buried site is a map for looters.
 
 - A second result for a hole waits for a director. It never replaces the first by itself. It waits
   even if it agrees with the first, or comes from a director, who may then accept their own.
-- Only a director changes or strikes out the result that counts, or ends a result's wait.
+- Only a director changes, strikes out or moves the result that counts, or ends a result's wait.
 - No report or decision is ever edited or lost.
 - Nobody reports or decides in someone else's name. That's about accounts, and two people may have
   the same name.
@@ -47,6 +47,13 @@ exists. That matters, since a map of a buried site is a map for looters.
 - An offset result is a result for its grid point. The method, the outline, and the sites' sizes and
   numbers all go by the grid point.
 - An offset result never replaces "Can't dig" without a director.
+
+### Moving a result
+
+- A move is all or nothing. It never leaves the result at both holes, or at neither.
+- A move changes nothing that the digger recorded, except which hole it's for.
+- A move strikes the result out at the wrong hole, and is the director's own new report at the right
+  one, so the rules for both of those hold for it. If the right hole has a result, the moved one waits.
 
 ### Unsent reports
 
@@ -104,6 +111,15 @@ exists. That matters, since a map of a buried site is a map for looters.
   marked so. Its grid, limits and largest offset are then fixed too, until a director reopens it.
 - Striking out a result takes a reason, and the hole's waiting results have to be decided first. The
   hole is then undug again, so its next report counts at once.
+- "Move…" is offered wherever "Strike out…" is, and asks only for the right hole. It's refused
+  whenever striking out would be, or if the right hole is the same one, off the grid or outside the
+  limits. What was typed stays. A message says whether the result is now on the map or waiting.
+- A move never drops an offset or a tick. So it's also refused if the offset would lie outside the
+  limits at the right hole, or if the result has the tick and the project no longer allows offsets.
+- At the wrong hole, a moved report is "Struck out", with a reason such as "Moved to N500 E520". At the
+  right hole it has the time of the move, and says "Moved from N500 E500, first reported by Ann", in its
+  record and, before any decision, in the log and the spreadsheet's "Decision". However often it's
+  moved, that names the hole that it last left, and the digger who first reported it.
 - Finds belong to one site if their holes touch, even at a corner, or have one empty hole between
   them.
 - Sites are numbered from 1, by the earliest found of their holes with finds. So numbers shift when
@@ -116,6 +132,7 @@ exists. That matters, since a map of a buried site is a map for looters.
   report counts at once, or when it's accepted, if it replaces an empty or undiggable result.
   Accepting finds in place of finds leaves its place in the order alone. A hole that stops holding
   finds loses its place, and goes last if it holds finds again. The log keeps each report's own time.
+  Moved finds are found like any new report of them, and bring no place from the hole that they left.
 - Wherever the map is zoomed or moved to, the columns in view are lettered along the top of its frame
   and the rows up the left, at the legend's size. Where labels would crowd, every other one is
   skipped, as many times as it takes. So is one that the frame would cut through.
