@@ -95,6 +95,7 @@ fn try_to_set_up(outsider: TestClient, project_id: Str) {
   _ = outsider.post_call(Server.holes.report(project_id, at(500, 500), Finding { outcome: :empty }))
   seen = Seen.of(Version { point: at(500, 500), revision: 1 })
   _ = outsider.post_call(Server.review.decide(project_id, seen, 0, :struck_out, "Mine"))
+  _ = outsider.post_call(Server.review.move(project_id, seen, 0, at(500, 520)))
 }
 
 // List what a lower role may use after `except`, so that a route that's added later is refused too.
@@ -123,6 +124,7 @@ fn set_up_users(name: Str) -> Customer {
       "/_calls/crews/add",
       "/_calls/crews/remove",
       "/_calls/review/decide",
+      "/_calls/review/move",
     ],
     refused: [(signed_out, "/_calls/account/my_name"), (director, only_for_admins)],
     leavers: [(leaver, admin.new_call(Server.people.set_disabled(leaver_id, true)))],
@@ -150,6 +152,10 @@ fn dig_a_project(name: Str, director: TestClient, digger: TestClient) {
   seen = Seen.of(director.send(Server.holes.history(project, at(500, 500))).version)
   director.send(Server.review.decide(project, seen, 1, :accepted, ""))
   digger.send(Server.digging.take_hole(project, at(510, 500)))
+
+  _ = digger.send(Server.holes.report(project, at(470, 470), finding))
+  misplaced = Seen.of(director.send(Server.holes.history(project, at(470, 470))).version)
+  _ = director.send(Server.review.move(project, misplaced, 0, at(470, 480)))
 }
 
 test "no request breaks a rule" (seed: request_search.Seed) with scenarios {

@@ -96,6 +96,13 @@ pub fn Team.decision(
   Server.review.decide(@project, Seen.of(@history(north, east).version), report, verdict, reason)
 }
 
+// A move of the result that counts for a hole, as that hole is now.
+pub fn Team.move(self, from: Point, to: Point) -> ExportCall<Standing> {
+  seen = @history(from.north, from.east)
+  counted = seen.entries.first_where(it => it.standing is :counts) else panic("it has no result")
+  Server.review.move(@project, Seen.of(seen.version), counted.number, to)
+}
+
 // Has Ann report each of these holes.
 pub fn Team.dig(self, results: [(Metres, Metres, Outcome)]) {
   for (north, east, outcome) in results { _ = @ann.send(@report(north, east, outcome)) }

@@ -7,7 +7,11 @@ import ../share/points { Point }
 
 part proofs/hole
 
-pub data Report { finding: Finding, digger_id: Text, at: Moment }
+// The hole that a director moved a result from, and who reported it before it was ever moved.
+pub data Origin { point: Point, first_digger_id: Text }
+
+// A moved result is a report by the director who moved it, and has an origin.
+pub data Report { finding: Finding, digger_id: Text, at: Moment, origin: Origin? = none }
 
 // A waiting report is accepted or rejected. The one that counts can be struck out.
 pub table Verdict | label: Str {

@@ -20,12 +20,17 @@ export mutation report(
   finding: Finding,
 ) -> Standing {
   pass = access.pass(db, user, project_id)
-  if pass.unfinished_project(db).plan.why_refused(point, finding) is some(reason) {
+  add(edit db, pass, point, Report { finding, digger_id: tx.user_id, at: tx.now })
+}
+
+// Adds a report to a hole's record, unless the project refuses it, and returns how it stands.
+pub fn add(edit db: State, pass: Pass, point: Point, added: Report) -> Standing {
+  if pass.unfinished_project(db).plan.why_refused(point, added.finding) is some(reason) {
     fail calls.invalid(reason)
   }
 
   var saved = pass.hole(db, point)
-  saved.add_report(Report { finding, digger_id: tx.user_id, at: tx.now })
+  saved.add_report(added)
   standing = saved.standing_of(saved.reports.size - 1)
   save(edit db, pass, point, saved)
   standing
@@ -75,7 +80,7 @@ pub fn history_of(db: State, point: Point, saved: Hole) -> History {
 }
 
 fn entry_of(db: State, saved: Hole, number: Size) -> Entry {
-  Report { finding, digger_id, at } = saved.reports[number]
+  Report { finding, digger_id, at, .. } = saved.reports[number]
   Entry {
     number,
     finding,

@@ -113,6 +113,15 @@ test "a hole that's struck out is found afresh" {
   })
 }
 
+test "moved finds are found afresh" {
+  play(() => {
+    team = finds_at([a, b])
+    expect numbered(team) == [[a], [b]]
+    _ = team.dee.send(team.move(a, at(480, 490)))
+    expect numbered(team) == [[b], [at(480, 490)]]
+  })
+}
+
 test "a hole that was empty for a while is found afresh" {
   play(() => {
     team = finds_at([a, b])

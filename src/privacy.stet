@@ -30,6 +30,7 @@ pub type Call =
   | take_hole(Point)
   | give_up(Point)
   | decide(Seen<Version>, Size, Verdict, Note)
+  | move(Seen<Version>, Size, Point)
   | change_setup(Edit<Setup>)
   | set_finished(Bool)
   | add_to_crew(Text)
@@ -50,6 +51,7 @@ fn make(call: Call, user: User, edit db: State, edit tx: Tx, now: Now, id: Text)
     :give_up(point) => digging.give_up(user, edit db, id, point)
     :decide(seen, report, verdict, reason) =>
       review.decide(user, edit db, edit tx, id, seen, report, verdict, reason)
+    :move(seen, report, to) => _ = review.move(user, edit db, edit tx, id, seen, report, to)
     :change_setup(change) => _ = projects.change_setup(user, edit db, id, change)
     :set_finished(finished) => projects.set_finished(user, edit db, id, finished)
     :add_to_crew(person) => crews.add(user, edit db, id, person)

@@ -2,8 +2,9 @@
 import calls { Seen }
 import server/backend { Tx, User }
 import ../share/details { Note }
+import ../share/points { Point }
 import ./access
-import ./hole { Decision, Refusal, Verdict }
+import ./hole { Decision, Origin, Refusal, Report, Standing, Verdict }
 import ./holes { History, Version }
 import ./state { State }
 
@@ -48,4 +49,32 @@ export mutation decide(
   decision = Decision { report, verdict, reason, director_id: tx.user_id, at: tx.now }
   saved.decide(decision) catch Refusal(refusal) { fail calls.invalid(refusal.message) }
   holes.save(edit db, pass, point, saved)
+}
+
+// Strikes out a result that was reported at the wrong flag, and reports it at the right one. If
+// either is refused, neither is saved. Returns whether it counts there, or has to wait.
+export mutation move(
+  user: User,
+  edit db: State,
+  edit tx: Tx,
+  project_id: Text,
+  seen: Seen<Version>,
+  report: Size,
+  to: Point,
+) -> Standing {
+  from = seen.value.point
+  decide(user, edit db, edit tx, project_id, seen, report, :struck_out, "Moved to {to.label()}")
+  if to == from {
+    fail calls.invalid("This result is already at {to.label()}. Enter another hole.")
+  }
+
+  pass = access.director_pass(db, user, project_id)
+  struck = pass.hole(db, from).reports[report]
+  first_digger_id = struck.origin?.first_digger_id else struck.digger_id
+  holes.add(edit db, pass, to, Report {
+    finding: struck.finding,
+    digger_id: tx.user_id,
+    at: tx.now,
+    origin: Origin { point: from, first_digger_id },
+  })
 }
