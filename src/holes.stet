@@ -57,6 +57,7 @@ pub data Entry {
   finding: Finding,
   digger: Text,
   at: Moment,
+  origin: Text?,  // Such as "Moved from N500 E500, first reported by Ann".
   standing: Standing,
   rulings: List<Ruling>,
 }
@@ -80,12 +81,15 @@ pub fn history_of(db: State, point: Point, saved: Hole) -> History {
 }
 
 fn entry_of(db: State, saved: Hole, number: Size) -> Entry {
-  Report { finding, digger_id, at, .. } = saved.reports[number]
+  Report { finding, digger_id, at, origin } = saved.reports[number]
   Entry {
     number,
     finding,
     digger: account.name_of(db, digger_id),
     at,
+    origin: origin.map(it => {
+      "Moved from {it.point.label()}, first reported by {account.name_of(db, it.first_digger_id)}"
+    }),
     standing: saved.standing_of(number),
     rulings: saved.decisions.filter(it => it.report == number).map(it => ruling_of(db, it)),
   }

@@ -51,14 +51,20 @@ fn line_for(point: Point, entry: Entry) -> Line {
     digger: entry.digger,
     at: entry.at,
     standing: entry.standing.label,
-    decision: entry.rulings
-      .map(ruling => {
-        because = if ruling.reason.is_blank() { "" } else { ": {ruling.reason}" }
-        "{ruling.verdict.label} by {ruling.director}{because}"
-      })
-      .join("; "),
+    decision: decision_text(entry),
     offset: entry.finding.offset_label() else "",
     dug_north: spot?.north,
     dug_east: spot?.east,
   }
+}
+
+fn decision_text(entry: Entry) -> Text {
+  var parts = List<Text>()
+  if entry.origin is some(origin) { parts.push(origin) }
+  for ruling in entry.rulings {
+    because = if ruling.reason.is_blank() { "" } else { ": {ruling.reason}" }
+    parts.push("{ruling.verdict.label} by {ruling.director}{because}")
+  }
+
+  parts.join("; ")
 }

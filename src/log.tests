@@ -2,6 +2,8 @@ import csv
 import test_tabs { css }
 import server/scenarios { wait }
 import ../share/finding { Finding }
+import ../share/points { Point }
+import ./boards
 import ./fieldwork { Team, at, mill_creek, mill_creek_with_offsets }
 import ./main { play }
 
@@ -106,5 +108,86 @@ test "the download ends with each report's offset, and the spot that was dug" {
       "530|470|No room||",
       "530|470|1.5 m south|528.5|470",
     ]
+  })
+}
+
+// ## Moves
+
+// Each move comes a minute after the step before.
+fn move(team: Team, from: Point, to: Point) {
+  wait(1m)
+  _ = team.dee.send(team.move(from, to))
+}
+
+// The download's rows, without the North, East and Reported columns.
+fn downloaded(team: Team) -> List<Text> {
+  tab = team.dee.open_tab("/projects/{team.project}/log")
+  tab.click("Download all")
+  rows = csv.rows(tab.downloads()[0].text(), ',')
+  rows[1..].map(cells => (cells[..1] + cells[3..8] + cells[9..]).join("|"))
+}
+
+test "a moved result has a row at each hole, and each says where the other is" {
+  play(() => {
+    team = mill_creek()
+    finding = Finding { outcome: :finds, count: 4, depth_cm: 45, note: "Two flakes" }
+    _ = team.ann.send(Server.holes.report(team.project, at(500, 500), finding))
+    move(team, at(500, 500), at(500, 520))
+    (left, arrived) =
+      ("Struck out by Dee: Moved to N500 E520", "Moved from N500 E500, first reported by Ann")
+    expect downloaded(team) == [
+      "N500 E500|Finds|4|45|Two flakes|Ann|Struck out|{left}||500|500",
+      "N500 E520|Finds|4|45|Two flakes|Dee|On the map|{arrived}||500|520",
+    ]
+
+    tab = team.bo.open_tab("/projects/{team.project}/log", browser: "phone")
+    expect tab.texts(css("tbody .muted")) == [arrived, left]
+    tab.click("N500 E520")
+    expect tab.texts(css(".record .origin")) == [arrived]
+    tab.visit("/projects/{team.project}?north=500&east=500")
+    expect tab.has_text(css(".ruling"), "Moved to N500 E520") and tab.count(css(".origin")) == 0
+  })
+}
+
+test "a moved result takes its offset or its tick along" {
+  play(() => {
+    team = mill_creek_with_offsets()
+    _ = team.ann.send(team.report_offset(510, 510, :empty, 2, :east))
+    _ = team.ann.send(team.report_no_room(470, 470))
+    move(team, at(510, 510), at(510, 500))
+    move(team, at(470, 470), at(480, 470))
+    expect downloaded(team)[2..] == [
+      "N510 E500|Empty||||Dee|On the map|Moved from N510 E510, first reported by Ann|2 m east|510|502",
+      "N480 E470|Can't dig||||Dee|On the map|Moved from N470 E470, first reported by Ann|No room||",
+    ]
+  })
+}
+
+test "a result that's moved back still names its first digger, ahead of any later decision" {
+  play(() => {
+    team = mill_creek()
+    team.dig([(500, 500, :empty)])
+    move(team, at(500, 500), at(500, 520))
+    move(team, at(500, 520), at(500, 500))
+    expect team.ann.send(Server.boards.pooled(team.project)).count(:empty) == 1
+    expect downloaded(team) == [
+      "N500 E500|Empty||||Ann|Struck out|Struck out by Dee: Moved to N500 E520||500|500",
+      "N500 E520|Empty||||Dee|Struck out|Moved from N500 E500, first reported by Ann; Struck out by Dee: Moved to N500 E500||500|520",
+      "N500 E500|Empty||||Dee|On the map|Moved from N500 E520, first reported by Ann||500|500",
+    ]
+  })
+}
+
+test "the review says where a waiting result was moved from, and so does the log once it's used" {
+  play(() => {
+    team = mill_creek()
+    team.dig([(500, 500, :finds)])
+    _ = team.bo.send(team.report(500, 520, :empty))
+    move(team, at(500, 500), at(500, 520))
+    tab = team.dee.open_tab("/projects/{team.project}/review")
+    expect tab.texts(css(".waiting .origin")) == ["Moved from N500 E500, first reported by Ann"]
+    tab.click("Use this result")
+    expect downloaded(team)[2]
+      == "N500 E520|Finds||||Dee|On the map|Moved from N500 E500, first reported by Ann; Accepted by Dee||500|520"
   })
 }

@@ -73,6 +73,7 @@ view EntryText(entry: Entry) {
   if @found.offset_label() is some(offset) { <p class="offset">"Offset: " <b>{offset}</b></p> }
   if not @found.note.is_blank() { <p class="note">{@found.note}</p> }
   <small>"{entry.digger} · {locale.date_time(entry.at)}"</small>
+  if entry.origin is some(origin) { <small class="origin">{origin}</small> }
   for i, ruling in entry.rulings key i {
     <small class="ruling">
       "{ruling.verdict.label} by {ruling.director} · {locale.date_time(ruling.at)}"
