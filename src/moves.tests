@@ -1,8 +1,11 @@
 // Moving a result that was reported at the wrong flag.
 import calls { Seen }
 import tasks
-import server/scenarios { wait }
+import test_tabs { BrowserTab, css }
+import server/scenarios { becomes_true, wait }
 import ../share/finding { Finding }
+import ../share/points { Metres, Point, short }
+import ./digging
 import ./fieldwork { Team, at, mill_creek, mill_creek_with_offsets }
 import ./holes
 import ./log
@@ -162,6 +165,158 @@ test "whatever fails during a move, the result is at one hole, and sending it ag
     reports = logged(team)
     expect reports == unmoved or reports == moved
     expect same_call.send(moving) == :counts
+    expect logged(team) == moved
+  })
+}
+
+// ## Through the page
+
+fn address_of(team: Team, point: Point) -> Text {
+  "/projects/{team.project}?north={short(point.north)}&east={short(point.east)}"
+}
+
+fn begin_move(team: Team, from: Point) -> BrowserTab {
+  tab = team.dee.open_tab(address_of(team, from))
+  tab.click("Move…")
+  tab
+}
+
+fn move_to(tab: BrowserTab, north: Str, east: Str) {
+  tab.type("North", north)
+  tab.type("East", east)
+  tab.click("Move it")
+}
+
+test "a director moves a result from the map, and the holes to dig go with it" with test_tabs {
+  play(() => {
+    team = mistaken_team()
+    tab = begin_move(team, wrong)
+    expect tab.count(css("dialog input")) == 2
+    move_to(tab, "500", "520")
+    expect tab.is_visible("The result for N500 E500 was moved to N500 E520, and is on the map.")
+    expect tab.count(css("dialog")) == 0 and not tab.is_visible("Move…")
+    expect tab.texts(css(".record .badge")) == ["Struck out"] and tab.is_visible("Report N500 E500")
+
+    tab.click("Close")
+    expect tab.texts(css(".tally dd")) == ["1", "0", "0", "4"]
+    expect tab.texts(css(".holes button")) == ["N510 E520", "N500 E510", "N500 E530", "N490 E520"]
+  })
+}
+
+test "a moved result closes a site, and releases whoever had taken its hole" with test_tabs {
+  play(() => {
+    team = mill_creek()
+    team.dig([(500, 500, :finds), (510, 500, :empty)])
+    for away in [Metres(10), Metres(20)] {
+      team.dig([(500, 500 + away, :empty), (500 - away, 500, :empty), (500, 500 - away, :empty)])
+    }
+
+    team.bo.send(Server.digging.take_hole(team.project, at(520, 500)))
+    team.dig([(520, 510, :empty)])
+    field = team.ann.open_tab("/projects/{team.project}", browser: "phone")
+    expect field.texts(css(".tally dd")) == ["1", "8", "0", "1"]
+    expect field.texts(css(".under-way li")) == ["Bo is digging N520 E500"]
+
+    move_to(begin_move(team, at(520, 510)), "520", "500")
+    expect becomes_true(5s, () => field.is_visible("Nothing is left to dig. Every site is closed."))
+    expect field.texts(css(".tally dd")) == ["1", "8", "0", "0"]
+    expect field.count(css(".under-way li")) == 0 and field.count(css(".digger")) == 0
+  })
+}
+
+test "the message says so if a moved result has to wait" with test_tabs {
+  play(() => {
+    team = mistaken_team()
+    team.dig([(500, 520, :empty)])
+    tab = begin_move(team, wrong)
+    move_to(tab, "500", "520")
+    expect tab.is_visible(
+      "The result for N500 E500 was moved to N500 E520. That hole already had a result, so this one is waiting under Review."
+    )
+  })
+}
+
+test "a refused move gives its reason, and what was typed stays to be corrected" with test_tabs {
+  play(() => {
+    team = mistaken_team()
+    tab = begin_move(team, wrong)
+    for (north, reason) in [
+      ("500", "already at N500 E500"),
+      ("505", "isn't on the project's grid"),
+      ("550", "is outside the project limits"),
+    ] {
+      move_to(tab, north, "500")
+      expect tab.has_text(css("dialog .form-error"), reason)
+      expect tab.value("North") == north and tab.value("East") == "500"
+    }
+
+    expect logged(team) == unmoved
+    tab.type("North", "540")
+    tab.click("Move it")
+    expect logged(team) == [moved[0], "N540 E500 Dee: On the map"]
+  })
+}
+
+fn offers(tab: BrowserTab) -> (Bool, Bool) {
+  (tab.is_visible("Move…"), tab.is_visible("Strike out…"))
+}
+
+test "a move is offered just where striking out is" with test_tabs {
+  play(() => {
+    team = mistaken_team()
+    team.dig([(470, 470, :empty), (470, 470, :finds)])
+    expect offers(team.ann.open_tab(address_of(team, wrong), browser: "phone")) == (false, false)
+
+    tab = team.dee.open_tab(address_of(team, at(470, 470)))
+    expect offers(tab) == (false, false)
+    tab.click("Reject it")
+    expect offers(tab) == (true, true)
+    team.dee.send(Server.projects.set_finished(team.project, true))
+    expect becomes_true(5s, () => offers(tab) == (false, false))
+  })
+}
+
+test "a move that was begun before a second result came has to wait for its decision"
+    with test_tabs {
+  play(() => {
+    team = mistaken_team()
+    tab = begin_move(team, wrong)
+    _ = team.bo.send(team.report(500, 500, :empty))
+    wait(5s)
+    move_to(tab, "500", "520")
+    expect tab.has_text(css("dialog"), "has changed since")
+    tab.click("Move it")
+    expect tab.has_text(css("dialog"), "Accept or reject the waiting results for this hole first.")
+    expect tab.value("East") == "520" and team.record(500, 520).is_empty()
+
+    tab.click("Cancel")
+    tab.click("Reject it")
+    tab.click("Move…")
+    move_to(tab, "500", "520")
+    expect team.record(500, 520) == ["Dee: Finds, On the map"]
+  })
+}
+
+test "what was typed for one hole's move isn't offered for another's" with test_tabs {
+  play(() => {
+    team = mistaken_team()
+    team.dig([(470, 470, :empty)])
+    tab = begin_move(team, wrong)
+    tab.type("North", "510")
+    if each(false, true) { tab.click("Cancel") }
+    tab.visit(address_of(team, at(470, 470)))
+    tab.click("Move…")
+    expect tab.value("North") == ""
+  })
+}
+
+test "a bad connection doesn't move a result twice, or hide that it was moved" with test_tabs {
+  play(() => {
+    team = mistaken_team()
+    tab = begin_move(team, wrong)
+    tab.set_network(:lost_reply(1))
+    move_to(tab, "500", "520")
+    expect becomes_true(30s, () => tab.has_text(css("body"), "was moved to N500 E520"))
     expect logged(team) == moved
   })
 }

@@ -22,6 +22,7 @@ li:is(.replaced, .rejected, .struck_out) { background: none }
 li:is(.replaced, .rejected, .struck_out) strong { font-weight: 400; text-decoration: line-through }
 li strong { flex: 1 }
 .actions { margin-top: 0.25rem }
+.coordinates { display: grid; grid-template-columns: 1fr 1fr; gap: 0.5rem }
 
 .offset { margin: 0 }
 .note { margin: 0; white-space: pre-line }

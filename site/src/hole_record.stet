@@ -2,6 +2,8 @@
 import calls
 import locale
 import widgets/dialog
+import widgets/toasts
+import /share/points { Point }
 import /src/hole { Standing, Verdict }
 import /src/holes { Entry, History }
 import /src/review
@@ -15,6 +17,19 @@ pub view HoleRecord(project_id: Text, history: History, may_decide: Bool, pictur
   live hole = history.version.point.label()
   live has_waiting = history.entries.any(entry => entry.standing is :waiting)
   var striking: Size? = none
+  var moving: Size? = none
+
+  fn move(number: Size, to: Point) {
+    moved = "The result for {@hole} was moved to {to.label()}"
+    if await Server.review.move(project_id, @decision.seen, number, to) is :counts {
+      toasts.show("{moved}, and is on the map.", kind: :success)
+    } else {
+      waits = "{moved}. That hole already had a result, so this one is waiting under Review."
+      toasts.show(waits, kind: :warning, duration: 10s)
+    }
+
+    if @moving == number { @moving = none }
+  }
 
   <ol class="record" aria-label="Reports for {@hole}" tabindex="-1">
     for entry in history.entries {
@@ -36,6 +51,7 @@ pub view HoleRecord(project_id: Text, history: History, may_decide: Bool, pictur
         }
         if may_decide and entry.standing is :counts and not @has_waiting {
           <div class="row actions">
+            <button class="small" on.click={@moving = entry.number}>"Move…"</button>
             <button class="small" on.click={@striking = entry.number}>"Strike out…"</button>
           </div>
         }
@@ -56,6 +72,25 @@ pub view HoleRecord(project_id: Text, history: History, may_decide: Bool, pictur
         <footer>
           <button type="button" on.click={@striking = none}>"Cancel"</button>
           <button class="danger">"Strike it out"</button>
+        </footer>
+      </form>
+    </dialog.Dialog>
+  }
+  if @moving is some(number) {
+    <dialog.Dialog aria-label="Move {@hole}" on.close={@moving = none}>
+      <form on.submit={await move(number, form)}>
+        <h2>"Move the result for {@hole}?"</h2>
+        <p>
+          "Enter the hole that was really dug. If it has a result already, the moved one waits for a decision. {@hole} goes back to being undug."
+        </p>
+        // A phone's number pad has no minus sign, so these don't ask for it.
+        <div class="coordinates">
+          <Field label="North" name="north" required autofocus/>
+          <Field label="East" name="east" required/>
+        </div>
+        <footer>
+          <button type="button" on.click={@moving = none}>"Cancel"</button>
+          <button class="primary">"Move it"</button>
         </footer>
       </form>
     </dialog.Dialog>
