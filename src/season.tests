@@ -1,5 +1,6 @@
 // Sends the real server any run of requests, and compares it with a plain model after each. The
 // proofs say what's never saved, and this shows that whatever the rules allow is accepted.
+import calls { Seen }
 import random
 import server/scenarios { kill, start }
 import ../share/finding { Finding, Offset, Outcome }
@@ -13,9 +14,14 @@ import ./hole { Standing, Verdict }
 import ./main { play }
 import ./people { id_of }
 import ./projects
+import ./review
 
 // Dee directs, and Bo may be taken off the crew.
-type Person = dee | ann | bo
+table Person | label: Str {
+  dee        | "Dee"
+  ann        | "Ann"
+  bo         | "Bo"
+}
 
 // Each place is left out by a different layout.
 table Place | point: Point {
@@ -68,12 +74,21 @@ fn finding_of(outcome: Outcome, shift: Shift) -> Finding {
 type Request =
   | report(Place, Outcome, Shift)
   | decide(Place, Size, Verdict)
+  | move(Place, Size, Place)
   | replan(Layout, Reach)
   | set_finished(Bool)
   | set_bo_on_crew(Bool)
 
 // Nothing in the model calls the server's code.
-data Entry { place: Place, outcome: Outcome, shift: Shift, standing: Standing }
+data Entry {
+  place: Place,
+  outcome: Outcome,
+  shift: Shift,
+  standing: Standing,
+  reporter: Person,
+  first_reporter: Person,
+  moved_from: Place? = none,
+}
 
 type Model {
   layout: Layout = :usual,
@@ -81,6 +96,7 @@ type Model {
   is_finished: Bool = false,
   is_bo_on_crew: Bool = true,
   entries: List<Entry> = [],
+  found: List<Place> = [],  // In the order that they came to hold finds, which numbers the sites.
 }
 
 fn Model.has(self, place: Place, standing: Standing) -> Bool {
@@ -95,16 +111,50 @@ fn may_dig(layout: Layout, reach: Reach, place: Place, shift: Shift) -> Bool {
   }
 }
 
+fn Model.may_report(self, place: Place, shift: Shift) -> Bool {
+  not @is_finished
+    and may_dig(@layout, @reach, place, shift)
+    and not (shift is :no_room and @reach is :zero)
+}
+
+fn Model.next_standing(self, place: Place) -> Standing {
+  if @has(place, :counts) { :waiting } else { :counts }
+}
+
+// A request brings finds to one place at most.
+fn Model.note_finds(edit self) {
+  with_finds =
+    @entries.filter(it => it.standing is :counts and it.outcome is :finds).map(it => it.place)
+  @found = @found.filter(it => with_finds.has(it)) + with_finds.filter(it => not @found.has(it))
+}
+
+fn Entry.origin(self) -> Text? {
+  "Moved from {(try @moved_from).point.label()}, first reported by {@first_reporter.label}"
+}
+
 // Returns whether the request is allowed.
 fn Model.apply(edit self, person: Person, request: Request) -> Bool {
   may_ask = person is :dee or (request is :report(_, _, _) and (person is :ann or @is_bo_on_crew))
   if not may_ask { return false }
   match request {
     :report(place, outcome, shift) => {
-      if @is_finished or not may_dig(@layout, @reach, place, shift) { return false }
-      if shift is :no_room and @reach is :zero { return false }
-      standing: Standing = if @has(place, :counts) { :waiting } else { :counts }
-      @entries.push(Entry { place, outcome, shift, standing })
+      if not @may_report(place, shift) { return false }
+      standing = @next_standing(place)
+      @entries.push(Entry {
+        place,
+        outcome,
+        shift,
+        standing,
+        reporter: person,
+        first_reporter: person,
+      })
+    }
+    :move(from, number, to) => {
+      moved = copy (@entries.filter(it => it.place == from).get(number) else return false)
+      if to == from or not @may_report(to, moved.shift) { return false }
+      if not @decide(from, number, :struck_out) { return false }
+      standing = @next_standing(to)
+      @entries.push(Entry { ..moved, place: to, standing, reporter: person, moved_from: from })
     }
     :decide(place, number, verdict) => return not @is_finished and @decide(place, number, verdict)
     :replan(layout, reach) => {
@@ -150,6 +200,10 @@ fn send(team: Team, person: Person, request: Request) -> Int {
       client.post_call(Server.holes.report(team.project, place.point, finding_of(outcome, shift)))
     :decide(place, number, verdict) =>
       client.post_call(team.decision(place.point.north, place.point.east, number, verdict))
+    :move(from, number, to) => {
+      seen = Seen.of(team.history(from.point.north, from.point.east).version)
+      client.post_call(Server.review.move(team.project, seen, number, to.point))
+    }
     :replan(layout, reach) => client.post_call(team.new_plan(plan_for(layout, reach)))
     :set_finished(finished) =>
       client.post_call(Server.projects.set_finished(team.project, finished))
@@ -164,11 +218,14 @@ fn send(team: Team, person: Person, request: Request) -> Int {
 fn expect_same(team: Team, model: Model) {
   board = team.ann.send(Server.boards.pooled(team.project))
   expect board.plan == plan_for(model.layout, model.reach)
+  expect board.survey().finds() == model.found.map(it => it.point)
   for place in Place.all {
     here = model.entries.filter(it => it.place == place)
     expect team.history(place.point.north, place.point.east).entries
-        .map(it => (it.finding, it.standing))
-      == here.map(it => (finding_of(it.outcome, it.shift), it.standing))
+        .map(it => (it.finding, it.standing, it.digger, it.origin))
+      == here.map(
+        it => (finding_of(it.outcome, it.shift), it.standing, Text(it.reporter.label), it.origin())
+      )
     expect board.markers
         .filter(it => it.point == place.point)
         .map(it => (it.outcome, it.offset, it.has_no_room, it.has_waiting))
@@ -183,7 +240,7 @@ fn any_request(model: Model, edit rng: random.Rng) -> Request {
   place = Place.all[rng.below(3)]
   here = model.entries.filter(it => it.place == place)
   in_play = List.filled_by(here.size, i => i).filter(i => here[i].standing is :counts | :waiting)
-  match rng.below(16) {
+  match rng.below(20) {
     0..=5 if not in_play.is_empty() => {
       number = in_play[rng.below(in_play.size)]
       verdict: Verdict = if here[number].standing is :counts {
@@ -207,7 +264,10 @@ fn any_request(model: Model, edit rng: random.Rng) -> Request {
     9..=10 => :decide(place, rng.below(here.size + 1), Verdict.all[rng.below(3)])
     11..=13 => :replan(Layout.all[rng.below(4)], Reach.all[rng.below(3)])
     14 => :set_finished(rng.below(3) == 0)
-    else => :set_bo_on_crew(not model.is_bo_on_crew)
+    15 => :set_bo_on_crew(not model.is_bo_on_crew)
+    16 => :move(place, rng.below(here.size + 1), Place.all[rng.below(3)])
+    else =>
+      :move(place, here.find_where(it => it.standing is :counts) else 0, Place.all[rng.below(3)])
   }
 }
 
@@ -217,11 +277,12 @@ test "the server accepts just what the model does, and keeps it through a restar
   play(() => {
     team = mill_creek()
     var model = Model {}, rng = random.new(seed)
-    for _ in 0..100 {
+    for _ in 0..125 {
       person: Person = if rng.below(3) == 0 { Person.all[rng.below(3)] } else { :dee }
       request = any_request(model, edit rng)
       status = send(team, person, request)
       expect if model.apply(person, request) { 200 <= status < 300 } else { 400 <= status < 500 }
+      model.note_finds()
       expect_same(team, model)
     }
 
