@@ -240,7 +240,7 @@ fn any_request(model: Model, edit rng: random.Rng) -> Request {
   place = Place.all[rng.below(3)]
   here = model.entries.filter(it => it.place == place)
   in_play = List.filled_by(here.size, i => i).filter(i => here[i].standing is :counts | :waiting)
-  match rng.below(20) {
+  match rng.below(24) {
     0..=5 if not in_play.is_empty() => {
       number = in_play[rng.below(in_play.size)]
       verdict: Verdict = if here[number].standing is :counts {
@@ -266,8 +266,12 @@ fn any_request(model: Model, edit rng: random.Rng) -> Request {
     14 => :set_finished(rng.below(3) == 0)
     15 => :set_bo_on_crew(not model.is_bo_on_crew)
     16 => :move(place, rng.below(here.size + 1), Place.all[rng.below(3)])
-    else =>
-      :move(place, here.find_where(it => it.standing is :counts) else 0, Place.all[rng.below(3)])
+    else => {
+      // The newest result, so that one which has been moved is often moved again.
+      from = model.entries.last_where(it => it.standing is :counts)?.place else place
+      there = model.entries.filter(it => it.place == from)
+      :move(from, there.find_where(it => it.standing is :counts) else 0, place)
+    }
   }
 }
 
@@ -277,7 +281,7 @@ test "the server accepts just what the model does, and keeps it through a restar
   play(() => {
     team = mill_creek()
     var model = Model {}, rng = random.new(seed)
-    for _ in 0..125 {
+    for _ in 0..150 {
       person: Person = if rng.below(3) == 0 { Person.all[rng.below(3)] } else { :dee }
       request = any_request(model, edit rng)
       status = send(team, person, request)
