@@ -7,7 +7,10 @@ import ../share/points { Point }
 import ./access { Pass }
 import ./account
 import ./hole { Decision, Hole, Report, Standing, Verdict }
-import ./state { State }
+import ./rules
+import ./state { HoleKey, State }
+
+part proofs/holes
 
 // Returns whether the report counts now, or has to wait for a director. The hole is given in
 // metres, so a screen that's behind on the grid can't put a result in the wrong place.
@@ -25,6 +28,14 @@ export mutation report(
 
 // Adds a report to a hole's record, unless the project refuses it, and returns how it stands.
 pub fn add(edit db: State, pass: Pass, point: Point, added: Report) -> Standing {
+  spec key = state.hole_key(pass.project_id(), point)
+  claim db.holes.differs_only_at(old db.holes, key)
+  claim if succeeds {
+    has_gained(hole_at(old db, key), hole_at(db, key), added, result)
+  }
+
+  claim if succeeds { obeys_rules(old db, db, key, added.digger_id, added.at) }
+
   if pass.unfinished_project(db).plan.why_refused(point, added.finding) is some(reason) {
     fail calls.invalid(reason)
   }

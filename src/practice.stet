@@ -69,6 +69,7 @@ spec fn is_first_result(saved: Hole, user_id: Str, now: Moment) -> Bool {
     and saved.reports[0].digger_id == user_id
     and saved.reports[0].at == now
     and saved.reports[0].finding.offset is none
+    and saved.reports[0].origin is none
     and saved.counted == 0
     and saved.waiting.is_empty()
     and saved.decisions.is_empty()

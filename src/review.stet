@@ -5,8 +5,8 @@ import ../share/details { Note }
 import ../share/points { Point }
 import ./access
 import ./hole { Decision, Origin, Refusal, Report, Standing, Verdict }
-import ./holes { History, Version }
-import ./state { State }
+import ./holes { History, Version, hole_at, obeys_rules }
+import ./state { HoleKey, State, hole_key }
 
 // The holes that have a result waiting, with the longest wait first. The crew may read this too.
 export query queue(user: User, db: State, project_id: Text) -> List<History> {
@@ -30,6 +30,15 @@ export mutation decide(
   verdict: Verdict,
   reason: Note = "",
 ) {
+  spec key = hole_key(project_id, seen.value.point)
+  claim db.holes.differs_only_at(old db.holes, key)
+  claim hole_at(db, key).reports == hole_at(old db, key).reports
+  claim if succeeds and verdict is :struck_out {
+    hole_at(old db, key).counted == report and hole_at(db, key).counted is none
+  }
+
+  claim if succeeds { obeys_rules(old db, db, key, old tx.user_id, old tx.now) }
+
   point = seen.value.point
   pass = access.director_pass(db, user, project_id)
   if not pass.unfinished_project(db).plan.has_hole(point) {
@@ -62,6 +71,29 @@ export mutation move(
   report: Size,
   to: Point,
 ) -> Standing {
+  spec wrong = hole_key(project_id, seen.value.point)
+  spec right = hole_key(project_id, to)
+
+  // The result leaves the wrong hole, and counts or waits at the right one just as it was recorded.
+  claim if succeeds {
+    hole_at(old db, wrong).result() is some(left)
+      and hole_at(db, wrong).counted is none
+      and hole_at(db, right).reports.last() is some(arrived)
+      and arrived.finding == left.finding
+      and holes.has_gained(hole_at(old db, right), hole_at(db, right), arrived, result)
+  }
+
+  // No other hole changes, in this project or any other.
+  claim every key: HoleKey {
+    key == wrong or key == right or identical(db.holes.row(key), old db.holes.row(key))
+  }
+
+  // The proof of `State.rules` needs this for a change to two holes.
+  claim if succeeds {
+    obeys_rules(old db, db, wrong, old tx.user_id, old tx.now)
+      and obeys_rules(old db, db, right, old tx.user_id, old tx.now)
+  }
+
   from = seen.value.point
   decide(user, edit db, edit tx, project_id, seen, report, :struck_out, "Moved to {to.label()}")
   if to == from {

@@ -1,6 +1,6 @@
 // What `State.rules` asks of each change to a hole. These are written apart from the methods that
 // make the changes, so that a slip in one of those is caught.
-import ./hole { Hole }
+import ./hole { Hole, Origin, Report }
 
 pub fn keeps_the_record(was: Hole, now: Hole) -> Bool {
   was.reports.size <= now.reports.size
@@ -48,6 +48,15 @@ pub fn does_as_decided(was: Hole, now: Hole) -> Bool {
       and now.counted is none
       and now.waiting.is_empty()
   }
+}
+
+// Whether `moved` is the result that counted at the hole it came from, which now has none.
+pub fn has_left(moved: Report, origin: Origin, was: Hole, now: Hole) -> Bool {
+  left = was.result() else return false
+  now.counted is none
+    and moved.finding == left.finding
+    and origin.first_digger_id
+      == if left.origin is some(earlier) { earlier.first_digger_id } else { left.digger_id }
 }
 
 // The sites are numbered by their holes' turns. A hole that comes to hold finds goes after every

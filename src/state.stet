@@ -167,6 +167,17 @@ pub State is saved_state.Stored {
     kept_decisions = tx.keeps_rule("only a director decides", directors_decide)
     proved require kept_decisions
 
+    is_moved_whole = holes.all_changes(before.holes, (key, _, _) => {
+      added = after.hole(key).reports.get(before.hole(key).reports.size) else return true
+      origin = added.origin else return true
+      from = hole_key(key.0, origin.point)
+      rules.has_left(added, origin, before.hole(from), after.hole(from))
+    })
+
+    kept_moved =
+      tx.keeps_rule("a moved result leaves its hole, and arrives unchanged", is_moved_whole)
+    proved require kept_moved
+
     // The holes that a project starts with, as a practice project's do, need no turns.
     in_turn = before.last_turn <= last_turn and holes.all_changes(before.holes, (key, _, _) => {
       (was, now) = (before.hole(key), after.hole(key))

@@ -303,6 +303,47 @@ test "only a director decides" {
   expect not may_edit_hole("ann", changed => changed.decide(decision_by("ann", 1, :accepted)))
 }
 
+// The first rule that Dee would break by reporting `finding` at N520 E500 as moved from the
+// contested hole, whose record goes from `was` to `now`.
+fn broken_by_moving(was: Hole, now: Hole, finding: Finding, first_digger_id: Str = "ann") -> Text? {
+  origin = hole.Origin { point: point_of(contested), first_digger_id }
+  var before = tight_sample(was), there = Hole {}
+  there.add_report(hole.Report { ..report_by("dee", :empty), finding, origin })
+  broken_by("dee", before, db => {
+    save_contested(edit db, now)
+    db.holes.put(hole_key("mill", at(520, 500)), Private("mill", there))
+  })
+}
+
+fn struck_out(take saved: Hole) -> Hole {
+  saved.decide(decision_by("dee", 0, :struck_out))
+  saved
+}
+
+test "a moved result leaves its hole, and arrives unchanged" {
+  rule = "a moved result leaves its hole, and arrives unchanged"
+  (was, empty) = (hole_with([:empty]), Finding { outcome: :empty })
+  now = struck_out(was)
+  expect broken_by_moving(was, now, empty) is none
+  expect broken_by_moving(was, was, empty) == rule
+  expect broken_by_moving(now, now, empty) == rule
+  expect broken_by_moving(was, now, empty, first_digger_id: "bo") == rule
+  for altered in [
+    Finding { outcome: :undiggable },
+    Finding { ..empty, depth_cm: 45 },
+    Finding { ..empty, note: "Clay" },
+    offset_report(2, :east).finding,
+  ] {
+    expect broken_by_moving(was, now, altered) == rule
+  }
+
+  var moved_before = copy was
+  moved_before.reports[0].origin = hole.Origin { point: at(470, 470), first_digger_id: "bo" }
+  moved_again = struck_out(moved_before)
+  expect broken_by_moving(moved_before, moved_again, empty, first_digger_id: "bo") is none
+  expect broken_by_moving(moved_before, moved_again, empty) == rule
+}
+
 test "a hole is found when it comes to hold finds, and not at some other time" {
   (rule, later) = ("a hole is found when it comes to hold finds", Moment.epoch() + 1h)
   report = hole.Report { ..report_by("dee", :finds), at: later }
