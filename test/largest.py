@@ -1,5 +1,5 @@
 #!/usr/bin/env python3
-"""Fills the largest project that's allowed through the built server, and reads it all back."""
+"""Fills the largest allowed project through the built server, reads it back and moves its results."""
 import http.client
 import json
 import os
@@ -82,6 +82,30 @@ def check(admin, project):
     assert admin.call("review/queue", project_id=project) == []
 
 
+def shift_row(cookie, project, row):
+    """Strikes out the row's eastern result, and moves each of the others one hole east."""
+    director = Client(cookie)
+    for column in reversed(range(SIDE)):
+        seen = {"point": point(row, column), "revision": 1}
+        result = {"project_id": project, "seen": seen, "report": 0}
+        if column == SIDE - 1:
+            director.call("review/decide", **result, verdict="struck_out", reason="Wrong flag")
+        else:
+            assert director.call("review/move", **result, to=point(row, column + 1)) == "counts"
+
+
+def check_moves(admin, project):
+    with ThreadPoolExecutor(8) as directors:
+        list(directors.map(lambda row: shift_row(admin.cookie, project, row), range(SIDE)))
+    lines = admin.call("log/lines", project_id=project)
+    counted = [it for it in lines if it["standing"] == "On the map"]
+    assert len(counted) == SIDE * (SIDE - 1) and len(lines) == SIDE * SIDE + len(counted)
+    for line in counted:
+        row, column = int(line["north"]) // 10, int(line["east"]) // 10 - 1
+        assert line["decision"].startswith(f"Moved from N{row * 10} E{column * 10}, first reported")
+        assert (line["outcome"] == "Finds") == has_finds(row, column) and line["note"] == "x" * 500
+
+
 if __name__ == "__main__":
     settings = {"ADMIN_EMAIL": ADMIN["email"], "ADMIN_PASSWORD": ADMIN["password"]}
     server = subprocess.Popen(
@@ -90,6 +114,7 @@ if __name__ == "__main__":
     try:
         project = fill(sign_in())
         check(sign_in(), project)
+        check_moves(sign_in(), project)
     finally:
         server.terminate()
         server.wait()
