@@ -6,8 +6,9 @@ holding finds, empty or impossible to dig. Everyone sees the pooled map as it ch
 site's outline drawn as closed, open or blocked, and the holes to dig next. A second result for a
 hole waits for a director, who sees what it would do to the outline before deciding. If a director
 sets a **Largest offset** under **Setup**, a digger can step aside from an obstacle and report where
-they dug, and the app asks for that where an undiggable hole keeps a site open. Every report stays in
-a log, which downloads as a spreadsheet.
+they dug, and the app asks for that where an undiggable hole keeps a site open. If a digger misread a
+flag, a director opens that hole and presses **Move…**. Every report stays in a log, which downloads
+as a spreadsheet.
 
 ## Starting it
 
@@ -45,6 +46,8 @@ also checked as each change is saved.
 - Every result that counts or waits was dug inside the limits, and no farther from its grid point
   than the project's largest offset, whatever is reported, decided or changed in the setup.
 - An offset is a result like any other, so it never replaces "Can't dig" without a director.
+- A report that's saved as moved has just what was recorded in the result that counted at the hole it
+  came from, and names the same first digger. The same change leaves that hole with no result.
 - A project isn't finished while a result waits. While it's finished, its holes, grid, limits and
   largest offset are fixed.
 - A hole that comes to hold finds goes after all the others, whatever the clock says, and keeps its
@@ -53,6 +56,11 @@ also checked as each change is saved.
 The proofs about a new plan, an offset and a hole's place suppose that the saved holes agree with
 their records and their plans. It's proved that every change keeps that so. Holes that another
 release saved are checked when the server starts.
+
+It's proved of **Move…** itself that when it succeeds, the wrong hole has no result, the right hole has
+one new report with all that the digger recorded, which counts or waits, and no other hole changes.
+That a refused or interrupted move saves nothing rests on Stet's store, and is tested with crashes.
+Which moves are refused, and the words in the record, the log and the message, are only tested.
 
 That "Can't dig" has no offset, and that only it has the tick, is checked as each report is read.
 The server's own checks are proved to refuse a largest offset of half the spacing or more, and a
@@ -117,8 +125,9 @@ at its word.
     stet test --thorough --scripts    # also needs Chromium and Python 3
 
 The tests cover people acting at once, screens that are out of date, lost replies, crashes and
-strangers who call the server. test/largest.py fills the largest allowed project, of 10,000 holes.
-Its map took about two seconds to open on a desktop machine, and hasn't been tried on a real phone.
+strangers who call the server. test/largest.py fills the largest allowed project, of 10,000 holes,
+and moves 9,900 of its results. Its map took about two seconds to open on a desktop machine, and
+hasn't been tried on a real phone.
 test/large_maps.py checks in Chromium that nothing is painted over a large map's holes, and
 test/lettering.py measures its coordinates and scale bar as it's zoomed and dragged.
 
@@ -150,6 +159,6 @@ For a hosting service, run `stet release --verify --target x86_64-linux-gnu` and
 - DATA is the folder that it saves in, which has to be on a disk that lasts. After the first start, set DATA_THERE=1, so that it won't start empty if that disk is missing. Back it up with `out/backup --from FOLDER --to NEW_FOLDER`, and never with cp.
 - A new release may check the saved holes as it starts. If one disagrees with its record or its project's plan, the server doesn't start and changes nothing, and its log says what to do.
 - Once new finds have been reported, a release from before the order of finds was saved won't start on the data. Take a backup before that upgrade.
-- A release from before offsets won't open what this one saves, so take a backup before that upgrade too.
+- A release from before offsets, or from before moves, won't open what this one saves, so take a backup before those upgrades too.
 - ADMIN_EMAIL and ADMIN_PASSWORD add an admin. Use an address that's yours, since its mail can reset the password. If no admin can sign in, a new address adds another.
 - SMTP is the mail relay's HOST:PORT, and SMTP_LOGIN is user:password@HOST if it needs a login. MAIL_FROM is the sender's address, and SITE_URL is where a mail's links lead.
