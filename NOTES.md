@@ -85,7 +85,8 @@ exists. That matters, since a map of a buried site is a map for looters.
 
 - Accepting a result of the same kind as the one that it replaces never changes any site's number.
 - A new site that's apart from the others takes the next number, and changes nobody else's, whatever
-  the clock says.
+  the clock says. A move may still shift numbers by what it takes from the wrong hole, as striking
+  out does.
 - Upgrading changes no site's number.
 
 ## Other rules that people will notice

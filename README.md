@@ -91,7 +91,8 @@ These are proved of the functions that the server and the page call:
   that may take an offset. Which holes are the fainter ones is only tested.
 - Sites are numbered by their earliest found holes. Accepting a result of the same kind changes no
   number. A new site that's apart takes the next number and changes no other, whatever the clock
-  says. That an upgrade changes no number is only tested.
+  says. That leaves out a move, which also takes finds away and so can shift numbers. The numbers
+  after a move, and that an upgrade changes none, are only tested.
 - A point is on the grid exactly when it's a whole number of spacings from the datum, each way. It's
   inside the limits exactly when it's on an edge or has an odd number of edges due east. Either way
   it has to be within 10,000 km of zero. It follows that the corners are inside, that nothing beyond
