@@ -31,96 +31,99 @@ NOTES.md has the rules, and any open question.
 
 ## What's proved, and what's only tested
 
+Anything that isn't called proved or checked here is only tested. The proofs don't rule out a panic,
+and they trust Stet's store to save each change whole or not at all.
+
 ### The record
 
-`stet prove` shows these for every mutation on the server, including any that's added later. They're
+These are proved of every change that the server can make, including any that's added later. They're
 also checked as each change is saved.
 
-- A hole gets one report or decision at a time. A first result counts, and a second waits.
-- A decision does just what its verdict says, to the report that it names, and nothing else changes
-  the result that counts or ends a wait. Only a director decides, and striking out takes a reason.
+- A hole gets one report or decision at a time. A first result counts, and a second waits, even if
+  it's an offset at a hole marked "Can't dig".
+- Only a director's decision changes the result that counts, or ends a wait. It does just what it
+  says, to the report that it names. Striking out takes a reason.
 - No report or decision is edited or lost, or saved under someone else's account. The log shows only
   an account's name, though, and two people may have the same one.
 - Only a project's crew or a director reports its holes. Only a director changes it or its crew.
-- Every result is on the grid and inside the limits, and no new grid or limits leave one out.
-- Every result that counts or waits was dug inside the limits, and no farther from its grid point
-  than the project's largest offset, whatever is reported, decided or changed in the setup.
-- An offset is a result like any other, so it never replaces "Can't dig" without a director.
-- A report that's saved as moved has just what was recorded in the result that counted at the hole it
-  came from, and names the same first digger. The same change leaves that hole with no result.
+- Every result that counts or waits is for a hole on the grid and inside the limits. Any offset is
+  inside the limits too, and no more than the project's largest. No change of setup can break that.
+- A report that's marked as moved has just what was recorded at the hole it came from, and names the
+  same first digger. The same change leaves that hole with no result.
 - A project isn't finished while a result waits. While it's finished, its holes, grid, limits and
   largest offset are fixed.
-- A hole that comes to hold finds goes after all the others, whatever the clock says, and keeps its
-  place for as long as it holds them. The holes that a practice project starts with are found at once.
+- New finds go last in the order that numbers the sites, whatever the clock says. A hole keeps its
+  place for as long as it holds finds. A practice project's starting holes are all found together.
 
-The proofs about a new plan, an offset and a hole's place suppose that the saved holes agree with
-their records and their plans. It's proved that every change keeps that so. Holes that another
-release saved are checked when the server starts.
+Some of those proofs start from saved holes that agree with their records and their project's setup.
+It's proved that every change keeps that so, and another release's data is checked at the start.
 
-It's proved of **Move…** itself that when it succeeds, the wrong hole has no result, the right hole has
-one new report with all that the digger recorded, which counts or waits, and no other hole changes.
-That a refused or interrupted move saves nothing rests on Stet's store, and is tested with crashes.
-Which moves are refused, and the words in the record, the log and the message, are only tested.
+These rules say what's never saved. That the server accepts all that it should, and saves the outcome
+that was sent, is only tested, by comparing it with a plain model over runs of random requests.
 
-That "Can't dig" has no offset, and that only it has the tick, is checked as each report is read.
-The server's own checks are proved to refuse a largest offset of half the spacing or more, and a
-tick where there are no offsets. That it makes those two checks is only tested.
+**Moves.** It's proved that a move which succeeds leaves the wrong hole with no result, gives the right
+hole one new report with all that the digger recorded, and changes no other hole. If the right hole
+had a result, the moved one waits, and so is on the map at neither hole until it's accepted. Which
+moves are refused, and that the new report is marked as moved, are only tested. So is that a crash
+never leaves a move half done.
 
-These say what's never saved. That the server accepts all that it should, and saves the outcome that
-was sent, is only tested, by comparing it with a plain model over runs of random requests.
+**Offsets.** Each report is checked as it arrives: "Can't dig" has no offset, and no other result has
+the tick, "No room for an offset either". Two more checks are proved right, but that the server makes
+them is only tested. They refuse a largest offset of half the spacing or more, and the tick in a
+project that allows no offsets.
 
 ### The map
 
-These are proved of the functions that the server and the page call:
+These are proved of the functions that work out the map:
 
-- The map is made from the result that counts for each hole, with its tick, and from no other.
-- A side of a hole with finds is settled exactly when the method says so, and never by an undug or
-  undiggable hole or by ground beyond the limits. It has "more to dig" exactly when the method is
-  waiting for a hole, or for an offset at an undiggable one. That's where offsets are allowed and the
-  result has no tick. Otherwise it "can't be closed", and no other hole or offset that's asked for
-  can settle it.
-- Each hole with finds is in just one site. A site is all that's joined, even at a corner, by holes
-  with finds and by single empty holes between them.
+- The map is made from the result that counts for each hole, and from no other.
+- A side of a hole with finds is settled exactly when the next hole has finds, or is empty and the one
+  after it is empty or has finds. A hole that's undug, undiggable or outside the limits never settles
+  it. Only the holes matter, so a strip outside the limits that lies between two of them is ignored.
+- An open side has "more to dig" exactly when it stops at an undug hole, or at an undiggable one that
+  may take an offset. That needs a project that allows offsets, and a result without the tick. Any
+  other open side "can't be closed", and no hole or offset that the app asks for can settle it.
+- Each hole with finds is in just one site. Finds share a site if their holes touch, even at a
+  corner, or have a single empty hole between them.
 - A site is closed exactly when all its sides are settled, and has "more to dig" exactly when one
   of them has.
 - The outline passes every outer side of a site, and no other. Beside a hole with finds it shows how
   that side stands. A closed site's is solid all round, and each open side shows somewhere on it.
-  The order in which it passes them is only tested.
-- The holes to dig next are exactly those that the method is waiting for. None of them, and none of
-  the fainter "likely after that" holes, is outside the limits, or has any result but a "Can't dig"
-  that may take an offset. Which holes are the fainter ones is only tested.
+- The holes to dig next are exactly those at which a side with "more to dig" stops. None of them, and
+  none of the fainter "likely after that" holes, is outside the limits. None has a result, unless
+  it's a "Can't dig" that may take an offset.
 - Sites are numbered by their earliest found holes. Accepting a result of the same kind changes no
-  number. A new site that's apart takes the next number and changes no other, whatever the clock
-  says. That leaves out a move, which also takes finds away and so can shift numbers. The numbers
-  after a move, and that an upgrade changes none, are only tested.
+  number. A report that starts a new site, apart from the others, gives it the next number and changes
+  no other. Other changes can shift the numbers, such as a move, a striking out or a new spacing.
 - A point is on the grid exactly when it's a whole number of spacings from the datum, each way. It's
-  inside the limits exactly when it's on an edge or has an odd number of edges due east. Either way
-  it has to be within 10,000 km of zero. It follows that the corners are inside, that nothing beyond
-  the outermost corners is, and that a rectangle listed clockwise from the south-west has just its
-  own ground. Other shapes are compared with a model that works by angles: every triangle and
-  four-sided shape on a small grid, and generated ones with more corners.
+  inside the limits exactly when it's on their edge, or a line due east from it crosses their edge an
+  odd number of times. Both are only for points within 10,000 km of zero.
 
-The proofs stop short of the screen. That the page passes these functions the right values, and
-draws what they give, is only tested. So are which points of the grid it draws, the counts of finds,
-the marks for a waiting result and for offsets, the director's preview, and whether a plan's limits
-cross themselves or span too much.
+The proofs stop short of the screen. That the page gives these functions the right values, and draws
+their answers, is only tested. So are:
+
+- the reason given for an open side, such as "Meets the project limit";
+- a site's size and its count of finds;
+- which points of the grid are drawn, which are the fainter ones, and how the outline is joined up;
+- the marks for waiting results and offsets, and the director's preview;
+- that an upgrade changes no site's number;
+- refusing limits that cross themselves or span too much.
 
 ### Who sees what
 
-- A pass to read a project goes only to its crew and to directors. The compiler checks that nothing
-  else but the rules can open a project's details or its reports.
+- Only a project's crew and the directors are let in to read it. No export can open a project's
+  details or reports without being let in.
 - A digger's list of projects has only those whose crew they're on.
-- Anyone else who asks about a project is refused in just the same way whatever the server holds.
-  That covers the exports that src/privacy.stet lists, which today is all that take a project's id.
-  It says nothing of how long a reply takes.
+- Anyone else who asks about a project gets the same refusal, whether or not it exists and whatever
+  it holds. That's proved of the exports that src/privacy.stet lists, which today is all that take a
+  project's id. It says nothing of how long a reply takes.
 
-That no other reply gives an outsider a clue, and that only directors see email addresses, is only
-tested. That nobody takes a hole in someone else's name, and that only a director sets someone else's
-name, is checked on every change. Everything else is only tested, including the rest of taking a
-hole or an offset, unsent reports, the log and the accounts.
+Every change is checked to see that nobody takes a hole in someone else's name, and that only a
+director sets someone else's name. That no other reply gives an outsider a clue, and that only
+directors see email addresses, is only tested. So are the rest of taking a hole, unsent reports, the
+log, the accounts and their roles.
 
-The proofs are about calls that return, so they don't rule out a panic, and they take Stet's store
-at its word.
+### Running the checks
 
     stet prove --thorough
     stet test --thorough --scripts    # also needs Chromium and Python 3
