@@ -1,5 +1,6 @@
 // Dee changes the limits and leaves the screen before saving, while another director changes them.
 import calls { Edit }
+import random
 import test_tabs { BrowserTab, css }
 import server/scenarios { TestClient, wait }
 import ../share/points { Metres, Point }
@@ -75,5 +76,63 @@ test "a corner comes back if the limits are still those that it was typed over" 
 
     tab.click("Save")
     expect saved_limits(team) == [at(460, 460), at(540, 460), at(560, 540), at(460, 540)]
+  })
+}
+
+// Each has a corner that's the same, number for number, as a different corner of another.
+const layouts: List<List<Point>> = [
+  square,
+  widened,
+  reshaped,
+  [at(540, 460), at(540, 540), at(460, 540), at(460, 460)],
+  [at(460, 460), at(540, 460), at(540, 540)],
+]
+
+test "whatever either director does, Dee only gets back or saves her own limits or the saved ones" {
+  set_time_limit(2m)
+  play(() => {
+    (team, (eve, _)) = (mill_creek(), invited("Eve", :director))
+    tab = team.dee.open_tab("/projects/{team.project}/setup")
+    var rng = random.new(each(0..16))
+    var typed_over: List<Point>? = none  // It's none while her form has no change of her own.
+    for step in 1..=25 {
+      (saved, shown) = (saved_limits(team), shown_limits(tab))
+      if shown == saved { typed_over = none }
+      (corner, layout) = (rng.below(shown.size), layouts[rng.below(layouts.size)])
+      match rng.below(12) {
+        0..=3 => {
+          (axis, was) = if rng.chance(0.5) {
+            ("north", shown[corner].north)
+          } else {
+            ("east", shown[corner].east)
+          }
+
+          tab.type("Corner {corner + 1} {axis}", "{was + Metres.units(step)}")
+          typed_over = typed_over else saved
+        }
+        4 => {
+          is_adding = shown.size == 3 or rng.chance(0.5)
+          tab.click("{if is_adding { "Add a corner after" } else { "Remove corner" }} {corner + 1}")
+          typed_over = typed_over else saved
+        }
+        5..=6 => save_limits(team, eve, layout)
+        7..=9 => {
+          is_changed = rng.chance(0.3)
+          leave_and_return(tab, Trip.all[rng.below(2)], () => {
+            if is_changed { save_limits(team, eve, layout) }
+          })
+
+          (now_saved, now_shown) = (saved_limits(team), shown_limits(tab))
+          expect now_shown == now_saved or (now_shown == shown and typed_over == now_saved)
+        }
+        else => {
+          tab.click("Save")
+          expect [copy saved, copy shown].has(saved_limits(team))
+          if tab.is_visible("Use theirs") { tab.click(["Keep mine", "Use theirs"][rng.below(2)]) }
+        }
+      }
+
+      wait(1s)
+    }
   })
 }
