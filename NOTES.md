@@ -34,6 +34,13 @@ exists. That matters, since a map of a buried site is a map for looters.
   spacing is halved. The method then uses the new spacing, so a closed site may open again.
 - The holes of a finished project don't change.
 
+### The limits
+
+- What's typed for one corner is never saved in another.
+- After a reload or Back, an unsaved change to the limits comes back only if the saved limits are
+  still those that it was typed over. Otherwise the form has the saved limits, and says that the
+  change wasn't put back.
+
 ### Offsets
 
 - A project's largest offset is less than half its spacing. 0 means no offsets, and every project

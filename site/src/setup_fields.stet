@@ -8,8 +8,14 @@ import ./layout { Field }
 import ./map/drawing { Drawing, Margins }
 import ./map/paper { Paper }
 
-// `markers` are the results so far, and `children` are the form's buttons.
-pub view SetupFields(edit draft: Draft<Setup>, markers: List<Marker>, children: view()) {
+// `saved_limits` are those that the draft follows, `markers` are the results so far, and `children`
+// are the form's buttons.
+pub view SetupFields(
+  edit draft: Draft<Setup>,
+  saved_limits: List<Point>,
+  markers: List<Marker>,
+  children: view(),
+) {
   <div class="setup">
     <div class="stack">
       <Field label="Project name" value={edit @draft.details.name} required/>
@@ -38,7 +44,7 @@ pub view SetupFields(edit draft: Draft<Setup>, markers: List<Marker>, children: 
       <p class="muted">
         "List the corners in order around the area. A hole on the line may be dug."
       </p>
-      <Corners corners={edit @draft.plan.limits}/>
+      <Corners corners={edit @draft.plan.limits} saved={saved_limits}/>
       <div class="row">children()</div>
     </div>
     <figure>
@@ -51,7 +57,18 @@ pub view SetupFields(edit draft: Draft<Setup>, markers: List<Marker>, children: 
   </div>
 }
 
-view Corners(edit corners: Draft<List<Point>>) {
+view Corners(edit corners: Draft<List<Point>>, saved: List<Point>) {
+  // A field is known only by its corner's number, which means another corner in other limits. So
+  // the list's key is the saved limits that it was filled from, and Stet won't put back typing that
+  // it kept under another key. Once the corners are edited, they no longer follow what's saved.
+  var typed_over = copy saved
+
+  task follow_saved {
+    restart on @corners, saved
+
+    if @corners.value() == saved { @typed_over = saved }
+  }
+
   // The new corner starts halfway along a side, so the shape stays as it is until it's moved.
   fn add_after(index: Size) {
     (from, to) = (@corners[index].value(), @corners[(index + 1) % @corners.size].value())
@@ -64,7 +81,7 @@ view Corners(edit corners: Draft<List<Point>>) {
     @corners.insert(index + 1, middle)
   }
 
-  <ol class="corners">
+  <ol class="corners" key={@typed_over.map(corner => corner.label()).join(", ")}>
     for i, _ in @corners key i {
       <li tabindex="-1">
         <span class="number">"{i + 1}"</span>

@@ -1,5 +1,6 @@
 // Where a director starts a project, or changes its grid and limits.
 import editing { Draft }
+import notices
 import router
 import widgets/toasts
 import /share/plan { Plan }
@@ -31,7 +32,7 @@ view NewProjectScreen() at "/new-project" in Shell {
           router.push("/projects/{id}")
         }
       >
-        <SetupFields draft={edit @draft} markers={[]}>
+        <SetupFields draft={edit @draft} saved_limits={usual_plan.limits} markers={[]}>
           <button class="primary">"Start the project"</button>
           <button type="button" on.click={router.push("/")}>"Cancel"</button>
         </SetupFields>
@@ -49,6 +50,10 @@ view SetupScreen(project_id: Text) at "/projects/{project_id}/setup" in ProjectL
   live is_finished = await Server.projects.is_finished(project_id)
   var draft = Draft.of(@setup)
 
+  // Stet's own notice quotes what was typed, but doesn't say what the form has in its place.
+  live is_not_put_back = notices.all.any(it => it.kind is :text_removed)
+    and @draft.plan.limits.value() == @setup.plan.limits
+
   <main class="flow" tabindex="-1">
     if not @is_director {
       <p class="empty">"Only a director can change the grid or the limits."</p>
@@ -60,6 +65,11 @@ view SetupScreen(project_id: Text) at "/projects/{project_id}/setup" in ProjectL
         </button>
       </div>
     } else {
+      if @is_not_put_back {
+        <p class="alert warning">
+          "Your unsaved change wasn't put back. The form has the saved limits."
+        </p>
+      }
       <form
         edits={edit @draft}
         key={project_id}
@@ -68,7 +78,7 @@ view SetupScreen(project_id: Text) at "/projects/{project_id}/setup" in ProjectL
           toasts.show("The setup is saved.", kind: :success)
         }
       >
-        <SetupFields draft={edit @draft} markers={@board.markers}>
+        <SetupFields draft={edit @draft} saved_limits={@setup.plan.limits} markers={@board.markers}>
           <button class="primary">"Save"</button>
         </SetupFields>
       </form>
