@@ -1,7 +1,12 @@
+import random
 import tasks
 import test_tabs { css }
 import server/scenarios { becomes_true, kill, start, wait }
+import ../share/finding { Outcome }
+import ../share/points { Point }
+import ./boards
 import ./fieldwork { Team, at, mill_creek, mill_creek_with_offsets }
+import ./hole { Verdict }
 import ./main { play }
 import ./people { id_of }
 import ./crews
@@ -127,5 +132,81 @@ test "a move frees neither an offset that's still asked for, nor a hole with no 
     expect taken(team).sorted() == ["Ann: N500 E510", "Bo: N510 E500"]
     expect team.ann.send(Server.digging.take_hole(team.project, at(510, 500))) fails e
       and e.message == "Bo is already digging N510 E500."
+  })
+}
+
+// What a digger has taken, in a model that knows only what the map shows.
+data Held { point: Point, is_offset: Bool }
+
+// A column through that offset, so that a change at one hole often bears on another.
+const column = [at(490, 500), at(500, 500), at(510, 500), at(520, 500), at(530, 500)]
+
+// Makes any change to the holes or the project, and returns the hole that got a report, if one did.
+fn change_anything(team: Team, edit rng: random.Rng) -> Point? {
+  (point, other) = (column[rng.below(column.size)], column[rng.below(column.size)])
+  entries = team.history(point.north, point.east).entries
+  counted = entries.find_where(it => it.standing is :counts)
+  if entries.find_where(it => it.standing is :waiting) is some(waiting) {
+    verdict: Verdict = if rng.chance(0.5) { :accepted } else { :rejected }
+    _ = team.dee.post_call(team.decision(point.north, point.east, waiting, verdict))
+    return none
+  }
+
+  match (rng.below(10), counted) {
+    (0..=1, some(number)) =>
+      _ = team.dee.post_call(team.decision(point.north, point.east, number, :struck_out))
+    (2..=3, some(_)) => if team.dee.post_call(team.move(point, other)).status() < 300 {
+      return other
+    }
+    (4..=5, _) => {
+      var plan = team.dee.send(Server.projects.setup(team.project)).plan
+      plan.largest_offset = if rng.chance(0.3) { 0 } else { 2 }
+      plan.grid.spacing = if rng.chance(0.3) { 5 } else { 10 }
+      _ = team.dee.post_call(team.new_plan(plan))
+    }
+    (6, _) => _ = team.dee.post_call(Server.projects.set_finished(team.project, true))
+    else => {
+      report = team.report(point.north, point.east, Outcome.all[rng.below(3)])
+      if team.ann.post_call(report).status() < 300 { return point }
+    }
+  }
+
+  none
+}
+
+test "whatever changes, an offset is a digger's for just as long as it's been asked for" {
+  set_time_limit(2m)
+  play(() => {
+    team = with_offset_taken()
+    var rng = random.new(each(0..24)), held = Map<Text, Held>()
+    held["Bo"] = Held { point: at(510, 500), is_offset: true }
+    for _ in 0..100 {
+      if team.dee.send(Server.projects.is_finished(team.project)) {
+        team.dee.send(Server.projects.set_finished(team.project, false))
+      } else if change_anything(team, edit rng) is some(reported) {
+        held.retain((_, it) => it.point != reported)
+      }
+
+      is_finished = team.dee.send(Server.projects.is_finished(team.project))
+      board = team.dee.send(Server.boards.pooled(team.project))
+      survey = board.survey()
+      offsets =
+        survey.holes_to_dig().keys().filter(it => survey.results.has(it) and not is_finished)
+      held.retain((_, it) => not it.is_offset or offsets.has(it.point))
+      shown = if is_finished { [] } else { held.map((name, it) => "{name}: {it.point.label()}") }
+      expect taken(team).sorted() == shown.sorted()
+
+      // Someone who has no hole tries for one, and takes an offset if there is one.
+      (name, digger) = if rng.chance(0.5) { ("Ann", copy team.ann) } else { ("Bo", copy team.bo) }
+      if held.has(name) or rng.chance(0.5) { continue }
+      point = rng.choice(offsets) else column[rng.below(column.size)]
+      is_free = not is_finished
+        and (offsets.has(point) or not survey.results.has(point))
+        and not board.markers.any(it => it.point == point and it.has_waiting)
+        and not held.any((_, it) => it.point == point)
+      reply = digger.post_call(Server.digging.take_hole(team.project, point))
+      expect (reply.status() < 300) == is_free
+      if is_free { held[name] = Held { point, is_offset: offsets.has(point) } }
+    }
   })
 }
