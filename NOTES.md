@@ -2,7 +2,10 @@
 
 ## Open questions
 
-None.
+- Does it free a hole with no result if its project is finished and reopened, or if a change of setup
+  leaves the hole out and another brings it back? A freed hole has to stay free, but taking such a
+  hole was to work as before. So today it isn't freed: its digger is only hidden meanwhile, and has
+  it again if the two hours aren't up.
 
 ## Rules that always hold
 
@@ -55,6 +58,13 @@ exists. That matters, since a map of a buried site is a map for looters.
   numbers all go by the grid point.
 - An offset result never replaces "Can't dig" without a director.
 
+### Taking a hole
+
+- A hole that has been freed is nobody's until someone takes it again.
+- An offset is freed when it stops being asked for, for any reason. That includes finishing the
+  project, and striking out its "Can't dig". One that's asked for both before and after a change,
+  such as a move, stays taken.
+
 ### Moving a result
 
 - A move is all or nothing. It never leaves the result at both holes, or at neither.
@@ -102,7 +112,7 @@ exists. That matters, since a map of a buried site is a map for looters.
   two hours, or until anyone reports the hole, and it never stops anyone from reporting.
 - A hole that's asked for as an offset counts under both "Can't dig" and "To dig", and is listed under
   "Dig next" as an offset. It has its own mark on the map, and its panel says which sides it would
-  test and how far one may move. It can be taken, and is free again if it stops being asked for.
+  test and how far one may move. It can be taken.
 - While any result waits at such a hole, it still counts under "To dig", but nobody can take it, and
   the list says that it's waiting for a director.
 - "Likely after that" supposes that each offset which is asked for is empty. An undiggable hole that

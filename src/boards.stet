@@ -1,6 +1,7 @@
 // The pooled grid.
 import server/backend { User }
 import ../share/board { Board, Marker }
+import ../share/plan { Plan }
 import ../share/points { Bounds, Point }
 import ./access { Pass }
 import ./hole { Hole }
@@ -41,10 +42,9 @@ pub fn board_of(db: State, pass: Pass) -> Board {
 }
 
 // A side reaches two spacings, so this needn't read the rest of the project's holes.
-pub fn asks_for(db: State, pass: Pass, point: Point) -> Bool {
-  plan = pass.project(db).plan
+pub fn asks_for(plan: Plan, point: Point, hole_at: fn(Point) -> Hole) -> Bool {
   nearby = plan.holes_in(Bounds.near(point, plan.grid.spacing * 2))
-  markers = nearby.filter_map(other => marker_of(other, pass.hole(db, other)))
+  markers = nearby.filter_map(other => marker_of(other, hole_at(other)))
   Board { plan, markers }.survey().holes_to_dig().has(point)
 }
 

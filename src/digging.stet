@@ -41,7 +41,8 @@ fn is_reported(db: State, pass: Pass, dig: Dig) -> Bool {
 
 // Nobody is sent to a hole that has a result, unless it's asked for as an offset.
 fn may_be_dug(db: State, pass: Pass, point: Point) -> Bool {
-  pass.hole(db, point).counted is none or boards.asks_for(db, pass, point)
+  pass.hole(db, point).counted is none
+    or boards.asks_for(pass.project(db).plan, point, near => pass.hole(db, near))
 }
 
 // Each person has one hole at a time, so this gives up any other.

@@ -25,6 +25,7 @@ import ./whole_map
 // Only someone who has been let into a project can look inside its rows. This doesn't cover a copy.
 claim never uses private_rows.read_as except [
   access.find_pass,
+  state.State.add_to_change,
   state.State.rules,
   state.State.invariants,
 ]

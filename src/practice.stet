@@ -34,6 +34,9 @@ const about = Details {
 
 // The results are saved in the name of the director who asked for them.
 export mutation create(user: User, edit db: State, edit tx: Tx) -> Text {
+  // The proof of `State.rules` needs this.
+  claim if succeeds and (old db).is_valid() { db.is_valid() }
+
   access.check_is_director(user)
   survey = sketch.survey(terrace)
   limits = corners.map(((row, column)) => sketch.point_at(row, column))

@@ -7,6 +7,7 @@ import ../share/details { Details }
 import ../share/plan { Plan }
 import ./access
 import ./boards
+import ./holes
 import ./roles { Role }
 import ./state { Project, State }
 
@@ -54,6 +55,9 @@ export mutation change_setup(
   project_id: Text,
   change: Edit<Setup>,
 ) -> Setup {
+  // The proof of `State.rules` needs this.
+  claim if succeeds and (old db).is_valid() { db.is_valid() }
+
   pass = access.director_pass(db, user, project_id)
   saved = pass.unfinished_project(db)
   Setup { details, plan } = change.over(Setup { details: saved.details, plan: saved.plan })
@@ -77,6 +81,14 @@ export query is_finished(user: User, db: State, project_id: Text) -> Bool {
 
 // A project may be finished with edges still open, and they stay marked as open.
 export mutation set_finished(user: User, edit db: State, project_id: Text, finished: Bool) {
+  // The proof of `State.rules` needs these.
+  claim if succeeds and (old db).is_valid() { db.is_valid() }
+  claim if succeeds and finished {
+    every key: state.HoleKey {
+      key.0 != project_id or holes.hole_at(db, key).waiting.is_empty()
+    }
+  }
+
   pass = access.director_pass(db, user, project_id)
   if finished and pass.holes(db).any((_, saved) => not saved.waiting.is_empty()) {
     fail calls.invalid("Some results are still waiting. Review them before you finish.")

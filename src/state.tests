@@ -74,6 +74,25 @@ test "nobody says that someone else is digging" {
   expect not is_allowed(each("bo", "dee"), db => db.digs.put(("mill", "ann"), dig))
 }
 
+// An earlier release left such digs behind, so even a digger's report may have to drop one.
+test "a change drops someone else's dig just when its offset wasn't asked for throughout" {
+  was_asked_for = each(false, true)
+  var before = sample()
+  before.projects.put("mill", mill(Plan { ..small_plan(), largest_offset: 3 }))
+  before.holes.put(hole_key("mill", at(530, 500)), Private("mill", hole_with([:undiggable])))
+  if was_asked_for {
+    before.holes.put(hole_key("mill", at(530, 490)), Private("mill", hole_with([:finds])))
+  }
+
+  dig = Dig { point: at(530, 500), since: Moment.epoch(), reports_before: 1 }
+  before.digs.put(("mill", "bo"), Private("mill", dig))
+  expect is_allowed("ann", before, db => db.digs.remove(("mill", "bo"))) != was_asked_for
+
+  var after = copy before
+  after.holes.put(hole_key("mill", at(530, 510)), Private("mill", hole_with([:finds])))
+  expect freed_offsets(before, after).has(("mill", "bo")) != was_asked_for
+}
+
 test "a private row belongs to its project" {
   rule = "a private row belongs to its project"
   project = Project { details: Details { name: "Route 9" }, plan: small_plan() }
