@@ -1,8 +1,9 @@
 // Holes' names are long on a grid in UTM coordinates, and have to fit wherever they're listed.
-import test_tabs { BrowserTab, css, role }
+import test_tabs { BrowserTab, css, open_blank_tab, role }
 import server/scenarios { wait }
 import ../share/plan { Plan }
 import ../share/points { Bounds, Metres }
+import ./digging
 import ./fieldwork { Team, at, mill_creek }
 import ./main { play }
 
@@ -43,5 +44,38 @@ test "each name under Dig next and Not sent yet is inside its own button" {
 
     for button in offered { fill_in(tab, button) }
     expect tab.count(css(".unsent button")) == 4 and not spills(tab)
+  })
+}
+
+// From the shortest names that a plan can have to the longest.
+const origins: List<(Metres, Metres)> = [
+  (-37.5, -37.5),
+  (460, 460),
+  (10_000, 2_000),
+  (512_000, -74_000),
+  (-9_999_999.9, -9_999_999.9),
+]
+
+test "a name of any length fits every button and screen that it's on" {
+  set_time_limit(2m)
+  play(() => {
+    (south, west) = each(origins)
+    (team, north, east) = (site_from(south, west), south + 37.5, west + 37.5)
+    _ = team.ann.send(team.report_no_room(north, east + 7.5))
+    team.dig([(north - 7.5, east, :undiggable), (north - 7.5, east, :empty)])
+    team.dig([(north + 7.5, east + 7.5, :finds)])
+    team.bo.send(Server.digging.take_hole(team.project, at(north, east - 7.5)))
+    open_blank_tab(browser: "phone").add_touch_screen()  // This makes the text larger.
+    tab = team.dee.open_tab("/projects/{team.project}", browser: "phone")
+    fill_in(tab, "{at(north + 7.5, east).label()} offset")
+    expect tab.count(css(".holes button")) == 4 and tab.count(css("li button.link")) == 4
+
+    for screen in ["", "?north={north + 7.5}&east={east}", "/review", "/log"] {
+      tab.visit("/projects/{team.project}{screen}")
+      for width in [320, 360, 390, 768, 1280] {
+        tab.resize(width, 800)
+        expect not spills(tab)
+      }
+    }
   })
 }
