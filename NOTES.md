@@ -156,6 +156,8 @@ exists. That matters, since a map of a buried site is a map for looters.
   skipped, as many times as it takes. So is one that the frame would cut through.
 - The scale bar and the north arrow stay in the frame's corner, and the bar shows a round distance.
   A press on any lettering goes to the hole under it.
+- Wherever holes are listed, each name is whole and inside its own button. Long names get wider
+  buttons, and not smaller letters.
 - Everything is in metres, to a tenth. A hole that's exactly on the limits may be dug. The limits
   have 3 to 40 corners, and the north–south rectangle round them may hold up to 10,000 points of the
   grid.

@@ -16,10 +16,12 @@ h2 { font-size: 1.125rem }
 }
 .briefing, .outlook { color: var(--muted-foreground) }
 
+/* The columns have room for the longest name. This has the buttons' font, so that `ch` is theirs. */
 .holes {
   display: grid;
-  grid-template-columns: repeat(auto-fill, minmax(6.75rem, 1fr));
+  grid-template-columns: repeat(auto-fill, minmax(max(6.75rem, var(--letters) * 1ch + 1rem), 1fr));
   gap: 0.4rem;
+  font-weight: 600;
 }
 .under-way { margin: 0; padding: 0; list-style: none }
 .holes:empty, .under-way:empty { display: none }

@@ -36,7 +36,7 @@ pub view Overview(
     <section>
       <h2>"Dig next"</h2>
       <p class="outlook">{outlook(survey)}</p>
-      <div class="holes">
+      <div class="holes" style.--letters="{longest_name(@to_dig)}">
         for point in @to_dig key point {
           if @waiting.has(point) or taken.any(dig => dig.point == point) { continue }
           <button on.click={on.choose(point)}>
@@ -74,7 +74,7 @@ view Unsent(plan: Plan, on.choose: Point) {
   if not @unsent.is_empty() {
     <section class="unsent">
       <h2>"Not sent yet"</h2>
-      <div class="holes">
+      <div class="holes" style.--letters="{longest_name(@unsent)}">
         for point in @unsent key point {
           <button aria-label="Open your report for {point.label()}" on.click={on.choose(point)}>
             {point.label()}
@@ -84,6 +84,8 @@ view Unsent(plan: Plan, on.choose: Point) {
     </section>
   }
 }
+
+fn longest_name(holes: [Point]) -> Size { holes.map(point => point.label().size).max() else 0 }
 
 fn outlook(survey: Survey) -> Text {
   if survey.finds().is_empty() {
