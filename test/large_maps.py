@@ -57,7 +57,7 @@ class Tab:
         assert "exceptionDetails" not in reply, f"{script}: {reply}"
         return reply["result"].get("value")
 
-    def open(self, path, size, awaited=".record"):
+    def open(self, path, size, awaited=".record", touch=False):
         self.session, previous = {}, self.target
         self.target = self.send("Target.createTarget", url="about:blank")
         if previous:
@@ -65,14 +65,18 @@ class Tab:
         self.session = self.send("Target.attachToTarget", **self.target, flatten=True)
         name, value = self.cookie.split("=", 1)
         self.send("Network.setCookie", name=name, value=value, url=SITE, secure=name[:2] == "__")
-        metrics = {"width": size[0], "height": size[1], "deviceScaleFactor": 1, "mobile": False}
-        self.send("Emulation.setDeviceMetricsOverride", **metrics)
+        self.send("Emulation.setTouchEmulationEnabled", enabled=touch)
+        self.resize(size, touch)
         self.send("Page.navigate", url=SITE + path)
         for _ in range(600):
             if self.run(f"!!document.querySelector('{awaited}')"):
                 return
             time.sleep(0.1)
         raise SystemExit(f"{path} didn't open")
+
+    def resize(self, size, touch):
+        metrics = {"width": size[0], "height": size[1], "deviceScaleFactor": 1, "mobile": touch}
+        self.send("Emulation.setDeviceMetricsOverride", **metrics)
 
     def close(self):
         self.session = {}
