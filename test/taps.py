@@ -1,6 +1,7 @@
 #!/usr/bin/env python3
 """Taps the map in Chromium with a finger that slips, as one in a glove does."""
 import math
+import random
 import sys
 import time
 
@@ -37,10 +38,9 @@ def open_map(tab, project):
     time.sleep(0.6)  # for its script
 
 
-def drawing(tab):
-    """Its left, top, right and bottom."""
-    return tab.run("""(({left, top, right, bottom}) => [left, top, right, bottom])(
-      document.querySelector('.drawing').getBoundingClientRect())""")
+def sides_of(tab, selector):
+    box = tab.run(f"document.querySelector('{selector}').getBoundingClientRect().toJSON()")
+    return [box[side] for side in ("left", "top", "right", "bottom")]
 
 
 def touch(tab, event, *fingers, **more):
@@ -58,19 +58,37 @@ def opened(tab):
 
 def tap_faults(tab, hole, start, slip):
     """The finger comes down on `hole` at `start`, and is gone in a twentieth of a second."""
-    before, began = drawing(tab), time.time()
+    before, began = sides_of(tab, ".drawing"), time.time()
     touch(tab, "Start", start, timestamp=began)
     for step in (1, 2, 3, 4) if any(slip) else ():
         at = [start[axis] + slip[axis] * step / 4 for axis in (0, 1)]
         touch(tab, "Move", at, timestamp=began + 0.01 * step)
     touch(tab, "End", timestamp=began + 0.05)
-    result, after = opened(tab), drawing(tab)
+    result, after = opened(tab), sides_of(tab, ".drawing")
     what = f"a tap on {hole} that slips ({slip[0]:.0f}, {slip[1]:.0f})"
     if result != hole and (result or not any(slip)):
         yield f"{what} opens {result}"
     moved = max(math.dist(before[:2], after[:2]), math.dist(before[2:], after[2:]))
     if moved > math.hypot(*slip) + 1:
         yield f"{what} moves the map {moved:.0f} pixels"
+
+
+def drag_faults(tab, start, drag):
+    """The map follows the finger until an edge stops it. If it's all in view, the page may scroll."""
+
+    def overhang():
+        return [a - b for a, b in zip(sides_of(tab, ".drawing"), sides_of(tab, ".lettering"))]
+
+    before = overhang()
+    touch(tab, "Start", start)
+    touch(tab, "Move", (start[0] + drag[0], start[1] + drag[1]))
+    time.sleep(0.2)  # so that it isn't flung
+    touch(tab, "End")
+    for axis in (0, 1):
+        back, on = -before[axis + 2], -before[axis]
+        wanted = max(back, min(drag[axis], on)) if back < on else 0
+        if abs((moved := overhang()[axis] - before[axis]) - wanted) > 1:
+            yield f"a drag of {drag[axis]} moves the map {moved:.0f} pixels"
 
 
 def show_all_faults(tab):
@@ -95,8 +113,63 @@ def reported_faults(admin, tab):
         yield from tap_faults(tab, "N50 E30", tab.run(IN_VIEW)["N50 E30"], slip)
 
 
+def any_hole(tab, dice):
+    """A hole and somewhere on it. That's None, and bare paper, if a finger can't find one."""
+    left, top, right, bottom = sides_of(tab, ".frame")
+    for _ in range(50):
+        x, y = dice.uniform(left + 10, right - 10), dice.uniform(top + 10, bottom - 70)
+        # Within a pixel of the next hole, the browser may say that the finger is on either.
+        labels = tab.run(f"""[[-1, -1], [-1, 1], [1, -1], [1, 1]].map(([dx, dy]) =>
+          document.elementFromPoint({x} + dx, {y} + dy).closest('.hole')?.ariaLabel)""")
+        if labels[0] and len(set(labels)) == 1:
+            return labels[0].split(":")[0], (x, y)
+    return None, (x, y)
+
+
+def set_east_limit(admin, project, east):
+    saved = admin.call("projects/setup", project_id=project)
+    limits = saved["plan"]["limits"]
+    plan = saved["plan"] | {"limits": limits[:2] + [corner | {"east": east} for corner in limits[2:]]}
+    admin.call("projects/change_setup", project_id=project, change={"was": saved, "now": saved | {"plan": plan}})
+    time.sleep(0.5)
+
+
+def drawn_faults(admin, tab, dice, shape, finds):
+    """Each way of putting the map somewhere is followed by a tap anywhere on it."""
+    project = start_project(admin, (0, 0), 10, shape, finds)
+    beside = f"N{finds[0] * 10} E{finds[1] * 10 + 10}"
+    ways = {
+        "opening": lambda: open_map(tab, project),
+        "choosing a hole": lambda: go_to(tab, beside),
+        "zooming": lambda: [press(tab, "Zoom in") for _ in range(4)],
+        "narrowing the limits": lambda: set_east_limit(admin, project, finds[1] * 10 + 10),
+        "showing all and choosing": lambda: (press(tab, "Show all"), go_to(tab, beside)),
+        "turning the screen": lambda: (tab.resize((740, 700), touch=True), settle(tab)),
+    }
+    for way, arrive in ways.items():
+        arrive()
+        angle, length = dice.uniform(0, math.tau), dice.choice([0, 11, 12, 13, 14, 17, 20])
+        slip = (length * math.cos(angle), length * math.sin(angle))
+        for fault in [*show_all_faults(tab), *tap_faults(tab, *any_hole(tab, dice), slip)]:
+            yield f"on {shape} holes after {way}, {fault}"
+
+    for drag in [(40, 30), (-40, -30)]:
+        go_to(tab, beside)
+        yield from (f"on {shape} holes, {fault}" for fault in drag_faults(tab, any_hole(tab, dice)[1], drag))
+
+    # Whatever moves the map in mid-tap, no other hole may open.
+    hole, start = any_hole(tab, dice)
+    touch(tab, "Start", start)
+    press(tab, "Zoom in")
+    touch(tab, "End")
+    if (result := opened(tab)) not in (hole, None):
+        yield f"on {shape} holes, a tap on {hole} while the map zooms opens {result}"
+
+
 def check(admin, tab):
-    failures = [*reported_faults(admin, tab)]
+    failures, dice = [*reported_faults(admin, tab)], random.Random(1)
+    for shape, finds in [((9, 9), (7, 6)), ((40, 40), (38, 20)), ((5, 100), (0, 1)), ((80, 6), (2, 3))]:
+        failures += drawn_faults(admin, tab, dice, shape, finds)
     assert not failures, "\n".join(["the map isn't steady:", *failures])
 
 
