@@ -80,6 +80,14 @@ exists. That matters, since a map of a buried site is a map for looters.
 - It's never sent by itself later.
 - It keeps its offset or tick, and never goes without it because the setup has changed.
 
+### Tapping the map
+
+- A tap opens the hole that it came down on, or nothing.
+- The map doesn't jump under a finger, however it reached its position. A finger has to go 24 pixels
+  before it drags the map, so a slip doesn't move it.
+- "Show all" is greyed out only when the whole map is in view. A hole that's chosen from the panel is
+  brought as near to the middle of the frame as the map's edges allow.
+
 ### The method
 
 - A hole with finds is settled in a compass direction when the next hole has finds, or the next is

@@ -1,6 +1,5 @@
 // The pooled grid, with a panel beside it. The hole that's chosen is kept in the address.
 import drafts
-import extra/zoomable { Zoomable }
 import /share/plan { Plan }
 import /share/points { Metres, Point, short }
 import /src/account
@@ -13,6 +12,7 @@ import ./map/framing
 import ./map/lettering { Lettering }
 import ./map/paper { Paper }
 import ./map/symbols { Legend }
+import ./map/viewer { Viewer }
 import ./overview { Overview }
 import ./project_layout { ProjectLayout }
 
@@ -47,14 +47,14 @@ view MapScreen(
         style.--paper-width="{@sheet.whole_width()}"
         style.--paper-height="{@sheet.whole_height()}"
       >
-        <Zoomable label="Map" fills={true} most={framing.most_zoom(@sheet)} zoom={edit @zoom}>
+        <Viewer sheet={@sheet} zoom={edit @zoom}>
           <Drawing board={@board} on.choose={choose(value)}>
             for dig in @taken { <Digger dig={dig} sheet={@sheet}/> }
             if @chosen is some(point) {
               <circle class="chosen" r="4.4" cx={@sheet.x(point.east)} cy={@sheet.y(point.north)}/>
             }
           </Drawing>
-        </Zoomable>
+        </Viewer>
         <Lettering grid={@board.plan.grid} sheet={@sheet} zoom={@zoom}/>
       </div>
       <Legend has_offsets={@board.plan.has_offsets()}/>

@@ -1,7 +1,9 @@
 // Which part of the drawing is in the frame.
+import extra/gestures { Motion }
 import extra/zoomable { Zoom }
+import extra/zoomable/zoom as zooming { Extent }
 import /share/points { Bounds, Point }
-import ./paper { Paper, Position, cell }
+import ./paper { Paper, cell }
 
 // However large the grid is, it can be enlarged until about five holes fill the frame.
 pub fn most_zoom(sheet: Paper) -> F64 {
@@ -26,10 +28,12 @@ pub fn centred_on(sheet: Paper, point: Point, scale: F64) -> Zoom {
   )
 }
 
-// The place on the paper that's in the middle of the frame.
-pub fn middle_of(sheet: Paper, zoom: Zoom) -> Position {
-  Position {
-    x: zoom.x * sheet.whole_width() - sheet.margin(),
-    y: zoom.y * sheet.whole_height() - sheet.margin(),
-  }
+// Where a frame of this many pixels draws the map: as near to `zoom` as its edges allow.
+pub fn as_drawn(sheet: Paper, take zoom: Zoom, width: F64, height: F64) -> Zoom {
+  unit = min(width / sheet.whole_width(), height / sheet.whole_height())
+  across = Extent.new(width, unit * sheet.whole_width())
+  down = Extent.new(height, unit * sheet.whole_height())
+  scale = zoom.scale
+  zoom.follow(Motion { x: width / 2.0, y: height / 2.0 }, across, down, scale)
+  zoom
 }

@@ -1,5 +1,6 @@
-/* This is declared so that it's worked out once, and not for each label. */
+/* These are declared so that they're worked out once, and not for each label. */
 @property --unit { syntax: "<length>"; inherits: true; initial-value: 0px }
+@property --shift { syntax: "<length>"; inherits: true; initial-value: 0px }
 
 .lettering {
   position: absolute;
@@ -20,13 +21,23 @@
   --unit: calc(var(--scale) * min(100cqw / var(--paper-width), 100cqh / var(--paper-height)));
 }
 
-.edge { position: absolute; overflow: clip; width: var(--edge); height: 1.5rem }
-.eastings { --edge: 100cqw; --centre: 50cqw }
+.edge {
+  /* The map goes only so far from the middle of the frame, as in viewer.css. */
+  --slack: max(0px, var(--paper) * var(--unit) / 2 - var(--centre));
+  --shift: clamp(-1 * var(--slack), var(--at-rest) * var(--unit), var(--slack));
+
+  position: absolute;
+  overflow: clip;
+  width: var(--edge);
+  height: 1.5rem;
+}
+.eastings { --edge: 100cqw; --centre: 50cqw; --paper: var(--paper-width) }
 
 /* This edge reads upward, and stops short of the other. */
 .northings {
   --edge: calc(100cqh - 1.25rem);
   --centre: 50cqh;
+  --paper: var(--paper-height);
 
   top: 100%;
   rotate: -90deg;
@@ -35,7 +46,7 @@
 
 /* A label that would meet another, or be cut by an end of its edge, is pushed out of sight. */
 .edge span {
-  --place: calc(var(--centre) + (var(--at) - var(--at-rest)) * var(--unit));
+  --place: calc(var(--centre) + var(--at) * var(--unit) - var(--shift));
   --to-end: min(var(--place), var(--edge) - var(--place));
   --has: min(var(--room) * var(--unit), 2 * max(var(--to-end), -1 * var(--to-end)));
 

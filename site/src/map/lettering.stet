@@ -5,19 +5,19 @@ import viewport
 import extra/zoomable { Zoom }
 import /share/plan { Grid }
 import /share/points { Metres, short }
-import ./framing
 import ./paper { Paper, cell }
 
 // The frame gives it the whole paper's size, as --paper-width and --paper-height.
 pub view Lettering(grid: Grid, sheet: Paper, zoom: Zoom) {
-  live middle = framing.middle_of(sheet, zoom)
-  live eastings = labels_for("E", grid.columns(sheet.bounds), east => sheet.x(east))
-  live northings = labels_for("N", grid.rows(sheet.bounds), north => -sheet.y(north))
+  live eastings =
+    labels_for("E", grid.columns(sheet.bounds), east => sheet.x(east) - sheet.width() / 2.0)
+  live northings =
+    labels_for("N", grid.rows(sheet.bounds), north => sheet.height() / 2.0 - sheet.y(north))
   live bar = bar_length(sheet, zoom.scale)
 
   <div class="lettering" aria-hidden="true" style.--scale="{zoom.scale}">
-    <Edge class="eastings" labels={@eastings} middle={@middle.x}/>
-    <Edge class="northings" labels={@northings} middle={-@middle.y}/>
+    <Edge class="eastings" labels={@eastings} middle={(zoom.x - 0.5) * sheet.whole_width()}/>
+    <Edge class="northings" labels={@northings} middle={(0.5 - zoom.y) * sheet.whole_height()}/>
     <div class="key">
       <span class="bar" style.--length="{sheet.length(@bar)}"></span>
       <span class="scale">"{short(@bar)} m"</span>
@@ -26,8 +26,8 @@ pub view Lettering(grid: Grid, sheet: Paper, zoom: Zoom) {
   </div>
 }
 
-// `at` is how far east or north its line is, on the paper. `room` is how far that is from the
-// nearest label that outlasts it: every other label goes first, then every other one that's left.
+// `at` is how far east or north of the paper's middle its line is. `room` is how far that is from
+// the nearest label that outlasts it: every other label goes first, then every other one left.
 data Label { key text: Text, at: F64, room: F64 }
 
 fn labels_for(letter: Str, lines: [Metres], place: fn(Metres) -> F64) -> List<Label> {
@@ -48,8 +48,9 @@ view Edge(labels: List<Label>, middle: F64, ...div) {
   live letters = (labels.map(label => label.text.size).max() else 0) + 1
 
   // A label that's this many times its room from the middle is either crowded out or beyond the
-  // window. Leaving those out keeps a large map quick to move.
-  live reach = F64(max(viewport.width, viewport.height)) / 2.0 / (F64(@letters) * narrowest_letter)
+  // window, even if the middle is at one end of the frame. Leaving those out keeps a large map
+  // quick to move.
+  live reach = F64(max(viewport.width, viewport.height)) / (F64(@letters) * narrowest_letter)
 
   // Restyling every label would make a drag jerky. So they slide along as one, and those that an
   // end cuts through are only looked for when the map is at rest.
@@ -63,7 +64,7 @@ view Edge(labels: List<Label>, middle: F64, ...div) {
   }
 
   <div class="edge" style.--at-rest="{@at_rest}" style.--need="{@letters}ch" ...>
-    <div style.translate="calc({-middle} * var(--unit))">
+    <div style.translate="clamp(-1 * var(--slack), {-middle} * var(--unit), var(--slack))">
       for label in labels if (label.at - middle).abs() < @reach * label.room {
         <span style.--at="{label.at}" style.--room="{label.room}">{label.text}</span>
       }
