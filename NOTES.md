@@ -162,6 +162,9 @@ exists. That matters, since a map of a buried site is a map for looters.
 - Wherever the map is zoomed or moved to, the columns in view are lettered along the top of its frame
   and the rows up the left, at the legend's size. Where labels would crowd, every other one is
   skipped, as many times as it takes. So is one that the frame would cut through.
+- A site's name is north-west of its top row, or just above or below the site if that would be past
+  the project's edge or over another name. While the whole map is shown, every name is inside the
+  frame, and clear of the coordinates, the scale bar and the buttons.
 - The scale bar and the north arrow stay in the frame's corner, and the bar shows a round distance.
   A press on any lettering goes to the hole under it.
 - Wherever holes are listed, each name is whole and inside its own button. Long names get wider

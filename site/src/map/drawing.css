@@ -1,4 +1,12 @@
-.drawing { display: block; width: auto; max-width: 100%; height: auto; user-select: none }
+/* A site's name may be wider than a narrow project and its margins. */
+.drawing {
+  display: block;
+  overflow: visible;
+  width: auto;
+  max-width: 100%;
+  height: auto;
+  user-select: none;
+}
 .thumbnail { display: block; width: 100%; height: 11rem }
 
 .limits {
@@ -20,6 +28,7 @@
   text-anchor: end;
   pointer-events: none;
 }
+.site-name.centred { text-anchor: middle }
 
 .hole:focus { outline: none }
 .target { fill: transparent }

@@ -4,6 +4,7 @@ import /share/method { Status, Survey }
 import /share/plan { Plan }
 import /share/points { Metres, Point, short }
 import /share/sites { Site, sites_in }
+import ./names { Name, names_for }
 import ./paper { Paper, cell }
 import ./spots { Spot, spots_on }
 import ./symbols { OutlineStroke, Pointer, Symbol, WaitingMark }
@@ -13,6 +14,7 @@ pub view Drawing(board: Board, on.choose: Point, children: view()) {
   live sheet = Paper(board.plan)
   live survey = board.survey()
   live found = sites_in(@survey)
+  live site_names = names_for(@sheet, @found)
   live all_spots = spots_on(board, @sheet.bounds)
 
   // A frame that zooms fits itself round a picture that has a size of its own, as a photo does.
@@ -31,7 +33,7 @@ pub view Drawing(board: Board, on.choose: Point, children: view()) {
     for spot in @all_spots {
       <Hole spot={spot} sheet={@sheet} on.choose={on.choose(spot.point)}/>
     }
-    for site in @found { <SiteName site={site} sheet={@sheet}/> }
+    for name in @site_names { <SiteName name={name} sheet={@sheet}/> }
     children()
   </svg>
 }
@@ -51,12 +53,21 @@ pub view SiteOutline(site: Site, survey: Survey, sheet: Paper) {
   </g>
 }
 
-// The name goes in the gap between the holes that's north-west of the site's top row.
-view SiteName(site: Site, sheet: Paper) {
-  top = site.finds.min_by(point => (-point.north, point.east)) else return
+// The style sheet is told where the name's edges are, from the middle of the paper.
+view SiteName(name: Name, sheet: Paper) {
+  box = name.box()
 
-  <text class="site-name" x={sheet.x(top.east) - 0.25 * cell} y={sheet.y(top.north) - 0.55 * cell}>
-    "Site {site.number}"
+  <text
+    class="site-name"
+    class.centred={name.is_centred}
+    x={name.at.x}
+    y={name.at.y}
+    style.--left="{box.left - sheet.width() / 2.0}px"
+    style.--right="{box.right - sheet.width() / 2.0}px"
+    style.--top="{box.top - sheet.height() / 2.0}px"
+    style.--bottom="{box.bottom - sheet.height() / 2.0}px"
+  >
+    {name.text()}
   </text>
 }
 

@@ -58,6 +58,7 @@ pub view Viewer(sheet: Paper, edit zoom: Zoom, children: view()) {
   >
     <div
       class="picture"
+      class.whole={@zoom.scale == 1.0}
       style.--aim-x="{100.0 * @zoom.x - 50.0}%"
       style.--aim-y="{100.0 * @zoom.y - 50.0}%"
       style.--aim-scale="{@zoom.scale}"
