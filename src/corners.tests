@@ -79,6 +79,21 @@ test "a corner comes back if the limits are still those that it was typed over" 
   })
 }
 
+test "a corner that's saved from its own field isn't said to be lost, and the next one comes back" {
+  play(() => {
+    team = mill_creek()
+    tab = team.dee.open_tab("/projects/{team.project}/setup")
+    tab.type("Corner 3 north", "560")
+    tab.press("enter")
+    wait(2s)
+    expect saved_limits(team)[2] == at(560, 540) and not tab.has_text(css("body"), "You had typed")
+
+    tab.type("Corner 2 north", "550")
+    tab.reload()
+    expect tab.value("Corner 2 north") == "550" and not tab.is_visible(not_put_back)
+  })
+}
+
 // Each has a corner that's the same, number for number, as a different corner of another.
 const layouts: List<List<Point>> = [
   square,
