@@ -22,6 +22,14 @@ IN_VIEW = """(() => {
 })()"""
 
 
+def wait_for(tab, condition):
+    for _ in range(600):
+        if tab.run(condition):
+            return
+        time.sleep(0.05)
+    raise SystemExit(f"this never came true: {condition}")
+
+
 def press(tab, label):
     tab.run(f"""[...document.querySelectorAll('button')]
       .find(it => (it.ariaLabel ?? it.textContent) == "{label}").click()""")
@@ -35,7 +43,8 @@ def go_to(tab, hole):
 
 def open_map(tab, project):
     tab.open(f"/projects/{project}", PHONE, ".hole", touch=True)
-    time.sleep(0.6)  # for its script
+    # The server may have drawn it, so this waits for its script to start following changes.
+    wait_for(tab, "performance.getEntriesByType('resource').some(it => it.name.endsWith('/live'))")
 
 
 def sides_of(tab, selector):
@@ -126,12 +135,13 @@ def any_hole(tab, dice):
     return None, (x, y)
 
 
-def set_east_limit(admin, project, east):
+def set_east_limit(admin, tab, project, east):
     saved = admin.call("projects/setup", project_id=project)
     limits = saved["plan"]["limits"]
     plan = saved["plan"] | {"limits": limits[:2] + [corner | {"east": east} for corner in limits[2:]]}
-    admin.call("projects/change_setup", project_id=project, change={"was": saved, "now": saved | {"plan": plan}})
-    time.sleep(0.5)
+    change = {"was": saved, "now": saved | {"plan": plan}}
+    admin.call("projects/change_setup", project_id=project, change=change)
+    wait_for(tab, f"""!document.querySelector('.hole[aria-label^="N0 E{east + 10}:"]')""")
 
 
 def drawn_faults(admin, tab, dice, shape, finds):
@@ -142,7 +152,7 @@ def drawn_faults(admin, tab, dice, shape, finds):
         "opening": lambda: open_map(tab, project),
         "choosing a hole": lambda: go_to(tab, beside),
         "zooming": lambda: [press(tab, "Zoom in") for _ in range(4)],
-        "narrowing the limits": lambda: set_east_limit(admin, project, finds[1] * 10 + 10),
+        "narrowing the limits": lambda: set_east_limit(admin, tab, project, finds[1] * 10 + 10),
         "showing all and choosing": lambda: (press(tab, "Show all"), go_to(tab, beside)),
         "turning the screen": lambda: (tab.resize((740, 700), touch=True), settle(tab)),
     }
