@@ -22,6 +22,13 @@ Anyone can create an account, but sees no project until a director adds them. Ad
 can demote or disable each other. Reporting needs a connection. With no signal, each hole's form keeps
 what was typed, and the digger sends them afterward from **Not sent yet**.
 
+Working with no signal has these limits:
+
+- With no signal, the app can't be opened or reloaded, and leaving the map takes it away until the
+  signal returns.
+- Unsent reports show only on their project's map. They can't be sent while it's finished, or reached
+  while their digger is off its crew. So a director should ask about them first.
+
 Unsent reports stay in the browser's storage until they're sent or discarded, even after a sign-out.
 The app shows them only to their digger, but whoever has the phone could read that storage. So **send
 or discard each one before giving a phone away.** They're lost if the browser's data for this site is
@@ -106,6 +113,7 @@ their answers, is only tested. So are:
 - a site's size and its count of finds;
 - which points of the grid are drawn, which are the fainter ones, and how the outline is joined up;
 - the marks for waiting results and offsets, and the director's preview;
+- where the sites' names are written, and which hole a tap opens;
 - that an upgrade changes no site's number;
 - refusing limits that cross themselves or span too much.
 
@@ -120,8 +128,9 @@ their answers, is only tested. So are:
 
 Every change is checked to see that nobody takes a hole in someone else's name, and that only a
 director sets someone else's name. That no other reply gives an outsider a clue, and that only
-directors see email addresses, is only tested. So are the rest of taking a hole, unsent reports, the
-log, the accounts and their roles.
+directors see email addresses, is only tested. So are the rest of taking a hole, such as that a freed
+offset stays free, and also unsaved changes to the limits, unsent reports, the log, the accounts and
+their roles.
 
 ### Running the checks
 
@@ -133,7 +142,8 @@ strangers who call the server. test/largest.py fills the largest allowed project
 and moves 9,900 of its results. Its map took about two seconds to open on a desktop machine, and
 hasn't been tried on a real phone.
 test/large_maps.py checks in Chromium that nothing is painted over a large map's holes, and
-test/lettering.py measures its coordinates and scale bar as it's zoomed and dragged.
+test/lettering.py measures its coordinates and scale bar as it's zoomed and dragged. test/taps.py taps
+it with a finger that slips, which is emulated.
 
 ## The code
 
