@@ -176,6 +176,17 @@ test "a hole can be found by its coordinates" {
   })
 }
 
+test "an address that names no hole of the project opens the map with none chosen" {
+  play(() => {
+    team = mill_creek()
+    team.dig([(500, 500, :finds)])
+    query = each("?north=505&east=500", "?north=550&east=500", "?north=500")
+    tab = team.ann.open_tab("/projects/{team.project}{query}")
+    expect tab.count(css(".hole-panel, .chosen")) == 0
+    expect tab.texts(css(".holes button")) == ["N510 E500", "N500 E490", "N500 E510", "N490 E500"]
+  })
+}
+
 test "a large grid opens on its finds, and moves to a hole that's asked for" {
   play(() => {
     team = mill_creek()

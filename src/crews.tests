@@ -1,7 +1,7 @@
 import test_tabs { css, role }
 import server/scenarios { becomes_true, wait }
 import ./account { joined }
-import ./fieldwork { mill_creek, start_project }
+import ./fieldwork { at, mill_creek, start_project }
 import ./main { play }
 import ./people { id_of }
 import ./projects
@@ -59,6 +59,19 @@ test "each person's tally has only their results that count" with test_tabs {
     expect tab.texts(css("tbody td:nth-child(3)")) == ["1", "0"]
     expect tab.texts(css("tbody td:nth-child(4)")) == ["now", "3 hours ago"]
     expect not tab.is_visible("Add someone") and not tab.is_visible("Remove Ann")
+  })
+}
+
+test "a moved result leaves its digger's tally" with test_tabs {
+  play(() => {
+    team = mill_creek()
+    team.dig([(500, 500, :finds), (470, 470, :empty)])
+    tab = team.ann.open_tab("/projects/{team.project}/crew")
+    (holes, with_finds) = (css("tbody td:nth-child(2)"), css("tbody td:nth-child(3)"))
+    expect tab.texts(holes) == ["2", "0"] and tab.texts(with_finds) == ["1", "0"]
+    _ = team.dee.send(team.move(at(500, 500), at(500, 520)))
+    expect becomes_true(5s, () => tab.texts(holes) == ["1", "0"])
+    expect tab.texts(with_finds) == ["0", "0"]
   })
 }
 

@@ -3,9 +3,10 @@ import tasks
 import test_tabs { css }
 import server/scenarios { becomes_true, kill, start, wait }
 import ../share/finding { Outcome }
+import ../share/plan { Plan }
 import ../share/points { Point }
 import ./boards
-import ./fieldwork { Team, at, mill_creek, mill_creek_with_offsets }
+import ./fieldwork { Team, at, mill_creek, mill_creek_with_offsets, small_plan }
 import ./hole { Verdict }
 import ./main { play }
 import ./people { id_of }
@@ -59,6 +60,22 @@ test "nobody is shown digging on a finished project" {
     team.ann.send(Server.digging.take_hole(team.project, at(500, 500)))
     team.dee.send(Server.projects.set_finished(team.project, true))
     expect taken(team).is_empty()
+  })
+}
+
+test "a hole that the limits leave out for a while is still its digger's afterward" {
+  play(() => {
+    team = mill_creek()
+    team.bo.send(Server.digging.take_hole(team.project, at(540, 500)))
+    limits = [at(460, 460), at(530, 460), at(530, 540), at(460, 540)]
+    _ = team.dee.send(team.new_plan(Plan { ..small_plan(), limits }))
+    expect taken(team).is_empty()
+
+    wait(1m)
+    _ = team.dee.send(team.new_plan(small_plan()))
+    expect taken(team) == ["Bo: N540 E500"]
+    expect team.ann.send(Server.digging.take_hole(team.project, at(540, 500))) fails e
+      and e.message == "Bo is already digging N540 E500."
   })
 }
 
@@ -120,6 +137,18 @@ test "a freed offset stays free when it's asked for again, even after a restart"
     expect tab.count(css(".under-way li")) == 0
     tab.click("N510 E500 offset")
     tab.click("I'll dig this one")
+    expect taken(team) == ["Ann: N510 E500"]
+  })
+}
+
+test "striking out an offset's obstacle frees it, as a hole with no result" with test_tabs {
+  play(() => {
+    team = with_offset_taken()
+    team.dee.send(team.decision(510, 500, 0, :struck_out))
+    expect taken(team).is_empty()
+    tab = team.ann.open_tab("/projects/{team.project}")
+    expect tab.texts(css(".holes button")) == ["N510 E500", "N500 E490", "N500 E510", "N490 E500"]
+    team.ann.send(Server.digging.take_hole(team.project, at(510, 500)))
     expect taken(team) == ["Ann: N510 E500"]
   })
 }

@@ -2,7 +2,8 @@ import csv
 import test_tabs { css }
 import server/scenarios { wait }
 import ../share/finding { Finding }
-import ../share/points { Point }
+import ../share/plan { Plan }
+import ../share/points { Bounds, Point }
 import ./boards
 import ./fieldwork { Team, at, mill_creek, mill_creek_with_offsets }
 import ./main { play }
@@ -108,6 +109,19 @@ test "the download ends with each report's offset, and the spot that was dug" {
       "530|470|No room||",
       "530|470|1.5 m south|528.5|470",
     ]
+  })
+}
+
+test "negative coordinates are downloaded as plain numbers" {
+  play(() => {
+    team = mill_creek()
+    round_zero = plan.rectangle(Bounds { south: -20, north: 20, west: -20, east: 20 }, 10)
+    _ = team.dee.send(team.new_plan(Plan { ..round_zero, largest_offset: 3 }))
+    _ = team.ann.send(team.report_offset(-10, -10, :empty, 2.5, :west))
+    tab = team.dee.open_tab("/projects/{team.project}/log")
+    tab.click("Download all")
+    cells = copy csv.rows(tab.downloads()[0].text(), ',')[1]
+    expect (cells[..3] + cells[11..]).join("|") == "N-10 E-10|-10|-10|2.5 m west|-10|-12.5"
   })
 }
 

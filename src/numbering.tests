@@ -6,7 +6,7 @@ import ../share/finding { FindCount, Finding, Outcome }
 import ../share/points { Point }
 import ../share/sites { sites_in }
 import ./boards
-import ./fieldwork { Team, at, mill_creek }
+import ./fieldwork { Team, at, mill_creek, small_plan }
 import ./hole { Verdict }
 import ./holes
 import ./log
@@ -139,6 +139,21 @@ test "sites that merge are numbered by the earliest found of their holes" {
     correct(team, a)
     report(team, at(480, 490), outcome: :empty)
     expect numbered(team) == [[a, c], [b]]
+  })
+}
+
+test "halving the spacing splits a site, and renumbers those that were found later" {
+  play(() => {
+    (west, east, apart) = (at(500, 500), at(500, 510), at(470, 470))
+    team = finds_at([west, east, apart])
+    expect numbered(team) == [[west, east], [apart]]
+
+    var halved = small_plan()
+    halved.grid.spacing = 5
+    _ = team.dee.send(team.new_plan(halved))
+    expect numbered(team) == [[west], [east], [apart]]
+    expect open_map(team).texts(css(".site p"))
+      == List.filled(3, "1 hole with finds · 5 m N–S by 5 m E–W")
   })
 }
 
