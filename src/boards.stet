@@ -41,7 +41,8 @@ pub fn board_of(db: State, pass: Pass) -> Board {
   Board { plan: pass.project(db).plan, markers: markers_of(pass.holes(db)) }
 }
 
-// A side reaches two spacings, so this needn't read the rest of the project's holes.
+// Whether the map has `point` among its holes to dig. A side reaches two spacings, so this needn't
+// read the rest of the project's holes.
 pub fn asks_for(plan: Plan, point: Point, hole_at: fn(Point) -> Hole) -> Bool {
   nearby = plan.holes_in(Bounds.near(point, plan.grid.spacing * 2))
   markers = nearby.filter_map(other => marker_of(other, hole_at(other)))

@@ -38,7 +38,7 @@ export mutation add(user: User, edit db: State, project_id: Text, person_id: Tex
   db.crews.put((project_id, person_id), ())
 }
 
-// Their reports stay in the record.
+// Their reports stay in the record, and any hole that they had taken is free again.
 export mutation remove(user: User, edit db: State, project_id: Text, person_id: Text) {
   _ = access.director_pass(db, user, project_id)
   db.crews.remove((project_id, person_id))

@@ -7,7 +7,7 @@ import server/store
 import ../share/details { Details }
 import ../share/plan { Plan }
 import ../share/points { Metres, Point }
-import ./boards
+import ./digging
 import ./hole { Hole }
 import ./roles { Role }
 import ./rules
@@ -18,7 +18,8 @@ pub type UserName = Text
 
 pub data Project { details: Details, plan: Plan, is_finished: Bool = false }
 
-// A hole that someone has said they're digging, and how many reports it had then.
+// A hole that someone has said they're digging, and how many reports it had then. The row may
+// outlast the dig, so ask digging.stet whether that's still under way.
 pub data Dig { point: Point, since: Moment, reports_before: Int }
 
 // The project's id, and then the northing and the easting in tenths of a metre.
@@ -64,8 +65,8 @@ pub State is saved_state.Stored {
   keeps_jobs = true
   staff_role = Role.director.rank()  // The lowest rank for an export that takes `Staff`.
 
-  // Any change to a project's holes or its setup may free an offset. Forgetting who had taken it
-  // keeps it free if it's asked for again. A move is one change, so it isn't judged when half done.
+  // Any change to a project's holes or its setup may free an offset, as digging.stet explains. A
+  // move is one change, so it isn't judged when half done.
   fn add_to_change(before: State, edit after: State, edit _tx: saved_state.Tx) {
     // This lets the proofs below carry over what a mutation has shown about the holes.
     claim identical(after, State { ..old after, digs: after.digs })
@@ -75,7 +76,7 @@ pub State is saved_state.Stored {
         and after.has_place_for(key) == (old after).has_place_for(key)
     }
 
-    for key in freed_offsets(before, after) { after.digs.remove(key) }
+    for key in digging.freed_offsets(before, after) { after.digs.remove(key) }
   }
 
   // This runs after every change, whichever mutation, job or sign-up made it. If a rule is broken,
@@ -88,7 +89,8 @@ pub State is saved_state.Stored {
     tx.guard_rule("only a director can set someone else's name", only_own_name or is_director)
 
     only_own_dig = digs.all_changes(before.digs, (key, _, dig) => {
-      key.1 == tx.user_id or (dig is none and (is_director or is_freed_offset(before, after, key)))
+      key.1 == tx.user_id
+        or (dig is none and (is_director or digging.is_freed_offset(before, after, key)))
     })
 
     tx.guard_rule("nobody says that someone else is digging", only_own_dig)
@@ -242,13 +244,21 @@ spec fn State.has_place_for(self, key: HoleKey) -> Bool {
 
 pub proof fn new_state_is_valid() { claim State {}.is_valid() }
 
-// This and the functions below read any project's rows, so main.stet lets only `Stored` use them.
-fn State.project(self, id: Str) -> Project? {
+// These read any project's rows with no `Pass`. A claim in main.stet lets only the functions of
+// `Stored` lead to them, so a query or a mutation that calls one isn't proved.
+pub fn State.project(self, id: Str) -> Project? {
   stored = try @projects.get(id)
   stored.read(private_rows.read_as(id))
 }
 
-fn State.hole(self, key: HoleKey) -> Hole { opened(@holes.get(key), private_rows.read_as(key.0)) }
+pub fn State.hole(self, key: HoleKey) -> Hole {
+  opened(@holes.get(key), private_rows.read_as(key.0))
+}
+
+pub fn State.dig(self, key: (Text, Text)) -> Dig? {
+  stored = try @digs.get(key)
+  stored.read(private_rows.read_as(key.0))
+}
 
 fn State.is_on_plan(self, key: HoleKey) -> Bool {
   claim result == @has_place_for(key)
@@ -281,40 +291,6 @@ fn State.has_waiting_result(self, id: Str) -> Bool {
   claim result == any key: HoleKey { key.0 == id and not @hole(key).waiting.is_empty() }
 
   @holes.keys_in(:under(id)).any(key => not @hole(key).waiting.is_empty())
-}
-
-fn State.asks_for_offset(self, id: Str, point: Point) -> Bool {
-  project = @project(id) else return false
-  not project.is_finished
-    and @hole(hole_key(id, point)).counted is not none
-    and boards.asks_for(project.plan, point, near => @hole(hole_key(id, near)))
-}
-
-// Whether this dig is at a hole that had a result, and an offset there isn't asked for throughout
-// the change. One that wasn't asked for beforehand was left behind by an earlier release.
-fn is_freed_offset(before: State, after: State, key: (Text, Text)) -> Bool {
-  stored = before.digs.get(key) else return false
-  point = stored.read(private_rows.read_as(key.0))?.point else return false
-  before.hole(hole_key(key.0, point)).counted is not none
-    and not (before.asks_for_offset(key.0, point) and after.asks_for_offset(key.0, point))
-}
-
-// The keys of all such digs, in the projects whose holes or setup have changed.
-fn freed_offsets(before: State, after: State) -> List<(Text, Text)> {
-  var changed = Set<Text>()
-  _ = after.projects.all_changes(before.projects, (id, _, _) => {
-    changed.add(id)
-    true
-  })
-
-  _ = after.holes.all_changes(before.holes, (key, _, _) => {
-    changed.add(key.0)
-    true
-  })
-
-  changed.keys()
-    .flat_map(id => before.digs.keys_in(:under(id)))
-    .filter(key => is_freed_offset(before, after, key))
 }
 
 // Tests each hole that has changed, given its record before and after.

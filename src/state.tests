@@ -90,7 +90,7 @@ test "a change drops someone else's dig just when its offset wasn't asked for th
 
   var after = copy before
   after.holes.put(hole_key("mill", at(530, 510)), Private("mill", hole_with([:finds])))
-  expect freed_offsets(before, after).has(("mill", "bo")) != was_asked_for
+  expect digging.freed_offsets(before, after).has(("mill", "bo")) != was_asked_for
 }
 
 test "a private row belongs to its project" {
