@@ -126,8 +126,8 @@ their answers, is only tested. So are:
   it holds. That's proved of the exports that src/privacy.stet lists, which today is all that take a
   project's id. It says nothing of how long a reply takes.
 
-Every change is checked to see that nobody takes a hole in someone else's name, and that only a
-director sets someone else's name. That no other reply gives an outsider a clue, and that only
+It's proved that only a director sets someone else's name. Every change is checked to see that nobody
+takes a hole in someone else's name. That no other reply gives an outsider a clue, and that only
 directors see email addresses, is only tested. So are the rest of taking a hole, such as that a freed
 offset stays free, and also unsaved changes to the limits, unsent reports, the log, the accounts and
 their roles.

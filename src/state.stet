@@ -87,8 +87,8 @@ pub State is saved_state.Stored {
     // A new table won't compile until it's listed here. Give it its rules then.
     State { names: _, projects: _, crews: _, holes: _, digs: _, last_turn: _ } = after
 
-    check_names_and_digs(before, after, edit tx)
     check_access(before, after, edit tx)
+    check_digs(before, after, edit tx)
     check_places(before, after, edit tx)
     check_finished_projects(before, after, edit tx)
     check_records(before, after, edit tx)

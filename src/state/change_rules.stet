@@ -7,23 +7,13 @@
 // - `guard_rule` alone: it's only checked.
 part of state
 
-// These two are only checked.
-fn check_names_and_digs(before: State, after: State, edit tx: Tx) {
-  only_own_name =
-    after.names.all_changes(before.names, (member_id, _, _) => member_id == tx.user_id)
-  tx.guard_rule("only a director can set someone else's name", only_own_name or is_by_director(tx))
-
-  only_own_dig = after.digs.all_changes(before.digs, (key, _, dig) => {
-    key.1 == tx.user_id
-      or (dig is none and (is_by_director(tx) or digging.is_freed_offset(before, after, key)))
-  })
-
-  tx.guard_rule("nobody says that someone else is digging", only_own_dig)
-}
-
 // These are proved.
 fn check_access(before: State, after: State, edit tx: Tx) {
   is_director = is_by_director(tx)
+
+  is_own_name = after.names.all_changes(before.names, (id, _, _) => id == tx.user_id or is_director)
+  kept_own_name = tx.keeps_rule("only a director can set someone else's name", is_own_name)
+  proved require kept_own_name
 
   // A row that had another owner would read as missing, and so slip past the other rules.
   is_owned = after.projects.all_changes(before.projects, (id, _, row) => is_owned_by(row, id))
@@ -43,6 +33,17 @@ fn check_access(before: State, after: State, edit tx: Tx) {
 
   kept_crew_only = tx.keeps_rule("only the crew or a director reports a hole", crew_only)
   proved require kept_crew_only
+}
+
+// This is only checked. Any change may remove the digs at freed offsets, and no claim tells the
+// prover that `digging.freed_offsets` lists no others.
+fn check_digs(before: State, after: State, edit tx: Tx) {
+  only_own_dig = after.digs.all_changes(before.digs, (key, _, dig) => {
+    key.1 == tx.user_id
+      or (dig is none and (is_by_director(tx) or digging.is_freed_offset(before, after, key)))
+  })
+
+  tx.guard_rule("nobody says that someone else is digging", only_own_dig)
 }
 
 // The first is proved outright, and the other two from valid rows.
