@@ -9,7 +9,6 @@ import /src/projects
 import ./hole_panel { HolePanel }
 import ./map/drawing { Drawing }
 import ./map/framing
-import ./map/lettering { Lettering }
 import ./map/paper { Paper }
 import ./map/symbols { Legend }
 import ./map/viewer { Viewer }
@@ -42,21 +41,14 @@ view MapScreen(
 
   <main class="field">
     <div class="chart">
-      <div
-        class="frame"
-        style.--paper-width="{@sheet.whole_width()}"
-        style.--paper-height="{@sheet.whole_height()}"
-      >
-        <Viewer sheet={@sheet} zoom={edit @zoom}>
-          <Drawing board={@board} on.choose={choose(value)}>
-            for dig in @taken { <Digger dig={dig} sheet={@sheet}/> }
-            if @chosen is some(point) {
-              <circle class="chosen" r="4.4" cx={@sheet.x(point.east)} cy={@sheet.y(point.north)}/>
-            }
-          </Drawing>
-        </Viewer>
-        <Lettering grid={@board.plan.grid} sheet={@sheet} zoom={@zoom}/>
-      </div>
+      <Viewer grid={@board.plan.grid} sheet={@sheet} zoom={edit @zoom}>
+        <Drawing board={@board} on.choose={choose(value)}>
+          for dig in @taken { <Digger dig={dig} sheet={@sheet}/> }
+          if @chosen is some(point) {
+            <circle class="chosen" r="4.4" cx={@sheet.x(point.east)} cy={@sheet.y(point.north)}/>
+          }
+        </Drawing>
+      </Viewer>
       <Legend has_offsets={@board.plan.has_offsets()}/>
     </div>
     <aside tabindex="-1">

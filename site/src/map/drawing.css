@@ -22,14 +22,6 @@
 
 .area { fill: var(--finds); fill-opacity: 0.16; fill-rule: evenodd }
 
-.site-name {
-  font: italic 600 2.8px var(--font-heading);
-  fill: var(--foreground);
-  text-anchor: end;
-  pointer-events: none;
-}
-.site-name.centred { text-anchor: middle }
-
 .hole:focus { outline: none }
 .target { fill: transparent }
 @media (hover: hover) {
@@ -51,5 +43,4 @@
 
 @media screen and (max-width: 48rem) {
   .margins text { font-size: 1.45em }
-  .site-name { font-size: 3.6px }
 }

@@ -4,10 +4,17 @@ import /share/method { Status, Survey }
 import /share/plan { Plan }
 import /share/points { Metres, Point, short }
 import /share/sites { Site, sites_in }
-import ./names { Name, names_for }
+import ./names { SiteName, names_for }
 import ./paper { Paper, cell }
 import ./spots { Spot, spots_on }
 import ./symbols { OutlineStroke, Pointer, Symbol, WaitingMark }
+
+// A frame that zooms fits itself round a picture that has a size of its own, as a photo does. The
+// style sheets shrink the drawing from this size.
+const pixels_per_unit = 40.0
+
+// The width of a letter in the margins, as a share of its height.
+const letter_shape = 0.62
 
 // `children` is drawn on top, in the positions that the plan's Paper gives.
 pub view Drawing(board: Board, on.choose: Point, children: view()) {
@@ -17,11 +24,10 @@ pub view Drawing(board: Board, on.choose: Point, children: view()) {
   live site_names = names_for(@sheet, @found)
   live all_spots = spots_on(board, @sheet.bounds)
 
-  // A frame that zooms fits itself round a picture that has a size of its own, as a photo does.
   <svg
     class="drawing"
-    width={@sheet.whole_width() * 40.0}
-    height={@sheet.whole_height() * 40.0}
+    width={@sheet.whole_width() * pixels_per_unit}
+    height={@sheet.whole_height() * pixels_per_unit}
     viewBox={@sheet.view_box()}
     role="group"
     aria-label="Map of the holes"
@@ -51,24 +57,6 @@ pub view SiteOutline(site: Site, survey: Survey, sheet: Paper) {
       <OutlineStroke status={status} d={paper.path(@stretches.filter(it => it.status == status))}/>
     }
   </g>
-}
-
-// The style sheet is told where the name's edges are, from the middle of the paper.
-view SiteName(name: Name, sheet: Paper) {
-  box = name.box()
-
-  <text
-    class="site-name"
-    class.centred={name.is_centred}
-    x={name.at.x}
-    y={name.at.y}
-    style.--left="{box.left - sheet.width() / 2.0}px"
-    style.--right="{box.right - sheet.width() / 2.0}px"
-    style.--top="{box.top - sheet.height() / 2.0}px"
-    style.--bottom="{box.bottom - sheet.height() / 2.0}px"
-  >
-    {name.text()}
-  </text>
 }
 
 // Tab skips the holes, since there may be thousands. The panel beside the map leads to each of
@@ -101,7 +89,7 @@ pub view Margins(plan: Plan, sheet: Paper) {
 
   // On a large grid only every few lines are named, so that the names don't collide.
   live longest = max(short(sheet.bounds.north).size, short(sheet.bounds.east).size) + 3
-  live step = (0.62 * F64(@longest) * @letter / cell).ceil().to_int_clamped(1, 10_000)
+  live step = (letter_shape * F64(@longest) * @letter / cell).ceil().to_int_clamped(1, 10_000)
   live bar: Metres = sheet.spacing * @step
 
   <g class="margins" font-size={@letter} stroke-width={@letter / 9.0} aria-hidden="true">

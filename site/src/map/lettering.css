@@ -2,6 +2,8 @@
 @property --unit { syntax: "<length>"; inherits: true; initial-value: 0px }
 @property --shift { syntax: "<length>"; inherits: true; initial-value: 0px }
 
+/* lettering.stet has the narrowest letter at this font size. A line has to fit in --line-room,
+   which viewer.css gives along with --strip-room and --switch. */
 .lettering {
   position: absolute;
   inset: 0;
@@ -17,25 +19,26 @@
 }
 
 .lettering > div {
-  /* One unit of the paper, on the screen. The frame fits the whole drawing in, and then zooms it. */
+  /* One unit of the paper, on the screen. viewer.css fits the whole drawing in, and it's zoomed
+     from there. */
   --unit: calc(var(--scale) * min(100cqw / var(--paper-width), 100cqh / var(--paper-height)));
 }
 
 .edge {
-  /* The map goes only so far from the middle of the frame, as in viewer.css. */
+  /* The map goes only so far from the middle of the frame, as in viewer.css and framing.as_drawn. */
   --slack: max(0px, var(--paper) * var(--unit) / 2 - var(--centre));
   --shift: clamp(-1 * var(--slack), var(--at-rest) * var(--unit), var(--slack));
 
   position: absolute;
   overflow: clip;
   width: var(--edge);
-  height: 1.5rem;
+  height: var(--strip-room);
 }
 .eastings { --edge: 100cqw; --centre: 50cqw; --paper: var(--paper-width) }
 
 /* This edge reads upward, and stops short of the other. */
 .northings {
-  --edge: calc(100cqh - 1.25rem);
+  --edge: calc(100cqh - var(--line-room));
   --centre: 50cqh;
   --paper: var(--paper-height);
 
@@ -51,7 +54,7 @@
   --has: min(var(--room) * var(--unit), 2 * max(var(--to-end), -1 * var(--to-end)));
 
   position: absolute;
-  top: min(0px, (var(--has) - var(--need)) * 10000);
+  top: min(0px, (var(--has) - var(--need)) * var(--switch));
   left: calc(var(--centre) + var(--at) * var(--unit));
   padding: 0 0.1em 0.15em;
   translate: -50%;
@@ -67,7 +70,7 @@
 .key {
   position: absolute;
   bottom: 0;
-  left: 1.5rem;
+  left: var(--strip-room);
   display: flex;
   gap: 0.4em;
   align-items: baseline;

@@ -7,7 +7,7 @@ import /share/plan { Grid }
 import /share/points { Metres, short }
 import ./paper { Paper, cell }
 
-// The frame gives it the whole paper's size, as --paper-width and --paper-height.
+// The Viewer gives it the whole paper's size, as --paper-width and --paper-height.
 pub view Lettering(grid: Grid, sheet: Paper, zoom: Zoom) {
   live eastings =
     labels_for("E", grid.columns(sheet.bounds), east => sheet.x(east) - sheet.width() / 2.0)
@@ -41,7 +41,8 @@ fn labels_for(letter: Str, lines: [Metres], place: fn(Metres) -> F64) -> List<La
 // No grid has this many lines, so the first line's label always has room.
 const most_skipped = 65_536
 
-const narrowest_letter = 7.0  // in pixels
+// In pixels, at the font size in lettering.css.
+const narrowest_letter = 7.0
 
 view Edge(labels: List<Label>, middle: F64, ...div) {
   // Each label is given as much room as the longest, and a letter to spare.

@@ -1,15 +1,18 @@
-// The frame that the map is dragged and zoomed in, made steady enough for a finger in a glove.
+// The frame that the map is dragged and zoomed in, made steady enough for a finger in a glove. The
+// lettering lies over it, and viewer.css has the sizes that the map's style sheets share.
 import browser
 import extra/zoomable { Zoom, Zoomable }
+import /share/plan { Grid }
 import ./framing
+import ./lettering { Lettering }
 import ./paper { Paper }
 
 // A finger isn't dragging until it has gone this many pixels. Otherwise a slip could fling the map.
 const longest_slip = 24.0
 
-// `zoom` may be centred too near an edge for the map to fill the frame, since only the style sheet
-// knows the frame's shape. That draws the map from the nearest place where it does.
-pub view Viewer(sheet: Paper, edit zoom: Zoom, children: view()) {
+// `zoom` may be centred too near an edge for the map to fill the frame. `framing.as_drawn` says
+// where it's drawn then.
+pub view Viewer(grid: Grid, sheet: Paper, edit zoom: Zoom, children: view()) {
   var pressed: Element? = none      // The hole that the last press came down on.
   var tap_from: (F64, F64)? = none  // Where a lone finger came down, until it drags.
 
@@ -48,24 +51,31 @@ pub view Viewer(sheet: Paper, edit zoom: Zoom, children: view()) {
     @zoom = framing.as_drawn(sheet, @zoom, size.width, size.height)
   }
 
-  // New limits may leave the map larger than it could be made, and a drag mustn't shrink it.
-  <Zoomable
-    label="Map"
-    fills={true}
-    most={max(framing.most_zoom(sheet), @zoom.scale)}
-    zoom={edit @zoom}
-    on.mount={listen(element)}
+  <div
+    class="frame"
+    style.--paper-width="{sheet.whole_width()}"
+    style.--paper-height="{sheet.whole_height()}"
   >
-    <div
-      class="picture"
-      class.whole={@zoom.scale == 1.0}
-      style.--aim-x="{100.0 * @zoom.x - 50.0}%"
-      style.--aim-y="{100.0 * @zoom.y - 50.0}%"
-      style.--aim-scale="{@zoom.scale}"
+    // New limits may leave the map larger than it could be made, and a drag mustn't shrink it.
+    <Zoomable
+      label="Map"
+      fills={true}
+      most={max(framing.most_zoom(sheet), @zoom.scale)}
+      zoom={edit @zoom}
+      on.mount={listen(element)}
     >
-      children()
-    </div>
-  </Zoomable>
+      <div
+        class="picture"
+        class.whole={@zoom.scale == 1.0}
+        style.--aim-x="{100.0 * @zoom.x - 50.0}%"
+        style.--aim-y="{100.0 * @zoom.y - 50.0}%"
+        style.--aim-scale="{@zoom.scale}"
+      >
+        children()
+      </div>
+    </Zoomable>
+    <Lettering grid={grid} sheet={sheet} zoom={@zoom}/>
+  </div>
 }
 
 fn closest(happened: Event, selector: Str) -> Element? {
