@@ -33,7 +33,7 @@ fn stroke(tab: BrowserTab, status: Str) -> Text? {
 test "the map pools the crew's results, and marks where to dig" {
   play(() => {
     team = mill_creek()
-    tab = team.bo.open_tab("/projects/{team.project}")
+    tab = team.bo.open_tab(team.address())
     expect tab.count(css(".hole")) == 81 and tab.count(css(".outline")) == 0
 
     team.dig([(510, 480, :finds), (520, 480, :empty), (510, 470, :undiggable)])
@@ -56,7 +56,7 @@ test "north is up, and each side of the outline is drawn as closed, open or bloc
   play(() => {
     team = mill_creek()
     team.dig([(510, 470, :finds), (520, 470, :empty), (530, 470, :empty), (510, 460, :empty)])
-    tab = team.bo.open_tab("/projects/{team.project}")
+    tab = team.bo.open_tab(team.address())
 
     // The hole is one spacing from the west limit, and three from the north one.
     expect tab.attribute("N510 E470: Finds", "transform") == "translate(10 30)"
@@ -76,7 +76,7 @@ test "north is up, and each side of the outline is drawn as closed, open or bloc
 test "the plan under Setup, which doesn't zoom, has its coordinates in its own margins" {
   play(() => {
     team = mill_creek()
-    tab = team.dee.open_tab("/projects/{team.project}/setup")
+    tab = team.dee.open_tab(team.address("/setup"))
     expect tab.texts(css(".easting")).first() == "E460" and tab.texts(css(".scale")) == ["10 m"]
     expect tab.attribute(css(".northing", text: "N510"), "transform")?.contains(" 30)") == true
   })
@@ -86,7 +86,7 @@ test "a second result is flagged, but changes the map only once it's accepted" {
   play(() => {
     team = mill_creek()
     team.dig([(500, 500, :empty), (500, 500, :finds)])
-    tab = team.bo.open_tab("/projects/{team.project}")
+    tab = team.bo.open_tab(team.address())
     expect drawn_as(tab, "Empty, second result waiting") == ["N500 E500"]
     expect drawn_as(tab, "Dig next").is_empty() and tab.count(css(".outline")) == 0
 
@@ -109,7 +109,7 @@ fn nearly_closed() -> Team {
 test "a site closes with its last empty hole, and is in doubt while a second result waits" {
   play(() => {
     team = nearly_closed()
-    tab = team.bo.open_tab("/projects/{team.project}")
+    tab = team.bo.open_tab(team.address())
     expect tab.texts(css(".tally dd")) == ["1", "7", "0", "1"]
     expect tab.texts(css(".holes button")) == ["N500 E520"]
     expect tab.texts(css(".site .badge")) == ["Open: more to dig"]
@@ -128,7 +128,7 @@ test "a site whose last hole can't be dug stays open, and says why" {
   play(() => {
     team = nearly_closed()
     team.dig([(500, 520, :undiggable)])
-    tab = team.bo.open_tab("/projects/{team.project}")
+    tab = team.bo.open_tab(team.address())
     expect tab.texts(css(".tally dd")) == ["1", "7", "1", "0"]
     expect tab.texts(css(".site .badge")) == ["Open: can't be closed"]
     expect tab.texts(css(".site li")) == ["N500 E500, east: meets an undiggable hole"]
@@ -149,7 +149,7 @@ test "each site has its own size and count of finds" {
     }
 
     team.dig([(460, 480, :finds)])
-    tab = team.bo.open_tab("/projects/{team.project}")
+    tab = team.bo.open_tab(team.address())
     expect tab.texts(css(".site p")) == [
       "1 hole with finds · 10 m N–S by 10 m E–W · 7 finds",
       "3 holes with finds · 10 m N–S by 30 m E–W · over 5 finds",
@@ -165,7 +165,7 @@ test "each site has its own size and count of finds" {
 test "a hole can be found by its coordinates" {
   play(() => {
     team = mill_creek()
-    tab = team.bo.open_tab("/projects/{team.project}")
+    tab = team.bo.open_tab(team.address())
     tab.type("North", "505")
     tab.type("East", "470")
     tab.click("Go")
@@ -181,7 +181,7 @@ test "an address that names no hole of the project opens the map with none chose
     team = mill_creek()
     team.dig([(500, 500, :finds)])
     query = each("?north=505&east=500", "?north=550&east=500", "?north=500")
-    tab = team.ann.open_tab("/projects/{team.project}{query}")
+    tab = team.ann.open_tab(team.address(query))
     expect tab.count(css(".hole-panel, .chosen")) == 0
     expect tab.texts(css(".holes button")) == ["N510 E500", "N500 E490", "N500 E510", "N490 E500"]
   })
@@ -220,7 +220,7 @@ test "every screen fits a phone" {
     tab = team.dee.open_tab("/")
     tab.resize(360, 740)
     for screen in ["", "?north=500&east=500", "/review", "/log", "/crew", "/setup"] {
-      tab.visit("/projects/{team.project}{screen}")
+      tab.visit(team.address(screen))
       expect tab.is_visible("Mill Creek") and not tab.overflows_horizontally(css("html"))
     }
   })

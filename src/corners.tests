@@ -52,7 +52,7 @@ test "a corner that was typed over other limits isn't put back, and the form say
   play(() => {
     (team, (eve, _)) = (mill_creek(), invited("Eve", :director))
     theirs = each(widened[..], reshaped[..])
-    tab = team.dee.open_tab("/projects/{team.project}/setup")
+    tab = team.dee.open_tab(team.address("/setup"))
     tab.type("Corner 3 north", "560")
     tab.type("Briefing for the crew", "Mind the bull.")
     save_limits(team, eve, theirs)
@@ -68,7 +68,7 @@ test "a corner that was typed over other limits isn't put back, and the form say
 test "a corner comes back if the limits are still those that it was typed over" {
   play(() => {
     team = mill_creek()
-    tab = team.dee.open_tab("/projects/{team.project}/setup")
+    tab = team.dee.open_tab(team.address("/setup"))
     tab.type("Corner 3 north", "560")
     if each(false, true) { team.set_largest_offset(3) }
     leave_and_return(tab, each(Trip.all), () => {})
@@ -82,7 +82,7 @@ test "a corner comes back if the limits are still those that it was typed over" 
 test "a corner that's saved from its own field isn't said to be lost, and the next one comes back" {
   play(() => {
     team = mill_creek()
-    tab = team.dee.open_tab("/projects/{team.project}/setup")
+    tab = team.dee.open_tab(team.address("/setup"))
     tab.type("Corner 3 north", "560")
     tab.press("enter")
     wait(2s)
@@ -107,7 +107,7 @@ test "whatever either director does, Dee only gets back or saves her own limits 
   set_time_limit(2m)
   play(() => {
     (team, (eve, _)) = (mill_creek(), invited("Eve", :director))
-    tab = team.dee.open_tab("/projects/{team.project}/setup")
+    tab = team.dee.open_tab(team.address("/setup"))
     var rng = random.new(each(0..16))
     var typed_over: List<Point>? = none  // It's none while her form has no change of her own.
     for step in 1..=25 {

@@ -54,7 +54,7 @@ test "each person's tally has only their results that count" with test_tabs {
     _ = team.bo.send(team.report(510, 500, :finds))
     wait(3h)
     team.dig([(520, 500, :undiggable)])
-    tab = team.bo.open_tab("/projects/{team.project}/crew")
+    tab = team.bo.open_tab(team.address("/crew"))
     expect tab.texts(css("tbody td:nth-child(2)")) == ["3", "0"]
     expect tab.texts(css("tbody td:nth-child(3)")) == ["1", "0"]
     expect tab.texts(css("tbody td:nth-child(4)")) == ["now", "3 hours ago"]
@@ -66,7 +66,7 @@ test "a moved result leaves its digger's tally" with test_tabs {
   play(() => {
     team = mill_creek()
     team.dig([(500, 500, :finds), (470, 470, :empty)])
-    tab = team.ann.open_tab("/projects/{team.project}/crew")
+    tab = team.ann.open_tab(team.address("/crew"))
     (holes, with_finds) = (css("tbody td:nth-child(2)"), css("tbody td:nth-child(3)"))
     expect tab.texts(holes) == ["2", "0"] and tab.texts(with_finds) == ["1", "0"]
     _ = team.dee.send(team.move(at(500, 500), at(500, 520)))
@@ -79,12 +79,12 @@ test "a director adds a newcomer, whose open map goes when they're removed" with
   play(() => {
     team = mill_creek()
     field = joined("cy").open_tab("/", browser: "phone")
-    office = team.dee.open_tab("/projects/{team.project}/crew")
+    office = team.dee.open_tab(team.address("/crew"))
     office.type(role(:field, "Add someone"), "cy")
     office.click("cy (cy@example.com)")
     expect becomes_true(5s, () => field.is_visible("Mill Creek"))
 
-    field.visit("/projects/{team.project}")
+    field.visit(team.address())
     expect field.count(css(".hole")) == 81
     office.click("Remove cy")
     expect becomes_true(10s, () => field.count(css(".hole")) == 0)

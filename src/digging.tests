@@ -83,7 +83,7 @@ test "the rest of the crew sees who has taken a hole" with test_tabs {
   play(() => {
     team = mill_creek()
     team.dig([(460, 460, :finds)])
-    address = "/projects/{team.project}"
+    address = team.address()
     (ann, bo) = (team.ann.open_tab(address), team.bo.open_tab(address, browser: "phone"))
     ann.click("N470 E460")
     ann.click("I'll dig this one")
@@ -133,7 +133,7 @@ test "a freed offset stays free when it's asked for again, even after a restart"
     }
 
     expect taken(team).is_empty()
-    tab = team.ann.open_tab("/projects/{team.project}")
+    tab = team.ann.open_tab(team.address())
     expect tab.count(css(".under-way li")) == 0
     tab.click("N510 E500 offset")
     tab.click("I'll dig this one")
@@ -146,7 +146,7 @@ test "striking out an offset's obstacle frees it, as a hole with no result" with
     team = with_offset_taken()
     team.dee.send(team.decision(510, 500, 0, :struck_out))
     expect taken(team).is_empty()
-    tab = team.ann.open_tab("/projects/{team.project}")
+    tab = team.ann.open_tab(team.address())
     expect tab.texts(css(".holes button")) == ["N510 E500", "N500 E490", "N500 E510", "N490 E500"]
     team.ann.send(Server.digging.take_hole(team.project, at(510, 500)))
     expect taken(team) == ["Ann: N510 E500"]

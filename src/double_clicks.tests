@@ -23,8 +23,8 @@ test "a double click removes just one row of any list" {
       team.dee.send(Server.people.invite(name, "{name}@example.com", :digger))
     }
 
-    project = if listing is :invitations { "" } else { "/projects/{team.project}" }
-    tab = team.dee.open_tab("{project}{listing.screen}")
+    address = if listing is :invitations { listing.screen } else { team.address(listing.screen) }
+    tab = team.dee.open_tab(address)
     if listing is :corners {
       for corner in [2, 1] { tab.click("Add a corner after {corner}") }
     }

@@ -4,7 +4,7 @@ import server/scenarios { TestClient }
 import ../share/details { Details }
 import ../share/finding { Finding, Offset, Outcome }
 import ../share/plan { Plan }
-import ../share/points { Bounds, Direction, Metres, Point }
+import ../share/points { Bounds, Direction, Metres, Point, short }
 import ./crews
 import ./hole { Standing, Verdict }
 import ./holes { History }
@@ -37,6 +37,14 @@ pub fn mill_creek_with_offsets() -> Team {
   team = mill_creek()
   team.set_largest_offset(3)
   team
+}
+
+// The project's map, or another of its screens, such as "/review".
+pub fn Team.address(self, screen: Str = "") -> Text { "/projects/{@project}{screen}" }
+
+// The map, with this hole chosen.
+pub fn Team.hole_address(self, north: Metres, east: Metres) -> Text {
+  @address("?north={short(north)}&east={short(east)}")
 }
 
 pub fn Team.new_plan(self, plan: Plan) -> ExportCall<Setup> {

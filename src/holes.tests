@@ -80,7 +80,7 @@ fn send_form(tab: BrowserTab, hole: Str, outcome: Str) {
 test "a digger picks a hole on the map and reports it, and a mistake is explained" with test_tabs {
   play(() => {
     team = mill_creek()
-    tab = team.ann.open_tab("/projects/{team.project}")
+    tab = team.ann.open_tab(team.address())
     tab.click("N510 E480: Not dug")
     tab.click(role(:radio, "Finds"))
     tab.type("Number of finds", "0")
@@ -102,7 +102,7 @@ test "a hole's panel says why it's needed, or how each of its sides stands" with
   play(() => {
     team = mill_creek()
     team.dig([(530, 470, :finds), (540, 470, :empty), (530, 480, :undiggable), (520, 470, :empty)])
-    tab = team.bo.open_tab("/projects/{team.project}?north=510&east=470")
+    tab = team.bo.open_tab(team.hole_address(510, 470))
     expect tab.texts(css(".why")) == ["Dig this next, to test the south side of N530 E470."]
 
     tab.click("N530 E470: Finds")
@@ -118,7 +118,7 @@ test "a hole's panel says why it's needed, or how each of its sides stands" with
 test "if someone else reports the hole first, the form stays, and its result waits" with test_tabs {
   play(() => {
     team = mill_creek()
-    tab = team.bo.open_tab("/projects/{team.project}?north=500&east=500")
+    tab = team.bo.open_tab(team.hole_address(500, 500))
     tab.type("Note", "One sherd")
     team.dig([(500, 500, :empty)])
     expect becomes_true(5s, () => tab.has_text(css(".alert"), "already has a result"))
@@ -134,7 +134,7 @@ test "if someone else reports the hole first, the form stays, and its result wai
 test "a bad connection doesn't turn one report into two" with test_tabs {
   play(() => {
     team = mill_creek()
-    tab = team.ann.open_tab("/projects/{team.project}?north=500&east=500")
+    tab = team.ann.open_tab(team.hole_address(500, 500))
     tab.set_network(each(:lost_request(1), :lost_reply(1), :repeat(5s)))
     send_form(tab, "N500 E500", "Empty")
     wait(45s)
@@ -145,7 +145,7 @@ test "a bad connection doesn't turn one report into two" with test_tabs {
 test "with no signal, what was typed stays until it can be sent" with test_tabs {
   play(() => {
     team = mill_creek()
-    tab = team.ann.open_tab("/projects/{team.project}?north=500&east=500")
+    tab = team.ann.open_tab(team.hole_address(500, 500))
     tab.type("Note", "Tree roots")
     tab.set_network(:offline)
     send_form(tab, "N500 E500", "Can't dig")
@@ -161,7 +161,7 @@ test "with no signal, what was typed stays until it can be sent" with test_tabs 
 test "with no signal, a digger can go on to the next hole, and send both later" with test_tabs {
   play(() => {
     team = mill_creek()
-    tab = team.ann.open_tab("/projects/{team.project}?north=500&east=500")
+    tab = team.ann.open_tab(team.hole_address(500, 500))
     tab.set_network(:offline)
     for (hole, outcome) in [("N500 E500", "Can't dig"), ("N510 E500", "Empty")] {
       tab.click("{hole}: Not dug")
@@ -188,7 +188,7 @@ test "the form stays too if the hole's result was struck out after it was chosen
   play(() => {
     team = mill_creek()
     team.dig([(500, 500, :finds)])
-    tab = team.bo.open_tab("/projects/{team.project}?north=500&east=500")
+    tab = team.bo.open_tab(team.hole_address(500, 500))
     team.dee.send(team.decision(500, 500, 0, :struck_out))
     expect becomes_true(5s, () => tab.is_visible("Report N500 E500"))
     tab.type("Note", "One sherd")
@@ -202,7 +202,7 @@ test "the form stays too if the hole's result was struck out after it was chosen
 test "unsent reports are listed by hole until they're sent or discarded" with test_tabs {
   play(() => {
     team = mill_creek()
-    tab = team.ann.open_tab("/projects/{team.project}")
+    tab = team.ann.open_tab(team.address())
     for hole in ["N480 E520", "N500 E500", "N510 E470"] {
       tab.click("{hole}: Not dug")
       tab.click(role(:radio, "Empty"))

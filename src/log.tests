@@ -25,7 +25,7 @@ fn team_with_reports() -> Team {
 test "the log has every report, newest first, and leads to its hole" {
   play(() => {
     team = team_with_reports()
-    tab = team.ann.open_tab("/projects/{team.project}/log")
+    tab = team.ann.open_tab(team.address("/log"))
     expect tab.texts(css("tbody td:nth-child(2)")) == ["Empty", "Can't dig", "Finds"]
     expect tab.texts(css("tbody td:nth-child(6)")) == ["Bo", "Ann", "Ann"]
     expect tab.texts(css("tbody td:nth-child(8)")) == ["Rejected", "On the map", "On the map"]
@@ -48,7 +48,7 @@ Row is csv.Csv {
 test "the download has every report, and a note can't run as a formula" {
   play(() => {
     team = team_with_reports()
-    tab = team.dee.open_tab("/projects/{team.project}/log")
+    tab = team.dee.open_tab(team.address("/log"))
     tab.click("Download all")
     file = copy tab.downloads()[0]
     rows = csv.decode<Row>(file.text(), ',')
@@ -82,12 +82,12 @@ fn team_with_offsets() -> Team {
 test "the log, the review and the hole's record show each report's offset" {
   play(() => {
     team = team_with_offsets()
-    tab = team.bo.open_tab("/projects/{team.project}/log")
+    tab = team.bo.open_tab(team.address("/log"))
     expect tab.texts(css("thead th"))[2] == "Offset"
     expect tab.texts(css("tbody td:nth-child(3)")) == ["1.5 m south", "No room", "", "", "2 m east"]
 
     for screen in ["/review", "?north=530&east=470"] {
-      tab.visit("/projects/{team.project}{screen}")
+      tab.visit(team.address(screen))
       expect tab.texts(css(".record strong")) == ["Can't dig", "Can't dig", "Finds"]
       expect tab.texts(css(".record .offset")) == ["Offset: No room", "Offset: 1.5 m south"]
     }
@@ -97,7 +97,7 @@ test "the log, the review and the hole's record show each report's offset" {
 test "the download ends with each report's offset, and the spot that was dug" {
   play(() => {
     team = team_with_offsets()
-    tab = team.dee.open_tab("/projects/{team.project}/log")
+    tab = team.dee.open_tab(team.address("/log"))
     tab.click("Download all")
     text = tab.downloads()[0].text()
     rows = text.lines().map(line => line.split(',').list())
@@ -118,7 +118,7 @@ test "negative coordinates are downloaded as plain numbers" {
     round_zero = plan.rectangle(Bounds { south: -20, north: 20, west: -20, east: 20 }, 10)
     _ = team.dee.send(team.new_plan(Plan { ..round_zero, largest_offset: 3 }))
     _ = team.ann.send(team.report_offset(-10, -10, :empty, 2.5, :west))
-    tab = team.dee.open_tab("/projects/{team.project}/log")
+    tab = team.dee.open_tab(team.address("/log"))
     tab.click("Download all")
     cells = copy csv.rows(tab.downloads()[0].text(), ',')[1]
     expect (cells[..3] + cells[11..]).join("|") == "N-10 E-10|-10|-10|2.5 m west|-10|-12.5"
@@ -135,7 +135,7 @@ fn move(team: Team, from: Point, to: Point) {
 
 // The download's rows, without the North, East and Reported columns.
 fn downloaded(team: Team) -> List<Text> {
-  tab = team.dee.open_tab("/projects/{team.project}/log")
+  tab = team.dee.open_tab(team.address("/log"))
   tab.click("Download all")
   rows = csv.rows(tab.downloads()[0].text(), ',')
   rows[1..].map(cells => (cells[..1] + cells[3..8] + cells[9..]).join("|"))
@@ -154,11 +154,11 @@ test "a moved result has a row at each hole, and each says where the other is" {
       "N500 E520|Finds|4|45|Two flakes|Dee|On the map|{arrived}||500|520",
     ]
 
-    tab = team.bo.open_tab("/projects/{team.project}/log", browser: "phone")
+    tab = team.bo.open_tab(team.address("/log"), browser: "phone")
     expect tab.texts(css("tbody .muted")) == [arrived, left]
     tab.click("N500 E520")
     expect tab.texts(css(".record .origin")) == [arrived]
-    tab.visit("/projects/{team.project}?north=500&east=500")
+    tab.visit(team.hole_address(500, 500))
     expect tab.has_text(css(".ruling"), "Moved to N500 E520") and tab.count(css(".origin")) == 0
   })
 }
@@ -198,7 +198,7 @@ test "the review says where a waiting result was moved from, and so does the log
     team.dig([(500, 500, :finds)])
     _ = team.bo.send(team.report(500, 520, :empty))
     move(team, at(500, 500), at(500, 520))
-    tab = team.dee.open_tab("/projects/{team.project}/review")
+    tab = team.dee.open_tab(team.address("/review"))
     expect tab.texts(css(".waiting .origin")) == ["Moved from N500 E500, first reported by Ann"]
     tab.click("Use this result")
     expect downloaded(team)[2]

@@ -32,7 +32,7 @@ fn spills(tab: BrowserTab) -> Bool {
 test "each name under Dig next and Not sent yet is inside its own button" {
   play(() => {
     team = site_from(4_512_300, 654_300)
-    tab = team.ann.open_tab("/projects/{team.project}")
+    tab = team.ann.open_tab(team.address())
     tab.resize(each(320, 390, 1280), 800)
     offered: List<Text> = [
       "N4512345 E654337.5 offset",
@@ -66,12 +66,12 @@ test "a name of any length fits every button and screen that it's on" {
     team.dig([(north + 7.5, east + 7.5, :finds)])
     team.bo.send(Server.digging.take_hole(team.project, at(north, east - 7.5)))
     open_blank_tab(browser: "phone").add_touch_screen()  // This makes the text larger.
-    tab = team.dee.open_tab("/projects/{team.project}", browser: "phone")
+    tab = team.dee.open_tab(team.address(), browser: "phone")
     fill_in(tab, "{at(north + 7.5, east).label()} offset")
     expect tab.count(css(".holes button")) == 4 and tab.count(css("li button.link")) == 4
 
     for screen in ["", "?north={north + 7.5}&east={east}", "/review", "/log"] {
-      tab.visit("/projects/{team.project}{screen}")
+      tab.visit(team.address(screen))
       for width in [320, 360, 390, 768, 1280] {
         tab.resize(width, 800)
         expect not spills(tab)

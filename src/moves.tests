@@ -4,7 +4,7 @@ import tasks
 import test_tabs { BrowserTab, css }
 import server/scenarios { becomes_true, wait }
 import ../share/finding { Finding }
-import ../share/points { Metres, Point, short }
+import ../share/points { Metres, Point }
 import ./digging
 import ./fieldwork { Team, at, mill_creek, mill_creek_with_offsets }
 import ./holes
@@ -171,12 +171,8 @@ test "whatever fails during a move, the result is at one hole, and sending it ag
 
 // ## Through the page
 
-fn address_of(team: Team, point: Point) -> Text {
-  "/projects/{team.project}?north={short(point.north)}&east={short(point.east)}"
-}
-
 fn begin_move(team: Team, from: Point) -> BrowserTab {
-  tab = team.dee.open_tab(address_of(team, from))
+  tab = team.dee.open_tab(team.hole_address(from.north, from.east))
   tab.click("Move…")
   tab
 }
@@ -213,7 +209,7 @@ test "a moved result closes a site, and releases whoever had taken its hole" wit
 
     team.bo.send(Server.digging.take_hole(team.project, at(520, 500)))
     team.dig([(520, 510, :empty)])
-    field = team.ann.open_tab("/projects/{team.project}", browser: "phone")
+    field = team.ann.open_tab(team.address(), browser: "phone")
     expect field.texts(css(".tally dd")) == ["1", "8", "0", "1"]
     expect field.texts(css(".under-way li")) == ["Bo is digging N520 E500"]
 
@@ -265,9 +261,10 @@ test "a move is offered just where striking out is" with test_tabs {
   play(() => {
     team = mistaken_team()
     team.dig([(470, 470, :empty), (470, 470, :finds)])
-    expect offers(team.ann.open_tab(address_of(team, wrong), browser: "phone")) == (false, false)
+    expect offers(team.ann.open_tab(team.hole_address(500, 500), browser: "phone"))
+      == (false, false)
 
-    tab = team.dee.open_tab(address_of(team, at(470, 470)))
+    tab = team.dee.open_tab(team.hole_address(470, 470))
     expect offers(tab) == (false, false)
     tab.click("Reject it")
     expect offers(tab) == (true, true)
@@ -304,7 +301,7 @@ test "what was typed for one hole's move isn't offered for another's" with test_
     tab = begin_move(team, wrong)
     tab.type("North", "510")
     if each(false, true) { tab.click("Cancel") }
-    tab.visit(address_of(team, at(470, 470)))
+    tab.visit(team.hole_address(470, 470))
     tab.click("Move…")
     expect tab.value("North") == ""
   })

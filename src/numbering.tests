@@ -47,8 +47,6 @@ fn numbered(team: Team) -> List<List<Point>> {
     .map(site => site.finds.sorted_by(point => (point.north, point.east)))
 }
 
-fn open_map(team: Team) -> BrowserTab { team.ann.open_tab("/projects/{team.project}") }
-
 // Where the map writes a site's name, in metres from the north-west corner.
 fn place_of(tab: BrowserTab, name: Str) -> (Text?, Text?) {
   label = css(".site-name", text: name)
@@ -65,7 +63,7 @@ test "a corrected count swaps no numbers on the cards or the map, even after a r
         start([])
       }
 
-      tab = open_map(team)
+      tab = team.ann.open_tab(team.address())
       expect tab.texts(css(".site h2")) == ["Site 1", "Site 2"]
       expect tab.texts(css(".site p")) == [
         "2 holes with finds · 10 m N–S by 20 m E–W · over 12 finds",
@@ -84,7 +82,7 @@ test "a count can be corrected again and again, and the log keeps each report's 
     team = finds_at([a, b])
     for count in [5, 7] { correct(team, a, count: count) }
     expect numbered(team) == [[a], [b]]
-    expect open_map(team).texts(css(".site p"))[0].ends_with("· 7 finds")
+    expect team.ann.open_tab(team.address()).texts(css(".site p"))[0].ends_with("· 7 finds")
 
     lines = team.ann.send(Server.log.lines(team.project))
     expect lines.map(line => (line.at - lines[0].at).ms() / 60_000) == [0, 1, 2, 4]
@@ -152,7 +150,7 @@ test "halving the spacing splits a site, and renumbers those that were found lat
     halved.grid.spacing = 5
     _ = team.dee.send(team.new_plan(halved))
     expect numbered(team) == [[west], [east], [apart]]
-    expect open_map(team).texts(css(".site p"))
+    expect team.ann.open_tab(team.address()).texts(css(".site p"))
       == List.filled(3, "1 hole with finds · 5 m N–S by 5 m E–W")
   })
 }

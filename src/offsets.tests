@@ -36,7 +36,7 @@ test "new and practice projects start with no offsets" {
 test "a director sets the largest offset, to less than half the spacing" {
   play(() => {
     team = mill_creek()
-    tab = team.dee.open_tab("/projects/{team.project}/setup")
+    tab = team.dee.open_tab(team.address("/setup"))
     tab.type("Largest offset", "-1")
     tab.click("Save")
     expect tab.is_visible("Enter a distance in metres, or 0 for no offsets.")
@@ -94,7 +94,7 @@ test "a director is warned of a waiting offset as they type" {
     team = mill_creek_with_offsets()
     team.dig([(510, 500, :undiggable)])
     _ = team.bo.send(team.report_offset(510, 500, :empty, 3, :east))
-    tab = team.dee.open_tab("/projects/{team.project}/setup")
+    tab = team.dee.open_tab(team.address("/setup"))
     tab.type("Largest offset", "2.9")
     expect tab.has_text(css("figure .alert"), "N510 E500 has a result from 3 m east")
   })
@@ -188,8 +188,8 @@ test "with a largest offset of 0, neither an offset nor the tick is saved" {
 const offset_box = "Dug at an offset"
 const no_room_box = "No room for an offset either"
 
-fn open_hole(team: Team, north: Int, east: Int) -> BrowserTab {
-  team.bo.open_tab("/projects/{team.project}?north={north}&east={east}", browser: "phone")
+fn open_hole(team: Team, north: Metres, east: Metres) -> BrowserTab {
+  team.bo.open_tab(team.hole_address(north, east), browser: "phone")
 }
 
 fn fill_in_offset(tab: BrowserTab, outcome: Str, distance: Str, direction: Str) {
@@ -317,10 +317,6 @@ fn open_to_the_north() -> Team {
   team
 }
 
-fn open_map(team: Team) -> BrowserTab {
-  team.bo.open_tab("/projects/{team.project}", browser: "phone")
-}
-
 // The holes with finds, the empty ones, those that can't be dug, and those to dig.
 fn tally(tab: BrowserTab) -> Text { tab.texts(css(".tally dd")).join(" ") }
 
@@ -331,7 +327,7 @@ test "an offset at a hole with no result counts at once, and closes a site" {
     team = open_to_the_north()
     expect team.ann.send(team.report_offset(510, 500, :empty, 2, :east)) == :counts
     expect team.ann.send(team.report(520, 500, :empty)) == :counts
-    tab = open_map(team)
+    tab = team.bo.open_tab(team.address(), browser: "phone")
     expect statuses(tab) == ["Closed"] and tally(tab) == "1 8 0 0"
   })
 }
@@ -342,10 +338,10 @@ test "once there's no room for an offset, a site can't be closed, even with a la
     if not is_ticked_at_first { team.dig([(510, 500, :undiggable)]) }
     expect team.ann.send(team.report_no_room(510, 500))
       == if is_ticked_at_first { :counts } else { :waiting }
-    tab = open_map(team)
+    tab = team.bo.open_tab(team.address(), browser: "phone")
     if not is_ticked_at_first {
       expect statuses(tab) == ["Open: more to dig"]
-      office = team.dee.open_tab("/projects/{team.project}/review")
+      office = team.dee.open_tab(team.address("/review"))
       expect office.texts(css("figcaption")) == [
         "With this result: 1 site, 1 open, 1 to dig",
         "With this result: 1 site, 1 open, 0 to dig",
@@ -368,7 +364,7 @@ test "finds at an offset join two sites by their grid point, until they're struc
   play(() => {
     team = mill_creek_with_offsets()
     team.dig([(500, 490, :finds), (500, 510, :finds), (500, 500, :undiggable)])
-    tab = open_map(team)
+    tab = team.bo.open_tab(team.address(), browser: "phone")
     expect tab.texts(css(".site h2")) == ["Site 1", "Site 2"] and tally(tab) == "2 0 1 7"
     expect tab.texts(css(".holes button")).count(it => it.starts_with("N500 E500")) == 1
 
@@ -398,7 +394,8 @@ test "an offset is offered, taken and reported, and then waits for a director" {
   play(() => {
     team = open_to_the_north()
     team.dig([(510, 500, :undiggable), (460, 460, :undiggable)])
-    (tab, other) = (open_map(team), team.ann.open_tab("/projects/{team.project}"))
+    (tab, other) =
+      (team.bo.open_tab(team.address(), browser: "phone"), team.ann.open_tab(team.address()))
     expect statuses(tab) == ["Open: more to dig"] and tally(tab) == "1 6 2 1"
     expect offered(tab) == ["N510 E500 offset"]
     expect drawn_as(tab, "Likely after that") == ["N520 E500"]
@@ -483,7 +480,7 @@ test "an offset result is drawn at its grid point, and points to where it was du
     (team, direction) = (mill_creek_with_offsets(), each(Direction.all))
     _ = team.ann.send(team.report_offset(510, 500, :empty, 2, direction))
     team.dig([(520, 500, :empty)])
-    tab = open_map(team)
+    tab = team.bo.open_tab(team.address(), browser: "phone")
     expect tab.attribute("N510 E500: Empty, 2 m {direction.name}", "transform")
       == "translate(40 30)"
     expect tab.count(css(".hole .pointer")) == 1
@@ -507,7 +504,7 @@ test "a hole that's asked for as an offset has its own mark, on the map and in a
   play(() => {
     team = open_to_the_north()
     team.dig([(510, 500, :undiggable), (460, 460, :undiggable)])
-    tab = open_map(team)
+    tab = team.bo.open_tab(team.address(), browser: "phone")
     expect drawn_as(tab, "Dig an offset") == ["N510 E500"] and tab.count(css(".hole .offset")) == 1
     expect drawn_as(tab, "Can't dig") == ["N460 E460"] and drawn_as(tab, "Dig next").is_empty()
 
@@ -515,7 +512,7 @@ test "a hole that's asked for as an offset has its own mark, on the map and in a
     expect becomes_true(5s, () => tab.is_visible("N510 E500: Dig an offset, second result waiting"))
     expect tab.count(css(".hole .pointer")) == 0
 
-    tab.visit("/projects/{team.project}/review")
+    tab.visit(team.address("/review"))
     for (standing, marks) in [("counts", [1, 0]), ("waiting", [0, 1])] {
       expect ["offset", "pointer"].map(mark => tab.count(css(".{standing} figure .{mark}")))
         == marks
@@ -526,7 +523,7 @@ test "a hole that's asked for as an offset has its own mark, on the map and in a
 test "the legend explains both marks, where offsets are allowed" {
   play(() => {
     team = mill_creek()
-    tab = open_map(team)
+    tab = team.bo.open_tab(team.address(), browser: "phone")
     before = tab.texts(css(".legend li"))
     team.set_largest_offset(3)
     wait(5s)
@@ -574,7 +571,7 @@ test "a practice project gains two offsets, and an earlier release's unsent repo
     var team = mill_creek()
     team.project = team.dee.send(Server.practice.create())
     team.dee.send(Server.crews.add(team.project, id_of(team.dee, "Bo")))
-    tab = open_map(team)
+    tab = team.bo.open_tab(team.address(), browser: "phone")
     id = "dd37cb5e-25d4-4070-b42d-3186137ff793"
     tab.store(:unsent, "stet-draft/{id}", earlier_draft(id, team.project))
     tab.reload()

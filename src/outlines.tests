@@ -39,7 +39,7 @@ test "an undiggable hole in the middle of a site has a blocked outline of its ow
       }
     }
 
-    tab = team.ann.open_tab("/projects/{team.project}")
+    tab = team.ann.open_tab(team.address())
     expect bends(tab, site(1), :blocked) == ["35 40", "40 35", "40 45", "45 40"]
     expect bends(tab, site(1), :to_dig).size == 12 and bends(tab, site(1), :closed).is_empty()
   })
@@ -49,13 +49,13 @@ test "a closed site doesn't hide a blocked one, on the map or on the project's c
   play(() => {
     team = with_closed_site()
     team.dig([(460, 460, :finds), (470, 460, :undiggable), (460, 470, :undiggable)])
-    tab = team.ann.open_tab("/projects/{team.project}")
+    tab = team.ann.open_tab(team.address())
     expect tab.texts(css(".outlook"))
       == ["Nothing more can be dug, and the blocked edges stay open."]
     expect tab.texts(css(".site .badge.success")) == ["Closed"]
     expect tab.texts(css(".site .badge.danger")) == ["Open: can't be closed"]
 
-    for address in ["/projects/{team.project}", "/"] {
+    for address in [team.address(), "/"] {
       tab.visit(address)
       expect bends(tab, site(1), :closed) == ["35 40", "40 35", "40 45", "45 40"]
       expect bends(tab, site(2), :blocked) == ["-5 80", "0 75", "0 85", "5 80"]
@@ -69,7 +69,7 @@ test "a closed site doesn't hide a blocked one, on the map or on the project's c
 test "halving the spacing opens a closed site again, and the map follows the new grid" {
   play(() => {
     team = with_closed_site()
-    tab = team.ann.open_tab("/projects/{team.project}")
+    tab = team.ann.open_tab(team.address())
     saved = team.dee.send(Server.projects.setup(team.project))
     var halved = copy saved
     halved.plan.grid.spacing = 5
@@ -86,7 +86,7 @@ test "a director is shown the edge that a second result would block" {
   play(() => {
     team = with_closed_site()
     team.dig([(500, 520, :undiggable)])
-    tab = team.dee.open_tab("/projects/{team.project}/review")
+    tab = team.dee.open_tab(team.address("/review"))
     expect tab.texts(css("figcaption")) == [
       "With this result: 1 site, closed, 0 to dig",
       "With this result: 1 site, 1 open, 0 to dig",

@@ -43,7 +43,7 @@ test "a project's card sums it up" with test_tabs {
     expect tab.texts(css(".card p")) == ["2 holes reported · 1 site, 1 open"]
     expect tab.texts(css(".card .badge")) == ["4 to dig", "1 to review"]
     tab.click("Mill Creek")
-    expect tab.address() == "/projects/{team.project}"
+    expect tab.address() == team.address()
   })
 }
 
@@ -185,11 +185,11 @@ test "widening the limits turns a blocked edge into holes to dig" with test_tabs
   play(() => {
     team = mill_creek()
     team.dig([(460, 500, :finds)])
-    field = team.ann.open_tab("/projects/{team.project}", browser: "phone")
+    field = team.ann.open_tab(team.address(), browser: "phone")
     expect field.texts(css(".site li")) == ["N460 E500, south: meets the project limit"]
     expect not field.is_visible("Setup")
 
-    office = team.dee.open_tab("/projects/{team.project}")
+    office = team.dee.open_tab(team.address())
     office.click("Setup")
     office.type("Corner 1 north", "440")
     office.type("Corner 4 north", "440")
@@ -236,10 +236,10 @@ test "a finished project's open edges stay open, and its form goes" with test_ta
   play(() => {
     team = mill_creek()
     team.dig([(500, 500, :finds)])
-    field = team.ann.open_tab("/projects/{team.project}?north=510&east=500", browser: "phone")
+    field = team.ann.open_tab(team.hole_address(510, 500), browser: "phone")
     expect field.is_visible("Report N510 E500")
 
-    team.dee.open_tab("/projects/{team.project}/setup").click("Finish the project")
+    team.dee.open_tab(team.address("/setup")).click("Finish the project")
     expect becomes_true(5s, () => field.is_visible("Finished"))
     expect not field.is_visible("Report N510 E500") and field.count(css(".outline .to_dig")) == 1
 

@@ -95,7 +95,7 @@ test "striking out takes a reason, and never lets a waiting result in" {
 test "a director compares the results and uses one, while the digger watches" with test_tabs {
   play(() => {
     team = disagreeing_team()
-    address = "/projects/{team.project}/review"
+    address = team.address("/review")
     (office, field) = (team.dee.open_tab(address), team.bo.open_tab(address, browser: "phone"))
     expect field.texts(css(".record strong")) == ["Empty", "Finds"]
     expect field.texts(css(".record .badge")) == ["On the map", "Waiting"]
@@ -112,7 +112,7 @@ test "a director compares the results and uses one, while the digger watches" wi
 test "a director is stopped once if a third result arrives under their eyes" with test_tabs {
   play(() => {
     team = disagreeing_team()
-    tab = team.dee.open_tab("/projects/{team.project}/review")
+    tab = team.dee.open_tab(team.address("/review"))
     team.dig([(500, 500, :undiggable)])
     wait(5s)
     tab.click(in_row("Can't dig", "Reject it"))
@@ -126,7 +126,7 @@ test "a director strikes out a result from the map, and the hole can be dug agai
   play(() => {
     team = mill_creek()
     team.dig([(500, 500, :finds)])
-    address = "/projects/{team.project}?north=500&east=500"
+    address = team.hole_address(500, 500)
     expect not team.ann.open_tab(address, browser: "phone").is_visible("Strike out…")
 
     tab = team.dee.open_tab(address)
@@ -155,7 +155,7 @@ test "a long queue is drawn a few holes at a time, and a director works through 
     team = mill_creek()
     disputed = small_plan().holes()[..24]
     dispute(team, disputed)
-    tab = team.dee.open_tab("/projects/{team.project}/review")
+    tab = team.dee.open_tab(team.address("/review"))
     for hole in disputed.map(point => point.label()) {
       expect tab.texts(css("h3"))[0] == hole and 2 <= tab.count(css("figure")) <= 20
       tab.click(css(`section[aria-label="` + hole + `"] button`, text: "Use this result"))
@@ -173,7 +173,7 @@ test "no screen has more pictures to draw because more results are waiting" with
   play(() => {
     team = mill_creek()
     screen = each("/", "", "?north=540&east=460", "/review", "/log", "/crew", "/setup")
-    address = if screen == "/" { "/" } else { "/projects/{team.project}{screen}" }
+    address = if screen == "/" { "/" } else { team.address(screen) }
     var pictures = List<Int>()
     for holes in small_plan().holes()[..40].chunks(20) {
       dispute(team, holes)

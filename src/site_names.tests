@@ -45,7 +45,7 @@ test "sites on the limits have names that can be read, each beside its outline" 
     team = mill_creek()
     team.dig([(500, 500, :finds), (540, 460, :finds), (480, 460, :finds)])
     team.dig([(540, 520, :finds), (460, 540, :finds)])
-    tab = team.ann.open_tab("/projects/{team.project}")
+    tab = team.ann.open_tab(team.address())
     tab.resize(each(390, 1280), 800)
     expect tab.texts(css(".site-name")) == ["Site 1", "Site 2", "Site 3", "Site 4", "Site 5"]
     expect_in_the_clear(tab)
@@ -77,7 +77,7 @@ test "wherever its sites are, a whole map of any shape has their names in the cl
       team.dig([(any_line(rows, edit rng), any_line(columns, edit rng), :finds)])
     }
 
-    tab = team.ann.open_tab("/projects/{team.project}")
+    tab = team.ann.open_tab(team.address())
     if tab.attribute("Show all", "aria-disabled") == "false" { tab.click("Show all") }
     for (width, height) in [(320, 640), (390, 800), (740, 360), (800, 1000), (1280, 800)] {
       tab.resize(width, height)

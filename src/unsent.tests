@@ -76,7 +76,7 @@ test "whatever comes in between, a report is sent once, just as it was filled in
   play(() => {
     team = mill_creek()
     if was_dug { team.dig([(500, 500, :empty)]) }
-    tab = team.bo.open_tab("/projects/{team.project}?north=500&east=500")
+    tab = team.bo.open_tab(team.hole_address(500, 500))
     if was_dug { tab.click("Report a second result") }
 
     // The count is typed even if the digger then thinks better of the finds.
@@ -106,7 +106,7 @@ test "whatever comes in between, a report is sent once, just as it was filled in
 
 // Bo fills in a report on a phone, and doesn't send it.
 fn leave_unsent(team: Team) -> BrowserTab {
-  tab = team.bo.open_tab("/projects/{team.project}?north=500&east=500", browser: "phone")
+  tab = team.bo.open_tab(team.hole_address(500, 500), browser: "phone")
   tab.click(role(:radio, "Finds"))
   tab.type("Number of finds", "7")
   tab.type("Depth (cm)", "45")
@@ -174,7 +174,7 @@ test "an unsent report outlasts its session, even from one season to the next" {
     team = mill_creek()
     leave_unsent(team).close()
     wait(day * each(31, 400), jumps: 2)
-    tab = open_tab("/projects/{team.project}", browser: "phone")
+    tab = open_tab(team.address(), browser: "phone")
     sign_in_by_form(tab, "bo", "a-password")
     reopen_unsent(tab)
   })
@@ -190,7 +190,7 @@ fn come_back(team: Team, tab: BrowserTab, is_lent: Bool) {
     sign_in_by_form(tab, "dee", "a-password")
     for hole in ["", "?north=500&east=500"] {
       expect not gives_report_away(tab)
-      tab.visit("/projects/{team.project}{hole}")
+      tab.visit(team.address(hole))
     }
 
     expect is_form_blank(tab) and not gives_report_away(tab)
@@ -226,7 +226,7 @@ test "however a session ends, a report waits all winter for its digger, and for 
 
     come_back(team, tab, is_lent)
     team.dee = signed_in("Dee")
-    tab.visit("/projects/{team.project}")
+    tab.visit(team.address())
     reopen_unsent(tab)
     wait(1m)
     expect team.record(500, 500).is_empty()
