@@ -5,7 +5,7 @@ import ../share/details { Details }
 import ../share/finding { Finding }
 import ../share/plan
 import ../share/points { Bounds }
-import ./fieldwork { Team, at, mill_creek }
+import ./fieldwork { at, mill_creek }
 import ./main { play }
 import ./projects { Setup }
 import ./holes
@@ -98,17 +98,10 @@ test "a second result is flagged, but changes the map only once it's accepted" {
 
 // ## The panel beside the map
 
-// One hole with finds at N500 E500, and two empty ones each way, except that N500 E520 is undug.
-fn nearly_closed() -> Team {
-  team = mill_creek()
-  team.dig([(500, 500, :finds), (500, 510, :empty), (500, 490, :empty), (500, 480, :empty)])
-  team.dig([(510, 500, :empty), (520, 500, :empty), (490, 500, :empty), (480, 500, :empty)])
-  team
-}
-
 test "a site closes with its last empty hole, and is in doubt while a second result waits" {
   play(() => {
-    team = nearly_closed()
+    team = mill_creek()
+    team.dig_site(undug: [at(500, 520)])
     tab = team.bo.open_tab(team.address())
     expect tab.texts(css(".tally dd")) == ["1", "7", "0", "1"]
     expect tab.texts(css(".holes button")) == ["N500 E520"]
@@ -126,7 +119,8 @@ test "a site closes with its last empty hole, and is in doubt while a second res
 
 test "a site whose last hole can't be dug stays open, and says why" {
   play(() => {
-    team = nearly_closed()
+    team = mill_creek()
+    team.dig_site(undug: [at(500, 520)])
     team.dig([(500, 520, :undiggable)])
     tab = team.bo.open_tab(team.address())
     expect tab.texts(css(".tally dd")) == ["1", "7", "1", "0"]

@@ -1,13 +1,12 @@
 // Dee changes the limits and leaves the screen before saving, while another director changes them.
-import calls { Edit }
 import random
 import test_tabs { BrowserTab, css }
 import server/scenarios { TestClient, wait }
+import ../share/plan { Plan }
 import ../share/points { Metres, Point }
 import ./fieldwork { Team, at, mill_creek }
 import ./main { play }
 import ./people { invited }
-import ./projects
 
 with scenarios, test_tabs
 
@@ -17,15 +16,9 @@ const reshaped = [at(460, 460), at(500, 440), at(540, 460), at(540, 540)]
 
 const not_put_back = "Your unsaved change wasn't put back. The form has the saved limits."
 
-fn saved_limits(team: Team) -> List<Point> {
-  team.dee.send(Server.projects.setup(team.project)).plan.limits
-}
-
-fn save_limits(team: Team, director: TestClient, limits: [Point]) {
-  saved = director.send(Server.projects.setup(team.project))
-  var wanted = copy saved
-  wanted.plan.limits = limits
-  _ = director.send(Server.projects.change_setup(team.project, Edit.of(saved, wanted)))
+// Another director saves these limits, and Dee's screen has time to hear of it.
+fn overtake(team: Team, director: TestClient, limits: [Point]) {
+  _ = director.send(team.new_plan(Plan { ..team.plan(), limits }))
   wait(5s)
 }
 
@@ -55,13 +48,13 @@ test "a corner that was typed over other limits isn't put back, and the form say
     tab = team.dee.open_tab(team.address("/setup"))
     tab.type("Corner 3 north", "560")
     tab.type("Briefing for the crew", "Mind the bull.")
-    save_limits(team, eve, theirs)
+    overtake(team, eve, theirs)
     leave_and_return(tab, each(Trip.all), () => {})
     expect shown_limits(tab) == theirs and tab.value("Briefing for the crew") == "Mind the bull."
     expect tab.is_visible(not_put_back) and tab.has_text(css("body"), "You had typed: “560”")
 
     tab.click("Save")
-    expect tab.is_visible("The setup is saved.") and saved_limits(team) == theirs
+    expect tab.is_visible("The setup is saved.") and team.plan().limits == theirs
   })
 }
 
@@ -75,7 +68,7 @@ test "a corner comes back if the limits are still those that it was typed over" 
     expect tab.value("Corner 3 north") == "560" and not tab.is_visible(not_put_back)
 
     tab.click("Save")
-    expect saved_limits(team) == [at(460, 460), at(540, 460), at(560, 540), at(460, 540)]
+    expect team.plan().limits == [at(460, 460), at(540, 460), at(560, 540), at(460, 540)]
   })
 }
 
@@ -86,7 +79,7 @@ test "a corner that's saved from its own field isn't said to be lost, and the ne
     tab.type("Corner 3 north", "560")
     tab.press("enter")
     wait(2s)
-    expect saved_limits(team)[2] == at(560, 540) and not tab.has_text(css("body"), "You had typed")
+    expect team.plan().limits[2] == at(560, 540) and not tab.has_text(css("body"), "You had typed")
 
     tab.type("Corner 2 north", "550")
     tab.reload()
@@ -111,7 +104,7 @@ test "whatever either director does, Dee only gets back or saves her own limits 
     var rng = random.new(each(0..16))
     var typed_over: List<Point>? = none  // It's none while her form has no change of her own.
     for step in 1..=25 {
-      (saved, shown) = (saved_limits(team), shown_limits(tab))
+      (saved, shown) = (team.plan().limits, shown_limits(tab))
       if shown == saved { typed_over = none }
       (corner, layout) = (rng.below(shown.size), layouts[rng.below(layouts.size)])
       match rng.below(12) {
@@ -130,19 +123,19 @@ test "whatever either director does, Dee only gets back or saves her own limits 
           tab.click("{if is_adding { "Add a corner after" } else { "Remove corner" }} {corner + 1}")
           typed_over = typed_over else saved
         }
-        5..=6 => save_limits(team, eve, layout)
+        5..=6 => overtake(team, eve, layout)
         7..=9 => {
           is_changed = rng.chance(0.3)
           leave_and_return(tab, Trip.all[rng.below(2)], () => {
-            if is_changed { save_limits(team, eve, layout) }
+            if is_changed { overtake(team, eve, layout) }
           })
 
-          (now_saved, now_shown) = (saved_limits(team), shown_limits(tab))
+          (now_saved, now_shown) = (team.plan().limits, shown_limits(tab))
           expect now_shown == now_saved or (now_shown == shown and typed_over == now_saved)
         }
         else => {
           tab.click("Save")
-          expect [copy saved, copy shown].has(saved_limits(team))
+          expect [copy saved, copy shown].has(team.plan().limits)
           if tab.is_visible("Use theirs") { tab.click(["Keep mine", "Use theirs"][rng.below(2)]) }
         }
       }

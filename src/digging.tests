@@ -3,7 +3,6 @@ import tasks
 import test_tabs { css }
 import server/scenarios { becomes_true, kill, start, wait }
 import ../share/finding { Outcome }
-import ../share/plan { Plan }
 import ../share/points { Point }
 import ./boards
 import ./fieldwork { Team, at, mill_creek, mill_creek_with_offsets, small_plan }
@@ -24,7 +23,7 @@ test "of two people who take one hole at once, one gets it, but either may repor
     team = mill_creek()
     simulate(only: [], () => {
       diggers = [copy team.ann, copy team.bo]
-      taking = Server.digging.take_hole(team.project, at(500, 500))
+      taking = team.take_hole(500, 500)
       replies = tasks.map_index(2, i => diggers[i].post_call(taking))
       loser =
         replies.find_where(it => it.contains("is already digging N500 E500")) else panic("both won")
@@ -40,10 +39,10 @@ test "of two people who take one hole at once, one gets it, but either may repor
 test "a hole is free again when its digger takes another, leaves the crew, or takes two hours" {
   play(() => {
     team = mill_creek()
-    team.ann.send(Server.digging.take_hole(team.project, at(500, 500)))
-    team.ann.send(Server.digging.take_hole(team.project, at(510, 500)))
+    team.ann.send(team.take_hole(500, 500))
+    team.ann.send(team.take_hole(510, 500))
     team.ann.send(Server.digging.give_up(team.project, at(500, 500)))
-    team.bo.send(Server.digging.take_hole(team.project, at(500, 500)))
+    team.bo.send(team.take_hole(500, 500))
     expect taken(team).sorted() == ["Ann: N510 E500", "Bo: N500 E500"]
 
     team.dee.send(Server.crews.remove(team.project, id_of(team.dee, "Bo")))
@@ -57,7 +56,7 @@ test "a hole is free again when its digger takes another, leaves the crew, or ta
 test "nobody is shown digging on a finished project" {
   play(() => {
     team = mill_creek()
-    team.ann.send(Server.digging.take_hole(team.project, at(500, 500)))
+    team.ann.send(team.take_hole(500, 500))
     team.dee.send(Server.projects.set_finished(team.project, true))
     expect taken(team).is_empty()
   })
@@ -66,15 +65,14 @@ test "nobody is shown digging on a finished project" {
 test "a hole that the limits leave out for a while is still its digger's afterward" {
   play(() => {
     team = mill_creek()
-    team.bo.send(Server.digging.take_hole(team.project, at(540, 500)))
-    limits = [at(460, 460), at(530, 460), at(530, 540), at(460, 540)]
-    _ = team.dee.send(team.new_plan(Plan { ..small_plan(), limits }))
+    team.bo.send(team.take_hole(540, 500))
+    _ = team.dee.send(team.new_plan(small_plan(north: 530)))
     expect taken(team).is_empty()
 
     wait(1m)
     _ = team.dee.send(team.new_plan(small_plan()))
     expect taken(team) == ["Bo: N540 E500"]
-    expect team.ann.send(Server.digging.take_hole(team.project, at(540, 500))) fails e
+    expect team.ann.send(team.take_hole(540, 500)) fails e
       and e.message == "Bo is already digging N540 E500."
   })
 }
@@ -102,7 +100,7 @@ test "the rest of the crew sees who has taken a hole" with test_tabs {
 fn with_offset_taken() -> Team {
   team = mill_creek_with_offsets()
   team.dig([(500, 500, :finds), (510, 500, :undiggable)])
-  team.bo.send(Server.digging.take_hole(team.project, at(510, 500)))
+  team.bo.send(team.take_hole(510, 500))
   expect taken(team) == ["Bo: N510 E500"]
   team
 }
@@ -148,7 +146,7 @@ test "striking out an offset's obstacle frees it, as a hole with no result" with
     expect taken(team).is_empty()
     tab = team.ann.open_tab(team.address())
     expect tab.texts(css(".holes button")) == ["N510 E500", "N500 E490", "N500 E510", "N490 E500"]
-    team.ann.send(Server.digging.take_hole(team.project, at(510, 500)))
+    team.ann.send(team.take_hole(510, 500))
     expect taken(team) == ["Ann: N510 E500"]
   })
 }
@@ -156,10 +154,10 @@ test "striking out an offset's obstacle frees it, as a hole with no result" with
 test "a move frees neither an offset that's still asked for, nor a hole with no result" {
   play(() => {
     team = with_offset_taken()
-    team.ann.send(Server.digging.take_hole(team.project, at(500, 510)))
+    team.ann.send(team.take_hole(500, 510))
     _ = team.dee.send(team.move(at(500, 500), at(520, 500)))
     expect taken(team).sorted() == ["Ann: N500 E510", "Bo: N510 E500"]
-    expect team.ann.send(Server.digging.take_hole(team.project, at(510, 500))) fails e
+    expect team.ann.send(team.take_hole(510, 500)) fails e
       and e.message == "Bo is already digging N510 E500."
   })
 }
@@ -188,7 +186,7 @@ fn change_anything(team: Team, edit rng: random.Rng) -> Point? {
       return other
     }
     (4..=5, _) => {
-      var plan = team.dee.send(Server.projects.setup(team.project)).plan
+      var plan = team.plan()
       plan.largest_offset = if rng.chance(0.3) { 0 } else { 2 }
       plan.grid.spacing = if rng.chance(0.3) { 5 } else { 10 }
       _ = team.dee.post_call(team.new_plan(plan))

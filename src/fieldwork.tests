@@ -3,18 +3,26 @@ import calls { Edit, ExportCall, Seen }
 import server/scenarios { TestClient }
 import ../share/details { Details }
 import ../share/finding { Finding, Offset, Outcome }
-import ../share/plan { Plan }
+import ../share/plan { Grid, Plan, Spacing }
 import ../share/points { Bounds, Direction, Metres, Point, short }
 import ./crews
+import ./digging
 import ./hole { Standing, Verdict }
 import ./holes { History }
 import ./people { invited }
 import ./projects { Setup }
 import ./review
 
-// Nine holes each way, from N460 E460 to N540 E540.
-pub fn small_plan() -> Plan {
-  plan.rectangle(Bounds { south: 460, north: 540, west: 460, east: 540 }, 10)
+// Nine holes each way, from N460 E460 to N540 E540. The datum stays there if a limit is moved.
+pub fn small_plan(
+  south: Metres = 460,
+  north: Metres = 540,
+  east: Metres = 540,
+  spacing: Spacing = 10,
+  largest_offset: Metres = 0,
+) -> Plan {
+  rectangle = plan.rectangle(Bounds { south, north, west: 460, east }, spacing)
+  Plan { ..rectangle, grid: Grid { datum: at(460, 460), spacing }, largest_offset }
 }
 
 pub fn start_project(director: TestClient, name: Str) -> Text {
@@ -47,14 +55,16 @@ pub fn Team.hole_address(self, north: Metres, east: Metres) -> Text {
   @address("?north={short(north)}&east={short(east)}")
 }
 
+pub fn Team.plan(self) -> Plan { @dee.send(Server.projects.setup(@project)).plan }
+
+// A change from the setup as it is now, which any director may send.
 pub fn Team.new_plan(self, plan: Plan) -> ExportCall<Setup> {
   saved = @dee.send(Server.projects.setup(@project))
   Server.projects.change_setup(@project, Edit.of(saved, Setup { ..saved, plan }))
 }
 
 pub fn Team.set_largest_offset(self, largest_offset: Metres) {
-  saved = @dee.send(Server.projects.setup(@project))
-  _ = @dee.send(@new_plan(Plan { ..saved.plan, largest_offset }))
+  _ = @dee.send(@new_plan(Plan { ..@plan(), largest_offset }))
 }
 
 pub fn at(north: Metres, east: Metres) -> Point { Point { north, east } }
@@ -114,4 +124,20 @@ pub fn Team.move(self, from: Point, to: Point) -> ExportCall<Standing> {
 // Has Ann report each of these holes.
 pub fn Team.dig(self, results: [(Metres, Metres, Outcome)]) {
   for (north, east, outcome) in results { _ = @ann.send(@report(north, east, outcome)) }
+}
+
+// Has Ann report finds at N500 E500, and the two holes each way from it as empty. That closes the
+// site, unless some of those are left undug.
+pub fn Team.dig_site(self, undug: [Point] = []) {
+  @dig([(500, 500, :finds)])
+  for direction in Direction.all {
+    for distance in [Metres(10), Metres(20)] {
+      hole = at(500, 500).moved(direction, distance)
+      if not undug.has(hole) { @dig([(hole.north, hole.east, :empty)]) }
+    }
+  }
+}
+
+pub fn Team.take_hole(self, north: Metres, east: Metres) -> ExportCall<()> {
+  Server.digging.take_hole(@project, at(north, east))
 }

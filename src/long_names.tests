@@ -3,7 +3,6 @@ import test_tabs { BrowserTab, css, open_blank_tab, role }
 import server/scenarios { wait }
 import ../share/plan { Plan }
 import ../share/points { Bounds, Metres }
-import ./digging
 import ./fieldwork { Team, at, mill_creek }
 import ./main { play }
 
@@ -64,7 +63,7 @@ test "a name of any length fits every button and screen that it's on" {
     _ = team.ann.send(team.report_no_room(north, east + 7.5))
     team.dig([(north - 7.5, east, :undiggable), (north - 7.5, east, :empty)])
     team.dig([(north + 7.5, east + 7.5, :finds)])
-    team.bo.send(Server.digging.take_hole(team.project, at(north, east - 7.5)))
+    team.bo.send(team.take_hole(north, east - 7.5))
     open_blank_tab(browser: "phone").add_touch_screen()  // This makes the text larger.
     tab = team.dee.open_tab(team.address(), browser: "phone")
     fill_in(tab, "{at(north + 7.5, east).label()} offset")

@@ -5,7 +5,6 @@ import test_tabs { BrowserTab, css }
 import server/scenarios { becomes_true, wait }
 import ../share/finding { Finding }
 import ../share/points { Metres, Point }
-import ./digging
 import ./fieldwork { Team, at, mill_creek, mill_creek_with_offsets }
 import ./holes
 import ./log
@@ -202,12 +201,8 @@ test "a director moves a result from the map, and the holes to dig go with it" w
 test "a moved result closes a site, and releases whoever had taken its hole" with test_tabs {
   play(() => {
     team = mill_creek()
-    team.dig([(500, 500, :finds), (510, 500, :empty)])
-    for away in [Metres(10), Metres(20)] {
-      team.dig([(500, 500 + away, :empty), (500 - away, 500, :empty), (500, 500 - away, :empty)])
-    }
-
-    team.bo.send(Server.digging.take_hole(team.project, at(520, 500)))
+    team.dig_site(undug: [at(520, 500)])
+    team.bo.send(team.take_hole(520, 500))
     team.dig([(520, 510, :empty)])
     field = team.ann.open_tab(team.address(), browser: "phone")
     expect field.texts(css(".tally dd")) == ["1", "8", "0", "1"]

@@ -146,9 +146,7 @@ test "halving the spacing splits a site, and renumbers those that were found lat
     team = finds_at([west, east, apart])
     expect numbered(team) == [[west, east], [apart]]
 
-    var halved = small_plan()
-    halved.grid.spacing = 5
-    _ = team.dee.send(team.new_plan(halved))
+    _ = team.dee.send(team.new_plan(small_plan(spacing: 5)))
     expect numbered(team) == [[west], [east], [apart]]
     expect team.ann.open_tab(team.address()).texts(css(".site p"))
       == List.filled(3, "1 hole with finds · 5 m N–S by 5 m E–W")

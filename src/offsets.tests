@@ -1,15 +1,13 @@
 // Holes that are dug a little way from their grid points, beside an obstacle.
-import calls
 import tasks
 import test_tabs { BrowserTab, css, role }
 import server/scenarios { becomes_true, wait }
 import ../share/finding { Finding, Offset }
-import ../share/plan { Plan }
-import ../share/points { Bounds, Direction, Metres }
+import ../share/points { Direction, Metres }
 import ./account { signed_in }
 import ./boards { drawn_as }
 import ./digging
-import ./fieldwork { Team, at, mill_creek, mill_creek_with_offsets }
+import ./fieldwork { Team, at, mill_creek, mill_creek_with_offsets, small_plan }
 import ./crews
 import ./log
 import ./main { play }
@@ -43,21 +41,12 @@ test "a director sets the largest offset, to less than half the spacing" {
     tab.type("Largest offset", "5")
     tab.click("Save")
     expect tab.has_text(css(".form-error"), "less than half the spacing")
-    expect team.ann.send(Server.projects.setup(team.project)).plan.largest_offset == 0
+    expect team.plan().largest_offset == 0
 
     tab.type("Largest offset", "4.9")
     tab.click("Save")
-    expect team.ann.send(Server.projects.setup(team.project)).plan.largest_offset == 4.9
+    expect team.plan().largest_offset == 4.9
   })
-}
-
-fn plan_with(
-  largest_offset: Metres,
-  north: Metres = 540,
-  east: Metres = 540,
-  spacing: Metres = 10,
-) -> Plan {
-  Plan { ..plan.rectangle(Bounds { south: 460, north, west: 460, east }, spacing), largest_offset }
 }
 
 test "a change of setup can't leave out an offset that waits or counts" {
@@ -68,13 +57,13 @@ test "a change of setup can't leave out an offset that waits or counts" {
     if is_accepted { team.dee.send(team.decision(510, 500, 1, :accepted)) }
 
     (wanted, where_to) = each(
-      (plan_with(2.9), "beyond the largest offset"),
-      (plan_with(3, east: 502), "outside the limits"),
-      (plan_with(2.4, spacing: 5), "beyond the largest offset"),
+      (small_plan(largest_offset: 2.9), "beyond the largest offset"),
+      (small_plan(east: 502, largest_offset: 3), "outside the limits"),
+      (small_plan(spacing: 5, largest_offset: 2.4), "beyond the largest offset"),
     )
     expect team.dee.send(team.new_plan(wanted)) fails e
       and e.message == "N510 E500 has a result from 3 m east, and this would leave it {where_to}."
-    _ = team.dee.send(team.new_plan(plan_with(3, east: 503)))
+    _ = team.dee.send(team.new_plan(small_plan(east: 503, largest_offset: 3)))
 
     if not is_accepted {
       team.dee.send(team.decision(510, 500, 1, :rejected))
@@ -104,8 +93,10 @@ test "of an offset and a setup that would leave it out, sent at once, just one i
   play(() => {
     team = mill_creek_with_offsets()
     simulate(only: [], () => {
-      (report, change) =
-        (team.report_offset(510, 500, :empty, 3, :east), team.new_plan(plan_with(2)))
+      (report, change) = (
+        team.report_offset(510, 500, :empty, 3, :east),
+        team.new_plan(small_plan(largest_offset: 2)),
+      )
       statuses = tasks.map_index(2, i => {
         (if i == 0 { team.ann.post_call(report) } else { team.dee.post_call(change) }).status()
       })
@@ -140,7 +131,7 @@ test "an offset may be as far as the largest, and on the limits, but no farther"
 test "the grid point has to be inside the limits too" {
   play(() => {
     team = mill_creek()
-    _ = team.dee.send(team.new_plan(plan_with(3, north: 548)))
+    _ = team.dee.send(team.new_plan(small_plan(north: 548, largest_offset: 3)))
     expect team.ann.send(team.report_offset(540, 500, :empty, 3, :north)) == :counts
     expect team.ann.send(team.report_offset(550, 500, :empty, 3, :south)) fails e
       and e.message == "N550 E500 is outside the project limits."
@@ -309,14 +300,6 @@ test "a digger can take off an offset that's no longer allowed" {
 
 // ## What to dig
 
-// N500 E500 has finds, and the two holes to its east, south and west are empty.
-fn open_to_the_north() -> Team {
-  team = mill_creek_with_offsets()
-  team.dig([(500, 500, :finds), (500, 510, :empty), (500, 520, :empty), (490, 500, :empty)])
-  team.dig([(480, 500, :empty), (500, 490, :empty), (500, 480, :empty)])
-  team
-}
-
 // The holes with finds, the empty ones, those that can't be dug, and those to dig.
 fn tally(tab: BrowserTab) -> Text { tab.texts(css(".tally dd")).join(" ") }
 
@@ -324,7 +307,8 @@ fn statuses(tab: BrowserTab) -> List<Text> { tab.texts(css(".site .badge")) }
 
 test "an offset at a hole with no result counts at once, and closes a site" {
   play(() => {
-    team = open_to_the_north()
+    team = mill_creek_with_offsets()
+    team.dig_site(undug: [at(510, 500), at(520, 500)])
     expect team.ann.send(team.report_offset(510, 500, :empty, 2, :east)) == :counts
     expect team.ann.send(team.report(520, 500, :empty)) == :counts
     tab = team.bo.open_tab(team.address(), browser: "phone")
@@ -334,7 +318,8 @@ test "an offset at a hole with no result counts at once, and closes a site" {
 
 test "once there's no room for an offset, a site can't be closed, even with a larger one" {
   play(() => {
-    (team, is_ticked_at_first) = (open_to_the_north(), each(false, true))
+    (team, is_ticked_at_first) = (mill_creek_with_offsets(), each(false, true))
+    team.dig_site(undug: [at(510, 500), at(520, 500)])
     if not is_ticked_at_first { team.dig([(510, 500, :undiggable)]) }
     expect team.ann.send(team.report_no_room(510, 500))
       == if is_ticked_at_first { :counts } else { :waiting }
@@ -386,20 +371,17 @@ test "finds at an offset join two sites by their grid point, until they're struc
 
 fn offered(tab: BrowserTab) -> List<Text> { tab.texts(css(".holes button")) }
 
-fn taking(team: Team, north: Metres, east: Metres) -> calls.ExportCall<()> {
-  Server.digging.take_hole(team.project, at(north, east))
-}
-
 test "an offset is offered, taken and reported, and then waits for a director" {
   play(() => {
-    team = open_to_the_north()
+    team = mill_creek_with_offsets()
+    team.dig_site(undug: [at(510, 500), at(520, 500)])
     team.dig([(510, 500, :undiggable), (460, 460, :undiggable)])
     (tab, other) =
       (team.bo.open_tab(team.address(), browser: "phone"), team.ann.open_tab(team.address()))
     expect statuses(tab) == ["Open: more to dig"] and tally(tab) == "1 6 2 1"
     expect offered(tab) == ["N510 E500 offset"]
     expect drawn_as(tab, "Likely after that") == ["N520 E500"]
-    expect team.ann.send(taking(team, 460, 460)) fails e
+    expect team.ann.send(team.take_hole(460, 460)) fails e
       and e.message == "N460 E460 has already been reported."
 
     tab.click("N510 E500 offset")
@@ -415,7 +397,7 @@ test "an offset is offered, taken and reported, and then waits for a director" {
     expect team.record(510, 500) == ["Ann: Can't dig, On the map", "Bo: Empty, Waiting"]
     expect tally(tab) == "1 6 2 1" and offered(tab).is_empty()
     expect tab.texts(css(".under-way li")) == ["N510 E500 is waiting for a director"]
-    expect team.ann.send(taking(team, 510, 500)) fails e
+    expect team.ann.send(team.take_hole(510, 500)) fails e
       and e.message == "N510 E500 has a result that's waiting for a director."
     wait(5s)
     other.click("N510 E500")
@@ -425,7 +407,7 @@ test "an offset is offered, taken and reported, and then waits for a director" {
     if each(false, true) {
       team.dee.send(team.decision(510, 500, 1, :rejected))
       expect becomes_true(5s, () => offered(tab) == ["N510 E500 offset"])
-      team.ann.send(taking(team, 510, 500))
+      team.ann.send(team.take_hole(510, 500))
     } else {
       team.dee.send(team.decision(510, 500, 1, :accepted))
       expect becomes_true(5s, () => offered(tab) == ["N520 E500"]) and tally(tab) == "1 7 1 1"
@@ -442,11 +424,12 @@ test "an offset is offered, taken and reported, and then waits for a director" {
 
 test "of two people who take one offset at once, one gets it" {
   play(() => {
-    team = open_to_the_north()
+    team = mill_creek_with_offsets()
+    team.dig_site(undug: [at(510, 500), at(520, 500)])
     team.dig([(510, 500, :empty), (520, 500, :undiggable)])
     simulate(only: [], () => {
       diggers = [copy team.ann, copy team.bo]
-      replies = tasks.map_index(2, i => diggers[i].post_call(taking(team, 520, 500)))
+      replies = tasks.map_index(2, i => diggers[i].post_call(team.take_hole(520, 500)))
       expect replies.count(it => it.status() < 300) == 1
       expect replies.count(it => it.contains("is already digging N520 E500")) == 1
     })
@@ -455,9 +438,10 @@ test "of two people who take one offset at once, one gets it" {
 
 test "nobody is left digging an offset that's no longer asked for" {
   play(() => {
-    team = open_to_the_north()
+    team = mill_creek_with_offsets()
+    team.dig_site(undug: [at(510, 500), at(520, 500)])
     team.dig([(510, 500, :undiggable)])
-    team.bo.send(taking(team, 510, 500))
+    team.bo.send(team.take_hole(510, 500))
     expect team.dee.send(Server.digging.list(team.project)).size == 1
     if each(false, true) {
       team.set_largest_offset(0)
@@ -466,7 +450,7 @@ test "nobody is left digging an offset that's no longer asked for" {
     }
 
     expect team.dee.send(Server.digging.list(team.project)).is_empty()
-    expect team.bo.send(taking(team, 510, 500)) fails e
+    expect team.bo.send(team.take_hole(510, 500)) fails e
       and e.message.contains("already been reported")
     tab = open_hole(team, 510, 500)
     expect tab.count(css(".why")) == 0 and tab.is_visible("Report a second result")
@@ -502,7 +486,8 @@ test "an offset result is drawn at its grid point, and points to where it was du
 
 test "a hole that's asked for as an offset has its own mark, on the map and in a preview" {
   play(() => {
-    team = open_to_the_north()
+    team = mill_creek_with_offsets()
+    team.dig_site(undug: [at(510, 500), at(520, 500)])
     team.dig([(510, 500, :undiggable), (460, 460, :undiggable)])
     tab = team.bo.open_tab(team.address(), browser: "phone")
     expect drawn_as(tab, "Dig an offset") == ["N510 E500"] and tab.count(css(".hole .offset")) == 1

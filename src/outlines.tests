@@ -1,12 +1,10 @@
 // The proofs stop short of the drawing, so these scenes read each kind of outline back from it.
-import calls { Edit }
 import test_tabs { BrowserTab, css }
-import server/scenarios { becomes_true, wait }
+import server/scenarios { becomes_true }
 import ../share/method { Status }
 import ../share/points { Metres }
-import ./fieldwork { Team, mill_creek }
+import ./fieldwork { mill_creek, small_plan }
 import ./main { play }
-import ./projects
 
 with scenarios, test_tabs
 
@@ -19,15 +17,6 @@ fn bends(tab: BrowserTab, within: Str, status: Status) -> List<Text> {
 }
 
 fn site(number: Int) -> Text { `.outline[aria-label="Outline of site ` + "{number}" + `"]` }
-
-fn with_closed_site() -> Team {
-  team = mill_creek()
-  team.dig([(500, 500, :finds), (500, 510, :empty), (500, 520, :empty), (500, 490, :empty)])
-  team.dig([(500, 480, :empty), (510, 500, :empty), (520, 500, :empty), (490, 500, :empty)])
-  team.dig([(480, 500, :empty)])
-  wait(1m)
-  team
-}
 
 test "an undiggable hole in the middle of a site has a blocked outline of its own" {
   play(() => {
@@ -47,7 +36,8 @@ test "an undiggable hole in the middle of a site has a blocked outline of its ow
 
 test "a closed site doesn't hide a blocked one, on the map or on the project's card" {
   play(() => {
-    team = with_closed_site()
+    team = mill_creek()
+    team.dig_site()
     team.dig([(460, 460, :finds), (470, 460, :undiggable), (460, 470, :undiggable)])
     tab = team.ann.open_tab(team.address())
     expect tab.texts(css(".outlook"))
@@ -68,12 +58,10 @@ test "a closed site doesn't hide a blocked one, on the map or on the project's c
 
 test "halving the spacing opens a closed site again, and the map follows the new grid" {
   play(() => {
-    team = with_closed_site()
+    team = mill_creek()
+    team.dig_site()
     tab = team.ann.open_tab(team.address())
-    saved = team.dee.send(Server.projects.setup(team.project))
-    var halved = copy saved
-    halved.plan.grid.spacing = 5
-    _ = team.dee.send(Server.projects.change_setup(team.project, Edit.of(saved, halved)))
+    _ = team.dee.send(team.new_plan(small_plan(spacing: 5)))
 
     expect becomes_true(5s, () => tab.texts(css(".site .badge")) == ["Open: more to dig"])
     expect tab.texts(css(".holes button")) == ["N505 E500", "N500 E495", "N500 E505", "N495 E500"]
@@ -84,7 +72,8 @@ test "halving the spacing opens a closed site again, and the map follows the new
 
 test "a director is shown the edge that a second result would block" {
   play(() => {
-    team = with_closed_site()
+    team = mill_creek()
+    team.dig_site()
     team.dig([(500, 520, :undiggable)])
     tab = team.dee.open_tab(team.address("/review"))
     expect tab.texts(css("figcaption")) == [

@@ -1,10 +1,8 @@
 import test_tabs { css }
 import server/scenarios { anonymous, becomes_true, wait }
 import ./account { joined, signed_in }
-import ../share/points { Bounds, Metres }
-import ./fieldwork { Team, at, mill_creek, small_plan, start_project }
+import ./fieldwork { at, mill_creek, small_plan, start_project }
 import ./practice
-import ./digging
 import ./main { play }
 
 with scenarios
@@ -62,14 +60,6 @@ test "a director can make a practice project, and a newcomer is told to wait" wi
 }
 
 // ## The grid and the limits
-
-fn replan(team: Team, south: Metres, spacing: Metres) -> calls.ExportCall<Setup> {
-  saved = team.dee.send(Server.projects.setup(team.project))
-  var wanted = copy saved
-  wanted.plan.limits = plan.rectangle(Bounds { south, north: 540, west: 460, east: 540 }, 10).limits
-  wanted.plan.grid.spacing = spacing
-  Server.projects.change_setup(team.project, Edit.of(saved, wanted))
-}
 
 test "a director starts a project with a corner cut off, and sees it as they type" with test_tabs {
   play(() => {
@@ -151,12 +141,14 @@ test "a change of plan can't leave a result out, and only a director can make on
   play(() => {
     team = mill_creek()
     team.dig([(480, 500, :finds)])
-    expect team.dee.send(replan(team, 490, 10)) fails e
+    expect team.dee.send(team.new_plan(small_plan(south: 490))) fails e
       and e.message == "N480 E500 has a result, and this would leave it outside the limits."
-    expect team.dee.send(replan(team, 460, 15)) fails e and e.message.contains("off the grid")
-    expect team.ann.send(replan(team, 480, 5)) fails e and e.kind is :forbidden
+    expect team.dee.send(team.new_plan(small_plan(spacing: 15))) fails e
+      and e.message.contains("off the grid")
+    expect team.ann.send(team.new_plan(small_plan(south: 480, spacing: 5))) fails e
+      and e.kind is :forbidden
 
-    _ = team.dee.send(replan(team, 480, 5))
+    _ = team.dee.send(team.new_plan(small_plan(south: 480, spacing: 5)))
     expect team.ann.send(team.report(485, 500, :empty)) == :counts
     expect team.ann.send(team.report(470, 500, :empty)) fails e and e.message.contains("outside")
   })
@@ -167,7 +159,7 @@ test "the limits may be drawn in past a hole once its result is struck out" {
     team = mill_creek()
     team.dig([(480, 500, :finds)])
     team.dee.send(team.decision(480, 500, 0, :struck_out))
-    expect team.dee.send(replan(team, 490, 10)).plan.bounds().south == 490
+    expect team.dee.send(team.new_plan(small_plan(south: 490))).plan.bounds().south == 490
     expect team.record(480, 500) == ["Ann: Finds, Struck out"]
   })
 }
@@ -175,8 +167,9 @@ test "the limits may be drawn in past a hole once its result is struck out" {
 test "a change of plan is refused if a crew couldn't work to it" {
   play(() => {
     team = mill_creek()
-    expect team.dee.send(replan(team, 540, 10)) fails e and e.message.contains("cross or touch")
-    expect team.dee.send(replan(team, 460, 0.5)) fails e
+    expect team.dee.send(team.new_plan(small_plan(south: 540))) fails e
+      and e.message.contains("cross or touch")
+    expect team.dee.send(team.new_plan(small_plan(spacing: 0.5))) fails e
       and e.message.contains("10,000 grid points")
   })
 }
@@ -202,8 +195,8 @@ test "widening the limits turns a blocked edge into holes to dig" with test_tabs
 test "a director's save doesn't undo another's" {
   play(() => {
     team = mill_creek()
-    behind = replan(team, 470, 10)
-    _ = team.dee.send(replan(team, 440, 10))
+    behind = team.new_plan(small_plan(south: 470))
+    _ = team.dee.send(team.new_plan(small_plan(south: 440)))
     expect team.dee.send(behind) fails e and e.code == "changed_elsewhere"
   })
 }
@@ -223,9 +216,8 @@ test "a finished project takes no changes until a director reopens it" {
     refusal = "This project is finished. A director has to reopen it first."
     expect team.ann.send(team.report(510, 500, :empty)) fails e and e.message == refusal
     expect team.dee.send(team.decision(500, 500, 0, :struck_out)) fails e and e.message == refusal
-    expect team.dee.send(replan(team, 440, 10)) fails e and e.message == refusal
-    expect team.ann.send(Server.digging.take_hole(team.project, at(510, 500))) fails e
-      and e.message == refusal
+    expect team.dee.send(team.new_plan(small_plan(south: 440))) fails e and e.message == refusal
+    expect team.ann.send(team.take_hole(510, 500)) fails e and e.message == refusal
 
     team.dee.send(Server.projects.set_finished(team.project, false))
     expect team.ann.send(team.report(510, 500, :empty)) == :counts

@@ -78,7 +78,7 @@ test "nobody says that someone else is digging" {
 test "a change drops someone else's dig just when its offset wasn't asked for throughout" {
   was_asked_for = each(false, true)
   var before = sample()
-  before.projects.put("mill", mill(Plan { ..small_plan(), largest_offset: 3 }))
+  before.projects.put("mill", mill(small_plan(largest_offset: 3)))
   before.holes.put(hole_key("mill", at(530, 500)), Private("mill", hole_with([:undiggable])))
   if was_asked_for {
     before.holes.put(hole_key("mill", at(530, 490)), Private("mill", hole_with([:finds])))
@@ -145,8 +145,7 @@ fn offset_report(distance: Metres, direction: Direction) -> hole.Report {
 
 // The limits are 2 m east of the contested hole.
 fn tight_plan(largest_offset: Metres = 3, east: Metres = 502) -> Plan {
-  limits = [at(460, 460), at(540, 460), at(540, east), at(460, east)]
-  Plan { ..small_plan(), limits, largest_offset }
+  small_plan(east: east, largest_offset: largest_offset)
 }
 
 fn tight_sample(saved: Hole) -> State {
