@@ -7,23 +7,11 @@ import ../share/plan
 import ../share/points { Bounds }
 import ./fieldwork { at, mill_creek }
 import ./main { play }
+import ./on_screen { drawn_as, offered, statuses, tally }
 import ./projects { Setup }
 import ./holes
 
 with scenarios, test_tabs
-
-// The holes that the map draws with this label, from the north-west to the south-east.
-pub fn drawn_as(tab: BrowserTab, label: Str) -> List<Text> {
-  var found = List<Text>()
-  for north in reverse 46..=54 {
-    for east in 46..=54 {
-      hole = "N{north}0 E{east}0"
-      if tab.count(css(`.hole[aria-label="` + "{hole}: {label}" + `"]`)) == 1 { found.push(hole) }
-    }
-  }
-
-  found
-}
 
 fn stroke(tab: BrowserTab, status: Str) -> Text? {
   edge = css(".outline .edge.{status}")
@@ -103,13 +91,13 @@ test "a site closes with its last empty hole, and is in doubt while a second res
     team = mill_creek()
     team.dig_site(undug: [at(500, 520)])
     tab = team.bo.open_tab(team.address())
-    expect tab.texts(css(".tally dd")) == ["1", "7", "0", "1"]
-    expect tab.texts(css(".holes button")) == ["N500 E520"]
-    expect tab.texts(css(".site .badge")) == ["Open: more to dig"]
+    expect tally(tab) == "1 7 0 1"
+    expect offered(tab) == ["N500 E520"]
+    expect statuses(tab) == ["Open: more to dig"]
 
     team.dig([(500, 520, :empty), (460, 460, :empty), (460, 460, :finds)])
     expect becomes_true(5s, () => drawn_as(tab, "Empty, second result waiting").size == 1)
-    expect tab.texts(css(".site .badge")) == ["Closed"] and tab.count(css(".site .warning")) == 0
+    expect statuses(tab) == ["Closed"] and tab.count(css(".site .warning")) == 0
     expect tab.texts(css(".outlook")) == ["Nothing is left to dig. Every site is closed."]
 
     team.dig([(500, 520, :finds)])
@@ -123,8 +111,8 @@ test "a site whose last hole can't be dug stays open, and says why" {
     team.dig_site(undug: [at(500, 520)])
     team.dig([(500, 520, :undiggable)])
     tab = team.bo.open_tab(team.address())
-    expect tab.texts(css(".tally dd")) == ["1", "7", "1", "0"]
-    expect tab.texts(css(".site .badge")) == ["Open: can't be closed"]
+    expect tally(tab) == "1 7 1 0"
+    expect statuses(tab) == ["Open: can't be closed"]
     expect tab.texts(css(".site li")) == ["N500 E500, east: meets an undiggable hole"]
     expect tab.has_text(css(".outlook"), "the blocked edges stay open")
   })
@@ -177,7 +165,7 @@ test "an address that names no hole of the project opens the map with none chose
     query = each("?north=505&east=500", "?north=550&east=500", "?north=500")
     tab = team.ann.open_tab(team.address(query))
     expect tab.count(css(".hole-panel, .chosen")) == 0
-    expect tab.texts(css(".holes button")) == ["N510 E500", "N500 E490", "N500 E510", "N490 E500"]
+    expect offered(tab) == ["N510 E500", "N500 E490", "N500 E510", "N490 E500"]
   })
 }
 

@@ -8,6 +8,7 @@ import ./boards
 import ./fieldwork { Team, at, mill_creek, mill_creek_with_offsets, small_plan }
 import ./hole { Verdict }
 import ./main { play }
+import ./on_screen { offered }
 import ./people { id_of }
 import ./crews
 import ./projects
@@ -85,12 +86,12 @@ test "the rest of the crew sees who has taken a hole" with test_tabs {
     (ann, bo) = (team.ann.open_tab(address), team.bo.open_tab(address, browser: "phone"))
     ann.click("N470 E460")
     ann.click("I'll dig this one")
-    expect becomes_true(5s, () => bo.texts(css(".holes button")) == ["N460 E470"])
+    expect becomes_true(5s, () => offered(bo) == ["N460 E470"])
     expect bo.texts(css(".under-way li")) == ["Ann is digging N470 E460"]
     expect bo.texts(css(".digger text")) == ["A"]
 
     ann.click("Give it up")
-    expect becomes_true(5s, () => bo.texts(css(".holes button")) == ["N470 E460", "N460 E470"])
+    expect becomes_true(5s, () => offered(bo) == ["N470 E460", "N460 E470"])
   })
 }
 
@@ -145,7 +146,7 @@ test "striking out an offset's obstacle frees it, as a hole with no result" with
     team.dee.send(team.decision(510, 500, 0, :struck_out))
     expect taken(team).is_empty()
     tab = team.ann.open_tab(team.address())
-    expect tab.texts(css(".holes button")) == ["N510 E500", "N500 E490", "N500 E510", "N490 E500"]
+    expect offered(tab) == ["N510 E500", "N500 E490", "N500 E510", "N490 E500"]
     team.ann.send(team.take_hole(510, 500))
     expect taken(team) == ["Ann: N510 E500"]
   })

@@ -9,6 +9,7 @@ import ./crews
 import ./digging
 import ./hole { Standing, Verdict }
 import ./holes { History }
+import ./log
 import ./people { invited }
 import ./projects { Setup }
 import ./review
@@ -101,6 +102,12 @@ pub fn Team.record(self, north: Metres, east: Metres) -> List<Text> {
   @history(north, east).entries
     .map(it => "{it.digger}: {it.finding.outcome.label}, {it.standing.label}")
 }
+
+pub fn Team.findings(self, north: Metres, east: Metres) -> List<Finding> {
+  @history(north, east).entries.map(entry => entry.finding)
+}
+
+pub fn Team.count_reports(self) -> Int { @dee.send(Server.log.lines(@project)).size }
 
 // A decision on the hole as it is now.
 pub fn Team.decision(

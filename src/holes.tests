@@ -3,9 +3,10 @@ import test_tabs { BrowserTab, css, role }
 import server/scenarios { anonymous, becomes_true, kill, start, wait }
 import ../share/finding { Outcome }
 import ./account { joined }
-import ./boards { drawn_as }
+import ./boards
 import ./fieldwork { at, mill_creek }
 import ./main { play }
+import ./on_screen { drawn_as, send_form }
 
 with scenarios
 
@@ -71,11 +72,6 @@ test "someone who isn't on the crew can't report a hole or read one" {
 }
 
 // ## Through the page
-
-fn send_form(tab: BrowserTab, hole: Str, outcome: Str) {
-  tab.click(role(:radio, outcome))
-  tab.click("Report {hole}")
-}
 
 test "a digger picks a hole on the map and reports it, and a mistake is explained" with test_tabs {
   play(() => {

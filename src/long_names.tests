@@ -5,6 +5,7 @@ import ../share/plan { Plan }
 import ../share/points { Bounds, Metres }
 import ./fieldwork { Team, at, mill_creek }
 import ./main { play }
+import ./on_screen { offered }
 
 with scenarios, test_tabs
 
@@ -33,15 +34,15 @@ test "each name under Dig next and Not sent yet is inside its own button" {
     team = site_from(4_512_300, 654_300)
     tab = team.ann.open_tab(team.address())
     tab.resize(each(320, 390, 1280), 800)
-    offered: List<Text> = [
+    names: List<Text> = [
       "N4512345 E654337.5 offset",
       "N4512337.5 E654330",
       "N4512337.5 E654345",
       "N4512330 E654337.5",
     ]
-    expect tab.texts(css(".holes button")) == offered and not spills(tab)
+    expect offered(tab) == names and not spills(tab)
 
-    for button in offered { fill_in(tab, button) }
+    for button in names { fill_in(tab, button) }
     expect tab.count(css(".unsent button")) == 4 and not spills(tab)
   })
 }

@@ -9,6 +9,7 @@ import ./fieldwork { Team, at, mill_creek, mill_creek_with_offsets }
 import ./holes
 import ./log
 import ./main { play }
+import ./on_screen { offered, tally }
 import ./people { invited }
 import ./projects
 import ./review
@@ -193,8 +194,8 @@ test "a director moves a result from the map, and the holes to dig go with it" w
     expect tab.texts(css(".record .badge")) == ["Struck out"] and tab.is_visible("Report N500 E500")
 
     tab.click("Close")
-    expect tab.texts(css(".tally dd")) == ["1", "0", "0", "4"]
-    expect tab.texts(css(".holes button")) == ["N510 E520", "N500 E510", "N500 E530", "N490 E520"]
+    expect tally(tab) == "1 0 0 4"
+    expect offered(tab) == ["N510 E520", "N500 E510", "N500 E530", "N490 E520"]
   })
 }
 
@@ -205,12 +206,12 @@ test "a moved result closes a site, and releases whoever had taken its hole" wit
     team.bo.send(team.take_hole(520, 500))
     team.dig([(520, 510, :empty)])
     field = team.ann.open_tab(team.address(), browser: "phone")
-    expect field.texts(css(".tally dd")) == ["1", "8", "0", "1"]
+    expect tally(field) == "1 8 0 1"
     expect field.texts(css(".under-way li")) == ["Bo is digging N520 E500"]
 
     move_to(begin_move(team, at(520, 510)), "520", "500")
     expect becomes_true(5s, () => field.is_visible("Nothing is left to dig. Every site is closed."))
-    expect field.texts(css(".tally dd")) == ["1", "8", "0", "0"]
+    expect tally(field) == "1 8 0 0"
     expect field.count(css(".under-way li")) == 0 and field.count(css(".digger")) == 0
   })
 }

@@ -5,12 +5,12 @@ import server/scenarios { becomes_true, wait }
 import ../share/finding { Finding, Offset }
 import ../share/points { Direction, Metres }
 import ./account { signed_in }
-import ./boards { drawn_as }
 import ./digging
 import ./fieldwork { Team, at, mill_creek, mill_creek_with_offsets, small_plan }
 import ./crews
 import ./log
 import ./main { play }
+import ./on_screen { drawn_as, fill_in_offset, no_room_box, offered, offset_box, statuses, tally }
 import ./people { id_of }
 import ./practice
 import ./projects
@@ -109,8 +109,6 @@ test "of an offset and a setup that would leave it out, sent at once, just one i
 
 // ## Reporting
 
-fn count_reports(team: Team) -> Int { team.dee.send(Server.log.lines(team.project)).size }
-
 test "an offset may be as far as the largest, and on the limits, but no farther" {
   play(() => {
     team = mill_creek_with_offsets()
@@ -121,7 +119,7 @@ test "an offset may be as far as the largest, and on the limits, but no farther"
     expect team.ann.send(
       team.report_offset(510, 500, :empty, Metres.units(Int.max_value()), :east)
     ) fails e and e.message.contains("is over this project's largest")
-    expect count_reports(team) == 0
+    expect team.count_reports() == 0
 
     expect team.ann.send(team.report_offset(510, 500, :empty, 3, :north)) == :counts
     expect team.ann.send(team.report_offset(540, 500, :empty, 2, :east)) == :counts
@@ -135,7 +133,7 @@ test "the grid point has to be inside the limits too" {
     expect team.ann.send(team.report_offset(540, 500, :empty, 3, :north)) == :counts
     expect team.ann.send(team.report_offset(550, 500, :empty, 3, :south)) fails e
       and e.message == "N550 E500 is outside the project limits."
-    expect count_reports(team) == 1
+    expect team.count_reports() == 1
   })
 }
 
@@ -156,7 +154,7 @@ test "an offset or a tick that doesn't suit the result is refused, with the reas
       expect 400 <= reply.status() < 500 and reply.contains(reason)
     }
 
-    expect count_reports(team) == 0
+    expect team.count_reports() == 0
   })
 }
 
@@ -170,34 +168,16 @@ test "with a largest offset of 0, neither an offset nor the tick is saved" {
       expect team.ann.send(report) fails e and e.message.contains("allows no offsets")
     }
 
-    expect count_reports(team) == 0
+    expect team.count_reports() == 0
   })
 }
 
 // ## The form
 
-const offset_box = "Dug at an offset"
-const no_room_box = "No room for an offset either"
-
-fn open_hole(team: Team, north: Metres, east: Metres) -> BrowserTab {
-  team.bo.open_tab(team.hole_address(north, east), browser: "phone")
-}
-
-fn fill_in_offset(tab: BrowserTab, outcome: Str, distance: Str, direction: Str) {
-  tab.click(role(:radio, outcome))
-  tab.click(offset_box)
-  tab.type("Direction", direction)
-  tab.type("Distance (m)", distance)
-}
-
-fn findings(team: Team, north: Metres, east: Metres) -> List<Finding> {
-  team.history(north, east).entries.map(entry => entry.finding)
-}
-
 test "a digger reports an offset, and each mistake is explained" {
   play(() => {
     team = mill_creek_with_offsets()
-    tab = open_hole(team, 510, 500)
+    tab = team.bo.open_tab(team.hole_address(510, 500), browser: "phone")
     fill_in_offset(tab, "Empty", "0", "north")
     tab.click("Report N510 E500")
     expect tab.is_visible("Enter a distance of at least 0.1 m.")
@@ -208,12 +188,12 @@ test "a digger reports an offset, and each mistake is explained" {
     tab.type("Distance (m)", each("", "2"))
     if tab.value("Distance (m)") == "2" { tab.type("Direction", "") }
     tab.click("Report N510 E500")
-    expect tab.count(css(".field-error")) == 1 and count_reports(team) == 0
+    expect tab.count(css(".field-error")) == 1 and team.count_reports() == 0
 
     tab.type("Direction", "east")
     tab.type("Distance (m)", "2")
     tab.click("Report N510 E500")
-    expect findings(team, 510, 500)
+    expect team.findings(510, 500)
       == [Finding { outcome: :empty, offset: Offset { direction: :east, distance: 2 } }]
   })
 }
@@ -221,7 +201,7 @@ test "a digger reports an offset, and each mistake is explained" {
 test "a digger who changes their mind sends only what suits the result" {
   play(() => {
     team = mill_creek_with_offsets()
-    tab = open_hole(team, 510, 500)
+    tab = team.bo.open_tab(team.hole_address(510, 500), browser: "phone")
     fill_in_offset(tab, "Finds", each("2", "two"), "east")
     expect not tab.is_visible(no_room_box)
     tab.click(role(:radio, "Can't dig"))
@@ -232,14 +212,15 @@ test "a digger who changes their mind sends only what suits the result" {
     if is_dug { tab.click(role(:radio, "Empty")) }
     if each(false, true) { tab.reload() }
     tab.click("Report N510 E500")
-    expect findings(team, 510, 500)
+    expect team.findings(510, 500)
       == [Finding { outcome: if is_dug { :empty } else { :undiggable }, has_no_room: not is_dug }]
   })
 }
 
 test "with a largest offset of 0, the form offers no offset and no tick" {
   play(() => {
-    tab = open_hole(mill_creek(), 510, 500)
+    team = mill_creek()
+    tab = team.bo.open_tab(team.hole_address(510, 500), browser: "phone")
     for outcome in ["Finds", "Empty", "Can't dig"] {
       tab.click(role(:radio, outcome))
       expect tab.count(css("input[type=checkbox]")) == 0 and not tab.screen().contains("offset")
@@ -250,7 +231,7 @@ test "with a largest offset of 0, the form offers no offset and no tick" {
 test "an unsent report keeps its offset or tick while the setup doesn't allow it" {
   play(() => {
     (team, is_offset) = (mill_creek_with_offsets(), each(true, false))
-    tab = open_hole(team, 500, 500)
+    tab = team.bo.open_tab(team.hole_address(500, 500), browser: "phone")
     if is_offset {
       fill_in_offset(tab, "Finds", "3", "south")
     } else {
@@ -267,7 +248,7 @@ test "an unsent report keeps its offset or tick while the setup doesn't allow it
     }
 
     tab.click("Report N500 E500")
-    expect tab.has_text(css(".form-error"), "allows no offsets") and count_reports(team) == 0
+    expect tab.has_text(css(".form-error"), "allows no offsets") and team.count_reports() == 0
     tab.click("Close")
     expect tab.texts(css(".unsent button")) == ["N500 E500"]
 
@@ -276,7 +257,7 @@ test "an unsent report keeps its offset or tick while the setup doesn't allow it
     tab.click("Open your report for N500 E500")
     tab.click("Report N500 E500")
     expect tab.is_visible("N500 E500 is on the map.")
-    expect findings(team, 500, 500)
+    expect team.findings(500, 500)
       == if is_offset {
         [Finding { outcome: :finds, offset: Offset { direction: :south, distance: 3 } }]
       } else {
@@ -288,22 +269,17 @@ test "an unsent report keeps its offset or tick while the setup doesn't allow it
 test "a digger can take off an offset that's no longer allowed" {
   play(() => {
     team = mill_creek_with_offsets()
-    tab = open_hole(team, 500, 500)
+    tab = team.bo.open_tab(team.hole_address(500, 500), browser: "phone")
     fill_in_offset(tab, "Finds", "3", "south")
     team.set_largest_offset(0)
     wait(5s)
     tab.click(offset_box)
     tab.click("Report N500 E500")
-    expect findings(team, 500, 500) == [Finding { outcome: :finds }]
+    expect team.findings(500, 500) == [Finding { outcome: :finds }]
   })
 }
 
 // ## What to dig
-
-// The holes with finds, the empty ones, those that can't be dug, and those to dig.
-fn tally(tab: BrowserTab) -> Text { tab.texts(css(".tally dd")).join(" ") }
-
-fn statuses(tab: BrowserTab) -> List<Text> { tab.texts(css(".site .badge")) }
 
 test "an offset at a hole with no result counts at once, and closes a site" {
   play(() => {
@@ -351,7 +327,7 @@ test "finds at an offset join two sites by their grid point, until they're struc
     team.dig([(500, 490, :finds), (500, 510, :finds), (500, 500, :undiggable)])
     tab = team.bo.open_tab(team.address(), browser: "phone")
     expect tab.texts(css(".site h2")) == ["Site 1", "Site 2"] and tally(tab) == "2 0 1 7"
-    expect tab.texts(css(".holes button")).count(it => it.starts_with("N500 E500")) == 1
+    expect offered(tab).count(it => it.starts_with("N500 E500")) == 1
 
     expect team.ann.send(team.report_offset(500, 500, :finds, 2, :north)) == :waiting
     team.dee.send(team.decision(500, 500, 1, :accepted))
@@ -362,14 +338,11 @@ test "finds at an offset join two sites by their grid point, until they're struc
     team.dee.send(team.decision(500, 500, 1, :struck_out))
     expect becomes_true(5s, () => tally(tab) == "2 0 0 7")
     expect tab.texts(css(".site h2")) == ["Site 1", "Site 2"]
-    expect tab.texts(css(".holes button")).has("N500 E500")
-      and tab.is_visible("N500 E500: Dig next")
+    expect offered(tab).has("N500 E500") and tab.is_visible("N500 E500: Dig next")
   })
 }
 
 // ## Taking an offset
-
-fn offered(tab: BrowserTab) -> List<Text> { tab.texts(css(".holes button")) }
 
 test "an offset is offered, taken and reported, and then waits for a director" {
   play(() => {
@@ -452,7 +425,7 @@ test "nobody is left digging an offset that's no longer asked for" {
     expect team.dee.send(Server.digging.list(team.project)).is_empty()
     expect team.bo.send(team.take_hole(510, 500)) fails e
       and e.message.contains("already been reported")
-    tab = open_hole(team, 510, 500)
+    tab = team.bo.open_tab(team.hole_address(510, 500), browser: "phone")
     expect tab.count(css(".why")) == 0 and tab.is_visible("Report a second result")
   })
 }
@@ -575,7 +548,7 @@ test "a practice project gains two offsets, and an earlier release's unsent repo
     tab.click("Open your report for N500 E500")
     expect tab.value("Note") == "Red clay" and not tab.is_checked(offset_box)
     tab.click("Report N500 E500")
-    expect findings(team, 500, 500)
+    expect team.findings(500, 500)
       == [Finding { outcome: :finds, count: 7, depth_cm: 45, note: "Red clay" }]
   })
 }

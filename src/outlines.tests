@@ -5,6 +5,7 @@ import ../share/method { Status }
 import ../share/points { Metres }
 import ./fieldwork { mill_creek, small_plan }
 import ./main { play }
+import ./on_screen { offered, statuses }
 
 with scenarios, test_tabs
 
@@ -63,8 +64,8 @@ test "halving the spacing opens a closed site again, and the map follows the new
     tab = team.ann.open_tab(team.address())
     _ = team.dee.send(team.new_plan(small_plan(spacing: 5)))
 
-    expect becomes_true(5s, () => tab.texts(css(".site .badge")) == ["Open: more to dig"])
-    expect tab.texts(css(".holes button")) == ["N505 E500", "N500 E495", "N500 E505", "N495 E500"]
+    expect becomes_true(5s, () => statuses(tab) == ["Open: more to dig"])
+    expect offered(tab) == ["N505 E500", "N500 E495", "N500 E505", "N495 E500"]
     expect tab.attribute("N500 E500: Finds", "transform") == "translate(80 80)"
     expect bends(tab, site(1), :to_dig) == ["75 80", "80 75", "80 85", "85 80"]
   })

@@ -4,6 +4,7 @@ import ./account { joined, signed_in }
 import ./fieldwork { at, mill_creek, small_plan, start_project }
 import ./practice
 import ./main { play }
+import ./on_screen { offered }
 
 with scenarios
 
@@ -187,7 +188,7 @@ test "widening the limits turns a blocked edge into holes to dig" with test_tabs
     office.type("Corner 1 north", "440")
     office.type("Corner 4 north", "440")
     office.click("Save")
-    expect becomes_true(5s, () => field.texts(css(".holes button")).has("N450 E500"))
+    expect becomes_true(5s, () => offered(field).has("N450 E500"))
     expect field.count(css(".site li")) == 0
   })
 }
