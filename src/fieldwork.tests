@@ -10,7 +10,8 @@ import ./digging
 import ./hole { Standing, Verdict }
 import ./holes { History }
 import ./log
-import ./people { invited }
+import ./people { id_of, invited }
+import ./practice
 import ./projects { Setup }
 import ./review
 
@@ -45,6 +46,17 @@ pub fn mill_creek() -> Team {
 pub fn mill_creek_with_offsets() -> Team {
   team = mill_creek()
   team.set_largest_offset(3)
+  team
+}
+
+// The same people on a practice project.
+pub fn practice_team() -> Team {
+  var team = mill_creek()
+  team.project = team.dee.send(Server.practice.create())
+  for name in ["Ann", "Bo"] {
+    team.dee.send(Server.crews.add(team.project, id_of(team.dee, name)))
+  }
+
   team
 }
 

@@ -1,9 +1,8 @@
 import tasks
-import test_tabs { BrowserTab, css, role }
+import test_tabs { css, role }
 import server/scenarios { anonymous, becomes_true, kill, start, wait }
 import ../share/finding { Outcome }
 import ./account { joined }
-import ./boards
 import ./fieldwork { at, mill_creek }
 import ./main { play }
 import ./on_screen { drawn_as, send_form }
@@ -138,48 +137,6 @@ test "a bad connection doesn't turn one report into two" with test_tabs {
   })
 }
 
-test "with no signal, what was typed stays until it can be sent" with test_tabs {
-  play(() => {
-    team = mill_creek()
-    tab = team.ann.open_tab(team.hole_address(500, 500))
-    tab.type("Note", "Tree roots")
-    tab.set_network(:offline)
-    send_form(tab, "N500 E500", "Can't dig")
-    wait(2m)
-    expect team.record(500, 500).is_empty() and tab.value("Note") == "Tree roots"
-
-    tab.set_network(:ok)
-    tab.click("Report N500 E500")
-    expect becomes_true(10s, () => team.record(500, 500) == ["Ann: Can't dig, On the map"])
-  })
-}
-
-test "with no signal, a digger can go on to the next hole, and send both later" with test_tabs {
-  play(() => {
-    team = mill_creek()
-    tab = team.ann.open_tab(team.hole_address(500, 500))
-    tab.set_network(:offline)
-    for (hole, outcome) in [("N500 E500", "Can't dig"), ("N510 E500", "Empty")] {
-      tab.click("{hole}: Not dug")
-      tab.type("Note", "Roots at {hole}")
-      send_form(tab, hole, outcome)
-      wait(2m)
-    }
-
-    tab.set_network(:ok)
-    wait(1m)
-    for hole in ["N500 E500", "N510 E500"] {
-      tab.click("{hole}: Not dug")
-      expect tab.value("Note") == "Roots at {hole}"
-      tab.click("Report {hole}")
-      wait(1s)
-    }
-
-    expect team.record(500, 500) == ["Ann: Can't dig, On the map"]
-    expect team.record(510, 500) == ["Ann: Empty, On the map"]
-  })
-}
-
 test "the form stays too if the hole's result was struck out after it was chosen" with test_tabs {
   play(() => {
     team = mill_creek()
@@ -192,30 +149,5 @@ test "the form stays too if the hole's result was struck out after it was chosen
     team.dig([(500, 500, :empty)])
     expect becomes_true(5s, () => drawn_as(tab, "Empty") == ["N500 E500"])
     expect tab.is_visible("Report N500 E500") and tab.value("Note") == "One sherd"
-  })
-}
-
-test "unsent reports are listed by hole until they're sent or discarded" with test_tabs {
-  play(() => {
-    team = mill_creek()
-    tab = team.ann.open_tab(team.address())
-    for hole in ["N480 E520", "N500 E500", "N510 E470"] {
-      tab.click("{hole}: Not dug")
-      tab.click(role(:radio, "Empty"))
-      tab.click("Close")
-    }
-
-    tab.reload()
-    expect tab.texts(css(".unsent button")) == ["N510 E470", "N500 E500", "N480 E520"]
-    tab.click("Open your report for N500 E500")
-    tab.click("Report N500 E500")
-    expect tab.texts(css(".unsent button")) == ["N510 E470", "N480 E520"]
-
-    wait(1s)
-    tab.click("Open your report for N510 E470")
-    tab.click(css(".hole-panel button", text: "Discard"))
-    tab.click("Close")
-    expect tab.texts(css(".unsent button")) == ["N480 E520"]
-    expect team.dee.send(Server.boards.pooled(team.project)).markers.size == 1
   })
 }

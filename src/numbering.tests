@@ -6,12 +6,11 @@ import ../share/finding { FindCount, Finding, Outcome }
 import ../share/points { Point }
 import ../share/sites { sites_in }
 import ./boards
-import ./fieldwork { Team, at, mill_creek, small_plan }
+import ./fieldwork { Team, at, mill_creek, practice_team, small_plan }
 import ./hole { Verdict }
 import ./holes
 import ./log
 import ./main { play }
-import ./practice
 
 with scenarios, test_tabs
 
@@ -155,8 +154,7 @@ test "halving the spacing splits a site, and renumbers those that were found lat
 
 test "a practice project's sites, all found at once, keep their order from the south-west" {
   play(() => {
-    crew = mill_creek()
-    team = Team { ..crew, project: crew.dee.send(Server.practice.create()) }
+    team = practice_team()
     southern = [at(500, 590), at(510, 580), at(510, 590)]
     for point in southern { correct(team, point) }
     found = numbered(team)

@@ -1,17 +1,15 @@
 // Holes that are dug a little way from their grid points, beside an obstacle.
 import tasks
-import test_tabs { BrowserTab, css, role }
+import test_tabs { css, role }
 import server/scenarios { becomes_true, wait }
 import ../share/finding { Finding, Offset }
 import ../share/points { Direction, Metres }
 import ./account { signed_in }
 import ./digging
-import ./fieldwork { Team, at, mill_creek, mill_creek_with_offsets, small_plan }
-import ./crews
+import ./fieldwork { at, mill_creek, mill_creek_with_offsets, practice_team, small_plan }
 import ./log
 import ./main { play }
 import ./on_screen { drawn_as, fill_in_offset, no_room_box, offered, offset_box, statuses, tally }
-import ./people { id_of }
 import ./practice
 import ./projects
 
@@ -228,57 +226,6 @@ test "with a largest offset of 0, the form offers no offset and no tick" {
   })
 }
 
-test "an unsent report keeps its offset or tick while the setup doesn't allow it" {
-  play(() => {
-    (team, is_offset) = (mill_creek_with_offsets(), each(true, false))
-    tab = team.bo.open_tab(team.hole_address(500, 500), browser: "phone")
-    if is_offset {
-      fill_in_offset(tab, "Finds", "3", "south")
-    } else {
-      tab.click(role(:radio, "Can't dig"))
-      tab.click(no_room_box)
-    }
-
-    team.set_largest_offset(0)
-    wait(5s)
-    if each(false, true) { tab.reload() }
-    expect tab.is_checked(if is_offset { offset_box } else { no_room_box })
-    if is_offset {
-      expect tab.value("Direction") == "south" and tab.value("Distance (m)") == "3"
-    }
-
-    tab.click("Report N500 E500")
-    expect tab.has_text(css(".form-error"), "allows no offsets") and team.count_reports() == 0
-    tab.click("Close")
-    expect tab.texts(css(".unsent button")) == ["N500 E500"]
-
-    team.set_largest_offset(3)
-    wait(5s)
-    tab.click("Open your report for N500 E500")
-    tab.click("Report N500 E500")
-    expect tab.is_visible("N500 E500 is on the map.")
-    expect team.findings(500, 500)
-      == if is_offset {
-        [Finding { outcome: :finds, offset: Offset { direction: :south, distance: 3 } }]
-      } else {
-        [Finding { outcome: :undiggable, has_no_room: true }]
-      }
-  })
-}
-
-test "a digger can take off an offset that's no longer allowed" {
-  play(() => {
-    team = mill_creek_with_offsets()
-    tab = team.bo.open_tab(team.hole_address(500, 500), browser: "phone")
-    fill_in_offset(tab, "Finds", "3", "south")
-    team.set_largest_offset(0)
-    wait(5s)
-    tab.click(offset_box)
-    tab.click("Report N500 E500")
-    expect team.findings(500, 500) == [Finding { outcome: :finds }]
-  })
-}
-
 // ## What to dig
 
 test "an offset at a hole with no result counts at once, and closes a site" {
@@ -491,48 +438,12 @@ test "the legend explains both marks, where offsets are allowed" {
   })
 }
 
-// ## From the release before offsets
+// ## A practice project
 
-// What that release stored of a report of 7 finds, dug to 45 cm, with the note "Red clay".
-fn earlier_draft(id: Str, project: Str) -> Text {
-  changes = [
-    earlier_change("outcome", "parsed", "finds"),
-    earlier_change("count", "number", "7"),
-    earlier_change("depth_cm", "number", "45"),
-    earlier_change("note", "text", "Red clay"),
-  ]
-  [
-    `{"id":"` + id + `"`,
-    `"place":"/projects/` + project + `#report N500 E500"`,
-    `"path":"/projects/` + project + `"`,
-    `"key":"N500 E500[]","presets":[],"changes":[` + changes.join(",") + "]",
-    `"fields":{"outcome":[{"label":"What did you find at N500 E500?","text":"Finds"}]`,
-    `"count":[{"label":"Number of finds","text":"7"}]`,
-    `"depth_cm":[{"label":"Depth (cm)","text":"45"}],"note":[{"label":"Note","text":"Red clay"}]}`,
-    `"sent":null,"changedAt":1803891600000}`,
-  ].join(",")
-}
-
-fn earlier_change(field: Str, kind: Str, text: Str) -> Text {
-  (blank, filled) = if kind == "number" { (5, 1) } else { (0, 0) }
-  [
-    `[["` + field + `"]`,
-    `"{\"kind\":\"` + kind + `\",\"isOptional\":` + "{kind == "number"}",
-    `\"names\":[],\"parts\":[],\"rowKey\":null,\"hasPassword\":false}"`,
-    "[{blank},\"\",\"\",null,false,[]]",
-    "[{filled},\"{text}\",\"{text}\",null,false,[]]]",
-  ].join(",")
-}
-
-test "a practice project gains two offsets, and an earlier release's unsent report can be sent" {
+test "a practice project gains two offsets once they're allowed" {
   play(() => {
-    var team = mill_creek()
-    team.project = team.dee.send(Server.practice.create())
-    team.dee.send(Server.crews.add(team.project, id_of(team.dee, "Bo")))
+    team = practice_team()
     tab = team.bo.open_tab(team.address(), browser: "phone")
-    id = "dd37cb5e-25d4-4070-b42d-3186137ff793"
-    tab.store(:unsent, "stet-draft/{id}", earlier_draft(id, team.project))
-    tab.reload()
     sizes = tab.texts(css(".site p"))
     expect tally(tab) == "16 31 2 11"
 
@@ -544,11 +455,5 @@ test "a practice project gains two offsets, and an earlier release's unsent repo
     expect statuses(tab) == ["Open: more to dig", "Open: more to dig", "Closed"]
     expect tab.texts(css(`[aria-label="Site 1"] li`)).sorted()
       == ["N500 E590, south: meets the project limit", "N510 E580, south: meets the project limit"]
-
-    tab.click("Open your report for N500 E500")
-    expect tab.value("Note") == "Red clay" and not tab.is_checked(offset_box)
-    tab.click("Report N500 E500")
-    expect team.findings(500, 500)
-      == [Finding { outcome: :finds, count: 7, depth_cm: 45, note: "Red clay" }]
   })
 }

@@ -1,11 +1,13 @@
 // A report is only on the digger's phone until it's sent, and the hole may be filled in by then.
 import test_tabs { BrowserTab, css, open_tab, role }
-import server/scenarios { day, move_clock, wait }
-import ../share/finding { Finding, Outcome }
+import server/scenarios { becomes_true, day, move_clock, wait }
+import ../share/finding { Finding, Offset, Outcome }
 import ./account { sign_in_by_form, signed_in }
-import ./fieldwork { Team, mill_creek }
+import ./boards
+import ./fieldwork { Team, mill_creek, mill_creek_with_offsets, practice_team }
 import ./log
 import ./main { play }
+import ./on_screen { fill_in_offset, no_room_box, offset_box, send_form }
 import ./projects
 
 with scenarios, test_tabs
@@ -232,5 +234,177 @@ test "however a session ends, a report waits all winter for its digger, and for 
     expect team.record(500, 500).is_empty()
     tab.click("Report N500 E500")
     expect team.record(500, 500) == ["Bo: Finds, On the map"]
+  })
+}
+
+// ## With no signal
+
+test "with no signal, what was typed stays until it can be sent" {
+  play(() => {
+    team = mill_creek()
+    tab = team.ann.open_tab(team.hole_address(500, 500))
+    tab.type("Note", "Tree roots")
+    tab.set_network(:offline)
+    send_form(tab, "N500 E500", "Can't dig")
+    wait(2m)
+    expect team.record(500, 500).is_empty() and tab.value("Note") == "Tree roots"
+
+    tab.set_network(:ok)
+    tab.click("Report N500 E500")
+    expect becomes_true(10s, () => team.record(500, 500) == ["Ann: Can't dig, On the map"])
+  })
+}
+
+test "with no signal, a digger can go on to the next hole, and send both later" {
+  play(() => {
+    team = mill_creek()
+    tab = team.ann.open_tab(team.hole_address(500, 500))
+    tab.set_network(:offline)
+    for (hole, outcome) in [("N500 E500", "Can't dig"), ("N510 E500", "Empty")] {
+      tab.click("{hole}: Not dug")
+      tab.type("Note", "Roots at {hole}")
+      send_form(tab, hole, outcome)
+      wait(2m)
+    }
+
+    tab.set_network(:ok)
+    wait(1m)
+    for hole in ["N500 E500", "N510 E500"] {
+      tab.click("{hole}: Not dug")
+      expect tab.value("Note") == "Roots at {hole}"
+      tab.click("Report {hole}")
+      wait(1s)
+    }
+
+    expect team.record(500, 500) == ["Ann: Can't dig, On the map"]
+    expect team.record(510, 500) == ["Ann: Empty, On the map"]
+  })
+}
+
+test "unsent reports are listed by hole until they're sent or discarded" {
+  play(() => {
+    team = mill_creek()
+    tab = team.ann.open_tab(team.address())
+    for hole in ["N480 E520", "N500 E500", "N510 E470"] {
+      tab.click("{hole}: Not dug")
+      tab.click(role(:radio, "Empty"))
+      tab.click("Close")
+    }
+
+    tab.reload()
+    expect tab.texts(css(".unsent button")) == ["N510 E470", "N500 E500", "N480 E520"]
+    tab.click("Open your report for N500 E500")
+    tab.click("Report N500 E500")
+    expect tab.texts(css(".unsent button")) == ["N510 E470", "N480 E520"]
+
+    wait(1s)
+    tab.click("Open your report for N510 E470")
+    tab.click(css(".hole-panel button", text: "Discard"))
+    tab.click("Close")
+    expect tab.texts(css(".unsent button")) == ["N480 E520"]
+    expect team.dee.send(Server.boards.pooled(team.project)).markers.size == 1
+  })
+}
+
+// ## When the setup or the release changes
+
+test "an unsent report keeps its offset or tick while the setup doesn't allow it" {
+  play(() => {
+    (team, is_offset) = (mill_creek_with_offsets(), each(true, false))
+    tab = team.bo.open_tab(team.hole_address(500, 500), browser: "phone")
+    if is_offset {
+      fill_in_offset(tab, "Finds", "3", "south")
+    } else {
+      tab.click(role(:radio, "Can't dig"))
+      tab.click(no_room_box)
+    }
+
+    team.set_largest_offset(0)
+    wait(5s)
+    if each(false, true) { tab.reload() }
+    expect tab.is_checked(if is_offset { offset_box } else { no_room_box })
+    if is_offset {
+      expect tab.value("Direction") == "south" and tab.value("Distance (m)") == "3"
+    }
+
+    tab.click("Report N500 E500")
+    expect tab.has_text(css(".form-error"), "allows no offsets") and team.count_reports() == 0
+    tab.click("Close")
+    expect tab.texts(css(".unsent button")) == ["N500 E500"]
+
+    team.set_largest_offset(3)
+    wait(5s)
+    tab.click("Open your report for N500 E500")
+    tab.click("Report N500 E500")
+    expect tab.is_visible("N500 E500 is on the map.")
+    expect team.findings(500, 500)
+      == if is_offset {
+        [Finding { outcome: :finds, offset: Offset { direction: :south, distance: 3 } }]
+      } else {
+        [Finding { outcome: :undiggable, has_no_room: true }]
+      }
+  })
+}
+
+test "a digger can take off an offset that's no longer allowed" {
+  play(() => {
+    team = mill_creek_with_offsets()
+    tab = team.bo.open_tab(team.hole_address(500, 500), browser: "phone")
+    fill_in_offset(tab, "Finds", "3", "south")
+    team.set_largest_offset(0)
+    wait(5s)
+    tab.click(offset_box)
+    tab.click("Report N500 E500")
+    expect team.findings(500, 500) == [Finding { outcome: :finds }]
+  })
+}
+
+// What the release before offsets stored of a report of 7 finds, dug to 45 cm, with the note "Red
+// clay".
+fn earlier_draft(id: Str, project: Str) -> Text {
+  changes = [
+    earlier_change("outcome", "parsed", "finds"),
+    earlier_change("count", "number", "7"),
+    earlier_change("depth_cm", "number", "45"),
+    earlier_change("note", "text", "Red clay"),
+  ]
+  [
+    `{"id":"` + id + `"`,
+    `"place":"/projects/` + project + `#report N500 E500"`,
+    `"path":"/projects/` + project + `"`,
+    `"key":"N500 E500[]","presets":[],"changes":[` + changes.join(",") + "]",
+    `"fields":{"outcome":[{"label":"What did you find at N500 E500?","text":"Finds"}]`,
+    `"count":[{"label":"Number of finds","text":"7"}]`,
+    `"depth_cm":[{"label":"Depth (cm)","text":"45"}],"note":[{"label":"Note","text":"Red clay"}]}`,
+    `"sent":null,"changedAt":1803891600000}`,
+  ].join(",")
+}
+
+fn earlier_change(field: Str, kind: Str, text: Str) -> Text {
+  (blank, filled) = if kind == "number" { (5, 1) } else { (0, 0) }
+  [
+    `[["` + field + `"]`,
+    `"{\"kind\":\"` + kind + `\",\"isOptional\":` + "{kind == "number"}",
+    `\"names\":[],\"parts\":[],\"rowKey\":null,\"hasPassword\":false}"`,
+    "[{blank},\"\",\"\",null,false,[]]",
+    "[{filled},\"{text}\",\"{text}\",null,false,[]]]",
+  ].join(",")
+}
+
+test "an unsent report from the release before offsets can be sent, even once they're allowed" {
+  play(() => {
+    team = practice_team()
+    tab = team.bo.open_tab(team.address(), browser: "phone")
+    id = "dd37cb5e-25d4-4070-b42d-3186137ff793"
+    tab.store(:unsent, "stet-draft/{id}", earlier_draft(id, team.project))
+    tab.reload()
+    team.set_largest_offset(3)
+    wait(5s)
+
+    tab.click("Open your report for N500 E500")
+    expect tab.value("Note") == "Red clay" and not tab.is_checked(offset_box)
+    tab.click("Report N500 E500")
+    expect team.findings(500, 500)
+      == [Finding { outcome: :finds, count: 7, depth_cm: 45, note: "Red clay" }]
   })
 }
