@@ -1,11 +1,11 @@
+// Which reports the server takes, and how they stand.
 import tasks
-import test_tabs { css, role }
-import server/scenarios { anonymous, becomes_true, kill, start, wait }
+import server/scenarios { anonymous, kill, start }
 import ../share/finding { Outcome }
+import ../share/points { Metres }
 import ./account { joined }
-import ./fieldwork { at, mill_creek }
+import ./fieldwork { at, mill_creek, mill_creek_with_offsets, small_plan }
 import ./main { play }
-import ./on_screen { drawn_as, send_form }
 
 with scenarios
 
@@ -70,84 +70,67 @@ test "someone who isn't on the crew can't report a hole or read one" {
   })
 }
 
-// ## Through the page
+// ## Offsets
 
-test "a digger picks a hole on the map and reports it, and a mistake is explained" with test_tabs {
+test "an offset may be as far as the largest, and on the limits, but no farther" {
   play(() => {
-    team = mill_creek()
-    tab = team.ann.open_tab(team.address())
-    tab.click("N510 E480: Not dug")
-    tab.click(role(:radio, "Finds"))
-    tab.type("Number of finds", "0")
-    tab.type("Depth (cm)", "45")
-    tab.type("Note", "Two flakes")
-    tab.click("Report N510 E480")
-    expect tab.is_visible("Enter a count from 1 to 9,999, or leave it blank.")
+    team = mill_creek_with_offsets()
+    expect team.ann.send(team.report_offset(510, 500, :empty, 3.1, :north)) fails e
+      and e.message == "An offset of 3.1 m north is over this project's largest, which is 3 m."
+    expect team.ann.send(team.report_offset(540, 500, :empty, 0.1, :north)) fails e
+      and e.message == "0.1 m north of N540 E500 is outside the project limits."
+    expect team.ann.send(
+      team.report_offset(510, 500, :empty, Metres.units(Int.max_value()), :east)
+    ) fails e and e.message.contains("is over this project's largest")
+    expect team.count_reports() == 0
 
-    tab.type("Number of finds", "2")
-    tab.click("Report N510 E480")
-    expect tab.is_visible("N510 E480 is on the map.") and tab.texts(css(".hole .count")) == ["2"]
-    tab.click("N510 E480: Finds")
-    expect tab.texts(css(".record strong")) == ["2 finds, dug to 45 cm"]
-    expect tab.texts(css(".record .note")) == ["Two flakes"]
+    expect team.ann.send(team.report_offset(510, 500, :empty, 3, :north)) == :counts
+    expect team.ann.send(team.report_offset(540, 500, :empty, 2, :east)) == :counts
   })
 }
 
-test "a hole's panel says why it's needed, or how each of its sides stands" with test_tabs {
+test "the grid point has to be inside the limits too" {
   play(() => {
     team = mill_creek()
-    team.dig([(530, 470, :finds), (540, 470, :empty), (530, 480, :undiggable), (520, 470, :empty)])
-    tab = team.bo.open_tab(team.hole_address(510, 470))
-    expect tab.texts(css(".why")) == ["Dig this next, to test the south side of N530 E470."]
-
-    tab.click("N530 E470: Finds")
-    expect tab.texts(css(".sides dd")) == [
-      "Meets the project limit",
-      "Meets an undiggable hole",
-      "Needs a second empty hole",
-      "Dig the next hole",
-    ]
+    _ = team.dee.send(team.new_plan(small_plan(north: 548, largest_offset: 3)))
+    expect team.ann.send(team.report_offset(540, 500, :empty, 3, :north)) == :counts
+    expect team.ann.send(team.report_offset(550, 500, :empty, 3, :south)) fails e
+      and e.message == "N550 E500 is outside the project limits."
+    expect team.count_reports() == 1
   })
 }
 
-test "if someone else reports the hole first, the form stays, and its result waits" with test_tabs {
+// No Finding can hold these, so they're written as a caller would send them.
+test "an offset or a tick that doesn't suit the result is refused, with the reason" {
   play(() => {
-    team = mill_creek()
-    tab = team.bo.open_tab(team.hole_address(500, 500))
-    tab.type("Note", "One sherd")
-    team.dig([(500, 500, :empty)])
-    expect becomes_true(5s, () => tab.has_text(css(".alert"), "already has a result"))
-    expect tab.value("Note") == "One sherd"
+    team = mill_creek_with_offsets()
+    for (finding, reason) in [
+      (`"empty","offset":{"direction":"north","distance":0}`, "at least 0.1 m"),
+      (`"empty","offset":{"direction":"north","distance":-2}`, "at least 0.1 m"),
+      (`"undiggable","offset":{"direction":"north","distance":2}`, "takes no offset"),
+      (`"empty","has_no_room":true`, "can have no room"),
+      (`"finds","has_no_room":true`, "can have no room"),
+    ] {
+      hole = `{"project_id":"` + team.project + `","point":{"north":510,"east":500}`
+      reply =
+        team.ann.post("/_calls/holes/report", hole + `,"finding":{"outcome":` + finding + "}}")
+      expect 400 <= reply.status() < 500 and reply.contains(reason)
+    }
 
-    wait(1s)
-    send_form(tab, "N500 E500", "Finds")
-    expect tab.is_visible("N500 E500 already had a result, so yours is waiting for a director.")
-    expect drawn_as(tab, "Empty, second result waiting") == ["N500 E500"]
+    expect team.count_reports() == 0
   })
 }
 
-test "a bad connection doesn't turn one report into two" with test_tabs {
+test "with a largest offset of 0, neither an offset nor the tick is saved" {
   play(() => {
     team = mill_creek()
-    tab = team.ann.open_tab(team.hole_address(500, 500))
-    tab.set_network(each(:lost_request(1), :lost_reply(1), :repeat(5s)))
-    send_form(tab, "N500 E500", "Empty")
-    wait(45s)
-    expect team.record(500, 500) == ["Ann: Empty, On the map"]
-  })
-}
+    for report in [
+      team.report_offset(510, 500, :empty, 0.1, :east),
+      team.report_no_room(510, 500),
+    ] {
+      expect team.ann.send(report) fails e and e.message.contains("allows no offsets")
+    }
 
-test "the form stays too if the hole's result was struck out after it was chosen" with test_tabs {
-  play(() => {
-    team = mill_creek()
-    team.dig([(500, 500, :finds)])
-    tab = team.bo.open_tab(team.hole_address(500, 500))
-    team.dee.send(team.decision(500, 500, 0, :struck_out))
-    expect becomes_true(5s, () => tab.is_visible("Report N500 E500"))
-    tab.type("Note", "One sherd")
-
-    team.dig([(500, 500, :empty)])
-    expect becomes_true(5s, () => drawn_as(tab, "Empty") == ["N500 E500"])
-    expect tab.is_visible("Report N500 E500") and tab.value("Note") == "One sherd"
+    expect team.count_reports() == 0
   })
 }

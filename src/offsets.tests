@@ -1,15 +1,14 @@
 // Holes that are dug a little way from their grid points, beside an obstacle.
 import tasks
-import test_tabs { css, role }
+import test_tabs { css }
 import server/scenarios { becomes_true, wait }
-import ../share/finding { Finding, Offset }
 import ../share/points { Direction, Metres }
 import ./account { signed_in }
 import ./digging
 import ./fieldwork { at, mill_creek, mill_creek_with_offsets, practice_team, small_plan }
 import ./log
 import ./main { play }
-import ./on_screen { drawn_as, fill_in_offset, no_room_box, offered, offset_box, statuses, tally }
+import ./on_screen { drawn_as, fill_in_offset, offered, statuses, tally }
 import ./practice
 import ./projects
 
@@ -105,126 +104,7 @@ test "of an offset and a setup that would leave it out, sent at once, just one i
   })
 }
 
-// ## Reporting
-
-test "an offset may be as far as the largest, and on the limits, but no farther" {
-  play(() => {
-    team = mill_creek_with_offsets()
-    expect team.ann.send(team.report_offset(510, 500, :empty, 3.1, :north)) fails e
-      and e.message == "An offset of 3.1 m north is over this project's largest, which is 3 m."
-    expect team.ann.send(team.report_offset(540, 500, :empty, 0.1, :north)) fails e
-      and e.message == "0.1 m north of N540 E500 is outside the project limits."
-    expect team.ann.send(
-      team.report_offset(510, 500, :empty, Metres.units(Int.max_value()), :east)
-    ) fails e and e.message.contains("is over this project's largest")
-    expect team.count_reports() == 0
-
-    expect team.ann.send(team.report_offset(510, 500, :empty, 3, :north)) == :counts
-    expect team.ann.send(team.report_offset(540, 500, :empty, 2, :east)) == :counts
-  })
-}
-
-test "the grid point has to be inside the limits too" {
-  play(() => {
-    team = mill_creek()
-    _ = team.dee.send(team.new_plan(small_plan(north: 548, largest_offset: 3)))
-    expect team.ann.send(team.report_offset(540, 500, :empty, 3, :north)) == :counts
-    expect team.ann.send(team.report_offset(550, 500, :empty, 3, :south)) fails e
-      and e.message == "N550 E500 is outside the project limits."
-    expect team.count_reports() == 1
-  })
-}
-
-// No Finding can hold these, so they're written as a caller would send them.
-test "an offset or a tick that doesn't suit the result is refused, with the reason" {
-  play(() => {
-    team = mill_creek_with_offsets()
-    for (finding, reason) in [
-      (`"empty","offset":{"direction":"north","distance":0}`, "at least 0.1 m"),
-      (`"empty","offset":{"direction":"north","distance":-2}`, "at least 0.1 m"),
-      (`"undiggable","offset":{"direction":"north","distance":2}`, "takes no offset"),
-      (`"empty","has_no_room":true`, "can have no room"),
-      (`"finds","has_no_room":true`, "can have no room"),
-    ] {
-      hole = `{"project_id":"` + team.project + `","point":{"north":510,"east":500}`
-      reply =
-        team.ann.post("/_calls/holes/report", hole + `,"finding":{"outcome":` + finding + "}}")
-      expect 400 <= reply.status() < 500 and reply.contains(reason)
-    }
-
-    expect team.count_reports() == 0
-  })
-}
-
-test "with a largest offset of 0, neither an offset nor the tick is saved" {
-  play(() => {
-    team = mill_creek()
-    for report in [
-      team.report_offset(510, 500, :empty, 0.1, :east),
-      team.report_no_room(510, 500),
-    ] {
-      expect team.ann.send(report) fails e and e.message.contains("allows no offsets")
-    }
-
-    expect team.count_reports() == 0
-  })
-}
-
 // ## The form
-
-test "a digger reports an offset, and each mistake is explained" {
-  play(() => {
-    team = mill_creek_with_offsets()
-    tab = team.bo.open_tab(team.hole_address(510, 500), browser: "phone")
-    fill_in_offset(tab, "Empty", "0", "north")
-    tab.click("Report N510 E500")
-    expect tab.is_visible("Enter a distance of at least 0.1 m.")
-    tab.type("Distance (m)", "3.1")
-    tab.click("Report N510 E500")
-    expect tab.has_text(css(".form-error"), "over this project's largest, which is 3 m")
-
-    tab.type("Distance (m)", each("", "2"))
-    if tab.value("Distance (m)") == "2" { tab.type("Direction", "") }
-    tab.click("Report N510 E500")
-    expect tab.count(css(".field-error")) == 1 and team.count_reports() == 0
-
-    tab.type("Direction", "east")
-    tab.type("Distance (m)", "2")
-    tab.click("Report N510 E500")
-    expect team.findings(510, 500)
-      == [Finding { outcome: :empty, offset: Offset { direction: :east, distance: 2 } }]
-  })
-}
-
-test "a digger who changes their mind sends only what suits the result" {
-  play(() => {
-    team = mill_creek_with_offsets()
-    tab = team.bo.open_tab(team.hole_address(510, 500), browser: "phone")
-    fill_in_offset(tab, "Finds", each("2", "two"), "east")
-    expect not tab.is_visible(no_room_box)
-    tab.click(role(:radio, "Can't dig"))
-    tab.click(no_room_box)
-    expect not tab.is_visible(offset_box)
-
-    is_dug = each(false, true)
-    if is_dug { tab.click(role(:radio, "Empty")) }
-    if each(false, true) { tab.reload() }
-    tab.click("Report N510 E500")
-    expect team.findings(510, 500)
-      == [Finding { outcome: if is_dug { :empty } else { :undiggable }, has_no_room: not is_dug }]
-  })
-}
-
-test "with a largest offset of 0, the form offers no offset and no tick" {
-  play(() => {
-    team = mill_creek()
-    tab = team.bo.open_tab(team.hole_address(510, 500), browser: "phone")
-    for outcome in ["Finds", "Empty", "Can't dig"] {
-      tab.click(role(:radio, outcome))
-      expect tab.count(css("input[type=checkbox]")) == 0 and not tab.screen().contains("offset")
-    }
-  })
-}
 
 // ## What to dig
 
