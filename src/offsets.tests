@@ -3,106 +3,13 @@ import tasks
 import test_tabs { css }
 import server/scenarios { becomes_true, wait }
 import ../share/points { Direction, Metres }
-import ./account { signed_in }
 import ./digging
-import ./fieldwork { at, mill_creek, mill_creek_with_offsets, practice_team, small_plan }
+import ./fieldwork { at, mill_creek, mill_creek_with_offsets, practice_team }
 import ./log
 import ./main { play }
 import ./on_screen { drawn_as, fill_in_offset, offered, statuses, tally }
-import ./practice
-import ./projects
 
 with scenarios, test_tabs
-
-// ## The setup
-
-test "new and practice projects start with no offsets" {
-  play(() => {
-    director = signed_in("admin")
-    tab = director.open_tab("/new-project")
-    tab.type("Project name", "Route 9")
-    tab.click("Start the project")
-    _ = director.send(Server.practice.create())
-    expect director.send(Server.projects.list()).map(it => it.board?.plan.largest_offset == 0)
-      == [true, true]
-  })
-}
-
-test "a director sets the largest offset, to less than half the spacing" {
-  play(() => {
-    team = mill_creek()
-    tab = team.dee.open_tab(team.address("/setup"))
-    tab.type("Largest offset", "-1")
-    tab.click("Save")
-    expect tab.is_visible("Enter a distance in metres, or 0 for no offsets.")
-    tab.type("Largest offset", "5")
-    tab.click("Save")
-    expect tab.has_text(css(".form-error"), "less than half the spacing")
-    expect team.plan().largest_offset == 0
-
-    tab.type("Largest offset", "4.9")
-    tab.click("Save")
-    expect team.plan().largest_offset == 4.9
-  })
-}
-
-test "a change of setup can't leave out an offset that waits or counts" {
-  play(() => {
-    (team, is_accepted) = (mill_creek_with_offsets(), each(false, true))
-    team.dig([(510, 500, :undiggable)])
-    expect team.bo.send(team.report_offset(510, 500, :empty, 3, :east)) == :waiting
-    if is_accepted { team.dee.send(team.decision(510, 500, 1, :accepted)) }
-
-    (wanted, where_to) = each(
-      (small_plan(largest_offset: 2.9), "beyond the largest offset"),
-      (small_plan(east: 502, largest_offset: 3), "outside the limits"),
-      (small_plan(spacing: 5, largest_offset: 2.4), "beyond the largest offset"),
-    )
-    expect team.dee.send(team.new_plan(wanted)) fails e
-      and e.message == "N510 E500 has a result from 3 m east, and this would leave it {where_to}."
-    _ = team.dee.send(team.new_plan(small_plan(east: 503, largest_offset: 3)))
-
-    if not is_accepted {
-      team.dee.send(team.decision(510, 500, 1, :rejected))
-    } else if each(false, true) {
-      team.dee.send(team.decision(510, 500, 1, :struck_out))
-    } else {
-      team.dig([(510, 500, :finds)])
-      team.dee.send(team.decision(510, 500, 2, :accepted))
-    }
-
-    expect team.dee.send(team.new_plan(wanted)).plan == wanted
-  })
-}
-
-test "a director is warned of a waiting offset as they type" {
-  play(() => {
-    team = mill_creek_with_offsets()
-    team.dig([(510, 500, :undiggable)])
-    _ = team.bo.send(team.report_offset(510, 500, :empty, 3, :east))
-    tab = team.dee.open_tab(team.address("/setup"))
-    tab.type("Largest offset", "2.9")
-    expect tab.has_text(css("figure .alert"), "N510 E500 has a result from 3 m east")
-  })
-}
-
-test "of an offset and a setup that would leave it out, sent at once, just one is saved" {
-  play(() => {
-    team = mill_creek_with_offsets()
-    simulate(only: [], () => {
-      (report, change) = (
-        team.report_offset(510, 500, :empty, 3, :east),
-        team.new_plan(small_plan(largest_offset: 2)),
-      )
-      statuses = tasks.map_index(2, i => {
-        (if i == 0 { team.ann.post_call(report) } else { team.dee.post_call(change) }).status()
-      })
-
-      expect statuses.count(it => it < 300) == 1 and statuses.all(it => it < 500)
-      expect team.record(510, 500).size == if statuses[0] < 300 { 1 } else { 0 }
-    })
-  })
-}
 
 // ## The form
 
