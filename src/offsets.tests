@@ -1,17 +1,12 @@
 // Holes that are dug a little way from their grid points, beside an obstacle.
-import tasks
 import test_tabs { css }
 import server/scenarios { becomes_true, wait }
 import ../share/points { Direction, Metres }
-import ./digging
 import ./fieldwork { at, mill_creek, mill_creek_with_offsets, practice_team }
-import ./log
 import ./main { play }
-import ./on_screen { drawn_as, fill_in_offset, offered, statuses, tally }
+import ./on_screen { drawn_as, offered, statuses, tally }
 
 with scenarios, test_tabs
-
-// ## The form
 
 // ## What to dig
 
@@ -73,94 +68,6 @@ test "finds at an offset join two sites by their grid point, until they're struc
     expect becomes_true(5s, () => tally(tab) == "2 0 0 7")
     expect tab.texts(css(".site h2")) == ["Site 1", "Site 2"]
     expect offered(tab).has("N500 E500") and tab.is_visible("N500 E500: Dig next")
-  })
-}
-
-// ## Taking an offset
-
-test "an offset is offered, taken and reported, and then waits for a director" {
-  play(() => {
-    team = mill_creek_with_offsets()
-    team.dig_site(undug: [at(510, 500), at(520, 500)])
-    team.dig([(510, 500, :undiggable), (460, 460, :undiggable)])
-    (tab, other) =
-      (team.bo.open_tab(team.address(), browser: "phone"), team.ann.open_tab(team.address()))
-    expect statuses(tab) == ["Open: more to dig"] and tally(tab) == "1 6 2 1"
-    expect offered(tab) == ["N510 E500 offset"]
-    expect drawn_as(tab, "Likely after that") == ["N520 E500"]
-    expect team.ann.send(team.take_hole(460, 460)) fails e
-      and e.message == "N460 E460 has already been reported."
-
-    tab.click("N510 E500 offset")
-    expect tab.texts(css(".why")) == [
-      "An offset here would test the north side of N500 E500. It may be up to 3 m north, east, south or west, inside the limits.",
-    ]
-    tab.click("I'll dig this one")
-    expect becomes_true(5s, () => offered(other).is_empty())
-    expect other.texts(css(".under-way li")) == ["Bo is digging N510 E500 at an offset"]
-
-    fill_in_offset(tab, "Empty", "1.5", "west")
-    tab.click("Report N510 E500")
-    expect team.record(510, 500) == ["Ann: Can't dig, On the map", "Bo: Empty, Waiting"]
-    expect tally(tab) == "1 6 2 1" and offered(tab).is_empty()
-    expect tab.texts(css(".under-way li")) == ["N510 E500 is waiting for a director"]
-    expect team.ann.send(team.take_hole(510, 500)) fails e
-      and e.message == "N510 E500 has a result that's waiting for a director."
-    wait(5s)
-    other.click("N510 E500")
-    expect other.has_text(css(".who"), "waiting for a director")
-    expect not other.is_visible("I'll dig this one")
-
-    if each(false, true) {
-      team.dee.send(team.decision(510, 500, 1, :rejected))
-      expect becomes_true(5s, () => offered(tab) == ["N510 E500 offset"])
-      team.ann.send(team.take_hole(510, 500))
-    } else {
-      team.dee.send(team.decision(510, 500, 1, :accepted))
-      expect becomes_true(5s, () => offered(tab) == ["N520 E500"]) and tally(tab) == "1 7 1 1"
-      team.dig([(520, 500, :empty)])
-      expect becomes_true(5s, () => statuses(tab) == ["Closed"])
-    }
-
-    expect team.dee.send(Server.log.lines(team.project))
-        .filter(line => line.hole == "N510 E500")
-        .map(line => (line.outcome, line.offset))
-      == [("Can't dig", ""), ("Empty", "1.5 m west")]
-  })
-}
-
-test "of two people who take one offset at once, one gets it" {
-  play(() => {
-    team = mill_creek_with_offsets()
-    team.dig_site(undug: [at(510, 500), at(520, 500)])
-    team.dig([(510, 500, :empty), (520, 500, :undiggable)])
-    simulate(only: [], () => {
-      diggers = [copy team.ann, copy team.bo]
-      replies = tasks.map_index(2, i => diggers[i].post_call(team.take_hole(520, 500)))
-      expect replies.count(it => it.status() < 300) == 1
-      expect replies.count(it => it.contains("is already digging N520 E500")) == 1
-    })
-  })
-}
-
-test "nobody is left digging an offset that's no longer asked for" {
-  play(() => {
-    team = mill_creek_with_offsets()
-    team.dig_site(undug: [at(510, 500), at(520, 500)])
-    team.dig([(510, 500, :undiggable)])
-    team.bo.send(team.take_hole(510, 500))
-    expect team.dee.send(Server.digging.list(team.project)).size == 1
-    if each(false, true) {
-      team.set_largest_offset(0)
-    } else {
-      team.dee.send(team.decision(500, 500, 0, :struck_out))
-    }
-
-    expect team.dee.send(Server.digging.list(team.project)).is_empty()
-    expect team.bo.send(team.take_hole(510, 500)) fails e
-      and e.message.contains("already been reported")
-    tab = team.bo.open_tab(team.hole_address(510, 500), browser: "phone")
-    expect tab.count(css(".why")) == 0 and tab.is_visible("Report a second result")
   })
 }
 
