@@ -1,14 +1,89 @@
-// Holes that are dug a little way from their grid points, beside an obstacle.
+// The panel beside the map while no hole is chosen: the tally, the holes to dig and the sites'
+// cards.
 import test_tabs { css }
 import server/scenarios { becomes_true, wait }
-import ../share/points { Direction, Metres }
+import ../share/finding { Finding }
+import ../share/points { Metres }
 import ./fieldwork { at, mill_creek, mill_creek_with_offsets, practice_team }
+import ./holes
 import ./main { play }
 import ./on_screen { drawn_as, offered, statuses, tally }
 
 with scenarios, test_tabs
 
-// ## What to dig
+test "a site closes with its last empty hole, and is in doubt while a second result waits" {
+  play(() => {
+    team = mill_creek()
+    team.dig_site(undug: [at(500, 520)])
+    tab = team.bo.open_tab(team.address())
+    expect tally(tab) == "1 7 0 1"
+    expect offered(tab) == ["N500 E520"]
+    expect statuses(tab) == ["Open: more to dig"]
+
+    team.dig([(500, 520, :empty), (460, 460, :empty), (460, 460, :finds)])
+    expect becomes_true(5s, () => drawn_as(tab, "Empty, second result waiting").size == 1)
+    expect statuses(tab) == ["Closed"] and tab.count(css(".site .warning")) == 0
+    expect tab.texts(css(".outlook")) == ["Nothing is left to dig. Every site is closed."]
+
+    team.dig([(500, 520, :finds)])
+    expect becomes_true(5s, () => tab.has_text(css(".site .warning"), "this may change"))
+  })
+}
+
+test "a site whose last hole can't be dug stays open, and says why" {
+  play(() => {
+    team = mill_creek()
+    team.dig_site(undug: [at(500, 520)])
+    team.dig([(500, 520, :undiggable)])
+    tab = team.bo.open_tab(team.address())
+    expect tally(tab) == "1 7 1 0"
+    expect statuses(tab) == ["Open: can't be closed"]
+    expect tab.texts(css(".site li")) == ["N500 E500, east: meets an undiggable hole"]
+    expect tab.has_text(css(".outlook"), "the blocked edges stay open")
+  })
+}
+
+test "each site has its own size and count of finds" {
+  play(() => {
+    team = mill_creek()
+    for (point, count) in [(at(540, 540), 7), (at(460, 460), 3), (at(460, 470), 2)] {
+      _ = team.ann.send(Server.holes.report(team.project, point, Finding {
+        outcome: :finds,
+        count,
+      }))
+
+      wait(1m)
+    }
+
+    team.dig([(460, 480, :finds)])
+    tab = team.bo.open_tab(team.address())
+    expect tab.texts(css(".site p")) == [
+      "1 hole with finds · 10 m N–S by 10 m E–W · 7 finds",
+      "3 holes with finds · 10 m N–S by 30 m E–W · over 5 finds",
+    ]
+
+    // Site 1 has two sides inside the limits, and site 2 has four. Each needs two empty holes.
+    expect tab.texts(css(".outlook"))
+      == ["12 holes left if there are no more finds, starting with:"]
+    expect tab.count(css(".holes button")) == 6
+  })
+}
+
+test "a hole can be found by its coordinates" {
+  play(() => {
+    team = mill_creek()
+    tab = team.bo.open_tab(team.address())
+    tab.type("North", "505")
+    tab.type("East", "470")
+    tab.click("Go")
+    expect tab.is_visible("N505 E470 isn't on the project's grid.")
+    tab.type("North", "510")
+    tab.click("Go")
+    expect tab.is_visible("Report N510 E470")
+  })
+}
+
+// ## Offsets
 
 test "an offset at a hole with no result counts at once, and closes a site" {
   play(() => {
@@ -70,69 +145,6 @@ test "finds at an offset join two sites by their grid point, until they're struc
     expect offered(tab).has("N500 E500") and tab.is_visible("N500 E500: Dig next")
   })
 }
-
-// ## The map
-
-test "an offset result is drawn at its grid point, and points to where it was dug" {
-  play(() => {
-    (team, direction) = (mill_creek_with_offsets(), each(Direction.all))
-    _ = team.ann.send(team.report_offset(510, 500, :empty, 2, direction))
-    team.dig([(520, 500, :empty)])
-    tab = team.bo.open_tab(team.address(), browser: "phone")
-    expect tab.attribute("N510 E500: Empty, 2 m {direction.name}", "transform")
-      == "translate(40 30)"
-    expect tab.count(css(".hole .pointer")) == 1
-
-    // The pointer is clear of the symbol, on the side that it names.
-    (symbol, pointer) = (
-      tab.bounding_box(css(".hole:has(.pointer) .hollow")),
-      tab.bounding_box(css(".hole .pointer")),
-    )
-    sides = [
-      pointer.y + pointer.height < symbol.y,
-      pointer.x > symbol.x + symbol.width,
-      pointer.y > symbol.y + symbol.height,
-      pointer.x + pointer.width < symbol.x,
-    ]
-    expect sides.count(it => it) == 1 and sides[Int(direction)]
-  })
-}
-
-test "a hole that's asked for as an offset has its own mark, on the map and in a preview" {
-  play(() => {
-    team = mill_creek_with_offsets()
-    team.dig_site(undug: [at(510, 500), at(520, 500)])
-    team.dig([(510, 500, :undiggable), (460, 460, :undiggable)])
-    tab = team.bo.open_tab(team.address(), browser: "phone")
-    expect drawn_as(tab, "Dig an offset") == ["N510 E500"] and tab.count(css(".hole .offset")) == 1
-    expect drawn_as(tab, "Can't dig") == ["N460 E460"] and drawn_as(tab, "Dig next").is_empty()
-
-    _ = team.bo.send(team.report_offset(510, 500, :empty, 1.5, :west))
-    expect becomes_true(5s, () => tab.is_visible("N510 E500: Dig an offset, second result waiting"))
-    expect tab.count(css(".hole .pointer")) == 0
-
-    tab.visit(team.address("/review"))
-    for (standing, marks) in [("counts", [1, 0]), ("waiting", [0, 1])] {
-      expect ["offset", "pointer"].map(mark => tab.count(css(".{standing} figure .{mark}")))
-        == marks
-    }
-  })
-}
-
-test "the legend explains both marks, where offsets are allowed" {
-  play(() => {
-    team = mill_creek()
-    tab = team.bo.open_tab(team.address(), browser: "phone")
-    before = tab.texts(css(".legend li"))
-    team.set_largest_offset(3)
-    wait(5s)
-    expect tab.texts(css(".legend li")).filter(it => not before.has(it))
-      == ["Dig an offset", "Offset, dug this way"]
-    expect tab.count(css(".legend .offset")) == 1 and tab.count(css(".legend .pointer")) == 1
-  })
-}
-
-// ## A practice project
 
 test "a practice project gains two offsets once they're allowed" {
   play(() => {
