@@ -6,9 +6,8 @@ import sys
 import time
 
 sys.dont_write_bytecode = True
-from large_maps import DESKTOP, run_in_chromium
-
-PHONE = (390, 800)
+from helpers.browser import DESKTOP, PHONE, run_in_chromium
+from helpers.server import point, report, start_project
 
 # The south-west corner, the spacing, the rows and columns of holes, and the one that has finds.
 PROJECTS = {
@@ -52,30 +51,11 @@ MEASURE = """(() => {
 })()"""
 
 
-def start_project(admin, corner, spacing, shape, finds):
-    def point(row, column):
-        return {"north": corner[0] + row * spacing, "east": corner[1] + column * spacing}
-
-    top, last = shape[0] - 1, shape[1] - 1
-    corners = [point(0, 0), point(top, 0), point(top, last), point(0, last)]
-    plan = {"grid": {"datum": point(0, 0), "spacing": spacing}, "limits": corners}
-    project = admin.call("projects/create", wanted={"details": {"name": "Large"}, "plan": plan})
-    admin.call("holes/report", project_id=project, point=point(*finds), finding={"outcome": "finds"})
-    return project
-
-
-def settle(tab):
-    for _ in range(2):
-        time.sleep(0.03)
-        tab.run("document.getAnimations().forEach(it => it instanceof CSSTransition && it.finish())")
-
-
 def zoom_in_fully(tab):
     width, was = """document.querySelector('.drawing').getBoundingClientRect().width""", None
     while (now := tab.run(width)) != was:
         was = now
-        tab.run("""document.querySelector('[aria-label="Zoom in"]').click()""")
-        settle(tab)
+        tab.press("Zoom in")
 
 
 def mouse(tab, event, x, y):
@@ -84,8 +64,7 @@ def mouse(tab, event, x, y):
 
 def move_at_random(tab, dice):
     for _ in range(dice.randint(1, 2)):
-        tab.run("""document.querySelector('[aria-label="Zoom out"]').click()""")
-        settle(tab)
+        tab.press("Zoom out")
     frame = tab.run("document.querySelector('.frame').getBoundingClientRect().toJSON()")
     start, end = [
         (frame["x"] + dice.uniform(0.1, 0.9) * frame["width"], frame["y"] + dice.uniform(0.1, 0.8) * frame["height"])
@@ -99,7 +78,7 @@ def move_at_random(tab, dice):
 
 def faults(tab, spacing, least=(0, 0)):
     """`least` is how many eastings and northings have to show."""
-    settle(tab)
+    tab.settle()
     tab.run("new Promise(done => setTimeout(done, 150))")  # The map is then at rest.
     seen = tab.run(MEASURE)
     frame, labels, lines = seen["frame"], seen["texts"], seen["lines"]
@@ -141,7 +120,8 @@ def faults(tab, spacing, least=(0, 0)):
 def check(admin, tab):
     failures, dice = [], random.Random(1)
     for name, (corner, spacing, shape, finds) in PROJECTS.items():
-        project = start_project(admin, corner, spacing, shape, finds)
+        project = start_project(admin, shape, corner, spacing)
+        report(admin, project, point(*finds, corner, spacing), "finds")
         for size in (PHONE, DESKTOP):
             where = f"{name} on a screen of {size}"
             tab.open(f"/projects/{project}", size, ".hole")

@@ -6,9 +6,8 @@ import sys
 import time
 
 sys.dont_write_bytecode = True
-from large_maps import run_in_chromium
-from largest import point
-from lettering import PHONE, settle, start_project
+from helpers.browser import PHONE, run_in_chromium
+from helpers.server import point, report, start_project
 
 # The middle of each hole that's in the frame, in pixels.
 IN_VIEW = """(() => {
@@ -22,29 +21,15 @@ IN_VIEW = """(() => {
 })()"""
 
 
-def wait_for(tab, condition):
-    for _ in range(600):
-        if tab.run(condition):
-            return
-        time.sleep(0.05)
-    raise SystemExit(f"this never came true: {condition}")
-
-
-def press(tab, label):
-    tab.run(f"""[...document.querySelectorAll('button')]
-      .find(it => (it.ariaLabel ?? it.textContent) == "{label}").click()""")
-    settle(tab)
-
-
 def go_to(tab, hole):
-    press(tab, hole)
-    press(tab, "Close")
+    tab.press(hole)
+    tab.press("Close")
 
 
 def open_map(tab, project):
     tab.open(f"/projects/{project}", PHONE, ".hole", touch=True)
     # The server may have drawn it, so this waits for its script to start following changes.
-    wait_for(tab, "performance.getEntriesByType('resource').some(it => it.name.endsWith('/live'))")
+    tab.wait_for("performance.getEntriesByType('resource').some(it => it.name.endsWith('/live'))")
 
 
 def sides_of(tab, selector):
@@ -61,7 +46,7 @@ def opened(tab):
     time.sleep(0.4)  # This is long enough that the next tap isn't a double one.
     hole = tab.run("document.querySelector('.hole-panel h2')?.textContent")
     if hole:
-        press(tab, "Close")
+        tab.press("Close")
     return hole
 
 
@@ -114,9 +99,9 @@ def reported_faults(admin, tab):
         yield from show_all_faults(tab)
         yield from tap_faults(tab, "N520 E590", tab.run(IN_VIEW)["N520 E590"], slip)
 
-    large = start_project(admin, (0, 0), 10, (60, 60), (3, 3))
-    for finds in (point(4, 3), point(3, 4)):
-        admin.call("holes/report", project_id=large, point=finds, finding={"outcome": "finds"})
+    large = start_project(admin, (60, 60))
+    for finds in (point(3, 3), point(4, 3), point(3, 4)):
+        report(admin, large, finds, "finds")
     for slip in slips:
         open_map(tab, large)
         yield from tap_faults(tab, "N50 E30", tab.run(IN_VIEW)["N50 E30"], slip)
@@ -141,20 +126,21 @@ def set_east_limit(admin, tab, project, east):
     plan = saved["plan"] | {"limits": limits[:2] + [corner | {"east": east} for corner in limits[2:]]}
     change = {"was": saved, "now": saved | {"plan": plan}}
     admin.call("projects/change_setup", project_id=project, change=change)
-    wait_for(tab, f"""!document.querySelector('.hole[aria-label^="N0 E{east + 10}:"]')""")
+    tab.wait_for(f"""!document.querySelector('.hole[aria-label^="N0 E{east + 10}:"]')""")
 
 
 def drawn_faults(admin, tab, dice, shape, finds):
     """Each way of putting the map somewhere is followed by a tap anywhere on it."""
-    project = start_project(admin, (0, 0), 10, shape, finds)
+    project = start_project(admin, shape)
+    report(admin, project, point(*finds), "finds")
     beside = f"N{finds[0] * 10} E{finds[1] * 10 + 10}"
     ways = {
         "opening": lambda: open_map(tab, project),
         "choosing a hole": lambda: go_to(tab, beside),
-        "zooming": lambda: [press(tab, "Zoom in") for _ in range(4)],
+        "zooming": lambda: [tab.press("Zoom in") for _ in range(4)],
         "narrowing the limits": lambda: set_east_limit(admin, tab, project, finds[1] * 10 + 10),
-        "showing all and choosing": lambda: (press(tab, "Show all"), go_to(tab, beside)),
-        "turning the screen": lambda: (tab.resize((740, 700), touch=True), settle(tab)),
+        "showing all and choosing": lambda: (tab.press("Show all"), go_to(tab, beside)),
+        "turning the screen": lambda: (tab.resize((740, 700), touch=True), tab.settle()),
     }
     for way, arrive in ways.items():
         arrive()
@@ -170,7 +156,7 @@ def drawn_faults(admin, tab, dice, shape, finds):
     # Whatever moves the map in mid-tap, no other hole may open.
     hole, start = any_hole(tab, dice)
     touch(tab, "Start", start)
-    press(tab, "Zoom in")
+    tab.press("Zoom in")
     touch(tab, "End")
     if (result := opened(tab)) not in (hole, None):
         yield f"on {shape} holes, a tap on {hole} while the map zooms opens {result}"
