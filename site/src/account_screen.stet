@@ -1,5 +1,5 @@
 // A user's own account.
-import ../../src/account
+import /src/account
 import ./layout { Field, Shell }
 
 view AccountScreen() at "/account" in Shell {

@@ -1,8 +1,8 @@
 // The directors' list of accounts. For anyone else the query is refused, and they get the error
 // page.
-import ../../src/account
-import ../../src/people { Person }
-import ../../src/roles { Role }
+import /src/account
+import /src/people { Person }
+import /src/roles { Role }
 import ./layout { Field, Shell }
 
 view PeopleScreen() at "/people" in Shell {

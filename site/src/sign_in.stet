@@ -1,9 +1,10 @@
 // Signing in and joining. Either one loads the page afresh, at the same address.
 import calls
-import ../../share/joining { anyone_may_join }
-import ../../share/board { Board, Marker }
-import ../../share/sketch
-import ../../src/account
+import /share/board { Board, Marker }
+import /share/joining { anyone_may_join }
+import /share/sketch
+import /src/account
+import /src/state { UserName }
 import ./layout { Field }
 import ./map/drawing { Drawing, Margins }
 import ./map/paper { Paper }
@@ -73,7 +74,7 @@ view SignInForm() {
 view JoinForm() {
   var needs_code = false
 
-  action join(name: account.UserName, email: Text, password: Text, code: Text?) {
+  action join(name: UserName, email: Text, password: Text, code: Text?) {
     skip if running
 
     await Server.account.join(name, email, password, code) catch error {
