@@ -18,7 +18,7 @@ import ./boards
 import ./review
 
 // This fails if a user can see or change what's another's, or use what's only for staff. It finds
-// each export by itself. If the app is meant to share something, list that here.
+// each export by itself. Only joining and resetting a password are open to all.
 test "each route keeps users apart" with scenarios {
   set_time_limit(5m)
   access_test.run(play, set_up_users, [

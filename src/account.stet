@@ -15,9 +15,8 @@ export query is_director(user: User) -> Bool { access.is_director(user) }
 export query is_admin(user: User) -> Bool { user.role >= Role.admin.rank() }
 
 // The page calls this twice: the first call mails a code, and the second brings it. Without that, a
-// stranger could take someone's address, and be given their records by staff who go by it. The
-// function that's passed last runs in the transaction that adds the user. It can refuse them or
-// save rows.
+// stranger could take someone's address, and be put on a crew by a director who goes by it. Their
+// name is saved in the transaction that adds them.
 export mutation join(
   edit session: Session,
   name: UserName,

@@ -28,7 +28,8 @@ pub data Hole {
   counted: Size? = none,  // The report that the map uses.
   waiting: List<Size> = [],
   // Its place in the order that holes came to hold finds, which numbers the sites. It's 0 for a
-  // practice project's starting holes, and for finds that were saved before there were turns.
+  // practice project's starting holes, and for finds that were saved before there were turns, and
+  // those go by `found_at`.
   turn: Size = 0,
 }
 
@@ -143,6 +144,9 @@ spec fn is_dated(was: Hole, now: Hole, at: Moment) -> Bool {
 
 // When the hole came onto the map as holding finds, or none if it doesn't hold any now. This goes
 // by the order of the record and not by its times, which can tie or go back.
+//
+// This orders only the holes that have no `turn`, as an older release did, so that their sites keep
+// their numbers. Every other hole with finds goes by its turn (`boards.is_in_order`).
 pub fn Hole.found_at(self) -> Moment? {
   claim result == found_after(@reports, @decisions)
 
