@@ -1,28 +1,62 @@
 # Site's Edge
 
-A web app for archaeology crews who find a buried site's extent by digging small holes on a grid.
-A director sets the grid and the project limits. Diggers report each hole from their phones as
-holding finds, empty or impossible to dig. Everyone sees the pooled map as it changes, with each
-site's outline drawn as closed, open or blocked, and the holes to dig next. A second result for a
-hole waits for a director, who sees what it would do to the outline before deciding. If a director
-sets a **Largest offset** under **Setup**, a digger can step aside from an obstacle and report where
-they dug, and the app asks for that where an undiggable hole keeps a site open. If a digger misread a
-flag, a director opens that hole and presses **Move…**. Every report stays in a log, which downloads
-as a spreadsheet.
+Site's Edge is a web app that helps an archaeology crew find how far a buried site extends. The crew
+digs small holes on a grid, and reports each from a phone as holding finds, empty or impossible to
+dig. The app pools the reports on one map, draws each site's outline, and says where to dig next. A
+site is closed once each of its holes with finds has more finds or two empty holes beyond it, to the
+north, east, south and west.
 
-## Starting it
+SPEC.md is the owner's brief, and NOTES.md has the app's rules.
+
+## A first survey
+
+Start the server from this folder. It needs Stet, and Node 22.15 or later.
 
     ADMIN_EMAIL=you@example.com ADMIN_PASSWORD=choose-a-password stet run --watch
 
-Sign in at http://127.0.0.1:8081, and press **Add a practice project** to see a survey that's under
-way. Invite directors and diggers under **People**, and put diggers on a project under **Crew**.
-With no mail settings, `stet run` prints the mail that it would send. It needs Node 22.15 or later.
+1. Open http://127.0.0.1:8081, and sign in with that address and password.
+2. Press **New project**, name it "Mill Creek", and press **Start the project**. Its holes are 10 m
+   apart, from N500 E500 to N600 E600. Each is named by how many metres north and east it is.
+3. Under **Find a hole**, enter 550 for both North and East, and press **Go**. Choose **Finds**, and
+   press **Report N550 E550**. Site 1 appears, marked "Open: more to dig".
+4. **Dig next** lists N560 E550, N550 E540, N550 E560 and N540 E550. Press each in turn, choose
+   **Empty**, and report it.
+5. It then lists N570 E550, N550 E530, N550 E570 and N530 E550. Report those as empty too.
 
-Anyone can create an account, but sees no project until a director adds them. Admins give roles, and
-can demote or disable each other. Reporting needs a connection. With no signal, each hole's form keeps
-what was typed, and the digger sends them afterward from **Not sent yet**.
+Site 1 is now marked "Closed", its outline is solid, and the panel says "Nothing is left to dig. Every
+site is closed." To see a larger survey that's under way, press **Add a practice project** under
+**Projects**.
 
-Working with no signal has these limits:
+## Working with a crew
+
+A director sets up projects and decides on their results, and diggers report holes. An admin can do
+all that a director can, and also gives people their roles. Admins can demote or disable each other.
+
+- Invite people under **People**, and put diggers on a project under **Crew**. Anyone can create an
+  account, but sees no project until a director adds them. With no mail settings, `stet run` prints
+  the mail that it would send.
+- A second result for a hole waits under **Review**, where a director sees what it would do to the
+  outline before deciding.
+- If a director sets a **Largest offset** under **Setup**, a digger can step aside from an obstacle and
+  report where they dug. The app asks for that wherever an undiggable hole keeps a site open.
+- If a digger misread a flag, a director opens that hole and presses **Move…**.
+- Every report stays under **Log**, which downloads as a spreadsheet.
+
+A director should know these limits:
+
+- Check the hole before moving a result. If it already has a result, the move can't be undone without
+  typing one of the two in again.
+- A moved result is the director's report, so it leaves its digger's tally under **Crew**.
+- Sites can be renumbered with no warning or record, as when they merge, the spacing changes, or a
+  site's earliest finds are moved or struck out. That matters if crews write the numbers on bags.
+- Save new limits before leaving or reloading **Setup**, since a corner that was added or removed
+  isn't put back.
+- Two people with the same name look the same in the log and under **Crew**.
+
+## Working with no signal
+
+Reporting needs a connection. With no signal, each hole's form keeps what was typed, and the digger
+sends the reports afterward from **Not sent yet**. Working this way has these limits:
 
 - With no signal, the app can't be opened or reloaded, and leaving the map takes it away until the
   signal returns.
@@ -33,8 +67,6 @@ Unsent reports stay in the browser's storage until they're sent or discarded, ev
 The app shows them only to their digger, but whoever has the phone could read that storage. So **send
 or discard each one before giving a phone away.** They're lost if the browser's data for this site is
 cleared, whether by a person or by the browser itself.
-
-NOTES.md has the rules, and any open question.
 
 ## What's proved, and what's only tested
 
@@ -107,15 +139,11 @@ These are proved of the functions that work out the map:
   odd number of times. Both are only for points within 10,000 km of zero.
 
 The proofs stop short of the screen. That the page gives these functions the right values, and draws
-their answers, is only tested. So are:
-
-- the reason given for an open side, such as "Meets the project limit";
-- a site's size and its count of finds;
-- which points of the grid are drawn, which are the fainter ones, and how the outline is joined up;
-- the marks for waiting results and offsets, and the director's preview;
-- where the sites' names are written, and which hole a tap opens;
-- that an upgrade changes no site's number;
-- refusing limits that cross themselves or span too much.
+their answers, is only tested. So are the reason that's given for an open side, a site's size and its
+count of finds, which points of the grid are drawn and which are the fainter ones, and how the outline
+is joined up. The marks for waiting results and offsets, the director's preview, where the sites'
+names are written and which hole a tap opens are only tested too. So is that an upgrade changes no
+site's number, and that limits are refused if they cross themselves or span too much.
 
 ### Who sees what
 
@@ -126,11 +154,11 @@ their answers, is only tested. So are:
   it holds. That's proved of the exports that src/privacy.stet lists, which today is all that take a
   project's id. It says nothing of how long a reply takes.
 
-It's proved that only a director sets someone else's name. Every change is checked to see that nobody
-takes a hole in someone else's name. That no other reply gives an outsider a clue, and that only
-directors see email addresses, is only tested. So are the rest of taking a hole, such as that a freed
-offset stays free, and also unsaved changes to the limits, unsent reports, the log, the accounts and
-their roles.
+It's proved that a change sets someone else's name only if a director makes it. Every change is
+checked to see that nobody takes a hole in someone else's name. That no other reply gives an outsider
+a clue, and that only directors see email addresses, is only tested. So are the rest of taking a hole,
+such as that a freed offset stays free, and also unsaved changes to the limits, unsent reports, the
+log, the accounts and their roles.
 
 ### Running the checks
 
@@ -141,6 +169,7 @@ The tests cover people acting at once, screens that are out of date, lost replie
 strangers who call the server. test/largest.py fills the largest allowed project, of 10,000 holes,
 and moves 9,900 of its results. Its map took about two seconds to open on a desktop machine, and
 hasn't been tried on a real phone.
+
 test/large_maps.py checks in Chromium that nothing is painted over a large map's holes, and
 test/lettering.py measures its coordinates and scale bar as it's zoomed and dragged. test/taps.py taps
 it with a finger that slips, which is emulated.
@@ -149,20 +178,51 @@ it with a finger that slips, which is emulated.
 
 - share/ has what the server and the page both use. Start with method.stet, which is the firm's
   method, and then sites.stet and outline.stet. grouping.stet says what a site is, for the claims.
-- src/ is the server. state.stet has the saved data and its rules, hole.stet is one hole's record,
-  and access.stet says who may see what.
-- site/src/ is the page, with the drawing in map/. lasting_drafts.stet rests on how Stet stores a
-  draft, so look at it when you upgrade Stet.
-- Some files never run, and are only there to be proved: whole_map.stet, site_numbers.stet and
+- src/ is the server. hole.stet is one hole's record, access.stet says who may see what, and
+  digging.stet says who is digging where, and each way that a dig ends.
+- src/state.stet has the saved data. state/change_rules.stet has the rules for every change, and says
+  which are proved. rules.stet has what they ask of one hole, and state/validity.stet says what makes
+  the saved data valid.
+- site/src/ is the page. lasting_drafts.stet rests on how Stet stores a draft, so look at it when you
+  upgrade Stet.
+- site/src/map/ is the map. paper.stet turns metres into positions, and drawing.stet draws them.
+  viewer.stet is the frame that zooms, framing.stet says what's in view, lettering.stet writes the
+  coordinates, and names.stet places the sites' names. viewer.css has the sizes that they share.
+- Some files never run, and are only there to be proved. They're whole_map.stet, site_numbers.stet and
   privacy.stet in src/, and the lemmas in src/proofs/ and share/proofs/.
 
-The page uses Stet's look, data tables, zoomable frame, dialog, toasts and combobox. It leaves these:
+A module's tests are in the .tests file beside it. The scenes, which run the server and the page
+together, are in src/. Offsets have no file of their own, and are tested with whatever they affect.
 
-- **tabs,** since a project's sections are links with addresses of their own.
-- **dialog's Sheet,** for the hole's panel on a phone. That's modal, and the map has to stay usable.
-- **MultiSelect,** for the crew. It gives the whole list at each change, and people are added and
-  removed one at a time so that two directors can't undo each other.
-- **panes,** since the panel beside the map has one width that suits it, and moves below on a phone.
+| To test | Look in src/ at |
+|-|-|
+| starting and finishing a project, and its crew | projects.tests, crews.tests |
+| the grid, the limits and the largest offset | setup.tests, and corners.tests for unsaved changes |
+| which reports the server takes | holes.tests |
+| a hole's panel and its form | hole_panel.tests |
+| reports that aren't sent yet | unsent.tests |
+| taking a hole or an offset | digging.tests |
+| decisions, moves and the log | review.tests, moves.tests, log.tests |
+| what the map draws | boards.tests, outlines.tests, site_names.tests |
+| the tally, the holes to dig and the sites' cards | overview.tests |
+| the sites' numbers | numbering.tests, numbering_model.tests |
+| accounts, and who may see what | account.tests, people.tests, reset.tests, access.tests |
+| long names and double clicks, on every screen | long_names.tests, double_clicks.tests |
+| any run of requests, against a model | season.tests |
+| the first survey above | readme.tests |
+
+The scenes share the helpers in fieldwork.tests and on_screen.tests. The scripts in test/ run the built
+program, and share those in test/helpers/.
+
+The page uses Stet's look, data tables, zoomable frame, dialog, toasts and combobox. It leaves out four
+other parts:
+
+- It has no **tabs,** since a project's sections are links with addresses of their own.
+- The hole's panel on a phone isn't **dialog's Sheet.** That's modal, and the map has to stay usable.
+- The crew isn't chosen with **MultiSelect.** That gives the whole list at each change, and people are
+  added and removed one at a time so that two directors can't undo each other.
+- It has no **panes,** since the panel beside the map has one width that suits it, and moves below on
+  a phone.
 
 ## Putting it online
 Stet's pages are experimental.
